@@ -41,3 +41,151 @@ pub fn apply(edit pages: [Page], first_page: Size, changes: [Change]) {
     }
   }
 }
+
+// In order of page and offset, with no byte written twice.
+pub spec fn is_condensed(changes: [Change]) -> Bool {
+  every i in 1..changes.size {
+    earlier = changes[i - 1]
+    earlier.page < changes[i].page
+      or (earlier.page == changes[i].page
+        and earlier.offset + earlier.bytes.size <= changes[i].offset)
+  }
+}
+
+// Sorts changes that are in time order by page, and drops each byte that a later change covers.
+pub fn condense(changes: [Change]) -> List<Change> {
+  claim every page: Size, at: Int {
+    last_write(result, page, at) == last_write(changes, page, at)
+  }
+
+  claim is_condensed(result)
+
+  by_page = group_by_page(changes)
+  pages = by_page.keys().sorted()
+  var condensed = List<Change>()
+  for done, page in pages {
+    invariant is_condensed(condensed)
+    invariant every change in condensed { done > 0 and change.page <= pages[done - 1] }
+    invariant every other: Size, at: Int {
+      last_write(condensed, other, at)
+        == if done > 0 and other <= pages[done - 1] { last_write(changes, other, at) } else { none }
+    }
+
+    own = by_page.get(page) else panic("the pages are the map's keys")
+    kept = condense_page(page, own)
+    proof replay_in_parts(condensed, kept)
+    condensed.append(kept)
+  }
+
+  condensed
+}
+
+fn group_by_page(changes: [Change]) -> Map<Size, List<Change>> {
+  claim every page, own in result {
+    every change in own { change.page == page }
+  }
+
+  claim every page, own in result {
+    every at: Int { last_write(own, page, at) == last_write(changes, page, at) }
+  }
+
+  claim every page: Size, at: Int { last_write(changes, page, at) is none or result.has(page) }
+
+  var by_page = Map<Size, List<Change>>()
+  for change in changes { by_page.get_or_insert(change.page, []).push(change) }
+  by_page
+}
+
+// Paints one page's changes on a blank canvas, and reads back the stretches that have paint.
+fn condense_page(page: Size, changes: [Change]) -> List<Change> {
+  proved require every change in changes { change.page == page }
+  claim every other: Size, at: Int {
+    last_write(result, other, at)
+      == if other == page { last_write(changes, page, at) } else { none }
+  }
+
+  claim every change in result { change.page == page }
+  claim is_condensed(result)
+
+  first = changes.first() else return []
+  var start = first.offset, end = first.end()
+  for change in changes {
+    (start, end) = (min(start, change.offset), max(end, change.end()))
+  }
+
+  var canvas = List<u8?>.filled(end - start, none)
+  for done, change in changes {
+    invariant canvas.size == end - start
+    invariant every at: Int {
+      last_write(changes[..done], page, at)
+        == if start <= at < end { canvas[at - start] } else { none }
+    }
+
+    paint(edit canvas, change.offset - start, change.bytes)
+  }
+
+  painted_stretches(canvas, page, start)
+}
+
+fn paint(edit canvas: [u8?], from: Int, bytes: [u8]) {
+  require 0 <= from <= canvas.size - bytes.size
+  claim every at in 0..canvas.size {
+    canvas[at]
+      == if from <= at < from + bytes.size { some(bytes[at - from]) } else { (old canvas)[at] }
+  }
+
+  for i, byte in bytes { canvas[from + i] = byte }
+}
+
+// The canvas begins at offset `start` of the page.
+fn painted_stretches(canvas: [u8?], page: Size, start: Size) -> List<Change> {
+  claim every other: Size, at: Int {
+    last_write(result, other, at)
+      == if other == page and start <= at < start + canvas.size { canvas[at - start] } else { none }
+  }
+
+  claim every change in result { change.page == page }
+  claim is_condensed(result)
+
+  var stretches = List<Change>(), done = 0
+  while done < canvas.size {
+    invariant 0 <= done <= canvas.size
+    invariant is_condensed(stretches)
+    invariant every change in stretches {
+      change.page == page and change.offset + change.bytes.size <= start + done
+    }
+
+    invariant every other: Size, at: Int {
+      last_write(stretches, other, at)
+        == if other == page and start <= at < start + done { canvas[at - start] } else { none }
+    }
+
+    if canvas[done] is none {
+      done += 1
+    } else {
+      stretch = Change { page, offset: start + done, bytes: leading_paint(canvas[done..]) }
+      done += stretch.bytes.size
+      stretches.push(stretch)
+    }
+  }
+
+  stretches
+}
+
+fn leading_paint(canvas: [u8?]) -> List<u8> {
+  claim result.size <= canvas.size and every i, byte in result { canvas[i] == byte }
+
+  var bytes = List<u8>()
+  for cell in canvas { bytes.push(cell else break) }
+  bytes
+}
+
+// A log can be cut anywhere, and each part replaced by a run that has the same effect.
+pub proof fn replay_in_parts(earlier: [Change], later: [Change]) {
+  claim every page: Size, at: Int {
+    last_write(earlier + later, page, at)
+      == (last_write(later, page, at) else last_write(earlier, page, at))
+  }
+
+  if later.size > 0 { replay_in_parts(earlier, later[..later.size - 1]) }
+}
