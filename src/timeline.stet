@@ -1,0 +1,129 @@
+// Which moments the archive holds, and so which moment a restore may claim.
+
+// A log sequence number, which users know as a moment: moment n is the state after change n.
+pub type Lsn = Size
+
+// The changes from `first` to `last`, with both included.
+pub data Span { first: Lsn, last: Lsn } where 1 <= first <= last
+
+pub Span is Shown {
+  fn text(self) -> LogLine { "{@first}-{@last}" }
+}
+
+pub fn Span.parse(text: Str) -> Span? {
+  (before, after) = text.cut('-')
+  first = try Lsn.of(try before.parse_digits(10))
+  last = try Lsn.of(try (try after).parse_digits(10))
+  if 1 <= first <= last { Span { first, last } } else { none }
+}
+
+pub fn Span.count(self) -> Size { @last - @first + 1 }
+
+pub fn Span.contains(self, other: Span) -> Bool { @first <= other.first and other.last <= @last }
+
+pub spec fn covers(spans: [Span], moment: Int) -> Bool {
+  any span in spans { span.first <= moment <= span.last }
+}
+
+// The stretches of moments, later than `after` and up to `through`, that none of `spans` holds.
+pub fn gaps(spans: [Span], after: Lsn, through: Lsn) -> List<Span> {
+  claim every moment: Int {
+    covers(result, moment) == (after < moment <= through and not covers(spans, moment))
+  }
+
+  claim every j in 0..result.size {
+    every i in 0..j { result[i].last < result[j].first }
+  }
+
+  in_order = spans.sorted_by(span => span.first)
+  var found = List<Span>(), reached = after
+  for done, span in in_order {
+    invariant after <= reached and (reached <= through or reached == after)
+    invariant every gap in found {
+      gap.last <= reached and every later in in_order[done..] { gap.last < later.first }
+    }
+
+    invariant every earlier in in_order[..done] { min(earlier.last, through) <= reached }
+    invariant every j in 0..found.size {
+      every i in 0..j { found[i].last < found[j].first }
+    }
+
+    invariant every moment: Int {
+      covers(found, moment) == (after < moment <= reached and not covers(in_order[..done], moment))
+    }
+
+    last_missing = min(span.first - 1, through)
+    if reached < last_missing { found.push(Span { first: reached + 1, last: last_missing }) }
+    reached = max(reached, min(span.last, through))
+  }
+
+  if reached < through { found.push(Span { first: reached + 1, last: through }) }
+  found
+}
+
+// Each link takes up where the one before it ends, or earlier. An overlap does no harm, since a
+// change holds its bytes outright, and so can be replayed twice.
+pub spec fn leads(links: [Span], after: Int, through: Int) -> Bool {
+  link = links.last() else return after == through
+  earlier = links[..links.size - 1]
+  reached = if earlier.last() is some(previous) { previous.last } else { after }
+  link.last == through and link.first <= reached + 1 <= link.last and leads(earlier, after, reached)
+}
+
+// Picks whole runs that lead from moment `after` to exactly `through`, oldest first.
+pub fn chain(runs: [Span], after: Lsn, through: Lsn) -> List<Span>? {
+  claim if result is some(links) {
+    leads(links, after, through) and every link in links { runs.has(link) }
+  }
+
+  var links = List<Span>(), reached = after
+  for run in runs.sorted_by(run => (run.first, -run.last)) {
+    invariant leads(links, after, reached) and every link in links { runs.has(link) }
+
+    if run.first <= reached + 1 <= run.last <= through {
+      links.push(run)
+      reached = run.last
+    }
+  }
+
+  if reached == through { links } else { none }
+}
+
+// What's on the disk to restore from.
+pub data Holdings { backups: List<Lsn>, log: List<Span>, runs: List<Span> }
+
+// A restore from the backup of one moment to another. `gap` is what keeps it from going further.
+pub data Route { backup: Lsn, target: Lsn, gap: Span? } where backup <= target
+
+// Moment 0 needs no backup, since its pages are blank.
+pub fn last_backup(backups: [Lsn], limit: Lsn) -> Lsn {
+  claim result <= limit and (result == 0 or backups.has(result))
+  claim every backup in backups { backup <= result or backup > limit }
+
+  backups.filter(backup => backup <= limit).max() else 0
+}
+
+// Gets as near to the moment `wanted` as the archive allows.
+pub fn Holdings.route_to(self, wanted: Lsn) -> Route {
+  claim result.backup == last_backup(@backups, wanted) and result.target <= wanted
+  claim (result.gap is none) == (result.target == wanted)
+
+  // No change before the claimed moment is missing.
+  claim every moment in result.backup + 1..=result.target {
+    covers(@log, moment) or covers(@runs, moment)
+  }
+
+  // It gives up no change that it could have had.
+  claim if result.gap is some(gap) {
+    gap.first == result.target + 1
+      and not covers(@log, gap.first)
+      and every run in @runs { not (run.first <= gap.first <= run.last <= wanted) }
+  }
+
+  backup = last_backup(@backups, wanted)
+
+  // A run has dropped bytes that its later changes cover, so it can't be used in part.
+  usable = @log + @runs.filter(run => run.last <= wanted)
+  gap = gaps(usable, backup, wanted).first() else return Route { backup, target: wanted, gap: none }
+  Route { backup, target: gap.first - 1, gap }
+}
