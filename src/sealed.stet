@@ -1,0 +1,96 @@
+// Sealed files: written once, whole or not at all, and checked whenever they're read.
+//
+//     block … block | index | size of the index (8 bytes) | checksum of the index (4 bytes)
+//
+// Each block is one encoded value with a numeric key. The index has each block's checksum, and a
+// label that says what the file is, so that one can't pass for another by being renamed.
+import bytes { Anywhere, Bytes }
+import crc
+import io
+
+const trailer_size = 12
+
+// Where a file belongs, and the label that it has to have.
+pub data Name { path: Path, label: Text }
+
+pub data Damaged { path: Text }
+
+pub Damaged is Shown {
+  fn text(self) -> LogLine { "{@path} is damaged, or isn't the file that its name says" }
+}
+
+data Entry { key: Size, offset: Size, size: Size, checksum: u32 }
+data Index { label: Text, entries: List<Entry> }
+Index is Bytes { is_saved = true }
+
+// `fill` adds each block with its key, in rising order of keys.
+pub fn save<E>(name: Name, fill: fn(fn(Size, [u8]) fails io.Error) fails E | io.Error) {
+  io.save_with(name.path, write => {
+    var index = Index { label: name.label, entries: [] }, offset: Size = 0
+    fill((key, block) => {
+      if index.entries.last() is some(last) and last.key >= key { panic("keys have to rise") }
+      index.entries.push(Entry { key, offset, size: block.size, checksum: crc.crc32c(0, block) })
+      offset += block.size
+      write(block)
+    })
+
+    encoded = bytes.encode(index)
+    write(encoded)
+    write(u64(encoded.size).le_bytes())
+    write(crc.crc32c(0, encoded).le_bytes())
+  })
+}
+
+// Reads one value. This is safe even while the file is being replaced.
+pub fn load<T: Bytes<Anywhere> + Owned>(name: Name, key: Size) -> T {
+  handle = io.open(name.path)
+  read_index(name, handle).read_from<T>(handle, key)
+}
+
+// A file whose index has been read. It holds no descriptor, so any number of runs can be merged.
+pub type File { name: Name, entries: List<Entry>, pub readonly size: Size }
+
+pub fn open(name: Name) -> File { read_index(name, io.open(name.path)) }
+
+pub fn File.keys(self) -> List<Size> { @entries.map(entry => entry.key) }
+
+// None if the file has no such block.
+pub fn File.block_size(self, key: Size) -> Size? { @entry(key)?.size }
+
+pub fn File.read<T: Bytes<Anywhere> + Owned>(self, key: Size) -> T {
+  @read_from<T>(io.open(@name.path), key)
+}
+
+fn File.entry(self, key: Size) -> Entry? {
+  entry = try @entries.get(@entries.partition_point(each => each.key < key))
+  if entry.key == key { entry } else { none }
+}
+
+fn File.read_from<T: Bytes<Anywhere> + Owned>(self, handle: io.File, key: Size) -> T {
+  entry = @entry(key) else fail @name.damaged()
+  read_checked<T>(handle, entry.offset, entry.size, entry.checksum) else fail @name.damaged()
+}
+
+fn read_index(name: Name, handle: io.File) -> File {
+  size = handle.size()
+  index_end = Size.of(size - trailer_size) else fail name.damaged()
+  trailer = handle.read_exact(index_end, trailer_size) else fail name.damaged()
+  index_size = Size.of(trailer.load_le64(0)) else fail name.damaged()
+  offset = Size.of(index_end - index_size) else fail name.damaged()
+  index =
+    read_checked<Index>(handle, offset, index_size, trailer.load_le32(8)) else fail name.damaged()
+  if index.label != name.label { fail name.damaged() }
+  File { name, entries: index.entries, size }
+}
+
+fn read_checked<T: Bytes<Anywhere> + Owned>(
+  handle: io.File,
+  offset: Size,
+  size: Size,
+  checksum: u32,
+) -> T? {
+  block = try handle.read_exact(offset, size)
+  if crc.crc32c(0, block) == checksum { bytes.try_decode<T>(block) } else { none }
+}
+
+fn Name.damaged(self) -> Damaged { Damaged { path: @path.display() } }
