@@ -16,7 +16,9 @@ pub data Name { path: Path, label: Text }
 pub data Damaged { path: Text }
 
 pub Damaged is Shown {
-  fn text(self) -> LogLine { "{@path} is damaged, or isn't the file that its name says" }
+  fn text(self) -> LogLine {
+    "the file {@path} is damaged, or isn't the file that its name says"
+  }
 }
 
 data Entry { key: Size, offset: Size, size: Size, checksum: u32 }

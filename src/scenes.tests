@@ -1,0 +1,18 @@
+// Helpers for the tests that run the real main on a simulated machine.
+import server/scenarios { CommandResult, run_command }
+
+// Ten pages of eight bytes, in ranges of three, so the last range is short.
+pub const init_small = "init db --pages 10 --page-size 8 --range-pages 3"
+
+// Runs a command that has to succeed with no warning, and returns what it printed.
+pub fn output(arguments: Str, input: Str = "") -> Text {
+  ran = run_command(arguments, input: input)
+  expect (ran.exit_code, ran.stderr) == (0, "")
+  ran.stdout
+}
+
+pub fn perform(arguments: Str, input: Str = "") { _ = output(arguments, input) }
+
+pub fn refusal(message: Str) -> CommandResult {
+  CommandResult { exit_code: 1, stderr: "pagewise: {message}\n" }
+}

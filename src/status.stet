@@ -1,0 +1,20 @@
+// Describes a database. It takes no lock, so that a running restore can be watched.
+import ./data_file
+import ./database { Database }
+
+pub fn describe(db: Database) -> List<Text> {
+  layout = db.layout()
+  [
+    "pages    {layout.page_count} of {layout.page_size.with_noun("byte", "bytes")}, in {layout.range_count().with_noun("range", "ranges")}",
+    "latest   moment {db.control.latest}",
+    "data     {describe_data(db)}",
+  ]
+}
+
+fn describe_data(db: Database) -> Text {
+  match db.control.state {
+    :unmade => "at moment 0"
+    :holding(_) if data_file.is_lost(db) => "lost"
+    :holding(moment) => "at moment {moment}"
+  }
+}
