@@ -1,10 +1,12 @@
 // Changes to the bytes of pages, and the two things that are done with a list of them: applying it
 // in order, and condensing it into a shorter list, sorted by page, that has the same effect.
+import bytes { Bytes }
 
 pub type Page = List<u8>
 
 // Overwrites part of one page.
 pub data Change { page: Size, offset: Size, bytes: List<u8> }
+pub Change is Bytes { is_saved = true }
 
 pub fn Change.end(self) -> Int { @offset + @bytes.size }
 
@@ -175,9 +177,9 @@ fn painted_stretches(canvas: [u8?], page: Size, start: Size) -> List<Change> {
 fn leading_paint(canvas: [u8?]) -> List<u8> {
   claim result.size <= canvas.size and every i, byte in result { canvas[i] == byte }
 
-  var bytes = List<u8>()
-  for cell in canvas { bytes.push(cell else break) }
-  bytes
+  var stretch = List<u8>()
+  for cell in canvas { stretch.push(cell else break) }
+  stretch
 }
 
 // A log can be cut anywhere, and each part replaced by a run that has the same effect.

@@ -1,7 +1,9 @@
 // The live data file: every page in order, and then a stamp that says whose moment it holds.
 import io
+import ./changes { Change, Page }
 import ./database { Database }
-import ./timeline { Lsn }
+import ./log
+import ./timeline { Lsn, Span }
 
 pub data WrongFile { path: Text, moment: Lsn }
 
@@ -26,6 +28,32 @@ pub fn check(db: Database, moment: Lsn) {
   if io.open(path(db)).read_exact(db.layout().total_bytes(), expected.size) != expected {
     fail WrongFile { path: path(db).display(), moment }
   }
+}
+
+// Copies these changes from the log. It's safe to repeat, however far an earlier try got.
+pub fn redo(db: Database, span: Span) {
+  layout = db.layout()
+  new_stamp = stamp(db, span.last)
+  file = io.open_to_write(path(db))
+  if file.size() != layout.total_bytes() + new_stamp.size {
+    fail WrongFile { path: path(db).display(), moment: span.last }
+  }
+
+  _ = log.scan(db, span, block => {
+    for change in block {
+      file.write_at(change.page * layout.page_size + change.offset, change.bytes)
+    }
+  })
+
+  file.write_at(layout.total_bytes(), new_stamp)
+  file.sync()
+}
+
+pub fn read_pages(db: Database, first: Size, count: Size) -> List<Page> {
+  page_size = db.layout().page_size
+  file = io.open(path(db))
+  contents = file.read_exact(first * page_size, count * page_size) else fail file.error(:changed)
+  contents.chunks(page_size).map(page => copy page)
 }
 
 fn path(db: Database) -> Path { "{db.folder}/data" }

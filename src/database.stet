@@ -1,15 +1,17 @@
 // A database's folder, and its control file, whose every save is a point of commitment.
 import bytes { Bytes }
+import file_changes
 import file_trees
 import io
 import ./layout { Layout }
 import ./sealed
-import ./timeline { Lsn }
+import ./timeline { Lsn, Span }
 
 // What the data file is meant to hold.
 pub type State =
-  | unmade        // nothing yet, as `init` hasn't finished
-  | holding(Lsn)  // this moment, unless the file has been lost
+  | unmade         // nothing yet, as `init` hasn't finished
+  | holding(Lsn)   // this moment, unless the file has been lost
+  | writing(Span)  // these changes are in the log, and perhaps only partly in the file
 
 pub data Control {
   id: u64,  // random, and in every file's label, so that another database's files are refused
@@ -21,6 +23,9 @@ pub data Control {
 Control is Bytes { is_saved = true }
 
 pub type Database { pub readonly folder: Path, pub readonly control: Control }
+
+// The subfolders that hold sealed files.
+pub type Shelf = log | backups | runs | restored
 
 pub type FolderError = no_database(Text) | not_empty(Text)
 
@@ -60,6 +65,53 @@ pub fn Database.commit(edit self, take control: Control) {
 }
 
 pub fn Database.layout(self) -> Layout { @control.layout }
+
+pub fn Database.name(self, shelf: Shelf, file_name: Str) -> sealed.Name {
+  sealed.Name {
+    path: "{@path_of(shelf)}/{file_name}",
+    label: "{@control.id.hex(16)} {shelf.name}/{file_name}",
+  }
+}
+
+pub fn Database.save<E>(
+  self,
+  shelf: Shelf,
+  file_name: Str,
+  fill: fn(fn(Size, [u8]) fails io.Error) fails E | io.Error,
+) {
+  if not io.exists(@path_of(shelf)) { io.make_folders(@path_of(shelf)) }
+  sealed.save(@name(shelf, file_name), fill)
+}
+
+pub fn Database.remove(self, shelf: Shelf, file_name: Str) {
+  io.remove(@name(shelf, file_name).path)
+}
+
+pub fn Database.list(self, shelf: Shelf) -> List<Text> {
+  io.list_names(@path_of(shelf)) catch io.Error { reason: :missing, .. } { [] }
+}
+
+// In order of time. A file with any other kind of name isn't ours, and is left alone.
+pub fn Database.spans_on(self, shelf: Shelf) -> List<Span> {
+  found = @list(shelf).filter_map(name => {
+    span = try Span.parse(name)
+    if span.file_name() == name { some(span) } else { none }
+  })
+
+  found.sorted_by(span => (span.first, span.last))
+}
+
+// A killed command may leave half-written files, and whole ones whose names aren't durable yet.
+pub fn Database.tidy(self) {
+  for folder in [@folder] + Shelf.all.map(shelf => @path_of(shelf)) {
+    if io.exists(folder) {
+      _ = file_changes.remove_temps(folder)
+      io.sync(folder)
+    }
+  }
+}
+
+fn Database.path_of(self, shelf: Shelf) -> Path { "{@folder}/{shelf.name}" }
 
 fn control_name(folder: Path) -> sealed.Name {
   sealed.Name { path: "{folder}/control", label: "pagewise control" }

@@ -1,9 +1,23 @@
 // Opening a database, and its everyday work while the data file is there.
-import file_changes
 import io
+import ./changes { Change, Page }
 import ./data_file
 import ./database { Control, Database }
 import ./layout { Layout }
+import ./log
+import ./timeline { Lsn, Span }
+
+pub type Refusal = lost | no_such_page(Size) | past_end_of_page(Size)
+
+pub Refusal is Shown {
+  fn text(self) -> LogLine {
+    match self {
+      :lost => "the data file is lost; restore it first"
+      :no_such_page(page) => "there's no page {page}"
+      :past_end_of_page(page) => "a change runs past the end of page {page}"
+    }
+  }
+}
 
 pub fn create(folder: Path, layout: Layout) {
   io.make_folders(folder)
@@ -23,10 +37,7 @@ pub fn open(folder: Path) -> Session {
 
 fn recover(folder: Path, take lock: io.Lock) -> Session {
   var db = database.load(folder)
-  _ = file_changes.remove_temps(folder)
-
-  // A killed command's last commit may be visible without being durable yet.
-  io.sync(folder)
+  db.tidy()
   catch_up(edit db)
   Session { lock, db }
 }
@@ -36,7 +47,44 @@ fn catch_up(edit db: Database) {
   match db.control.state {
     :unmade => data_file.create_blank(db)
     :holding(_) => return
+    :writing(span) => if not data_file.is_lost(db) { data_file.redo(db, span) }
   }
 
   db.commit(Control { ..db.control, state: :holding(db.control.latest) })
+}
+
+// The moment that the data file holds. It fails if there's no such file to use.
+pub fn data_moment(db: Database) -> Lsn {
+  :holding(moment) = db.control.state else fail Refusal.lost
+  if data_file.is_lost(db) { fail Refusal.lost }
+  data_file.check(db, moment)
+  moment
+}
+
+// Makes all of the changes or none, and returns the moment after them.
+pub fn write(edit db: Database, changes: [Change]) -> Lsn {
+  moment = data_moment(db)
+  for change in changes {
+    check_page(db.layout(), change.page)
+    if change.end() > db.layout().page_size { fail Refusal.past_end_of_page(change.page) }
+  }
+
+  if changes.is_empty() { return moment }
+  span = log.append(db, changes)
+  db.commit(Control { ..db.control, latest: span.last, state: :writing(span) })
+  catch_up(edit db)
+  span.last
+}
+
+pub fn check_page(layout: Layout, page: Size) {
+  if page >= layout.page_count { fail Refusal.no_such_page(page) }
+}
+
+// A page as it was at `moment`.
+pub data Reading { contents: Page, moment: Lsn }
+
+pub fn read(db: Database, page: Size) -> Reading {
+  check_page(db.layout(), page)
+  moment = data_moment(db)
+  Reading { contents: data_file.read_pages(db, page, 1)[0], moment }
 }

@@ -1,5 +1,5 @@
 // How a data file is cut into pages, and its pages into ranges, which are restored one at a time.
-import ./changes { Change, Page }
+import ./changes { Page }
 
 // These bounds keep a range in memory, at 256 MiB or less, and a data file's size within a Size.
 pub type PageSize = Int where 1 <= it <= 65_536
@@ -29,8 +29,4 @@ pub fn Layout.range_of(self, page: Size) -> Size {
 
 pub fn Layout.blank_range(self, range: Size) -> List<Page> {
   List.filled(@pages_in(range), List.filled(@page_size, u8(0)))
-}
-
-pub fn Layout.has_room_for(self, change: Change) -> Bool {
-  change.page < @page_count and change.end() <= @page_size
 }

@@ -1,15 +1,19 @@
 // The command that drives the engine.
 import cli
+import codec
 import io
 import ./database
 import ./engine
 import ./layout { Layout, PageCount, PageSize, RangePages }
+import ./notation
 import ./status
 
 // Keeps pages in the folder DB, and restores them from a backup and a log that's sorted by page.
 type Command =
-  | init(db: cli.File, Init)  // make a database of blank pages
-  | status(db: cli.File)      // say what the database has on disk
+  | init(db: cli.File, Init)              // make a database of blank pages
+  | write(db: cli.File)                   // make the changes on standard input: PAGE OFFSET TEXT
+  | read(db: cli.File, page: Size, Read)  // show a page
+  | status(db: cli.File)                  // say what the database has on disk
 
 data Init {
   pages: PageCount = 4096,       // how many pages there are
@@ -17,8 +21,13 @@ data Init {
   range_pages: RangePages = 64,  // the pages in a range, which is restored in one piece
 }
 
+data Read {
+  raw: Bool,  // print just the page's bytes
+}
+
 Command is cli.Cli
 Init is cli.Cli
+Read is cli.Cli
 
 fn main() -> u8 {
   command = cli.read<Command>("pagewise") catch e { return cli.report(e) }
@@ -28,6 +37,8 @@ fn main() -> u8 {
 fn run(command: Command) -> u8 {
   match command {
     :init(db, options) => init(db.path(), options)
+    :write(db) => write(db.path())
+    :read(db, page, options) => read(db.path(), page, options)
     :status(db) => print_status(db.path())
   }
 
@@ -38,6 +49,22 @@ fn init(folder: Path, options: Init) {
   Init { pages, page_size, range_pages } = options
   engine.create(folder, Layout { page_size, page_count: pages, range_pages })
   print_status(folder)
+}
+
+fn write(folder: Path) {
+  changes = notation.parse_changes(io.read_stdin())
+  var session = engine.open(folder)
+  moment = engine.write(edit session.db, changes)
+  Console.print("wrote {changes.size.with_noun("change", "changes")}, up to moment {moment}")
+}
+
+fn read(folder: Path, page: Size, options: Read) {
+  reading = engine.read(engine.open(folder).db, page)
+  if options.raw {
+    io.write_stdout(reading.contents)
+  } else {
+    io.write_stdout("page {page} at moment {reading.moment}\n{codec.hex_dump(reading.contents)}")
+  }
 }
 
 fn print_status(folder: Path) {

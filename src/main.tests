@@ -1,6 +1,6 @@
 // These tests run the real main on a simulated machine.
-import server/scenarios { check_all_or_nothing, run_command, write_file }
-import ./scenes { init_small, output, perform, refusal }
+import server/scenarios { check_all_or_nothing, check_concurrent, run_command, write_file }
+import ./scenes { contents, init_small, output, perform, refusal }
 
 fn with_database(scene: fn()) {
   scenarios.run(main, autostart: false, () => {
@@ -25,4 +25,53 @@ test "init happens whole or not at all" with scenarios {
   scenarios.run(main, autostart: false, () => check_all_or_nothing(init_small, reads: [
     "status db",
   ]))
+}
+
+test "a write can be read back" with scenarios {
+  with_database(() => {
+    expect output("write db", "9 0 PAYROLL!\n9 3 x'2d'\n") == "wrote 2 changes, up to moment 2\n"
+    expect output("write db", "") == "wrote 0 changes, up to moment 2\n"
+    expect output("read db 9 --raw") == "PAY-OLL!"
+    expect output("read db 9").contains("50 41 59 2d 4f 4c 4c 21")
+  })
+}
+
+test "one bad change refuses the whole write" with scenarios {
+  with_database(() => {
+    expect run_command("write db", input: "0 0 a\n10 0 b") == refusal("there's no page 10")
+    expect run_command("write db", input: "0 0 a\n1 7 bb")
+      == refusal("a change runs past the end of page 1")
+    expect run_command("read db 10") == refusal("there's no page 10")
+    expect output("read db 0 --raw") == "\0".repeat(8)
+  })
+}
+
+test "an old copy of the data file is refused" with scenarios {
+  with_database(() => {
+    stale = contents("db/data")
+    perform("write db", "0 0 a")
+    write_file("db/data", stale)
+    expect run_command("read db 0") == refusal(
+      "the file db/data isn't this database's data file of moment 1; remove it, and then restore"
+    )
+  })
+}
+
+test "a write happens whole or not at all" with scenarios {
+  with_database(() => check_all_or_nothing("write db", input: "0 0 debit\n9 0 credit", reads: [
+    "read db 0 --raw", "read db 9 --raw",
+  ]))
+}
+
+test "a write takes its turn beside another command" with scenarios {
+  other = each("write db", "read db 9")
+  with_database(
+    () => check_concurrent(
+      "write db",
+      other,
+      reads: ["read db 0", "read db 9"],
+      first_input: "9 0 a\n0 0 a\n9 1 a",
+      second_input: "0 0 b\n9 0 b",
+    )
+  )
 }

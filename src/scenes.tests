@@ -1,5 +1,5 @@
 // Helpers for the tests that run the real main on a simulated machine.
-import server/scenarios { CommandResult, run_command }
+import server/scenarios { CommandResult, read_file_bytes, run_command }
 
 // Ten pages of eight bytes, in ranges of three, so the last range is short.
 pub const init_small = "init db --pages 10 --page-size 8 --range-pages 3"
@@ -16,3 +16,5 @@ pub fn perform(arguments: Str, input: Str = "") { _ = output(arguments, input) }
 pub fn refusal(message: Str) -> CommandResult {
   CommandResult { exit_code: 1, stderr: "pagewise: {message}\n" }
 }
+
+pub fn contents(path: Str) -> List<u8> { read_file_bytes(path) else panic("there's no such file") }

@@ -14,7 +14,8 @@ pub fn describe(db: Database) -> List<Text> {
 fn describe_data(db: Database) -> Text {
   match db.control.state {
     :unmade => "at moment 0"
-    :holding(_) if data_file.is_lost(db) => "lost"
+    :holding(_) | :writing(_) if data_file.is_lost(db) => "lost"
+    :writing(span) => "at moment {span.last}"
     :holding(moment) => "at moment {moment}"
   }
 }

@@ -1,10 +1,13 @@
 // Which moments the archive holds, and so which moment a restore may claim.
+import bytes { Bytes }
 
 // A log sequence number, which users know as a moment: moment n is the state after change n.
 pub type Lsn = Size
 
 // The changes from `first` to `last`, with both included.
 pub data Span { first: Lsn, last: Lsn } where 1 <= first <= last
+
+pub Span is Bytes
 
 pub Span is Shown {
   fn text(self) -> LogLine { "{@first}-{@last}" }
@@ -16,6 +19,8 @@ pub fn Span.parse(text: Str) -> Span? {
   last = try Lsn.of(try (try after).parse_digits(10))
   if 1 <= first <= last { Span { first, last } } else { none }
 }
+
+pub fn Span.file_name(self) -> Text { "{@first.zero_pad(10)}-{@last.zero_pad(10)}" }
 
 pub fn Span.count(self) -> Size { @last - @first + 1 }
 
