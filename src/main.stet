@@ -2,17 +2,21 @@
 import cli
 import codec
 import io
+import random
 import ./database
 import ./engine
 import ./layout { Layout, PageCount, PageSize, RangePages }
 import ./notation
 import ./status
+import ./timeline { Lsn }
+import ./workload
 
 // Keeps pages in the folder DB, and restores them from a backup and a log that's sorted by page.
 type Command =
   | init(db: cli.File, Init)              // make a database of blank pages
   | write(db: cli.File)                   // make the changes on standard input: PAGE OFFSET TEXT
   | read(db: cli.File, page: Size, Read)  // show a page
+  | work(db: cli.File, Work)              // make up days of changes
   | status(db: cli.File)                  // say what the database has on disk
 
 data Init {
@@ -25,9 +29,16 @@ data Read {
   raw: Bool,  // print just the page's bytes
 }
 
+data Work {
+  days: Size = 7,          // each day is one write, and one log file
+  changes: Size = 30_000,  // how many to make each day
+  seed: Int = 1,           // the same seed makes the same changes
+}
+
 Command is cli.Cli
 Init is cli.Cli
 Read is cli.Cli
+Work is cli.Cli
 
 fn main() -> u8 {
   command = cli.read<Command>("pagewise") catch e { return cli.report(e) }
@@ -39,6 +50,7 @@ fn run(command: Command) -> u8 {
     :init(db, options) => init(db.path(), options)
     :write(db) => write(db.path())
     :read(db, page, options) => read(db.path(), page, options)
+    :work(db, options) => work(db.path(), options)
     :status(db) => print_status(db.path())
   }
 
@@ -55,7 +67,7 @@ fn write(folder: Path) {
   changes = notation.parse_changes(io.read_stdin())
   var session = engine.open(folder)
   moment = engine.write(edit session.db, changes)
-  Console.print("wrote {changes.size.with_noun("change", "changes")}, up to moment {moment}")
+  Console.print(describe_write(changes.size, moment))
 }
 
 fn read(folder: Path, page: Size, options: Read) {
@@ -65,6 +77,19 @@ fn read(folder: Path, page: Size, options: Read) {
   } else {
     io.write_stdout("page {page} at moment {reading.moment}\n{codec.hex_dump(reading.contents)}")
   }
+}
+
+fn work(folder: Path, options: Work) {
+  var session = engine.open(folder), rng = random.new(options.seed)
+  for day in 1..=options.days {
+    changes = workload.day(edit rng, session.db.layout(), options.changes)
+    moment = engine.write(edit session.db, changes)
+    Console.print("day {day}: {describe_write(changes.size, moment)}")
+  }
+}
+
+fn describe_write(count: Size, moment: Lsn) -> Text {
+  "wrote {count.with_noun("change", "changes")}, up to moment {moment}"
 }
 
 fn print_status(folder: Path) {

@@ -75,3 +75,10 @@ test "a write takes its turn beside another command" with scenarios {
     )
   )
 }
+
+test "work makes one write each day" with scenarios {
+  with_database(() => {
+    expect output("work db --days 2 --changes 5")
+      == "day 1: wrote 5 changes, up to moment 5\nday 2: wrote 5 changes, up to moment 10\n"
+  })
+}
