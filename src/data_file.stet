@@ -56,6 +56,10 @@ pub fn read_pages(db: Database, first: Size, count: Size) -> List<Page> {
   contents.chunks(page_size).map(page => copy page)
 }
 
+pub fn read_range(db: Database, range: Size) -> List<Page> {
+  read_pages(db, db.layout().first_page(range), db.layout().pages_in(range))
+}
+
 fn path(db: Database) -> Path { "{db.folder}/data" }
 
 fn stamp(db: Database, moment: Lsn) -> List<u8> {

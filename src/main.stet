@@ -3,6 +3,7 @@ import cli
 import codec
 import io
 import random
+import ./backups
 import ./database
 import ./engine
 import ./layout { Layout, PageCount, PageSize, RangePages }
@@ -17,6 +18,7 @@ type Command =
   | write(db: cli.File)                   // make the changes on standard input: PAGE OFFSET TEXT
   | read(db: cli.File, page: Size, Read)  // show a page
   | work(db: cli.File, Work)              // make up days of changes
+  | backup(db: cli.File)                  // copy the whole data file
   | status(db: cli.File)                  // say what the database has on disk
 
 data Init {
@@ -51,6 +53,7 @@ fn run(command: Command) -> u8 {
     :write(db) => write(db.path())
     :read(db, page, options) => read(db.path(), page, options)
     :work(db, options) => work(db.path(), options)
+    :backup(db) => back_up(db.path())
     :status(db) => print_status(db.path())
   }
 
@@ -90,6 +93,13 @@ fn work(folder: Path, options: Work) {
 
 fn describe_write(count: Size, moment: Lsn) -> Text {
   "wrote {count.with_noun("change", "changes")}, up to moment {moment}"
+}
+
+fn back_up(folder: Path) {
+  session = engine.open(folder)
+  moment = engine.data_moment(session.db)
+  backups.save(session.db, moment)
+  Console.print("backed up moment {moment}")
 }
 
 fn print_status(folder: Path) {

@@ -82,3 +82,13 @@ test "work makes one write each day" with scenarios {
       == "day 1: wrote 5 changes, up to moment 5\nday 2: wrote 5 changes, up to moment 10\n"
   })
 }
+
+test "a backup happens whole or not at all" with scenarios {
+  with_database(() => {
+    perform("write db", "0 0 a")
+    expect output("backup db") == "backed up moment 1\n"
+    perform("write db", "0 0 b\n1 0 c")
+    expect output("status db").contains("backups  1\nlog      1-1 2-3\n")
+    check_all_or_nothing("backup db", reads: ["status db"])
+  })
+}

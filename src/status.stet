@@ -1,6 +1,8 @@
 // Describes a database. It takes no lock, so that a running restore can be watched.
+import ./backups
 import ./data_file
 import ./database { Database }
+import ./log
 
 pub fn describe(db: Database) -> List<Text> {
   layout = db.layout()
@@ -8,6 +10,8 @@ pub fn describe(db: Database) -> List<Text> {
     "pages    {layout.page_count} of {layout.page_size.with_noun("byte", "bytes")}, in {layout.range_count().with_noun("range", "ranges")}",
     "latest   moment {db.control.latest}",
     "data     {describe_data(db)}",
+    "backups  {listed(backups.moments(db))}",
+    "log      {listed(log.spans(db))}",
   ]
 }
 
@@ -18,4 +22,8 @@ fn describe_data(db: Database) -> Text {
     :writing(span) => "at moment {span.last}"
     :holding(moment) => "at moment {moment}"
   }
+}
+
+fn listed<T: Shown>(items: [T]) -> Text {
+  if items.is_empty() { "none" } else { items.map(item => "{item}").join(" ") }
 }

@@ -1,0 +1,39 @@
+// Full copies of the data file. Each is a sealed file, named by its moment, with a block per range.
+import bytes
+import ./changes { Page }
+import ./data_file
+import ./database { Database }
+import ./layout { Layout }
+import ./sealed
+import ./timeline { Lsn }
+
+pub fn save(db: Database, moment: Lsn) {
+  db.save(:backups, file_name(moment), add => {
+    for range in 0..db.layout().range_count() {
+      add(range, bytes.encode(data_file.read_range(db, range)))
+    }
+  })
+}
+
+pub fn moments(db: Database) -> List<Lsn> {
+  found = db.list(:backups).filter_map(name => {
+    moment = try Lsn.of(try name.parse_digits(10))
+    if file_name(moment) == name { some(moment) } else { none }
+  })
+
+  found.sorted()
+}
+
+// Moment 0 has no file, since its pages are blank.
+pub type Backup { layout: Layout, file: sealed.File? }
+
+pub fn open(db: Database, moment: Lsn) -> Backup {
+  if moment == 0 { return Backup { layout: db.layout(), file: none } }
+  Backup { layout: db.layout(), file: sealed.open(db.name(:backups, file_name(moment))) }
+}
+
+pub fn Backup.read_range(self, range: Size) -> List<Page> {
+  if @file is some(file) { file.read<List<Page>>(range) } else { @layout.blank_range(range) }
+}
+
+fn file_name(moment: Lsn) -> Text { moment.zero_pad(10) }
