@@ -8,6 +8,7 @@ import ./database
 import ./engine
 import ./layout { Layout, PageCount, PageSize, RangePages }
 import ./notation
+import ./runs
 import ./status
 import ./timeline { Lsn }
 import ./workload
@@ -19,6 +20,8 @@ type Command =
   | read(db: cli.File, page: Size, Read)  // show a page
   | work(db: cli.File, Work)              // make up days of changes
   | backup(db: cli.File)                  // copy the whole data file
+  | sort(db: cli.File, Sort)              // sort the log since the last backup into runs
+  | merge(db: cli.File)                   // merge those runs into one
   | status(db: cli.File)                  // say what the database has on disk
 
 data Init {
@@ -37,10 +40,15 @@ data Work {
   seed: Int = 1,           // the same seed makes the same changes
 }
 
+data Sort {
+  run_size: runs.RunSize = runs.usual_run_size,  // the most changes to put in one run
+}
+
 Command is cli.Cli
 Init is cli.Cli
 Read is cli.Cli
 Work is cli.Cli
+Sort is cli.Cli
 
 fn main() -> u8 {
   command = cli.read<Command>("pagewise") catch e { return cli.report(e) }
@@ -54,6 +62,8 @@ fn run(command: Command) -> u8 {
     :read(db, page, options) => read(db.path(), page, options)
     :work(db, options) => work(db.path(), options)
     :backup(db) => back_up(db.path())
+    :sort(db, options) => sort(db.path(), options)
+    :merge(db) => merge(db.path())
     :status(db) => print_status(db.path())
   }
 
@@ -100,6 +110,27 @@ fn back_up(folder: Path) {
   moment = engine.data_moment(session.db)
   backups.save(session.db, moment)
   Console.print("backed up moment {moment}")
+}
+
+fn sort(folder: Path, options: Sort) {
+  session = engine.open(folder)
+  print_runs("sort", runs.sort(session.db, options.run_size))
+}
+
+fn merge(folder: Path) {
+  session = engine.open(folder)
+  print_runs("merge", runs.merge(session.db))
+}
+
+fn print_runs(verb: Str, made: [runs.Made]) {
+  if made.is_empty() { Console.print("nothing to {verb}") }
+  for each in made {
+    given = each.given.count.with_noun("change", "changes")
+    dropped = (each.given.bytes - each.kept.bytes).with_noun("covered byte", "covered bytes")
+    Console.print(
+      "run {each.span}: {given} became {each.kept.count.with_commas()}, dropping {dropped}"
+    )
+  }
 }
 
 fn print_status(folder: Path) {

@@ -1,5 +1,7 @@
 // These tests run the real main on a simulated machine.
-import server/scenarios { check_all_or_nothing, check_concurrent, run_command, write_file }
+import server/scenarios {
+  check_all_or_nothing, check_concurrent, remove_file, run_command, write_file,
+}
 import ./scenes { contents, init_small, output, perform, refusal }
 
 fn with_database(scene: fn()) {
@@ -90,5 +92,31 @@ test "a backup happens whole or not at all" with scenarios {
     perform("write db", "0 0 b\n1 0 c")
     expect output("status db").contains("backups  1\nlog      1-1 2-3\n")
     check_all_or_nothing("backup db", reads: ["status db"])
+  })
+}
+
+test "sorting and merging drop the bytes that later changes cover" with scenarios {
+  with_database(() => {
+    perform("write db", "7 0 aaaa\n7 2 bbbb\n1 0 c")
+    perform("write db", "7 0 dddddddd")
+    expect output("sort db --run-size 2") == """
+      run 1-2: 2 changes became 1, dropping 2 covered bytes
+      run 3-4: 2 changes became 2, dropping 0 covered bytes
+
+      """
+    expect output("sort db") == "nothing to sort\n"
+    expect output("merge db") == "run 1-4: 3 changes became 2, dropping 6 covered bytes\n"
+    expect output("merge db") == "nothing to merge\n"
+    expect output("status db").contains("runs     1-4\n")
+  })
+}
+
+test "no run reaches across a gap in the log" with scenarios {
+  with_database(() => {
+    perform("work db --days 3 --changes 4")
+    remove_file("db/log/0000000005-0000000008")
+    perform("sort db --run-size {each(3, 100)}")
+    perform("merge db")
+    expect output("status db").contains("runs     1-4 9-12\n")
   })
 }

@@ -3,6 +3,7 @@ import ./backups
 import ./data_file
 import ./database { Database }
 import ./log
+import ./runs
 
 pub fn describe(db: Database) -> List<Text> {
   layout = db.layout()
@@ -12,6 +13,7 @@ pub fn describe(db: Database) -> List<Text> {
     "data     {describe_data(db)}",
     "backups  {listed(backups.moments(db))}",
     "log      {listed(log.spans(db))}",
+    "runs     {listed(runs.spans(db))}",
   ]
 }
 

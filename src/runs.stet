@@ -1,0 +1,125 @@
+// Runs: stretches of the log, sorted by page and condensed. Each is a sealed file, named by the
+// moments that it stands for, with a block for each range that they changed.
+import bytes
+import ./backups
+import ./changes { Change }
+import ./database { Database }
+import ./log
+import ./sealed
+import ./timeline { Lsn, Span }
+
+// How many changes are sorted in memory at once.
+pub type RunSize = Size where it >= 1
+pub const usual_run_size = 50_000
+
+// An amount of changes, and the bytes of pages that they write.
+pub data Volume { count: Size = 0, bytes: Size = 0 }
+
+fn Volume.add(edit self, more: [Change]) {
+  @count += more.size
+  @bytes += more.sum(change => change.bytes.size)
+}
+
+// A new run, and what went into it.
+pub data Made { span: Span, given: Volume = Volume {}, kept: Volume = Volume {} }
+
+pub fn spans(db: Database) -> List<Span> { db.spans_on(:runs) }
+
+// Sorts all of the log since the last backup that no run holds yet.
+pub fn sort(db: Database, run_size: RunSize) -> List<Made> {
+  sort_between(db, last_backup(db), db.control.latest, run_size)
+}
+
+// No run reaches across a gap in the log, or it would stand for changes that it never saw.
+pub fn sort_between(db: Database, after: Lsn, through: Lsn, run_size: RunSize) -> List<Made> {
+  sorted = spans(db).filter(run => run.last <= through)
+  missing = timeline.gaps(log.spans(db), after, through)
+  var made = List<Made>()
+  for stretch in timeline.gaps(sorted + missing, after, through) {
+    for first in stretch.first..=stretch.last by run_size {
+      made.push(sort_span(db, Span { first, last: min(first + run_size - 1, stretch.last) }))
+    }
+  }
+
+  made
+}
+
+fn sort_span(db: Database, span: Span) -> Made {
+  var by_range = Map<Size, List<Change>>()
+  _ = log.scan(db, span, block => {
+    for change in block {
+      by_range.get_or_insert(db.layout().range_of(change.page), []).push(change)
+    }
+  })
+
+  save(
+    db,
+    span,
+    by_range.keys(),
+    range => by_range.swap_remove(range) else panic("the ranges are the map's keys"),
+  )
+}
+
+// `changes_in` gives all of the span's changes to one range, oldest first.
+fn save<E>(
+  db: Database,
+  span: Span,
+  ranges: [Size],
+  changes_in: fn(Size) -> List<Change> fails E,
+) -> Made {
+  var made = Made { span }
+  db.save(:runs, span.file_name(), add => {
+    for range in ranges.sorted() {
+      given = changes_in(range)
+      kept = changes.condense(given)
+      add(range, bytes.encode(kept))
+      made.given.add(given)
+      made.kept.add(kept)
+    }
+  })
+
+  made
+}
+
+// Merges the runs since the last backup into one for each stretch that has no gap.
+pub fn merge(db: Database) -> List<Made> {
+  (runs, after, through) = (spans(db), last_backup(db), db.control.latest)
+  var made = List<Made>()
+  for stretch in timeline.gaps(timeline.gaps(runs, after, through), after, through) {
+    links = timeline.chain(runs, stretch.first - 1, stretch.last)
+      else panic("runs with no gap between them form a chain")
+    whole = Span { first: links[0].first, last: stretch.last }
+    if links.size > 1 {
+      chain = open(db, links)
+      made.push(save(db, whole, chain.ranges(), range => chain.changes_in(range)))
+    }
+
+    // This also clears up after a merge that was killed once it had saved its run.
+    for run in runs {
+      if run != whole and whole.contains(run) { db.remove(:runs, run.file_name()) }
+    }
+  }
+
+  made
+}
+
+fn last_backup(db: Database) -> Lsn { timeline.last_backup(backups.moments(db), db.control.latest) }
+
+// Runs that follow one another in time, read side by side.
+pub type Chain { files: List<sealed.File> }
+
+pub fn open(db: Database, links: [Span]) -> Chain {
+  Chain { files: links.map(link => sealed.open(db.name(:runs, link.file_name()))) }
+}
+
+fn Chain.ranges(self) -> List<Size> { Set.of(@files.flat_map(file => file.keys())).keys() }
+
+// Those of the oldest run come first.
+pub fn Chain.changes_in(self, range: Size) -> List<Change> {
+  var found = List<Change>()
+  for file in @files {
+    if file.block_size(range) is not none { found.append(file.read<List<Change>>(range)) }
+  }
+
+  found
+}
