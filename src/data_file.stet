@@ -9,7 +9,7 @@ pub data WrongFile { path: Text, moment: Lsn }
 
 pub WrongFile is Shown {
   fn text(self) -> LogLine {
-    "the file {@path} isn't this database's data file of moment {@moment}; remove it, and then restore"
+    "the file {@path} isn't this database's data file of moment {@moment}; move it away, and restore"
   }
 }
 
@@ -22,12 +22,27 @@ pub fn create_blank(db: Database) {
   file.sync()
 }
 
+pub fn holds(db: Database, moment: Lsn) -> Bool {
+  expected = stamp(db, moment)
+  not is_lost(db)
+    and io.open(path(db)).read_exact(db.layout().total_bytes(), expected.size) == expected
+}
+
 // Catches a file that was cut short, and an old copy that was put back.
 pub fn check(db: Database, moment: Lsn) {
-  expected = stamp(db, moment)
-  if io.open(path(db)).read_exact(db.layout().total_bytes(), expected.size) != expected {
-    fail WrongFile { path: path(db).display(), moment }
-  }
+  if not holds(db, moment) { fail WrongFile { path: path(db).display(), moment } }
+}
+
+// Writes a whole new file. One of another moment is never written over, as it may be the only copy.
+pub fn rebuild<E>(db: Database, moment: Lsn, pages_of: fn(Size) -> List<Page> fails E) {
+  if not is_lost(db) { check(db, moment) }
+  io.save_with(path(db), add => {
+    for range in 0..db.layout().range_count() {
+      for page in pages_of(range) { add(page) }
+    }
+
+    add(stamp(db, moment))
+  })
 }
 
 // Copies these changes from the log. It's safe to repeat, however far an earlier try got.
@@ -45,6 +60,7 @@ pub fn redo(db: Database, span: Span) {
     }
   })
 
+  file.sync()  // The stamp vouches for the pages, so they have to be durable first.
   file.write_at(layout.total_bytes(), new_stamp)
   file.sync()
 }

@@ -5,20 +5,24 @@ import file_trees
 import io
 import ./layout { Layout }
 import ./sealed
-import ./timeline { Lsn, Span }
+import ./timeline { Lsn, Route, Span }
 
 // What the data file is meant to hold.
 pub type State =
   | unmade         // nothing yet, as `init` hasn't finished
   | holding(Lsn)   // this moment, unless the file has been lost
   | writing(Span)  // these changes are in the log, and perhaps only partly in the file
+  | restoring      // nothing, until the last restore has finished
+
+pub data Plan { route: Route }
 
 pub data Control {
   id: u64,  // random, and in every file's label, so that another database's files are refused
   layout: Layout,
   latest: Lsn,  // kept here so that the loss of the log's last file shows as a gap
   state: State,
-}
+  last_restore: Plan? = none,
+} where state is not :restoring or last_restore is not none
 
 Control is Bytes { is_saved = true }
 
@@ -66,6 +70,10 @@ pub fn Database.commit(edit self, take control: Control) {
 
 pub fn Database.layout(self) -> Layout { @control.layout }
 
+pub fn Database.restore_in_progress(self) -> Route? {
+  if @control.state is :restoring { @control.last_restore?.route } else { none }
+}
+
 pub fn Database.name(self, shelf: Shelf, file_name: Str) -> sealed.Name {
   sealed.Name {
     path: "{@path_of(shelf)}/{file_name}",
@@ -86,6 +94,8 @@ pub fn Database.save<E>(
 pub fn Database.remove(self, shelf: Shelf, file_name: Str) {
   io.remove(@name(shelf, file_name).path)
 }
+
+pub fn Database.clear(self, shelf: Shelf) { io.remove_tree(@path_of(shelf)) }
 
 pub fn Database.list(self, shelf: Shelf) -> List<Text> {
   io.list_names(@path_of(shelf)) catch io.Error { reason: :missing, .. } { [] }

@@ -7,12 +7,13 @@ import ./layout { Layout }
 import ./log
 import ./timeline { Lsn, Span }
 
-pub type Refusal = lost | no_such_page(Size) | past_end_of_page(Size)
+pub type Refusal = lost | behind(Lsn) | no_such_page(Size) | past_end_of_page(Size)
 
 pub Refusal is Shown {
   fn text(self) -> LogLine {
     match self {
       :lost => "the data file is lost; restore it first"
+      :behind(moment) => "the data file was restored only to moment {moment}, so it takes no writes"
       :no_such_page(page) => "there's no page {page}"
       :past_end_of_page(page) => "a change runs past the end of page {page}"
     }
@@ -48,6 +49,9 @@ fn catch_up(edit db: Database) {
     :unmade => data_file.create_blank(db)
     :holding(_) => return
     :writing(span) => if not data_file.is_lost(db) { data_file.redo(db, span) }
+
+    // The file is there if the restore was killed at its last step, or if the lost one turned up.
+    :restoring => if not data_file.holds(db, db.control.latest) { return }
   }
 
   db.commit(Control { ..db.control, state: :holding(db.control.latest) })
@@ -64,6 +68,7 @@ pub fn data_moment(db: Database) -> Lsn {
 // Makes all of the changes or none, and returns the moment after them.
 pub fn write(edit db: Database, changes: [Change]) -> Lsn {
   moment = data_moment(db)
+  if moment < db.control.latest { fail Refusal.behind(moment) }
   for change in changes {
     check_page(db.layout(), change.page)
     if change.end() > db.layout().page_size { fail Refusal.past_end_of_page(change.page) }

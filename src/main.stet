@@ -3,15 +3,21 @@ import cli
 import codec
 import io
 import random
+import tasks
 import ./backups
 import ./database
 import ./engine
 import ./layout { Layout, PageCount, PageSize, RangePages }
 import ./notation
+import ./restore
 import ./runs
+import ./schedule { Turn }
 import ./status
 import ./timeline { Lsn }
 import ./workload
+
+// The exit code of a restore that a gap in the log kept from the latest moment.
+const stopped_at_gap: u8 = 3
 
 // Keeps pages in the folder DB, and restores them from a backup and a log that's sorted by page.
 type Command =
@@ -22,6 +28,7 @@ type Command =
   | backup(db: cli.File)                  // copy the whole data file
   | sort(db: cli.File, Sort)              // sort the log since the last backup into runs
   | merge(db: cli.File)                   // merge those runs into one
+  | restore(db: cli.File, Restore)        // rebuild a lost data file, or go on doing so
   | status(db: cli.File)                  // say what the database has on disk
 
 data Init {
@@ -44,13 +51,23 @@ data Sort {
   run_size: runs.RunSize = runs.usual_run_size,  // the most changes to put in one run
 }
 
+type Positive = Int where it >= 1
+
+data Restore {
+  to: Lsn?,              // the moment to restore, if not the latest that can be reached
+  ranges: Positive?,     // stop after this many ranges
+  pause: Duration = 0s,  // wait this long after each range, so that there's time to watch
+  start_over: Bool,      // give up a restore that has begun, and choose the moment again
+}
+
 Command is cli.Cli
 Init is cli.Cli
 Read is cli.Cli
 Work is cli.Cli
 Sort is cli.Cli
+Restore is cli.Cli { to as "--to MOMENT" }
 
-fn main() -> u8 {
+pub fn main() -> u8 {
   command = cli.read<Command>("pagewise") catch e { return cli.report(e) }
   run(command) catch e { io.report(1, "pagewise: {e}") }
 }
@@ -64,6 +81,7 @@ fn run(command: Command) -> u8 {
     :backup(db) => back_up(db.path())
     :sort(db, options) => sort(db.path(), options)
     :merge(db) => merge(db.path())
+    :restore(db, options) => return run_restore(db.path(), options)
     :status(db) => print_status(db.path())
   }
 
@@ -131,6 +149,40 @@ fn print_runs(verb: Str, made: [runs.Made]) {
       "run {each.span}: {given} became {each.kept.count.with_commas()}, dropping {dropped}"
     )
   }
+}
+
+fn run_restore(folder: Path, options: Restore) -> u8 {
+  var session = engine.open(folder), count = 0
+  route = restore.prepare(edit session.db, options.to, options.start_over) else {
+    Console.print("nothing to restore: the data file is at moment {engine.data_moment(session.db)}")
+    return 0
+  }
+
+  Console.print("restoring from moment {route.backup} to moment {route.target}")
+  is_whole = restore.restore_pending(session.db, route, turn => {
+    Console.print(describe_turn(session.db.layout(), turn))
+    count += 1
+    count != options.ranges and tasks.sleep(options.pause) is :woke
+  })
+
+  if is_whole {
+    restore.finish(edit session.db, route)
+    Console.print("the data file is back, at moment {route.target}")
+  } else {
+    Console.print("stopped early; restore again to go on")
+  }
+
+  gap = route.gap else return 0
+  io.report(
+    stopped_at_gap,
+    "pagewise: the log has a gap at changes {gap}, so the restore ends at moment {route.target}",
+  )
+}
+
+fn describe_turn(layout: Layout, turn: Turn) -> Text {
+  first = layout.first_page(turn.range)
+  reason = if turn.is_for_read { ", moved to the front by a read" } else { "" }
+  "sealed range {turn.range} (pages {first}-{first + layout.pages_in(turn.range) - 1}){reason}"
 }
 
 fn print_status(folder: Path) {

@@ -54,7 +54,7 @@ test "an old copy of the data file is refused" with scenarios {
     perform("write db", "0 0 a")
     write_file("db/data", stale)
     expect run_command("read db 0") == refusal(
-      "the file db/data isn't this database's data file of moment 1; remove it, and then restore"
+      "the file db/data isn't this database's data file of moment 1; move it away, and restore"
     )
   })
 }

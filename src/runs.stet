@@ -81,8 +81,16 @@ fn save<E>(
   made
 }
 
+// A merge could drop the very moment that a restore is heading for.
+pub data InUse {}
+
+pub InUse is Shown {
+  fn text(self) -> LogLine { "a restore is using the runs; finish it first" }
+}
+
 // Merges the runs since the last backup into one for each stretch that has no gap.
 pub fn merge(db: Database) -> List<Made> {
+  if db.control.state is :restoring { fail InUse {} }
   (runs, after, through) = (spans(db), last_backup(db), db.control.latest)
   var made = List<Made>()
   for stretch in timeline.gaps(timeline.gaps(runs, after, through), after, through) {

@@ -3,6 +3,7 @@ import ./backups
 import ./data_file
 import ./database { Database }
 import ./log
+import ./restored
 import ./runs
 
 pub fn describe(db: Database) -> List<Text> {
@@ -19,11 +20,18 @@ pub fn describe(db: Database) -> List<Text> {
 
 fn describe_data(db: Database) -> Text {
   match db.control.state {
+    :restoring => describe_restore(db)
     :unmade => "at moment 0"
     :holding(_) | :writing(_) if data_file.is_lost(db) => "lost"
     :writing(span) => "at moment {span.last}"
     :holding(moment) => "at moment {moment}"
   }
+}
+
+fn describe_restore(db: Database) -> Text {
+  route = db.restore_in_progress() else panic("a restore has a plan")
+  sealed = restored.ranges(db, route.target).size
+  "being restored to moment {route.target}, with {sealed} of {db.layout().range_count()} ranges sealed"
 }
 
 fn listed<T: Shown>(items: [T]) -> Text {

@@ -1,0 +1,110 @@
+// Restores a lost data file, by joining a backup with the runs after it, one range at a time.
+import ./backups { Backup }
+import ./changes
+import ./data_file
+import ./database { Control, Database, Plan }
+import ./log
+import ./restored
+import ./runs { Chain }
+import ./schedule { Schedule, Turn }
+import ./timeline { Holdings, Lsn, Route, Span }
+
+pub type Refusal =
+  | beyond_gap(wanted: Lsn, gap: Span)
+  | in_future(latest: Lsn)
+  | other_target(Lsn)
+  | archive_shrank(Lsn)
+  | not_lost(Lsn)
+
+pub Refusal is Shown {
+  fn text(self) -> LogLine {
+    match self {
+      :beyond_gap(wanted, gap) => "can't reach moment {wanted}: the log has a gap at changes {gap}"
+      :in_future(latest) => "the log ends at moment {latest}"
+      :other_target(target) => "a restore to moment {target} has begun; finish it, or --start-over"
+      :archive_shrank(target) =>
+        "files that lead to moment {target} are gone; put them back, or restore --start-over"
+      :not_lost(moment) => "the data file is there, at moment {moment}; move it away first"
+    }
+  }
+}
+
+// Takes up the restore that has begun, or else begins one. It's none if nothing is lost.
+pub fn prepare(edit db: Database, wanted: Lsn?, starts_over: Bool) -> Route? {
+  if db.control.state is :holding(moment) and not data_file.is_lost(db) {
+    data_file.check(db, moment)
+    if (wanted else moment) != moment { fail Refusal.not_lost(moment) }
+    return none
+  }
+
+  if db.restore_in_progress() is some(route) and not starts_over {
+    if (wanted else route.target) != route.target { fail Refusal.other_target(route.target) }
+    return route
+  }
+
+  begin(edit db, wanted)
+}
+
+// The moment is fixed here, so that all ranges agree on it whatever turns up in the log later.
+fn begin(edit db: Database, wanted: Lsn?) -> Route {
+  latest = db.control.latest
+  if (wanted else latest) > latest { fail Refusal.in_future(latest) }
+  held = Holdings { backups: backups.moments(db), log: log.spans(db), runs: runs.spans(db) }
+  route = held.route_to(wanted else latest)
+  if wanted is some(moment) and route.gap is some(gap) { fail Refusal.beyond_gap(moment, gap) }
+
+  _ = runs.sort_between(db, route.backup, route.target, runs.usual_run_size)
+  db.clear(:restored)
+  db.commit(Control { ..db.control, state: :restoring, last_restore: Plan { route } })
+  route
+}
+
+type Sources { target: Lsn, backup: Backup, chain: Chain }
+
+fn open_sources(db: Database, route: Route) -> Sources {
+  // This makes up for any run that was removed after the restore began.
+  _ = runs.sort_between(db, route.backup, route.target, runs.usual_run_size)
+  links = timeline.chain(runs.spans(db), route.backup, route.target)
+    else fail Refusal.archive_shrank(route.target)
+  if timeline.last_backup(backups.moments(db), route.backup) != route.backup {
+    fail Refusal.archive_shrank(route.target)
+  }
+
+  Sources {
+    target: route.target,
+    backup: backups.open(db, route.backup),
+    chain: runs.open(db, links),
+  }
+}
+
+fn restore_range(db: Database, sources: Sources, turn: Turn) {
+  var pages = sources.backup.read_range(turn.range)
+  changes.apply(
+    edit pages,
+    db.layout().first_page(turn.range),
+    sources.chain.changes_in(turn.range),
+  )
+  restored.seal(db, sources.target, turn.range, pages)
+}
+
+// Restores the ranges that aren't sealed yet, for as long as `goes_on` agrees after each one.
+// Returns whether they're all sealed.
+pub fn restore_pending(db: Database, route: Route, goes_on: fn(Turn) -> Bool) -> Bool {
+  var schedule = Schedule(db.layout().range_count(), restored.ranges(db, route.target))
+  if schedule.next([]) is none { return true }
+
+  sources = open_sources(db, route)
+  while schedule.next([]) is some(turn) {
+    restore_range(db, sources, turn)
+    schedule.finish(turn.range)
+    if not goes_on(turn) { break }
+  }
+
+  schedule.next([]) is none
+}
+
+// Puts the sealed ranges together as the new data file.
+pub fn finish(edit db: Database, route: Route) {
+  data_file.rebuild(db, route.target, range => restored.pages(db, route.target, range))
+  db.commit(Control { ..db.control, state: :holding(route.target) })
+}

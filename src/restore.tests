@@ -1,0 +1,123 @@
+// Restores, by the real main on a simulated machine.
+import server/scenarios { remove_file, run_command, write_file }
+import ./main
+import ./scenes { contents, init_small, output, perform, refusal }
+
+const second_day = "db/log/0000000003-0000000004"
+
+// A backup at moment 1, and three writes after it. Page 9 tells each moment from the others.
+fn with_history(scene: fn()) {
+  scenarios.run(main.main, autostart: false, () => {
+    perform(init_small)
+    perform("write db", "9 0 ........")
+    perform("backup db")
+    for day in ["9 0 aaaa", "9 1 bb\n9 2 c", "9 7 d\n0 0 eeeeeeee"] { perform("write db", day) }
+    scene()
+  })
+}
+
+// Returns what the file held.
+fn lose_data() -> List<u8> {
+  before = contents("db/data")
+  remove_file("db/data")
+  before
+}
+
+fn page_nine() -> Text { run_command("read db 9 --raw").stdout }
+
+test "a lost data file comes back in one pass, however much was sorted beforehand" with scenarios {
+  with_history(() => {
+    for step in ["sort db --run-size 2", "merge db"][..each(0..=2)] { perform(step) }
+    before = lose_data()
+    expect run_command("write db", input: "0 0 x")
+      == refusal("the data file is lost; restore it first")
+    expect output("restore db").lines() == [
+      "restoring from moment 1 to moment 6",
+      "sealed range 0 (pages 0-2)",
+      "sealed range 1 (pages 3-5)",
+      "sealed range 2 (pages 6-8)",
+      "sealed range 3 (pages 9-9)",
+      "the data file is back, at moment 6",
+    ]
+    expect contents("db/data") == before
+    expect output("restore db") == "nothing to restore: the data file is at moment 6\n"
+    perform("write db", "9 5 f")
+    expect page_nine() == "abca.f.d"
+  })
+}
+
+test "a gap ends the restore, until the missing file is found" with scenarios {
+  with_history(() => {
+    (before, missing) = (lose_data(), contents(second_day))
+    remove_file(second_day)
+    expect run_command("restore db --to 5")
+      == refusal("can't reach moment 5: the log has a gap at changes 3-4")
+    expect run_command("restore db --ranges 1").exit_code == 3
+
+    // The ranges have to agree, so the moment stays as it was chosen.
+    write_file(second_day, missing)
+    ran = run_command("restore db")
+    expect (ran.exit_code, ran.stderr)
+      == (3, "pagewise: the log has a gap at changes 3-4, so the restore ends at moment 2\n")
+    expect page_nine() == "aaaa...."
+    expect run_command("write db", input: "0 0 x").exit_code == 1
+
+    _ = lose_data()
+    perform("restore db")
+    expect contents("db/data") == before
+  })
+}
+
+test "losing the log's last file is a gap too, unless a run holds its changes" with scenarios {
+  is_sorted = each(false, true)
+  with_history(() => {
+    if is_sorted { perform("sort db") }
+    _ = lose_data()
+    remove_file("db/log/0000000005-0000000006")
+    expect run_command("restore db").exit_code == if is_sorted { 0 } else { 3 }
+    expect page_nine() == if is_sorted { "abca...d" } else { "abca...." }
+  })
+}
+
+test "a moment inside a merged run comes from the log, since the run has dropped it"
+    with scenarios {
+  with_history(() => {
+    perform("sort db")
+    expect run_command("restore db --to 3")
+      == refusal("the data file is there, at moment 6; move it away first")
+    _ = lose_data()
+    expect run_command("restore db --to 7") == refusal("the log ends at moment 6")
+    perform("restore db --ranges 1")
+    expect run_command("restore db --to 3")
+      == refusal("a restore to moment 6 has begun; finish it, or --start-over")
+    expect run_command("merge db") == refusal("a restore is using the runs; finish it first")
+    perform("restore db --to 3 --start-over")
+    expect page_nine() == "abba...."
+    expect run_command("read db 0 --raw").stdout == "\0".repeat(8)
+  })
+}
+
+test "a restore doesn't go on once its files are gone" with scenarios {
+  with_history(() => {
+    _ = lose_data()
+    perform("restore db --ranges 1")
+    if each(false, true) {
+      remove_file("db/backups/0000000001")
+    } else {
+      remove_file("db/runs/0000000002-0000000006")
+      remove_file(second_day)
+    }
+
+    expect run_command("restore db").stderr.contains("files that lead to moment 6 are gone")
+    expect output("status db").contains("with 1 of 4 ranges sealed")
+  })
+}
+
+test "a data file that turns up again isn't overwritten by an earlier moment" with scenarios {
+  with_history(() => {
+    before = lose_data()
+    perform("restore db --to 2 --ranges 1")
+    write_file("db/data", before)
+    expect output("restore db") == "nothing to restore: the data file is at moment 6\n"
+  })
+}
