@@ -1,6 +1,6 @@
 // Opening a database, and its everyday work while the data file is there.
 import io
-import ./changes { Change, Page }
+import ./changes { Change }
 import ./data_file
 import ./database { Control, Database }
 import ./layout { Layout }
@@ -34,6 +34,12 @@ pub type Session { lock: io.Lock, pub db: Database }
 pub fn open(folder: Path) -> Session {
   _ = database.load(folder)  // This has the better message for a folder that's missing.
   recover(folder, io.lock("{folder}/"))
+}
+
+// Like `open`, but it's none if another command has the lock.
+pub fn try_open(folder: Path) -> Session? {
+  lock = io.lock("{folder}/", 0s) catch io.Error { reason: :busy, .. } { return none }
+  recover(folder, lock)
 }
 
 fn recover(folder: Path, take lock: io.Lock) -> Session {
@@ -83,13 +89,4 @@ pub fn write(edit db: Database, changes: [Change]) -> Lsn {
 
 pub fn check_page(layout: Layout, page: Size) {
   if page >= layout.page_count { fail Refusal.no_such_page(page) }
-}
-
-// A page as it was at `moment`.
-pub data Reading { contents: Page, moment: Lsn }
-
-pub fn read(db: Database, page: Size) -> Reading {
-  check_page(db.layout(), page)
-  moment = data_moment(db)
-  Reading { contents: data_file.read_pages(db, page, 1)[0], moment }
 }

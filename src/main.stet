@@ -9,6 +9,7 @@ import ./database
 import ./engine
 import ./layout { Layout, PageCount, PageSize, RangePages }
 import ./notation
+import ./reads
 import ./restore
 import ./runs
 import ./schedule { Turn }
@@ -102,11 +103,16 @@ fn write(folder: Path) {
 }
 
 fn read(folder: Path, page: Size, options: Read) {
-  reading = engine.read(engine.open(folder).db, page)
+  reading = reads.read(folder, page)
+  if reading.moment < reading.latest {
+    Log.line("pagewise: this is moment {reading.moment}, and the latest was {reading.latest}")
+  }
+
   if options.raw {
     io.write_stdout(reading.contents)
   } else {
-    io.write_stdout("page {page} at moment {reading.moment}\n{codec.hex_dump(reading.contents)}")
+    heading = "page {page} at moment {reading.moment}, {reading.source.description}"
+    io.write_stdout("{heading}\n{codec.hex_dump(reading.contents)}")
   }
 }
 

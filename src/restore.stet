@@ -4,6 +4,7 @@ import ./changes
 import ./data_file
 import ./database { Control, Database, Plan }
 import ./log
+import ./requests
 import ./restored
 import ./runs { Chain }
 import ./schedule { Schedule, Turn }
@@ -94,13 +95,20 @@ pub fn restore_pending(db: Database, route: Route, goes_on: fn(Turn) -> Bool) ->
   if schedule.next([]) is none { return true }
 
   sources = open_sources(db, route)
-  while schedule.next([]) is some(turn) {
+  while schedule.next(requests.ranges(db)) is some(turn) {
     restore_range(db, sources, turn)
     schedule.finish(turn.range)
+    if turn.is_for_read { requests.remove(db, turn.range) }  // Its reader may have been killed.
     if not goes_on(turn) { break }
   }
 
   schedule.next([]) is none
+}
+
+// Restores just this range, unless it's sealed already.
+pub fn restore_one(db: Database, route: Route, range: Size) {
+  if restored.ranges(db, route.target).has(range) { return }
+  restore_range(db, open_sources(db, route), Turn { range, is_for_read: true })
 }
 
 // Puts the sealed ranges together as the new data file.

@@ -1,5 +1,8 @@
 // Restores, by the real main on a simulated machine.
-import server/scenarios { remove_file, run_command, write_file }
+import tasks
+import server/scenarios {
+  HostProcess, becomes_true, check_concurrent, remove_file, run_command, start_command, write_file,
+}
 import ./main
 import ./scenes { contents, init_small, output, perform, refusal }
 
@@ -119,5 +122,73 @@ test "a data file that turns up again isn't overwritten by an earlier moment" wi
     perform("restore db --to 2 --ranges 1")
     write_file("db/data", before)
     expect output("restore db") == "nothing to restore: the data file is at moment 6\n"
+  })
+}
+
+test "a read restores its own range and no other, and the pass leaves that alone" with scenarios {
+  with_history(() => {
+    before = lose_data()
+    expect output("read db 9").starts_with("page 9 at moment 6, restored on demand\n")
+    expect output("read db 9").starts_with("page 9 at moment 6, from a sealed range\n")
+    expect page_nine() == "abca...d"
+    expect output("status db").contains("with 1 of 4 ranges sealed")
+    expect sealed_in(output("restore db")) == ["0", "1", "2"]
+    expect contents("db/data") == before
+  })
+}
+
+test "a read says so if a gap keeps it from the latest moment" with scenarios {
+  with_history(() => {
+    _ = lose_data()
+    remove_file(second_day)
+    ran = run_command("read db 9 --raw")
+    expect (ran.stdout, ran.stderr)
+      == ("aaaa....", "pagewise: this is moment 2, and the latest was 6\n")
+  })
+}
+
+// The ranges that a restore says it has sealed, in order.
+fn sealed_in(printed: Str) -> List<Text> {
+  printed.lines().filter_map(line => some(copy (try line.strip_prefix("sealed range ")).cut(' ').0))
+}
+
+// Returns once range 0 is sealed.
+fn start_slow_restore() -> HostProcess {
+  restorer = start_command("restore db --pause 2s")
+  expect becomes_true(1s, () => sealed_in(restorer.stdout()) == ["0"])
+  restorer
+}
+
+test "reads move their ranges to the front of a running restore" with scenarios {
+  with_history(() => {
+    _ = lose_data()
+    restorer = start_slow_restore()
+    pages = tasks.map([9, 0, 9, 6], page => output("read db {page} --raw"))
+    expect pages == ["abca...d", "eeeeeeee", "abca...d", "\0".repeat(8)]
+    expect output("status db").contains("with 3 of 4 ranges sealed")
+    expect restorer.wait_for_exit(1m) == 0
+    expect sealed_in(restorer.stdout()) == ["0", "2", "3", "1"]
+    expect restorer.stdout().contains("sealed range 3 (pages 9-9), moved to the front by a read\n")
+  })
+}
+
+test "a waiting read takes over from a restore that's killed" with scenarios {
+  with_history(() => {
+    _ = lose_data()
+    restorer = start_slow_restore()
+    reader = start_command("read db 9 --raw")
+    expect reader.wait_for_exit(500ms) is none
+    restorer.signal(:kill)
+    expect reader.wait_for_exit(1s) == 0 and reader.stdout() == "abca...d"
+    expect sealed_in(output("restore db")) == ["1", "2"]
+  })
+}
+
+test "a read that's held up at any point still gets a true page" with scenarios {
+  other = each("restore db", "read db 0 --raw")
+  with_history(() => {
+    _ = lose_data()
+    perform("read db 9")
+    check_concurrent("read db 9 --raw", other, reads: ["status db"])
   })
 }

@@ -1,0 +1,83 @@
+// Reads a page, whether or not the data file is there.
+import io
+import tasks
+import ./changes { Page }
+import ./data_file
+import ./database { Database }
+import ./engine
+import ./requests
+import ./restore
+import ./restored
+import ./timeline { Lsn }
+
+// A waiting read looks again soon at first, and then less often.
+const shortest_wait = 1ms
+const longest_wait = 50ms
+
+pub table Source | description: Str {
+  data_file      | "from the data file"
+  sealed_range   | "from a sealed range"
+  on_demand      | "restored on demand"
+}
+
+// A page as it was at `moment`, which is before `latest` if a restore ended early.
+pub data Reading { contents: Page, moment: Lsn, latest: Lsn, source: Source }
+
+// A running restore holds the lock throughout. So this asks it for the range, and then waits for
+// either the sealed file, which needs no lock, or the lock, to do the work itself.
+pub fn read(folder: Path, page: Size) -> Reading {
+  var has_asked = false, wait = shortest_wait
+  loop {
+    db = database.load(folder)
+    engine.check_page(db.layout(), page)
+    range = db.layout().range_of(page)
+    var found = read_sealed(db, page, if has_asked { :on_demand } else { :sealed_range })
+    if found is none {
+      if db.control.state is :restoring or data_file.is_lost(db) {
+        requests.add(db, range)
+        has_asked = true
+      }
+
+      found = read_if_free(folder, page)
+    }
+
+    if found is some(reading) {
+      if has_asked { requests.remove(db, range) }
+      return reading
+    }
+
+    if tasks.sleep(wait) is not :woke { fail NoAnswer {} }
+    wait = min(wait * 2, longest_wait)
+  }
+}
+
+// None unless a restore is in progress, and has sealed the page's range.
+fn read_sealed(db: Database, page: Size, source: Source) -> Reading? {
+  moment = (try db.restore_in_progress()).target
+  range = db.layout().range_of(page)
+  pages = restored.pages(db, moment, range) catch io.Error { reason: :missing, .. } { return none }
+  Reading {
+    contents: pages[page - db.layout().first_page(range)],
+    moment,
+    latest: db.control.latest,
+    source,
+  }
+}
+
+// None if another command has the lock.
+fn read_if_free(folder: Path, page: Size) -> Reading? {
+  var session = try engine.try_open(folder)
+  edit db = session.db
+  if restore.prepare(edit db, none, starts_over: false) is some(route) {
+    restore.restore_one(db, route, db.layout().range_of(page))
+    return read_sealed(db, page, :on_demand)
+  }
+
+  moment = engine.data_moment(db)
+  Reading {
+    contents: data_file.read_pages(db, page, 1)[0],
+    moment,
+    latest: db.control.latest,
+    source: :data_file,
+  }
+}
