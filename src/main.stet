@@ -10,6 +10,7 @@ import ./engine
 import ./layout { Layout, PageCount, PageSize, RangePages }
 import ./notation
 import ./reads
+import ./replay
 import ./restore
 import ./runs
 import ./schedule { Turn }
@@ -30,6 +31,7 @@ type Command =
   | sort(db: cli.File, Sort)              // sort the log since the last backup into runs
   | merge(db: cli.File)                   // merge those runs into one
   | restore(db: cli.File, Restore)        // rebuild a lost data file, or go on doing so
+  | verify(db: cli.File)                  // check each page against an ordinary replay
   | status(db: cli.File)                  // say what the database has on disk
 
 data Init {
@@ -83,6 +85,7 @@ fn run(command: Command) -> u8 {
     :sort(db, options) => sort(db.path(), options)
     :merge(db) => merge(db.path())
     :restore(db, options) => return run_restore(db.path(), options)
+    :verify(db) => return verify(db.path())
     :status(db) => print_status(db.path())
   }
 
@@ -189,6 +192,24 @@ fn describe_turn(layout: Layout, turn: Turn) -> Text {
   first = layout.first_page(turn.range)
   reason = if turn.is_for_read { ", moved to the front by a read" } else { "" }
   "sealed range {turn.range} (pages {first}-{first + layout.pages_in(turn.range) - 1}){reason}"
+}
+
+fn verify(folder: Path) -> u8 {
+  session = engine.open(folder)
+  verdict = replay.verify(session.db)
+  checked = verdict.checked.with_noun("page", "pages")
+  Console.print(
+    "replayed the log from moment {verdict.route.backup} to moment {verdict.route.target}"
+  )
+  if verdict.first_differing is some(page) {
+    return io.report(
+      1,
+      "pagewise: page {page} differs from the replay ({verdict.differing} in all)",
+    )
+  }
+
+  Console.print("checked {checked}, and every byte matches")
+  0
 }
 
 fn print_status(folder: Path) {

@@ -120,3 +120,14 @@ test "no run reaches across a gap in the log" with scenarios {
     expect output("status db").contains("runs     1-4 9-12\n")
   })
 }
+
+test "verify finds a page that was changed behind the log's back" with scenarios {
+  with_database(() => {
+    var tampered = contents("db/data")
+    tampered[17] = 1
+    write_file("db/data", tampered)
+    ran = run_command("verify db")
+    expect (ran.exit_code, ran.stderr)
+      == (1, "pagewise: page 2 differs from the replay (1 in all)\n")
+  })
+}

@@ -132,7 +132,9 @@ test "a read restores its own range and no other, and the pass leaves that alone
     expect output("read db 9").starts_with("page 9 at moment 6, from a sealed range\n")
     expect page_nine() == "abca...d"
     expect output("status db").contains("with 1 of 4 ranges sealed")
+    expect output("verify db").ends_with("checked 1 page, and every byte matches\n")
     expect sealed_in(output("restore db")) == ["0", "1", "2"]
+    expect output("verify db").ends_with("checked 10 pages, and every byte matches\n")
     expect contents("db/data") == before
   })
 }
