@@ -16,6 +16,16 @@ pub fn save(db: Database, moment: Lsn) {
 }
 
 pub fn moments(db: Database) -> List<Lsn> {
+  on_disk(db).filter(moment => moment <= db.control.latest)
+}
+
+pub fn discard_uncommitted(db: Database) {
+  for moment in on_disk(db) {
+    if moment > db.control.latest { db.remove(:backups, file_name(moment)) }
+  }
+}
+
+fn on_disk(db: Database) -> List<Lsn> {
   found = db.list(:backups).filter_map(name => {
     moment = try Lsn.of(try name.parse_digits(10))
     if file_name(moment) == name { some(moment) } else { none }

@@ -18,8 +18,7 @@ pub fn is_lost(db: Database) -> Bool { not io.exists(path(db)) }
 pub fn create_blank(db: Database) {
   file = io.open_to_write(path(db))
   file.resize(0)
-  file.write_at(db.layout().total_bytes(), stamp(db, 0))
-  file.sync()
+  write_stamp(db, file, 0)
 }
 
 pub fn holds(db: Database, moment: Lsn) -> Bool {
@@ -47,21 +46,32 @@ pub fn rebuild<E>(db: Database, moment: Lsn, pages_of: fn(Size) -> List<Page> fa
 
 // Copies these changes from the log. It's safe to repeat, however far an earlier try got.
 pub fn redo(db: Database, span: Span) {
-  layout = db.layout()
-  new_stamp = stamp(db, span.last)
-  file = io.open_to_write(path(db))
-  if file.size() != layout.total_bytes() + new_stamp.size {
-    fail WrongFile { path: path(db).display(), moment: span.last }
-  }
-
+  file = open_to_change(db, span.last)
   _ = log.scan(db, span, block => {
     for change in block {
-      file.write_at(change.page * layout.page_size + change.offset, change.bytes)
+      file.write_at(change.page * db.layout().page_size + change.offset, change.bytes)
     }
   })
 
   file.sync()  // The stamp vouches for the pages, so they have to be durable first.
-  file.write_at(layout.total_bytes(), new_stamp)
+  write_stamp(db, file, span.last)
+}
+
+// Has the same pages stand for another moment.
+pub fn renumber(db: Database, moment: Lsn) { write_stamp(db, open_to_change(db, moment), moment) }
+
+// A kill may have torn the stamp, so only the size is checked.
+fn open_to_change(db: Database, moment: Lsn) -> io.File {
+  file = io.open_to_write(path(db))
+  if file.size() != db.layout().total_bytes() + stamp(db, moment).size {
+    fail WrongFile { path: path(db).display(), moment }
+  }
+
+  file
+}
+
+fn write_stamp(db: Database, file: io.File, moment: Lsn) {
+  file.write_at(db.layout().total_bytes(), stamp(db, moment))
   file.sync()
 }
 

@@ -13,6 +13,7 @@ pub type State =
   | holding(Lsn)   // this moment, unless the file has been lost
   | writing(Span)  // these changes are in the log, and perhaps only partly in the file
   | restoring      // nothing, until the last restore has finished
+  | renumbering    // the latest moment, perhaps still under the stamp of an earlier one
 
 pub data Plan { route: Route }
 

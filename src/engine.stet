@@ -1,5 +1,6 @@
 // Opening a database, and its everyday work while the data file is there.
 import io
+import ./backups
 import ./changes { Change }
 import ./data_file
 import ./database { Control, Database }
@@ -13,7 +14,8 @@ pub Refusal is Shown {
   fn text(self) -> LogLine {
     match self {
       :lost => "the data file is lost; restore it first"
-      :behind(moment) => "the data file was restored only to moment {moment}, so it takes no writes"
+      :behind(moment) =>
+        "the data file was restored only to moment {moment}; restore it anew, or accept-loss"
       :no_such_page(page) => "there's no page {page}"
       :past_end_of_page(page) => "a change runs past the end of page {page}"
     }
@@ -55,6 +57,7 @@ fn catch_up(edit db: Database) {
     :unmade => data_file.create_blank(db)
     :holding(_) => return
     :writing(span) => if not data_file.is_lost(db) { data_file.redo(db, span) }
+    :renumbering => if not data_file.is_lost(db) { data_file.renumber(db, db.control.latest) }
 
     // The file is there if the restore was killed at its last step, or if the lost one turned up.
     :restoring => if not data_file.holds(db, db.control.latest) { return }
@@ -81,10 +84,31 @@ pub fn write(edit db: Database, changes: [Change]) -> Lsn {
   }
 
   if changes.is_empty() { return moment }
+  discard_uncommitted(db)
   span = log.append(db, changes)
   db.commit(Control { ..db.control, latest: span.last, state: :writing(span) })
   catch_up(edit db)
   span.last
+}
+
+// Gives up the changes that a restore stopped short of, and returns them. The restored pages are
+// backed up as a new moment, so no moment ever has two meanings, and a log file that turns up later
+// can't be replayed over them. No change leads to that moment, so older backups stop at a gap.
+pub fn accept_loss(edit db: Database) -> Span? {
+  (moment, latest) = (data_moment(db), db.control.latest)
+  if moment == latest { return none }
+
+  discard_uncommitted(db)
+  backups.save(db, latest + 1)
+  db.commit(Control { ..db.control, latest: latest + 1, state: :renumbering })
+  catch_up(edit db)
+  Span { first: moment + 1, last: latest }
+}
+
+// Removes what a killed command saved for moments that are about to be given out again.
+fn discard_uncommitted(db: Database) {
+  log.discard_uncommitted(db)
+  backups.discard_uncommitted(db)
 }
 
 pub fn check_page(layout: Layout, page: Size) {

@@ -18,7 +18,6 @@ pub Gap is Shown {
 pub fn append(db: Database, changes: [Change]) -> Span {
   require not changes.is_empty()
 
-  discard_uncommitted(db)
   span = Span { first: db.control.latest + 1, last: db.control.latest + changes.size }
   db.save(:log, span.file_name(), add => {
     for at in 0..changes.size by changes_per_block {
@@ -29,7 +28,6 @@ pub fn append(db: Database, changes: [Change]) -> Span {
   span
 }
 
-// Removes what a killed write left, before its moments are given to other changes.
 pub fn discard_uncommitted(db: Database) {
   for span in db.spans_on(:log) {
     if span.first > db.control.latest { db.remove(:log, span.file_name()) }

@@ -32,6 +32,7 @@ type Command =
   | merge(db: cli.File)                   // merge those runs into one
   | restore(db: cli.File, Restore)        // rebuild a lost data file, or go on doing so
   | verify(db: cli.File)                  // check each page against an ordinary replay
+  | accept_loss(db: cli.File)             // go on from a restore that ended early
   | status(db: cli.File)                  // say what the database has on disk
 
 data Init {
@@ -86,6 +87,7 @@ fn run(command: Command) -> u8 {
     :merge(db) => merge(db.path())
     :restore(db, options) => return run_restore(db.path(), options)
     :verify(db) => return verify(db.path())
+    :accept_loss(db) => accept_loss(db.path())
     :status(db) => print_status(db.path())
   }
 
@@ -210,6 +212,17 @@ fn verify(folder: Path) -> u8 {
 
   Console.print("checked {checked}, and every byte matches")
   0
+}
+
+fn accept_loss(folder: Path) {
+  var session = engine.open(folder)
+  if engine.accept_loss(edit session.db) is some(lost) {
+    Console.print(
+      "gave up changes {lost}, and backed up the rest as moment {session.db.control.latest}"
+    )
+  } else {
+    Console.print("nothing was lost")
+  }
 }
 
 fn print_status(folder: Path) {

@@ -1,7 +1,8 @@
 // Restores, by the real main on a simulated machine.
 import tasks
 import server/scenarios {
-  HostProcess, becomes_true, check_concurrent, remove_file, run_command, start_command, write_file,
+  HostProcess, becomes_true, check_all_or_nothing, check_concurrent, remove_file, run_command,
+  start_command, write_file,
 }
 import ./main
 import ./scenes { contents, init_small, output, perform, refusal }
@@ -192,5 +193,35 @@ test "a read that's held up at any point still gets a true page" with scenarios 
     _ = lose_data()
     perform("read db 9")
     check_concurrent("read db 9 --raw", other, reads: ["status db"])
+  })
+}
+
+test "once a loss is accepted, work goes on, and the lost changes never come back" with scenarios {
+  with_history(() => {
+    (_, missing) = (lose_data(), contents(second_day))
+    remove_file(second_day)
+    expect run_command("restore db").exit_code == 3
+    expect output("accept-loss db") == "gave up changes 3-6, and backed up the rest as moment 7\n"
+    expect output("accept-loss db") == "nothing was lost\n"
+    perform("write db", "9 5 f")
+
+    write_file(second_day, missing)
+    _ = lose_data()
+    perform("restore db")
+    expect page_nine() == "aaaa.f.."
+
+    // The older backup leads to the history that was given up, and never to a mix of the two.
+    _ = lose_data()
+    remove_file("db/backups/0000000007")
+    expect run_command("restore db").exit_code == 3
+    expect page_nine() == "abca...d"
+  })
+}
+
+test "accepting a loss happens whole or not at all" with scenarios {
+  with_history(() => {
+    _ = lose_data()
+    perform("restore db --to 2")
+    check_all_or_nothing("accept-loss db", reads: ["status db", "read db 9"])
   })
 }

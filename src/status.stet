@@ -22,8 +22,8 @@ fn describe_data(db: Database) -> Text {
   match db.control.state {
     :restoring => describe_restore(db)
     :unmade => "at moment 0"
-    :holding(_) | :writing(_) if data_file.is_lost(db) => "lost"
-    :writing(span) => "at moment {span.last}"
+    :holding(_) | :writing(_) | :renumbering if data_file.is_lost(db) => "lost"
+    :writing(_) | :renumbering => "at moment {db.control.latest}"
     :holding(moment) => "at moment {moment}"
   }
 }
