@@ -3,6 +3,7 @@ import bytes
 import ./changes { Page }
 import ./data_file
 import ./database { Database }
+import ./effort { Effort }
 import ./layout { Layout }
 import ./sealed
 import ./timeline { Lsn }
@@ -44,6 +45,10 @@ pub fn open(db: Database, moment: Lsn) -> Backup {
 
 pub fn Backup.read_range(self, range: Size) -> List<Page> {
   if @file is some(file) { file.read<List<Page>>(range) } else { @layout.blank_range(range) }
+}
+
+pub fn Backup.effort_to_read(self, range: Size) -> Effort {
+  if @file is some(file) { file.effort_to_read(range) } else { Effort {} }
 }
 
 fn file_name(moment: Lsn) -> Text { moment.zero_pad(10) }

@@ -3,6 +3,7 @@ import bytes { Bytes }
 import file_changes
 import file_trees
 import io
+import ./effort { Effort }
 import ./layout { Layout }
 import ./sealed
 import ./timeline { Lsn, Route, Span }
@@ -15,7 +16,8 @@ pub type State =
   | restoring      // nothing, until the last restore has finished
   | renumbering    // the latest moment, perhaps still under the stamp of an earlier one
 
-pub data Plan { route: Route }
+// `sorting` is the work that had to be done before the first range, on log that no run held.
+pub data Plan { route: Route, sorting: Effort }
 
 pub data Control {
   id: u64,  // random, and in every file's label, so that another database's files are refused

@@ -55,7 +55,7 @@ pub fn scan<E>(db: Database, wanted: Span, visit: fn([Change]) fails E) -> Size 
       part = block[next - key..].first_items(wanted.last + 1 - next)
       visit(part)
       next += part.size
-      bytes_read += file.block_size(key) else panic("the key is the file's own")
+      bytes_read += file.effort_to_read(key).bytes_read
     }
   }
 

@@ -11,6 +11,7 @@ import ./layout { Layout, PageCount, PageSize, RangePages }
 import ./notation
 import ./reads
 import ./replay
+import ./report
 import ./restore
 import ./runs
 import ./schedule { Turn }
@@ -23,17 +24,18 @@ const stopped_at_gap: u8 = 3
 
 // Keeps pages in the folder DB, and restores them from a backup and a log that's sorted by page.
 type Command =
-  | init(db: cli.File, Init)              // make a database of blank pages
-  | write(db: cli.File)                   // make the changes on standard input: PAGE OFFSET TEXT
+  | init(db: cli.File, Init)  // make a database of blank pages
+  | write(db: cli.File)  // make the changes on standard input: PAGE OFFSET TEXT
   | read(db: cli.File, page: Size, Read)  // show a page
-  | work(db: cli.File, Work)              // make up days of changes
-  | backup(db: cli.File)                  // copy the whole data file
-  | sort(db: cli.File, Sort)              // sort the log since the last backup into runs
-  | merge(db: cli.File)                   // merge those runs into one
-  | restore(db: cli.File, Restore)        // rebuild a lost data file, or go on doing so
-  | verify(db: cli.File)                  // check each page against an ordinary replay
-  | accept_loss(db: cli.File)             // go on from a restore that ended early
-  | status(db: cli.File)                  // say what the database has on disk
+  | work(db: cli.File, Work)  // make up days of changes
+  | backup(db: cli.File)  // copy the whole data file
+  | sort(db: cli.File, Sort)  // sort the log since the last backup into runs
+  | merge(db: cli.File)  // merge those runs into one
+  | restore(db: cli.File, Restore)  // rebuild a lost data file, or go on doing so
+  | verify(db: cli.File)  // check each page against an ordinary replay
+  | accept_loss(db: cli.File)  // go on from a restore that ended early
+  | report(db: cli.File, Report)  // compare the last restore's work with an ordinary replay's
+  | status(db: cli.File)  // say what the database has on disk
 
 data Init {
   pages: PageCount = 4096,       // how many pages there are
@@ -64,12 +66,17 @@ data Restore {
   start_over: Bool,      // give up a restore that has begun, and choose the moment again
 }
 
+data Report {
+  cache: replay.CachePages = 256,  // how many pages the ordinary replay keeps in memory
+}
+
 Command is cli.Cli
 Init is cli.Cli
 Read is cli.Cli
 Work is cli.Cli
 Sort is cli.Cli
 Restore is cli.Cli { to as "--to MOMENT" }
+Report is cli.Cli
 
 pub fn main() -> u8 {
   command = cli.read<Command>("pagewise") catch e { return cli.report(e) }
@@ -88,6 +95,7 @@ fn run(command: Command) -> u8 {
     :restore(db, options) => return run_restore(db.path(), options)
     :verify(db) => return verify(db.path())
     :accept_loss(db) => accept_loss(db.path())
+    :report(db, options) => print_report(db.path(), options)
     :status(db) => print_status(db.path())
   }
 
@@ -223,6 +231,11 @@ fn accept_loss(folder: Path) {
   } else {
     Console.print("nothing was lost")
   }
+}
+
+fn print_report(folder: Path, options: Report) {
+  session = engine.open(folder)
+  Console.print(report.compare(session.db, options.cache))
 }
 
 fn print_status(folder: Path) {

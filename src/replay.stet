@@ -1,9 +1,11 @@
 // Ordinary recovery, which replays the original log over the backup in time order. It never looks
-// at a run, so a restore can be checked against it.
+// at a run, so a restore can be checked and measured against it.
+import lru
 import ./backups
 import ./changes { Change, Page }
 import ./data_file
 import ./database { Database }
+import ./effort { Effort }
 import ./engine
 import ./log
 import ./restored
@@ -68,6 +70,44 @@ fn Verdict.note(edit self, page: Size, matches: Bool) {
   if matches { return }
   @differing += 1
   @first_differing = @first_differing else page
+}
+
+pub type CachePages = Size where it >= 1
+
+pub data Measure { copying: Effort, replaying: Effort, page_fetches: Size, pages_changed: Size }
+
+// Counts a replay's work by running the real log through a least-recently-used cache of pages.
+pub fn measure(db: Database, route: Route, cache_pages: CachePages) -> Measure {
+  layout = db.layout()
+  backup = backups.open(db, route.backup)
+  var copying = Effort { seeks: layout.range_count(), bytes_written: layout.total_bytes() }
+  for range in 0..layout.range_count() {
+    copying = effort.total([copying, backup.effort_to_read(range)])
+  }
+
+  var cache = lru.Lru<Size, Bool>.new(cache_pages, cache_pages), changed = Set<Size>()
+  var page_fetches: Size = 0, log_blocks: Size = 0
+  log_bytes = scan_log(db, route, block => {
+    log_blocks += 1
+    for change in block {
+      if cache.get(change.page) is none {
+        _ = cache.put(change.page, true, weight: 1)
+        changed.add(change.page)
+        page_fetches += 1
+      }
+    }
+  })
+
+  // A page is only fetched to be changed, so each fetch is followed by a write.
+  page_bytes = page_fetches * layout.page_size
+  replaying = Effort {
+    changes: route.target - route.backup,
+    seeks: log_blocks + 2 * page_fetches,
+    bytes_read: log_bytes + page_bytes,
+    bytes_written: page_bytes,
+  }
+
+  Measure { copying, replaying, page_fetches, pages_changed: changed.size }
 }
 
 // Returns the bytes that it read.

@@ -3,9 +3,10 @@ import ./backups { Backup }
 import ./changes
 import ./data_file
 import ./database { Control, Database, Plan }
+import ./effort { Effort }
 import ./log
 import ./requests
-import ./restored
+import ./restored { Receipt }
 import ./runs { Chain }
 import ./schedule { Schedule, Turn }
 import ./timeline { Holdings, Lsn, Route, Span }
@@ -54,9 +55,10 @@ fn begin(edit db: Database, wanted: Lsn?) -> Route {
   route = held.route_to(wanted else latest)
   if wanted is some(moment) and route.gap is some(gap) { fail Refusal.beyond_gap(moment, gap) }
 
-  _ = runs.sort_between(db, route.backup, route.target, runs.usual_run_size)
+  made = runs.sort_between(db, route.backup, route.target, runs.usual_run_size)
+  sorting = effort.total(made.map(run => run.effort_to_sort()))
   db.clear(:restored)
-  db.commit(Control { ..db.control, state: :restoring, last_restore: Plan { route } })
+  db.commit(Control { ..db.control, state: :restoring, last_restore: Plan { route, sorting } })
   route
 }
 
@@ -79,13 +81,17 @@ fn open_sources(db: Database, route: Route) -> Sources {
 }
 
 fn restore_range(db: Database, sources: Sources, turn: Turn) {
-  var pages = sources.backup.read_range(turn.range)
-  changes.apply(
-    edit pages,
-    db.layout().first_page(turn.range),
-    sources.chain.changes_in(turn.range),
-  )
-  restored.seal(db, sources.target, turn.range, pages)
+  Turn { range, is_for_read } = turn
+  var pages = sources.backup.read_range(range)
+  since_backup = sources.chain.changes_in(range)
+  changes.apply(edit pages, db.layout().first_page(range), since_backup)
+
+  spent = effort.total([
+    sources.backup.effort_to_read(range),
+    sources.chain.effort_to_read(range),
+    Effort { changes: since_backup.size },
+  ])
+  restored.seal(db, sources.target, range, pages, Receipt { effort: spent, is_for_read })
 }
 
 // Restores the ranges that aren't sealed yet, for as long as `goes_on` agrees after each one.

@@ -4,6 +4,7 @@ import bytes
 import ./backups
 import ./changes { Change }
 import ./database { Database }
+import ./effort { Effort }
 import ./log
 import ./sealed
 import ./timeline { Lsn, Span }
@@ -21,7 +22,23 @@ fn Volume.add(edit self, more: [Change]) {
 }
 
 // A new run, and what went into it.
-pub data Made { span: Span, given: Volume = Volume {}, kept: Volume = Volume {} }
+pub data Made {
+  span: Span,
+  given: Volume = Volume {},
+  kept: Volume = Volume {},
+  log_bytes_read: Size = 0,
+  bytes_written: Size = 0,
+}
+
+// Sorting reads a stretch of the log straight through, and then writes the run the same way.
+pub fn Made.effort_to_sort(self) -> Effort {
+  Effort {
+    changes: @given.count,
+    seeks: 2,
+    bytes_read: @log_bytes_read,
+    bytes_written: @bytes_written,
+  }
+}
 
 pub fn spans(db: Database) -> List<Span> { db.spans_on(:runs) }
 
@@ -46,18 +63,19 @@ pub fn sort_between(db: Database, after: Lsn, through: Lsn, run_size: RunSize) -
 
 fn sort_span(db: Database, span: Span) -> Made {
   var by_range = Map<Size, List<Change>>()
-  _ = log.scan(db, span, block => {
+  log_bytes_read = log.scan(db, span, block => {
     for change in block {
       by_range.get_or_insert(db.layout().range_of(change.page), []).push(change)
     }
   })
 
-  save(
+  made = save(
     db,
     span,
     by_range.keys(),
     range => by_range.swap_remove(range) else panic("the ranges are the map's keys"),
   )
+  Made { ..made, log_bytes_read }
 }
 
 // `changes_in` gives all of the span's changes to one range, oldest first.
@@ -72,7 +90,9 @@ fn save<E>(
     for range in ranges.sorted() {
       given = changes_in(range)
       kept = changes.condense(given)
-      add(range, bytes.encode(kept))
+      block = bytes.encode(kept)
+      add(range, block)
+      made.bytes_written += block.size
       made.given.add(given)
       made.kept.add(kept)
     }
@@ -126,8 +146,12 @@ fn Chain.ranges(self) -> List<Size> { Set.of(@files.flat_map(file => file.keys()
 pub fn Chain.changes_in(self, range: Size) -> List<Change> {
   var found = List<Change>()
   for file in @files {
-    if file.block_size(range) is not none { found.append(file.read<List<Change>>(range)) }
+    if file.has(range) { found.append(file.read<List<Change>>(range)) }
   }
 
   found
+}
+
+pub fn Chain.effort_to_read(self, range: Size) -> Effort {
+  effort.total(@files.map(file => file.effort_to_read(range)))
 }

@@ -7,6 +7,7 @@
 import bytes { Anywhere, Bytes }
 import crc
 import io
+import ./effort { Effort }
 
 const trailer_size = 12
 
@@ -50,14 +51,17 @@ pub fn load<T: Bytes<Anywhere> + Owned>(name: Name, key: Size) -> T {
 }
 
 // A file whose index has been read. It holds no descriptor, so any number of runs can be merged.
-pub type File { name: Name, entries: List<Entry>, pub readonly size: Size }
+pub type File { name: Name, entries: List<Entry> }
 
 pub fn open(name: Name) -> File { read_index(name, io.open(name.path)) }
 
 pub fn File.keys(self) -> List<Size> { @entries.map(entry => entry.key) }
 
-// None if the file has no such block.
-pub fn File.block_size(self, key: Size) -> Size? { @entry(key)?.size }
+pub fn File.has(self, key: Size) -> Bool { @entry(key) is not none }
+
+pub fn File.effort_to_read(self, key: Size) -> Effort {
+  if @entry(key) is some(entry) { Effort { seeks: 1, bytes_read: entry.size } } else { Effort {} }
+}
 
 pub fn File.read<T: Bytes<Anywhere> + Owned>(self, key: Size) -> T {
   @read_from<T>(io.open(@name.path), key)
@@ -82,7 +86,7 @@ fn read_index(name: Name, handle: io.File) -> File {
   index =
     read_checked<Index>(handle, offset, index_size, trailer.load_le32(8)) else fail name.damaged()
   if index.label != name.label { fail name.damaged() }
-  File { name, entries: index.entries, size }
+  File { name, entries: index.entries }
 }
 
 fn read_checked<T: Bytes<Anywhere> + Owned>(

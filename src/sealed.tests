@@ -21,7 +21,7 @@ test "blocks read back by their keys" {
   name = save_sample()
   expect read_all(name) == ["two", "seven"]
   expect load<Text>(name, 7) == "seven"
-  expect open(name).block_size(3) is none
+  expect not open(name).has(3)
 }
 
 test "a file with another label is refused" {
