@@ -1,6 +1,5 @@
 // The command that drives the engine.
 import cli
-import codec
 import io
 import random
 import tasks
@@ -125,7 +124,7 @@ fn read(folder: Path, page: Size, options: Read) {
     io.write_stdout(reading.contents)
   } else {
     heading = "page {page} at moment {reading.moment}, {reading.source.description}"
-    io.write_stdout("{heading}\n{codec.hex_dump(reading.contents)}")
+    io.write_stdout("{heading}\n{notation.dump(reading.contents)}")
   }
 }
 

@@ -1,4 +1,4 @@
-// How an operator writes changes.
+// How an operator writes changes, and how a page is shown.
 import codec
 import ./changes { Change }
 
@@ -32,6 +32,28 @@ fn parse_size(digits: [u8]) -> Size? { Size.of(try digits.parse_digits(10)) }
 fn parse_value(value: [u8]) -> List<u8>? {
   if not value.starts_with_no_case_ascii("x'") { return copy value }
   codec.from_hex(try value[2..].strip_suffix("'"))
+}
+
+// As `hexdump -C` shows it, with a * for lines that repeat the one above. The last is always shown.
+pub fn dump(page: [u8]) -> Text {
+  full = codec.hex_dump(page)
+  (lines, rows) = (full.lines(), page.chunks(16).list())
+  var shown = ""
+  for at, line in lines {
+    if not (0 < at < rows.size - 1 and rows[at] == rows[at - 1]) {
+      shown.add("{line}\n")
+    } else if not shown.ends_with("*\n") {
+      shown.add("*\n")
+    }
+  }
+
+  shown
+}
+
+test "a dump leaves out repeated lines" {
+  shown = dump("A".repeat(48) + "B".repeat(48))
+  expect shown.lines().map(line => line.cut(' ').0)
+    == ["00000000", "*", "00000030", "*", "00000050"]
 }
 
 expect parse_changes("1 2 a b\n\n3 0 X'C1ff'\n") == [
