@@ -131,3 +131,51 @@ test "verify finds a page that was changed behind the log's back" with scenarios
       == (1, "pagewise: page 2 differs from the replay (1 in all)\n")
   })
 }
+
+type Digit = Int where 0 <= it <= 9
+data Stroke { page: Digit, offset: Digit, size: Digit }
+
+type Step =
+  | write(Stroke, Stroke, Stroke)
+  | back_up
+  | sort(run_size: Digit)
+  | merge
+  | lose_and_restore(first_read: Digit)
+
+// The model is a copy of all 80 bytes at each moment. This adds one, and returns the change's line.
+fn model_change(edit history: List<List<u8>>, stroke: Stroke) -> Text {
+  offset = stroke.offset % 8
+  text = List.filled(1 + stroke.size % (8 - offset), 'a' + u8(history.size % 26))
+  var image = copy history[history.size - 1]
+  for i, byte in text { image[stroke.page * 8 + offset + i] = byte }
+  history.push(image)
+  "{stroke.page} {offset} {text.utf8_lossy()}\n"
+}
+
+test "after any steps, any moment is restored as a model remembers it" (steps: List<Step>, pick: u8)
+    with scenarios {
+  with_database(() => {
+    var history: List<List<u8>> = [List.filled(80, u8(0))]
+    for step in steps {
+      match step {
+        :write(a, b, c) =>
+          perform("write db", [a, b, c].map(stroke => model_change(edit history, stroke)).join(""))
+        :back_up => perform("backup db")
+        :sort(run_size) => perform("sort db --run-size {run_size + 1}")
+        :merge => perform("merge db")
+        :lose_and_restore(page) => {
+          image = history[history.size - 1]
+          remove_file("db/data")
+          expect output("read db {page} --raw").bytes == image[page * 8..][..8]
+          perform("restore db")
+          expect contents("db/data")[..80] == image
+        }
+      }
+    }
+
+    moment = Int(pick) % history.size
+    remove_file("db/data")
+    perform("restore db --to {moment}")
+    expect contents("db/data")[..80] == history[moment]
+  })
+}

@@ -1,8 +1,8 @@
 // Restores, by the real main on a simulated machine.
 import tasks
 import server/scenarios {
-  HostProcess, becomes_true, check_all_or_nothing, check_concurrent, remove_file, run_command,
-  start_command, write_file,
+  HostProcess, becomes_true, check_all_or_nothing, check_concurrent, power_loss, read_file_bytes,
+  remove_file, run_command, start_command, write_file,
 }
 import ./main
 import ./scenes { contents, init_small, output, perform, refusal }
@@ -253,5 +253,111 @@ test "the report adds up the work of every process that took part" with scenario
     expect counts_in(printed, "join 1 range for reads") == "2 3"
     expect counts_in(printed, "join 3 ranges in one pass") == "1 7"
     expect counts_in(printed, "sorted restore") == "10 20"
+  })
+}
+
+test "whatever fails during a restore, no finished range is restored again" with scenarios {
+  with_history(() => {
+    before = lose_data()
+    first = simulate(() => run_command("restore db"))
+    power_loss()
+
+    all: List<Text> = ["0", "1", "2", "3"]
+    finished = all.filter(range => read_file_bytes("db/restored/00000{range}-at-6") is not none)
+    expect sealed_in(first.stdout).all(range => finished.has(range))
+    expect finished + sealed_in(output("restore db")) == all
+    expect contents("db/data") == before
+  })
+}
+
+test "whatever fails among two restores and two reads, each page that's served is right"
+    with scenarios {
+  with_history(() => {
+    before = lose_data()
+    commands: List<Text> = ["restore db", "restore db", "read db 9 --raw", "read db 0 --raw"]
+    ran = simulate(() => tasks.map(commands, command => run_command(command)))
+    for (reader, page) in [(ran[2], "abca...d"), (ran[3], "eeeeeeee")] {
+      expect reader.stdout == page or (reader.exit_code != 0 and reader.stdout == "")
+    }
+
+    sealed = sealed_in(ran[0].stdout + ran[1].stdout + output("restore db"))
+    expect Set.of(sealed).size == sealed.size
+    expect contents("db/data") == before
+  })
+}
+
+test "whatever fails while sorting and merging, the runs come to hold the whole log"
+    with scenarios {
+  with_history(() => {
+    simulate(() => {
+      _ = run_command("sort db --run-size 2")
+      _ = run_command("merge db")
+    })
+
+    perform("sort db")
+    for (first, last) in [(2, 2), (3, 4), (5, 6)] {
+      remove_file("db/log/{Span { first, last }.file_name()}")
+    }
+
+    perform("merge db")
+    power_loss()
+    expect output("status db").ends_with("log      1-1\nruns     2-6\n")
+    before = lose_data()
+    perform("restore db")
+    expect contents("db/data") == before
+  })
+}
+
+test "whatever fails in a merge, it loses nothing that only the runs hold" with scenarios {
+  with_history(() => {
+    perform("sort db --run-size 2")
+    remove_file(second_day)
+    simulate(() => { _ = run_command("merge db") })
+    before = lose_data()
+    perform("restore db")
+    expect contents("db/data") == before
+  })
+}
+
+fn damage(path: Str) {
+  var damaged = contents(path)
+  damaged[3] ^= 1
+  write_file(path, damaged)
+}
+
+fn damage_report(path: Str) -> Text {
+  "pagewise: the file {path} is damaged, or isn't the file that its name says\n"
+}
+
+test "a damaged file is named, and the restore can do without it" with scenarios {
+  path = each("db/backups/0000000001", "db/runs/0000000002-0000000006", "db/restored/000003-at-6")
+  with_history(() => {
+    before = lose_data()
+    perform("read db 9")
+    damage(path)
+    ran = run_command("restore db")
+    expect (ran.exit_code, ran.stderr) == (1, damage_report(path))
+    expect read_file_bytes("db/data") is none
+
+    remove_file(path)
+    perform(if path.contains("backups") { "restore db --start-over" } else { "restore db" })
+    expect contents("db/data") == before
+  })
+}
+
+test "a log file that's damaged, or another database's, is never replayed" with scenarios {
+  is_foreign = each(false, true)
+  with_history(() => {
+    _ = lose_data()
+    if is_foreign {
+      perform(init_small.replace("db", "other"))
+      perform("work other --days 2 --changes 2")
+      write_file(second_day, contents(second_day.replace("db", "other")))
+    } else {
+      damage(second_day)
+    }
+
+    ran = run_command("read db 9")
+    expect (ran.exit_code, ran.stdout, ran.stderr) == (1, "", damage_report(second_day))
   })
 }

@@ -26,7 +26,7 @@ pub fn seal(db: Database, moment: Lsn, range: Size, pages: List<Page>, receipt: 
 
 pub fn ranges(db: Database, moment: Lsn) -> List<Size> {
   db.list(:restored).filter_map(name => {
-    range = try Size.of(try name.cut('@').0.parse_digits(10))
+    range = try Size.of(try name.cut('-').0.parse_digits(10))
     if file_name(moment, range) == name { some(range) } else { none }
   })
 }
@@ -39,4 +39,4 @@ pub fn receipt(db: Database, moment: Lsn, range: Size) -> Receipt {
   sealed.load<Receipt>(db.name(:restored, file_name(moment, range)), receipt_key)
 }
 
-fn file_name(moment: Lsn, range: Size) -> Text { "{range.zero_pad(6)}@{moment}" }
+fn file_name(moment: Lsn, range: Size) -> Text { "{range.zero_pad(6)}-at-{moment}" }
