@@ -55,12 +55,12 @@ fn recover(folder: Path, take lock: io.Lock) -> Session {
 fn catch_up(edit db: Database) {
   match db.control.state {
     :unmade => data_file.create_blank(db)
-    :holding(_) => return
+    :holding(moment) if moment == db.control.latest => return
     :writing(span) => if not data_file.is_lost(db) { data_file.redo(db, span) }
     :renumbering => if not data_file.is_lost(db) { data_file.renumber(db, db.control.latest) }
 
     // The file is there if the restore was killed at its last step, or if the lost one turned up.
-    :restoring => if not data_file.holds(db, db.control.latest) { return }
+    :restoring | :holding(_) => if not data_file.holds(db, db.control.latest) { return }
   }
 
   db.commit(Control { ..db.control, state: :holding(db.control.latest) })

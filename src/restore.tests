@@ -117,10 +117,10 @@ test "a restore doesn't go on once its files are gone" with scenarios {
   })
 }
 
-test "a data file that turns up again isn't overwritten by an earlier moment" with scenarios {
+test "a data file that turns up again is taken back, over an earlier moment" with scenarios {
   with_history(() => {
     before = lose_data()
-    perform("restore db --to 2 --ranges 1")
+    perform("restore db --to 2 --ranges {each(1, 4)}")
     write_file("db/data", before)
     expect output("restore db") == "nothing to restore: the data file is at moment 6\n"
   })
