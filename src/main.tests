@@ -121,6 +121,14 @@ test "no run reaches across a gap in the log" with scenarios {
   })
 }
 
+test "a stray file that's named as a run of the future is left alone" with scenarios {
+  with_database(() => {
+    perform("write db", "0 0 a")
+    write_file("db/runs/0000000001-0000000009", "")
+    expect output("merge db") == "nothing to merge\n"
+  })
+}
+
 test "verify finds a page that was changed behind the log's back" with scenarios {
   with_database(() => {
     var tampered = contents("db/data")

@@ -40,7 +40,9 @@ pub fn Made.effort_to_sort(self) -> Effort {
   }
 }
 
-pub fn spans(db: Database) -> List<Span> { db.spans_on(:runs) }
+pub fn spans(db: Database) -> List<Span> {
+  db.spans_on(:runs).filter(span => span.last <= db.control.latest)
+}
 
 // Sorts all of the log since the last backup that no run holds yet.
 pub fn sort(db: Database, run_size: RunSize) -> List<Made> {
