@@ -20,23 +20,22 @@ pub spec fn last_write(changes: [Change], page: Int, offset: Int) -> u8? {
   }
 }
 
+// Each byte of `pages` is the last that `changes` wrote there, or else the one in `original`.
+pub spec fn is_replay(pages: [Page], original: [Page], first_page: Int, changes: [Change]) -> Bool {
+  pages.size == original.size and every i in 0..pages.size {
+    pages[i].size == original[i].size and every at in 0..pages[i].size {
+      pages[i][at] == (last_write(changes, first_page + i, at) else original[i][at])
+    }
+  }
+}
+
 // Replays `changes` over `pages`, which are numbered from `first_page`. Changes to other pages are
 // passed over.
 pub fn apply(edit pages: [Page], first_page: Size, changes: [Change]) {
-  claim every i in 0..pages.size { pages[i].size == (old pages)[i].size }
-  claim every i in 0..pages.size {
-    every at in 0..pages[i].size {
-      pages[i][at] == (last_write(changes, first_page + i, at) else (old pages)[i][at])
-    }
-  }
+  claim is_replay(pages, old pages, first_page, changes)
 
   for done, change in changes {
-    invariant every i in 0..pages.size { pages[i].size == (old pages)[i].size }
-    invariant every i in 0..pages.size {
-      every at in 0..pages[i].size {
-        pages[i][at] == (last_write(changes[..done], first_page + i, at) else (old pages)[i][at])
-      }
-    }
+    invariant is_replay(pages, old pages, first_page, changes[..done])
 
     if first_page <= change.page < first_page + pages.size {
       pages[change.page - first_page][change.offset..change.end()].copy_from(change.bytes)

@@ -49,6 +49,12 @@ pub fn prepare(edit db: Database, wanted: Lsn?, starts_over: Bool) -> Route? {
 
 // The moment is fixed here, so that all ranges agree on it whatever turns up in the log later.
 fn begin(edit db: Database, wanted: Lsn?) -> Route {
+  claim before Database.commit(_, control) {
+    control.last_restore is some(plan)
+      and last Holdings.route_to(_, _) returned found
+      and plan.route == found
+  }
+
   latest = db.control.latest
   if (wanted else latest) > latest { fail Refusal.in_future(latest) }
   held = Holdings { backups: backups.moments(db), log: log.spans(db), runs: runs.spans(db) }
@@ -81,6 +87,15 @@ fn open_sources(db: Database, route: Route) -> Sources {
 }
 
 fn restore_range(db: Database, sources: Sources, turn: Turn) {
+  // Each byte that's sealed is the runs' last write there, or else the backup's.
+  claim before restored.seal(_, moment, sealed_range, sealed_pages, _) {
+    moment == sources.target
+      and sealed_range == turn.range
+      and last Backup.read_range(_, sealed_range) returned backed_up
+      and last Chain.changes_in(_, sealed_range) returned logged
+      and changes.is_replay(sealed_pages, backed_up, db.layout().first_page(sealed_range), logged)
+  }
+
   Turn { range, is_for_read } = turn
   var pages = sources.backup.read_range(range)
   since_backup = sources.chain.changes_in(range)
@@ -97,11 +112,24 @@ fn restore_range(db: Database, sources: Sources, turn: Turn) {
 // Restores the ranges that aren't sealed yet, for as long as `goes_on` agrees after each one.
 // Returns whether they're all sealed.
 pub fn restore_pending(db: Database, route: Route, goes_on: fn(Turn) -> Bool) -> Bool {
+  // It never restores a range that it found sealed, or one that it has restored itself.
+  claim before restore_range(_, _, turn) {
+    last restored.ranges(_, _) returned found and not found.has(turn.range)
+  } except [goes_on]
+
+  claim before restore_range(_, _, turn) {
+    every restore_range(_, _, earlier) returned _ { earlier.range != turn.range }
+  } except [goes_on]
+
   var schedule = Schedule(db.layout().range_count(), restored.ranges(db, route.target))
   if schedule.next([]) is none { return true }
 
   sources = open_sources(db, route)
   while schedule.next(requests.ranges(db)) is some(turn) {
+    invariant last restored.ranges(_, _) returned found
+      and every range in found { schedule.finished.has(range) }
+    invariant every restore_range(_, _, earlier) returned _ { schedule.finished.has(earlier.range) }
+
     restore_range(db, sources, turn)
     schedule.finish(turn.range)
     if turn.is_for_read { requests.remove(db, turn.range) }  // Its reader may have been killed.
@@ -113,6 +141,10 @@ pub fn restore_pending(db: Database, route: Route, goes_on: fn(Turn) -> Bool) ->
 
 // Restores just this range, unless it's sealed already.
 pub fn restore_one(db: Database, route: Route, range: Size) {
+  claim before restore_range(_, _, turn) {
+    last restored.ranges(_, _) returned found and not found.has(turn.range)
+  }
+
   if restored.ranges(db, route.target).has(range) { return }
   restore_range(db, open_sources(db, route), Turn { range, is_for_read: true })
 }
