@@ -35,11 +35,11 @@ fn on_disk(db: Database) -> List<Lsn> {
   found.sorted()
 }
 
-// Moment 0 has no file, since its pages are blank.
+// Moment 0 needs no file, since its pages are blank.
 pub type Backup { layout: Layout, file: sealed.File? }
 
 pub fn open(db: Database, moment: Lsn) -> Backup {
-  if moment == 0 { return Backup { layout: db.layout(), file: none } }
+  if moment == 0 and not moments(db).has(0) { return Backup { layout: db.layout(), file: none } }
   Backup { layout: db.layout(), file: sealed.open(db.name(:backups, file_name(moment))) }
 }
 

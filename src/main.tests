@@ -187,3 +187,12 @@ test "after any steps, any moment is restored as a model remembers it" (steps: L
     expect contents("db/data")[..80] == history[moment]
   })
 }
+
+test "a backup of the blank database is read like any other" with scenarios {
+  with_database(() => {
+    perform("backup db")
+    write_file("db/backups/0000000000", "junk")
+    remove_file("db/data")
+    expect run_command("restore db").stderr.contains("db/backups/0000000000 is damaged")
+  })
+}
