@@ -1,6 +1,48 @@
 #!/bin/sh
-# Runs the built program, $PROGRAM, in an empty folder.
+# A week of changes to a 64 MB data file, which is then lost. The restore serves a read, is killed
+# and goes on. It runs the built program, $PROGRAM, in an empty folder.
 set -eu
 
-"$PROGRAM" init db
-"$PROGRAM" status db | grep -q 'data     at moment 0'
+expect_text() {
+  grep -qF -- "$2" "$1" || { echo "expected '$2' in $1, but got: $(cat "$1")"; exit 1; }
+}
+
+"$PROGRAM" init db --pages 16384
+"$PROGRAM" work db --days 1 --seed 2
+"$PROGRAM" backup db
+"$PROGRAM" work db --days 7 --changes 100000
+"$PROGRAM" sort db
+"$PROGRAM" merge db
+echo '16000 0 LAST PAYROLL' | "$PROGRAM" write db
+mv db/data lost
+
+# At this pace, the pass would take over four minutes to come to page 16000.
+"$PROGRAM" restore db --pause 1s > progress &
+restorer=$!
+trap 'kill -9 $restorer' EXIT
+until grep -q 'sealed range 0' progress; do
+  kill -0 $restorer
+  sleep 0.1
+done
+
+"$PROGRAM" read db 16000 > page
+kill -9 $restorer
+trap - EXIT
+wait $restorer || true
+expect_text page 'page 16000 at moment 730001, restored on demand'
+expect_text page 'LAST PAYROLL'
+test ! -e db/restored/000249-at-730001
+
+# A file that was sealed again would no longer be the one that's linked here.
+mkdir finished
+ln db/restored/* finished
+"$PROGRAM" restore db > progress
+for file in finished/*; do
+  test "$file" -ef "db/restored/${file#finished/}"
+done
+
+cmp lost db/data
+"$PROGRAM" verify db > verdict
+expect_text verdict 'checked 16,384 pages, and every byte matches'
+"$PROGRAM" report db > report
+grep -qE 'Replay takes [0-9]{3}\.[0-9] times as long' report
