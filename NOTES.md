@@ -4,7 +4,8 @@
 - **Is a lost log file a gap if a run still holds its changes?** Taken as no. A gap is a stretch of
   moments after the backup that neither the log nor a run holds.
 - **Does a gap refuse the restore, or shorten it?** It shortens it. The restore ends at the last
-  moment before the gap, and says so.
+  moment before the gap, and says so. Only a moment that's asked for with `--to` is refused.
+- **Are writes served during a restore?** Taken as no, since the spec speaks only of reads.
 
 ## Rules that must always hold
 1. Every restored page matches replaying the original log over the backup, byte for byte.
@@ -14,3 +15,26 @@
 5. A read of an unrestored page gets its range restored before any range that nobody asked for.
 6. A write happens whole or not at all, and one that was acknowledged survives a power cut.
 7. A damaged backup, log, run or sealed range is reported, and never becomes a page.
+
+## Other rules that a user would notice
+- A data file is lost when it's missing. One that's cut short or of the wrong moment is refused, and
+  never written over. If the latest one turns up again, it's taken back.
+- A read of a lost data file begins a restore, to the latest moment that can be reached. Only
+  `restore` puts the data file together, even if reads have sealed every range.
+- A restore's moment is fixed when it begins. To use a log file that's found later, start over, or
+  if the restore has finished, move the data file away and restore again.
+- A restore uses the last backup at or before its moment, or blank pages if there's none.
+- If reads wait for several ranges, the lowest goes first. They wait out a `--pause` too.
+- A data file that was restored to an earlier moment takes no writes until `accept-loss`, and each
+  read of it warns. `accept-loss` uses up one new moment, so no number is ever given out twice.
+- Commands take turns, apart from `status` and the reads that a running restore serves. While an
+  unfinished restore isn't running, `write`, `work`, `backup` and `merge` are refused.
+- A damaged file stops the command that reads it. Once it's removed, a run or a sealed range is made
+  again, a backup gives way to an older one, and a log file may leave a gap. The control file can't
+  be made again.
+- A write that was killed after it committed is finished from its log file by the next command. If
+  that file is gone too, move the data file away and restore.
+- Log files and backups are never deleted. A merge deletes the runs that it replaces, and sealed
+  ranges stay until the next restore begins. `verify` and `report` need the original log.
+- A page has up to 65,536 bytes, a range up to 4,096 pages, and a database up to 2^32 pages. One
+  write or day of work, one run that's being sorted, and one range each have to fit in memory.
