@@ -34,9 +34,7 @@ pub spec fn is_replay(pages: [Page], original: [Page], first_page: Int, changes:
 pub fn apply(edit pages: [Page], first_page: Size, changes: [Change]) {
   claim is_replay(pages, old pages, first_page, changes)
 
-  for done, change in changes {
-    invariant is_replay(pages, old pages, first_page, changes[..done])
-
+  for change in changes {
     if first_page <= change.page < first_page + pages.size {
       pages[change.page - first_page][change.offset..change.end()].copy_from(change.bytes)
     }
@@ -116,7 +114,6 @@ fn condense_page(page: Size, changes: [Change]) -> List<Change> {
 
   var canvas = List<u8?>.filled(end - start, none)
   for done, change in changes {
-    invariant canvas.size == end - start
     invariant every at: Int {
       last_write(changes[..done], page, at)
         == if start <= at < end { canvas[at - start] } else { none }
@@ -150,12 +147,9 @@ fn painted_stretches(canvas: [u8?], page: Size, start: Size) -> List<Change> {
 
   var stretches = List<Change>(), done = 0
   while done < canvas.size {
-    invariant 0 <= done <= canvas.size
     invariant is_condensed(stretches)
-    invariant every change in stretches {
-      change.page == page and change.offset + change.bytes.size <= start + done
-    }
 
+    // The stretches so far write exactly the paint that has been passed.
     invariant every other: Size, at: Int {
       last_write(stretches, other, at)
         == if other == page and start <= at < start + done { canvas[at - start] } else { none }
@@ -200,6 +194,5 @@ pub proof fn replay_with_overlap(earlier: [Change], both: [Change], later: [Chan
 
   replay_in_parts(earlier + both, both + later)
   replay_in_parts(earlier + both, later)
-  replay_in_parts(earlier, both)
   replay_in_parts(both, later)
 }

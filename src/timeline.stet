@@ -49,9 +49,6 @@ pub fn gaps(spans: [Span], after: Lsn, through: Lsn) -> List<Span> {
     }
 
     invariant every earlier in in_order[..done] { min(earlier.last, through) <= reached }
-    invariant every j in 0..found.size {
-      every i in 0..j { found[i].last < found[j].first }
-    }
 
     invariant every moment: Int {
       covers(found, moment) == (after < moment <= reached and not covers(in_order[..done], moment))
