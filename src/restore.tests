@@ -272,6 +272,7 @@ test "whatever fails during a restore, no finished range is restored again" with
 
 test "whatever fails among two restores and two reads, each page that's served is right"
     with scenarios {
+  set_time_limit(120s)
   with_history(() => {
     before = lose_data()
     commands: List<Text> = ["restore db", "restore db", "read db 9 --raw", "read db 0 --raw"]
