@@ -5,7 +5,7 @@ import server/scenarios {
   remove_file, run_command, start_command, write_file,
 }
 import ./main
-import ./scenes { contents, init_small, output, perform, refusal }
+import ./scenes { contents, init_small, output, perform, refusal, sealed_in }
 
 const second_day = "db/log/0000000003-0000000004"
 
@@ -148,11 +148,6 @@ test "a read says so if a gap keeps it from the latest moment" with scenarios {
     expect (ran.stdout, ran.stderr)
       == ("aaaa....", "pagewise: this is moment 2, and the latest was 6\n")
   })
-}
-
-// The ranges that a restore says it has sealed, in order.
-fn sealed_in(printed: Str) -> List<Text> {
-  printed.lines().filter_map(line => some(copy (try line.strip_prefix("sealed range ")).cut(' ').0))
 }
 
 // Returns once range 0 is sealed.

@@ -18,3 +18,8 @@ pub fn refusal(message: Str) -> CommandResult {
 }
 
 pub fn contents(path: Str) -> List<u8> { read_file_bytes(path) else panic("there's no such file") }
+
+// The ranges that a restore says it has sealed, in order.
+pub fn sealed_in(printed: Str) -> List<Text> {
+  printed.lines().filter_map(line => some(copy (try line.strip_prefix("sealed range ")).cut(' ').0))
+}

@@ -1,0 +1,260 @@
+// Long, generated histories, in which files are lost and found, restores are cut short and losses
+// are accepted. The real main runs each step, and a model says what has to come of it. The model
+// shares no code with the program: it keeps a copy of all 80 bytes for each moment.
+import random
+import server/scenarios { CommandResult, main_host, remove_file, run_command, write_file }
+import ./main
+import ./scenes { contents, init_small, output, perform, refusal, sealed_in }
+
+const range_count = 4
+
+data Restore { backup: Int, target: Int, is_cut_short: Bool, sealed: Set<Text> = Set() }
+type DataFile = holding(moment: Int) | lost | restoring(Restore)
+
+data Model {
+  rng: random.Rng,
+  images: List<List<u8>> = [List.filled(80, u8(0))],
+  data_file: DataFile = :holding(0),
+  mislaid: List<(Text, List<u8>)> = [],
+}
+
+fn Model.latest(self) -> Int { @images.size - 1 }
+
+fn names_on(shelf: Str) -> List<Text> {
+  paths = main_host().edit_disk(disk => disk.files.keys())
+  paths.filter_map(path => some(copy try path.cut_text("db/{shelf}/").1)).sorted()
+}
+
+fn number(digits: Str?) -> Int {
+  digits?.to_int() else panic("a file's name is made of numbers")
+}
+
+// The moments in the shelf's files, leaving out any file that goes beyond `limit`.
+fn moments_on(shelf: Str, limit: Int = Int.max_value()) -> Set<Int> {
+  var moments = Set<Int>()
+  for name in names_on(shelf) {
+    (first, last) = name.cut('-')
+    if number(last) > limit { continue }
+    for moment in number(first)..=number(last) { moments.add(moment) }
+  }
+
+  moments
+}
+
+fn backup_for(moment: Int) -> Int {
+  names_on("backups").map(name => number(name)).filter(backup => backup <= moment).max() else 0
+}
+
+// Walks toward `wanted` one change at a time. A run is no use for a moment in its middle.
+fn reach(backup: Int, wanted: Int) -> Int {
+  held = moments_on("log").union(moments_on("runs", limit: wanted))
+  var moment = backup
+  while moment < wanted and held.has(moment + 1) { moment += 1 }
+  moment
+}
+
+fn plan_for(wanted: Int) -> Restore {
+  backup = backup_for(wanted)
+  target = reach(backup, wanted)
+  Restore { backup, target, is_cut_short: target < wanted }
+}
+
+fn Restore.has_its_files(self) -> Bool {
+  backup_for(@backup) == @backup and reach(@backup, @target) == @target
+}
+
+fn Restore.files_are_gone(self) -> Text {
+  "pagewise: files that lead to moment {@target} are gone; put them back, or restore --start-over\n"
+}
+
+fn Model.write(edit self) {
+  var images = copy @images, lines = ""
+  for _ in 0..@rng.between(1, 5) {
+    (page, offset) = (@rng.below(10), @rng.below(8))
+    text = List.filled(@rng.between(1, 8 - offset), '0' + u8(images.size % 75))
+    var image = copy images[images.size - 1]
+    for i, byte in text { image[page * 8 + offset + i] = byte }
+    images.push(image)
+    lines.add("{page} {offset} {text.utf8_lossy()}\n")
+  }
+
+  ran = run_command("write db", input: lines)
+  match @data_file {
+    :holding(moment) if moment == @latest() => {
+      @images = images
+      @data_file = :holding(@latest())
+      expect ran.exit_code == 0 and ran.stdout.ends_with("up to moment {@latest()}\n")
+    }
+    :holding(moment) => expect ran == refusal(
+      "the data file was restored only to moment {moment}; restore it anew, or accept-loss"
+    )
+    :lost | :restoring(_) => expect ran == refusal("the data file is lost; restore it first")
+  }
+}
+
+fn Model.back_up(self) {
+  if @data_file is :holding(moment) {
+    expect output("backup db") == "backed up moment {moment}\n"
+  } else {
+    expect run_command("backup db") == refusal("the data file is lost; restore it first")
+  }
+}
+
+// The runs gain all of the log since the last backup, and no moment that the log lacks.
+fn Model.sort(edit self) {
+  var expected = moments_on("runs")
+  expected.extend(moments_on("log").keys().filter(moment => moment > backup_for(@latest())))
+  perform("sort db --run-size {@rng.between(1, 9)}")
+  expect moments_on("runs") == expected
+}
+
+fn Model.merge(self) {
+  before = moments_on("runs")
+  if @data_file is :restoring(_) {
+    expect run_command("merge db") == refusal("a restore is using the runs; finish it first")
+  } else {
+    perform("merge db")
+  }
+
+  expect moments_on("runs") == before
+}
+
+// It's one of the newest, since older files are seldom needed.
+fn Model.lose_file(edit self, shelf: Str) {
+  names = names_on(shelf)
+  path = "db/{shelf}/{@rng.choice(names.last_items(3)) else return}"
+  @mislaid.push((path, contents(path)))
+  remove_file(path)
+}
+
+fn Model.find_file(edit self) {
+  if @mislaid.is_empty() { return }
+  (path, saved) = @mislaid.remove(@rng.below(@mislaid.size))
+  write_file(path, saved)
+}
+
+fn Model.lose_data(edit self) {
+  if @data_file is not :holding(_) { return }
+  remove_file("db/data")
+  @data_file = :lost
+}
+
+fn Model.read(edit self) {
+  page = @rng.below(10)
+  range = "{page / 3}"
+  if @data_file is :lost { @data_file = :restoring(plan_for(@latest())) }
+  if @data_file is :restoring(begun) and not (begun.sealed.has(range) or begun.has_its_files()) {
+    expect run_command("read db {page} --raw")
+      == CommandResult { exit_code: 1, stderr: begun.files_are_gone() }
+    return
+  }
+
+  if edit @data_file is :restoring(begun) { begun.sealed.add(range) }
+  moment = match @data_file {
+    :holding(held) => held
+    :restoring(begun) => begun.target
+    :lost => panic("a read begins a restore")
+  }
+
+  warning = "pagewise: this is moment {moment}, and the latest was {@latest()}\n"
+  expect run_command("read db {page} --raw") == CommandResult {
+    stdout: @images[moment][page * 8..][..8].utf8_lossy(),
+    stderr: if moment < @latest() { warning } else { "" },
+  }
+}
+
+// Restores up to `limit` more ranges, of the restore that has begun or of a new one.
+fn Model.restore(edit self, limit: Int) {
+  @lose_data()
+  if @data_file is :restoring(begun) and @rng.below(3) > 0 { return @run_restore("", begun, limit) }
+
+  start_over = if @data_file is :lost { "" } else { " --start-over" }
+  if @rng.below(2) == 0 { return @run_restore(start_over, plan_for(@latest()), limit) }
+
+  wanted = @rng.between(max(@latest() - 12, 0), @latest())
+  (plan, options) = (plan_for(wanted), "{start_over} --to {wanted}")
+  if not plan.is_cut_short { return @run_restore(options, plan, limit) }
+
+  ran = run_command("restore db{options}")
+  expect ran.exit_code == 1
+    and ran.stderr.starts_with(
+      "pagewise: can't reach moment {wanted}: the log has a gap at changes {plan.target + 1}-"
+    )
+}
+
+fn Model.run_restore(edit self, options: Str, take plan: Restore, limit: Int) {
+  pending = range_count - plan.sealed.size
+  is_stuck = pending > 0 and not plan.has_its_files()
+  ran = run_command("restore db{options} --ranges {limit}")
+  expect ran.stdout.starts_with("restoring from moment {plan.backup} to moment {plan.target}\n")
+  if is_stuck {
+    expect (ran.exit_code, ran.stderr) == (1, plan.files_are_gone())
+    return
+  }
+
+  if plan.is_cut_short {
+    expect ran.exit_code == 3 and ran.stderr.ends_with("ends at moment {plan.target}\n")
+  } else {
+    expect (ran.exit_code, ran.stderr) == (0, "")
+  }
+
+  expect sealed_in(ran.stdout).size == min(limit, pending)
+  for range in sealed_in(ran.stdout) {
+    expect not plan.sealed.has(range)
+    plan.sealed.add(range)
+  }
+
+  @data_file = if limit >= pending { :holding(plan.target) } else { :restoring(plan) }
+}
+
+// The pages stay as they are, and stand for one new moment.
+fn Model.accept_loss(edit self) {
+  ran = run_command("accept-loss db")
+  match @data_file {
+    :holding(moment) if moment < @latest() => {
+      expect ran.exit_code == 0
+        and ran.stdout.starts_with("gave up changes {moment + 1}-{@latest()},")
+      @images.push(@images[moment])
+      @data_file = :holding(@latest())
+    }
+    :holding(_) => expect ran == CommandResult { stdout: "nothing was lost\n" }
+    :lost | :restoring(_) => expect ran == refusal("the data file is lost; restore it first")
+  }
+}
+
+// Any step may come at any time, but one that leads back to everyday work is likelier.
+fn Model.take_step(edit self) {
+  match @rng.below(24) {
+    0 => @write()
+    1 | 2 => @back_up()
+    3 | 4 => @sort()
+    5 | 6 => @merge()
+    7 | 8 => @lose_file("log")
+    9 => @lose_file("runs")
+    10 => @lose_file("backups")
+    11 => @find_file()
+    12 => @lose_data()
+    13 | 14 => @read()
+    15 | 16 => @restore(limit: @rng.between(1, range_count))
+    17 => @accept_loss()
+    else => match @data_file {
+      :holding(moment) => if moment < @latest() { @accept_loss() } else { @write() }
+      :lost | :restoring(_) => @restore(limit: range_count)
+    }
+  }
+}
+
+test "whatever is lost or found, each page is as it was at the moment that's claimed" (seed: Int)
+    with scenarios {
+  set_time_limit(120s)
+  scenarios.run(main.main, autostart: false, () => {
+    perform(init_small)
+    var model = Model { rng: random.new(seed) }
+    for _ in 0..80 {
+      model.take_step()
+      if model.data_file is :holding(moment) {
+        expect contents("db/data")[..80] == model.images[moment]
+      }
+    }
+  })
+}
