@@ -46,7 +46,7 @@ pub fn rebuild<E>(db: Database, moment: Lsn, pages_of: fn(Size) -> List<Page> fa
 
 // Copies these changes from the log. It's safe to repeat, however far an earlier try got.
 pub fn redo(db: Database, span: Span) {
-  file = open_to_change(db, span.last)
+  file = open_to_change(db, span.first - 1, span.last)
   _ = log.scan(db, span, block => {
     for change in block {
       file.write_at(change.page * db.layout().page_size + change.offset, change.bytes)
@@ -57,14 +57,21 @@ pub fn redo(db: Database, span: Span) {
   write_stamp(db, file, span.last)
 }
 
-// Has the same pages stand for another moment.
-pub fn renumber(db: Database, moment: Lsn) { write_stamp(db, open_to_change(db, moment), moment) }
+// Has the pages of moment `from` stand for moment `to`.
+pub fn renumber(db: Database, from: Lsn, to: Lsn) {
+  write_stamp(db, open_to_change(db, from, to), to)
+}
 
-// A kill may have torn the stamp, so only the size is checked.
-fn open_to_change(db: Database, moment: Lsn) -> io.File {
-  file = io.open_to_write(path(db))
-  if file.size() != db.layout().total_bytes() + stamp(db, moment).size {
-    fail WrongFile { path: path(db).display(), moment }
+// The file is on its way between two moments. A kill may have torn the stamp, so each of its bytes
+// may be of either one.
+fn open_to_change(db: Database, from: Lsn, to: Lsn) -> io.File {
+  (file, at) = (io.open_to_write(path(db)), db.layout().total_bytes())
+  (earlier, later) = (stamp(db, from), stamp(db, to))
+  wrong = WrongFile { path: path(db).display(), moment: to }
+  if file.size() != at + later.size { fail wrong }
+  found = file.read_exact(at, later.size) else fail wrong
+  for i, byte in found {
+    if byte != earlier[i] and byte != later[i] { fail wrong }
   }
 
   file

@@ -57,7 +57,10 @@ fn catch_up(edit db: Database) {
     :unmade => data_file.create_blank(db)
     :holding(moment) if moment == db.control.latest => return
     :writing(span) => if not data_file.is_lost(db) { data_file.redo(db, span) }
-    :renumbering => if not data_file.is_lost(db) { data_file.renumber(db, db.control.latest) }
+    :renumbering => if not data_file.is_lost(db) {
+      plan = db.control.last_restore else panic("a loss is only accepted after a restore")
+      data_file.renumber(db, plan.route.target, db.control.latest)
+    }
 
     // The file is there if the restore was killed at its last step, or if the lost one turned up.
     :restoring | :holding(_) => if not data_file.holds(db, db.control.latest) { return }

@@ -1,0 +1,87 @@
+// What the next command does with the data file that it finds after an unfinished one.
+import system { FakeDisk }
+import ./restore
+
+with Fs, Disk, FileInfo, FileControl = FakeDisk.new()
+
+const small = Layout { page_size: 8, page_count: 10, range_pages: 3 }
+
+fn write_page(page: Size, text: Str) {
+  var session = open("db")
+  _ = write(edit session.db, [Change { page, offset: 0, bytes: text.bytes }])
+}
+
+fn restore_to(moment: Lsn) {
+  io.remove("db/data")
+  var session = open("db")
+  route = restore.prepare(edit session.db, moment, starts_over: false) else panic("it's lost")
+  expect restore.restore_pending(session.db, route, _ => true)
+  restore.finish(edit session.db, route)
+}
+
+// The disk fails one of the changes that `work` makes, and each is tried.
+fn interrupt<E>(work: fn() fails E) {
+  Fs.failing_changes = [each(0..30)]
+  work() catch _ {}
+  Fs.failing_changes = []
+}
+
+fn moment_found() -> Lsn { data_moment(open("db").db) }
+
+fn expect_refused(wrong_file: [u8]) {
+  io.save("db/data", wrong_file)
+  expect moment_found() fails data_file.WrongFile { .. }
+  expect io.read("db/data") == wrong_file
+}
+
+test "an unfinished write isn't finished in an old copy, or in another database's file" {
+  create("db", small)
+  create("other", small)
+  wrong_file = if each(true, false) { io.read("db/data") } else { io.read("other/data") }
+  write_page(0, "first")
+  interrupt(() => write_page(1, "second"))
+  expect_refused(wrong_file)
+
+  restore_to(database.load("db").control.latest)
+  expect io.read("db/data").starts_with("first")
+}
+
+test "a lost data file that turns up during accept-loss never passes for the restored one" {
+  create("db", small)
+  write_page(0, "kept")
+  write_page(0, "given up")
+  lost_file = io.read("db/data")
+  restore_to(1)
+  interrupt(() => {
+    var session = open("db")
+    _ = accept_loss(edit session.db)
+  })
+
+  if database.load("db").control.latest == 3 {
+    expect_refused(lost_file)
+  } else {
+    io.save("db/data", lost_file)
+    expect moment_found() == 2
+  }
+}
+
+test "an unfinished write is finished even if its stamp is torn" {
+  create("db", small)
+  var session = open("db")
+  change = Change { page: 0, offset: 0, bytes: "a".bytes }
+  _ = write(edit session.db, List.filled(0x1ff, change))
+  span = log.append(session.db, [Change { ..change, bytes: "b".bytes }])
+  session.db.commit(Control { ..session.db.control, latest: 0x200, state: :writing(span) })
+
+  // The moment's low byte comes first, after 80 bytes of pages and 8 of the database's id.
+  io.open_to_write("db/data").write_at(88, [each(0xff, 0), each(1, 2)])
+  catch_up(edit session.db)
+  expect data_moment(session.db) == 0x200 and io.read("db/data").starts_with("b")
+}
+
+test "an unfinished write isn't finished in a file that's cut short" {
+  create("db", small)
+  whole = io.read("db/data")
+  interrupt(() => write_page(1, "first"))
+  expect_refused(whole[..each(0, 80, whole.size - 1)])
+}
