@@ -49,15 +49,33 @@ pub fn sort(db: Database, run_size: RunSize) -> List<Made> {
   sort_between(db, last_backup(db), db.control.latest, run_size)
 }
 
-// No run reaches across a gap in the log, or it would stand for changes that it never saw.
 pub fn sort_between(db: Database, after: Lsn, through: Lsn, run_size: RunSize) -> List<Made> {
-  sorted = spans(db).filter(run => run.last <= through)
-  missing = timeline.gaps(log.spans(db), after, through)
-  var made = List<Made>()
-  for stretch in timeline.gaps(sorted + missing, after, through) {
-    for first in stretch.first..=stretch.last by run_size {
-      made.push(sort_span(db, Span { first, last: min(first + run_size - 1, stretch.last) }))
+  // It sorts each span that `unsorted` gives for the files on disk, and no other.
+  claim before timeline.unsorted(logged, sorted, from, to, _) {
+    (from, to) == (after, through)
+      and last log.spans(_) returned log_files
+      and logged == log_files
+      and last spans(_) returned run_files
+      and sorted == run_files
+  }
+
+  claim before sort_span(_, span) {
+    any timeline.unsorted returned due { due.has(span) }
+  }
+
+  claim if succeeds {
+    any timeline.unsorted returned due {
+      every span in due { sort_span(_, span) returned _ }
     }
+  }
+
+  due = timeline.unsorted(log.spans(db), spans(db), after, through, run_size)
+  var made = List<Made>()
+  for done, span in due {
+    invariant every earlier in due[..done] { sort_span(_, earlier) returned _ }
+    invariant last timeline.unsorted returned found and found == due
+
+    made.push(sort_span(db, span))
   }
 
   made

@@ -30,6 +30,11 @@ pub spec fn covers(spans: [Span], moment: Int) -> Bool {
   any span in spans { span.first <= moment <= span.last }
 }
 
+// A run has dropped bytes that its later changes cover, so it's no use if it goes beyond `limit`.
+pub spec fn covers_within(runs: [Span], moment: Int, limit: Int) -> Bool {
+  any run in runs { run.first <= moment <= run.last <= limit }
+}
+
 // The stretches of moments, later than `after` and up to `through`, that none of `spans` holds.
 pub fn gaps(spans: [Span], after: Lsn, through: Lsn) -> List<Span> {
   claim every moment: Int {
@@ -78,9 +83,22 @@ pub fn chain(runs: [Span], after: Lsn, through: Lsn) -> List<Span>? {
     leads(links, after, through) and every link in links { runs.has(link) }
   }
 
+  // It finds a chain whenever there is one.
+  claim (result is not none)
+    == (after <= through
+      and every moment in after + 1..=through { covers_within(runs, moment, through) })
+
+  in_order = runs.sorted_by(run => (run.first, -run.last))
   var links = List<Span>(), reached = after
-  for run in runs.sorted_by(run => (run.first, -run.last)) {
+  for done, run in in_order {
     invariant leads(links, after, reached) and every link in links { runs.has(link) }
+    invariant after <= reached and (reached <= through or reached == after)
+    invariant every moment in after + 1..=reached { covers_within(runs, moment, through) }
+
+    // No run that was passed over could take the chain any further.
+    invariant every earlier in in_order[..done] {
+      not (earlier.first <= reached + 1 <= earlier.last <= through)
+    }
 
     if run.first <= reached + 1 <= run.last <= through {
       links.push(run)
@@ -89,6 +107,51 @@ pub fn chain(runs: [Span], after: Lsn, through: Lsn) -> List<Span>? {
   }
 
   if reached == through { links } else { none }
+}
+
+// Cuts the log that no run holds yet into the spans of new runs, of at most `run_size` changes.
+pub fn unsorted(log: [Span], runs: [Span], after: Lsn, through: Lsn, run_size: Size) -> List<Span> {
+  require run_size >= 1
+
+  // So no run reaches across a gap in the log, and stands for changes that it never saw.
+  claim every moment: Int {
+    covers(result, moment)
+      == (after < moment <= through
+        and covers(log, moment)
+        and not covers_within(runs, moment, through))
+  }
+
+  claim every span in result { span.last <= through }
+
+  sorted = runs.filter(run => run.last <= through)
+  due = cut(gaps(sorted + gaps(log, after, through), after, through), run_size)
+  prove every span in due { span.last <= through } by { prove covers(due, span.last) }
+  due
+}
+
+fn cut(stretches: [Span], size: Size) -> List<Span> {
+  require size >= 1
+  claim every moment: Int { covers(result, moment) == covers(stretches, moment) }
+
+  var pieces = List<Span>()
+  for done, stretch in stretches {
+    invariant every moment: Int { covers(pieces, moment) == covers(stretches[..done], moment) }
+
+    var reached = stretch.first - 1
+    while reached < stretch.last {
+      invariant stretch.first - 1 <= reached <= stretch.last
+      invariant every moment: Int {
+        covers(pieces, moment)
+          == (covers(stretches[..done], moment) or stretch.first <= moment <= reached)
+      }
+
+      piece = Span { first: reached + 1, last: min(reached + size, stretch.last) }
+      pieces.push(piece)
+      reached = piece.last
+    }
+  }
+
+  pieces
 }
 
 // What's on the disk to restore from.
@@ -112,20 +175,53 @@ pub fn Holdings.route_to(self, wanted: Lsn) -> Route {
 
   // No change before the claimed moment is missing.
   claim every moment in result.backup + 1..=result.target {
-    covers(@log, moment) or covers(@runs, moment)
+    covers(@log, moment) or covers_within(@runs, moment, result.target)
   }
 
   // It gives up no change that it could have had.
   claim if result.gap is some(gap) {
     gap.first == result.target + 1
       and not covers(@log, gap.first)
-      and every run in @runs { not (run.first <= gap.first <= run.last <= wanted) }
+      and not covers_within(@runs, gap.first, wanted)
   }
 
   backup = last_backup(@backups, wanted)
-
-  // A run has dropped bytes that its later changes cover, so it can't be used in part.
   usable = @log + @runs.filter(run => run.last <= wanted)
-  gap = gaps(usable, backup, wanted).first() else return Route { backup, target: wanted, gap: none }
+  prove every moment: Int {
+    covers(usable, moment) == (covers(@log, moment) or covers_within(@runs, moment, wanted))
+  }
+
+  missing = gaps(usable, backup, wanted)
+  gap = missing.first() else return Route { backup, target: wanted, gap: none }
+  prove covers(missing, gap.first)
+  prove every moment in backup + 1..gap.first { not covers(missing, moment) }
   Route { backup, target: gap.first - 1, gap }
+}
+
+// Once the rest of the log is sorted, there's a chain for any route that `route_to` chose.
+pub proof fn every_route_has_a_chain(
+  held: Holdings,
+  wanted: Lsn,
+  run_size: Size,
+  runs_then: List<Span>,
+) {
+  require run_size >= 1
+  claim {
+    Route { backup, target, .. } = held.route_to(wanted)
+    made = unsorted(held.log, held.runs, backup, target, run_size)
+    if every run in held.runs + made { runs_then.has(run) } {
+      chain(runs_then, backup, target) is not none
+    }
+  }
+
+  Route { backup, target, .. } = held.route_to(wanted)
+  made = unsorted(held.log, held.runs, backup, target, run_size)
+  if every run in held.runs + made { runs_then.has(run) } {
+    prove every run in held.runs { runs_then.has(run) }
+    prove every run in made { runs_then.has(run) }
+    prove every moment in backup + 1..=target { covers_within(runs_then, moment, target) } by {
+      prove covers(made, moment) or covers_within(held.runs, moment, target)
+      cases covers(made, moment)
+    }
+  }
 }
