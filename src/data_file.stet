@@ -47,11 +47,12 @@ pub fn rebuild<E>(db: Database, moment: Lsn, pages_of: fn(Size) -> List<Page> fa
 // Copies these changes from the log. It's safe to repeat, however far an earlier try got.
 pub fn redo(db: Database, span: Span) {
   file = open_to_change(db, span.first - 1, span.last)
-  _ = log.scan(db, span, block => {
+  var scan = log.scan(db, span.first - 1, span.last)
+  while scan.next() is some(block) {
     for change in block {
       file.write_at(change.page * db.layout().page_size + change.offset, change.bytes)
     }
-  })
+  }
 
   file.sync()  // The stamp vouches for the pages, so they have to be durable first.
   write_stamp(db, file, span.last)

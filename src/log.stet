@@ -1,7 +1,9 @@
 // The archived log: a sealed file for each write, with its changes in time order.
 import bytes
+import io
 import ./changes { Change }
 import ./database { Database }
+import ./history { follow }
 import ./sealed
 import ./timeline { Lsn, Span }
 
@@ -17,11 +19,16 @@ pub Gap is Shown {
 // Saves the changes that follow the latest moment. They count once the control file says so.
 pub fn append(db: Database, changes: [Change]) -> Span {
   require not changes.is_empty()
+  claim before write_block(_, key, block) {
+    every all: List<Change> {
+      if follow(changes, all, db.control.latest) { follow(block, all, key - 1) }
+    }
+  }
 
   span = Span { first: db.control.latest + 1, last: db.control.latest + changes.size }
   db.save(:log, span.file_name(), add => {
     for at in 0..changes.size by changes_per_block {
-      add(span.first + at, bytes.encode(changes[at..].first_items(changes_per_block)))
+      write_block(add, span.first + at, changes[at..].first_items(changes_per_block))
     }
   })
 
@@ -38,26 +45,70 @@ pub fn spans(db: Database) -> List<Span> {
   db.spans_on(:log).filter(span => span.last <= db.control.latest)
 }
 
-// Passes exactly the `wanted` changes to `visit`, in time order, and returns the bytes it read.
-pub fn scan<E>(db: Database, wanted: Span, visit: fn([Change]) fails E) -> Size {
-  files = spans(db)
-  if timeline.gaps(files, wanted.first - 1, wanted.last).first() is some(missing) {
-    fail Gap { missing }
-  }
+// Each block that has been read from the log holds the changes that its key says.
+pub spec fn reads_are_true_to(all: [Change]) -> Bool {
+  every read_block(_, key) returned block { follow(block, all, key - 1) }
+}
 
-  var next: Lsn = wanted.first, bytes_read: Size = 0
-  for span in files {
-    if span.last < next or next > wanted.last { continue }
-    file = sealed.open(db.name(:log, span.file_name()))
-    for key in file.keys() {
-      if key + changes_per_block <= next or next > wanted.last { continue }
-      block = file.read<List<Change>>(key)
-      part = block[next - key..].first_items(wanted.last + 1 - next)
-      visit(part)
-      next += part.size
-      bytes_read += file.effort_to_read(key).bytes_read
+// Reads a stretch of the log in time order, a block at a time.
+pub type Scan {
+  pub readonly reached: Lsn,  // the changes up to this moment are behind it
+  pub readonly through: Lsn,
+  pub readonly bytes_read: Size = 0,
+  db: read Database,
+  files: List<Span>,
+  current: (Span, sealed.File)? = none,
+}
+  claim @reached <= @through
+
+pub fn scan(db: Database, after: Lsn, through: Lsn) -> Scan {
+  require after <= through
+  claim if succeeds { result.reached == after and result.through == through }
+
+  files = spans(db)
+  if timeline.gaps(files, after, through).first() is some(missing) { fail Gap { missing } }
+  Scan { reached: after, through, db, files }
+}
+
+// So a whole scan gives exactly the wanted changes, each once and in order.
+pub fn Scan.next(edit self) -> List<Change>? {
+  claim @through == old @through
+  claim if succeeds {
+    match result {
+      none => @reached == old @reached == @through
+      some(part) => @reached == old @reached + part.size and not part.is_empty()
     }
   }
 
-  bytes_read
+  claim every all: List<Change> {
+    if succeeds and result is some(part) and reads_are_true_to(all) {
+      follow(part, all, old @reached)
+    }
+  }
+
+  if @reached == @through { return none }
+  wanted = @reached + 1
+  if (@current?.0.last else 0) < wanted {
+    span = @files[@files.partition_point(each => each.last < wanted)]
+    @current = (span, sealed.open(@db.name(:log, span.file_name())))
+  }
+
+  (span, file) = @current else panic("a file was opened above")
+  passed = (wanted - span.first) % changes_per_block
+  var part = read_block(file, wanted - passed)
+  if part.size <= passed {
+    panic("a log file has all of the changes that its name says")
+  }
+
+  part.remove_range(0, passed)
+  part.truncate(@through - @reached)
+  @bytes_read += file.effort_to_read(wanted - passed).bytes_read
+  @reached += part.size
+  part
+}
+
+fn read_block(file: sealed.File, key: Lsn) -> List<Change> { file.read<List<Change>>(key) }
+
+fn write_block(add: fn(Size, [u8]) fails io.Error, key: Lsn, block: [Change]) {
+  add(key, bytes.encode(block))
 }

@@ -35,8 +35,8 @@ fn new_session() -> engine.Session {
 }
 
 fn scanned(db: Database, wanted: Span) -> List<Change> {
-  var found = List<Change>()
-  _ = scan(db, wanted, part => found.extend(part))
+  var found = List<Change>(), parts = scan(db, wanted.first - 1, wanted.last)
+  while parts.next() is some(part) { found.extend(part) }
   found
 }
 

@@ -9,7 +9,7 @@ import ./effort { Effort }
 import ./engine
 import ./log
 import ./restored
-import ./timeline { Route, Span }
+import ./timeline { Route }
 
 // A larger database is checked in parts, with one pass of the log for each.
 const usual_window_bytes = 256 << 20
@@ -112,6 +112,7 @@ pub fn measure(db: Database, route: Route, cache_pages: CachePages) -> Measure {
 
 // Returns the bytes that it read.
 fn scan_log(db: Database, route: Route, visit: fn([Change])) -> Size {
-  if route.backup == route.target { return 0 }
-  log.scan(db, Span { first: route.backup + 1, last: route.target }, visit)
+  var scan = log.scan(db, route.backup, route.target)
+  while scan.next() is some(block) { visit(block) }
+  scan.bytes_read
 }

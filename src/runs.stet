@@ -83,11 +83,12 @@ pub fn sort_between(db: Database, after: Lsn, through: Lsn, run_size: RunSize) -
 
 fn sort_span(db: Database, span: Span) -> Made {
   var by_range = Map<Size, List<Change>>()
-  log_bytes_read = log.scan(db, span, block => {
+  var scan = log.scan(db, span.first - 1, span.last)
+  while scan.next() is some(block) {
     for change in block {
       by_range.get_or_insert(db.layout().range_of(change.page), []).push(change)
     }
-  })
+  }
 
   made = save(
     db,
@@ -95,7 +96,7 @@ fn sort_span(db: Database, span: Span) -> Made {
     by_range.keys(),
     range => by_range.swap_remove(range) else panic("the ranges are the map's keys"),
   )
-  Made { ..made, log_bytes_read }
+  Made { ..made, log_bytes_read: scan.bytes_read }
 }
 
 // `changes_in` gives all of the span's changes to one range, oldest first.
