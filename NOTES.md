@@ -36,6 +36,9 @@
   that file is gone too, move the data file away and restore. It's only finished in a data file
   whose stamp is of the moment before or after it, or is a torn mix of the two, and the same goes
   for `accept-loss`. An old copy whose moment happens to be such a mix can't be told apart.
+- The log file of a write that was killed before it committed is removed by the next write. If a
+  copy of it is put back, a command that needs those moments from the log is refused. A copy that
+  takes the place of the true file can't be told apart.
 - Log files and backups are never deleted. A merge deletes the runs that it replaces, and sealed
   ranges stay until the next restore begins. `verify` and `report` need the original log.
 - A page has up to 65,536 bytes, a range up to 4,096 pages, and a database up to 2^32 pages. One

@@ -16,6 +16,15 @@ pub Gap is Shown {
   fn text(self) -> LogLine { "the log has a gap at changes {@missing}" }
 }
 
+// A killed write's moments are given out again, so its file must not come back from a copy.
+pub data Overlap { earlier: Span, later: Span }
+
+pub Overlap is Shown {
+  fn text(self) -> LogLine {
+    "the log files {@earlier} and {@later} overlap; remove the one whose write never happened"
+  }
+}
+
 // Saves the changes that follow the latest moment. They count once the control file says so.
 pub fn append(db: Database, changes: [Change]) -> Span {
   require not changes.is_empty()
@@ -65,8 +74,13 @@ pub fn scan(db: Database, after: Lsn, through: Lsn) -> Scan {
   require after <= through
   claim if succeeds { result.reached == after and result.through == through }
 
-  files = spans(db)
+  files = spans(db).filter(file => file.last > after and file.first <= through)
   if timeline.gaps(files, after, through).first() is some(missing) { fail Gap { missing } }
+  for at in 1..files.size {
+    (earlier, later) = (files[at - 1], files[at])
+    if earlier.last >= later.first { fail Overlap { earlier, later } }
+  }
+
   Scan { reached: after, through, db, files }
 }
 

@@ -357,3 +357,25 @@ test "a log file that's damaged, or another database's, is never replayed" with 
     expect (ran.exit_code, ran.stdout, ran.stderr) == (1, "", damage_report(second_day))
   })
 }
+
+test "the log file of a write that never happened isn't replayed if it's put back" with scenarios {
+  with_history(() => {
+    // This leaves things as if the write had been killed just before it committed.
+    (control, data) = (contents("db/control"), contents("db/data"))
+    perform("write db", "9 0 X\n9 1 Y")
+    abandoned = contents("db/log/0000000007-0000000008")
+    write_file("db/control", control)
+    write_file("db/data", data)
+
+    perform("write db", "9 0 f")
+    perform("write db", "9 1 g\n9 2 h")
+    before = lose_data()
+    write_file("db/log/0000000007-0000000008", abandoned)
+    expect run_command("restore db")
+      == refusal("the log files 7-7 and 7-8 overlap; remove the one whose write never happened")
+
+    remove_file("db/log/0000000007-0000000008")
+    perform("restore db")
+    expect contents("db/data") == before
+  })
+}
