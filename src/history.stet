@@ -3,11 +3,74 @@
 // A proof can't see what a file holds. So these claims are about every `history`, which is a list
 // of all the changes ever made, with change n at index n - 1. Each says that if the blocks which a
 // function read were true to that history, then so is what it passes on.
-import ./changes { Change }
+import ./changes { Change, last_write, replay_in_parts }
+import ./layout { Layout }
 
 // Whether `changes` are the ones that follow moment `after`.
 pub spec fn follow(changes: [Change], history: [Change], after: Int) -> Bool {
   0 <= after
     and after + changes.size <= history.size
     and changes == history[after..after + changes.size]
+}
+
+// The changes that lead from moment `after` to moment `through`.
+pub spec fn between(history: [Change], after: Int, through: Int) -> [Change] {
+  if 0 <= after <= through <= history.size { history[after..through] } else { [] }
+}
+
+// What a run has to be for one range. Each byte that it writes is as that byte was at moment
+// `through`, and it writes every byte that has changed since moment `after`.
+pub spec fn stand_for(
+  changes: [Change],
+  history: [Change],
+  after: Int,
+  through: Int,
+  layout: Layout,
+  range: Int,
+) -> Bool {
+  0 <= after <= through <= history.size and every page: Size, at: Int {
+    if page / layout.range_pages == range {
+      match last_write(changes, page, at) {
+        some(byte) => last_write(between(history, 0, through), page, at) == byte
+        none => last_write(between(history, after, through), page, at) is none
+      }
+    }
+  }
+}
+
+pub proof fn cut_at(history: [Change], after: Int, middle: Int, through: Int) {
+  require 0 <= after <= middle <= through <= history.size
+  claim every page: Size, at: Int {
+    last_write(between(history, after, through), page, at)
+      == (last_write(between(history, middle, through), page, at)
+        else last_write(between(history, after, middle), page, at))
+  }
+
+  prove between(history, after, through)
+    == between(history, after, middle) + between(history, middle, through)
+
+  replay_in_parts(between(history, after, middle), between(history, middle, through))
+}
+
+// One run can follow another if it takes up where that one ends, or earlier.
+pub proof fn join(
+  earlier: [Change],
+  later: [Change],
+  history: [Change],
+  after: Int,
+  reached: Int,
+  later_after: Int,
+  through: Int,
+  layout: Layout,
+  range: Int,
+) {
+  require stand_for(earlier, history, after, reached, layout, range)
+  require stand_for(later, history, later_after, through, layout, range)
+  require later_after <= reached <= through
+  claim stand_for(earlier + later, history, after, through, layout, range)
+
+  replay_in_parts(earlier, later)
+  cut_at(history, later_after, reached, through)
+  cut_at(history, after, reached, through)
+  cut_at(history, 0, reached, through)
 }

@@ -82,7 +82,7 @@ fn open_sources(db: Database, route: Route) -> Sources {
   Sources {
     target: route.target,
     backup: backups.open(db, route.backup),
-    chain: runs.open(db, links),
+    chain: runs.open(db, links, route.backup, route.target),
   }
 }
 

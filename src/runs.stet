@@ -5,6 +5,8 @@ import ./backups
 import ./changes { Change }
 import ./database { Database }
 import ./effort { Effort }
+import ./history { stand_for }
+import ./layout { Layout }
 import ./log
 import ./sealed
 import ./timeline { Lsn, Span }
@@ -139,7 +141,7 @@ pub fn merge(db: Database) -> List<Made> {
       else panic("runs with no gap between them form a chain")
     whole = Span { first: links[0].first, last: stretch.last }
     if links.size > 1 {
-      chain = open(db, links)
+      chain = open(db, links, stretch.first - 1, stretch.last)
       made.push(save(db, whole, chain.ranges(), range => chain.changes_in(range)))
     }
 
@@ -154,25 +156,96 @@ pub fn merge(db: Database) -> List<Made> {
 
 fn last_backup(db: Database) -> Lsn { timeline.last_backup(backups.moments(db), db.control.latest) }
 
-// Runs that follow one another in time, read side by side.
-pub type Chain { files: List<sealed.File> }
+type Run { span: Span, file: sealed.File }
 
-pub fn open(db: Database, links: [Span]) -> Chain {
-  Chain { files: links.map(link => sealed.open(db.name(:runs, link.file_name()))) }
+fn open_run(db: Database, span: Span) -> Run {
+  Run { span, file: sealed.open(db.name(:runs, span.file_name())) }
 }
 
-fn Chain.ranges(self) -> List<Size> { Set.of(@files.flat_map(file => file.keys())).keys() }
+fn read_block(run: Run, range: Size) -> List<Change> { run.file.read<List<Change>>(range) }
 
-// Those of the oldest run come first.
+// Runs that lead from moment `after` to moment `through`, read side by side.
+pub type Chain {
+  pub readonly after: Lsn,
+  pub readonly through: Lsn,
+  pub readonly layout: Layout,
+  runs: List<Run>,
+}
+  claim timeline.leads(@runs.map(run => run.span), @after, @through)
+
+pub fn open(db: Database, links: [Span], after: Lsn, through: Lsn) -> Chain {
+  proved require timeline.leads(links, after, through)
+  claim if succeeds {
+    result.after == after and result.through == through and result.layout == db.layout()
+  }
+
+  var runs = List<Run>()
+  for done, link in links {
+    invariant runs.map(run => run.span) == links[..done]
+
+    runs.push(open_run(db, link))
+  }
+
+  Chain { after, through, layout: db.layout(), runs }
+}
+
+// Each run stands for the moments in its name, going by the blocks that it lacks and those that
+// have been read.
+pub spec fn Chain.is_true_to(self, all: [Change]) -> Bool {
+  @after <= all.size
+    and every run in @runs {
+      every range: Size {
+        run.file.has(range) or stand_for([], all, run.span.first - 1, run.span.last, @layout, range)
+      }
+    }
+    and every read_block(run, range) returned block {
+      stand_for(block, all, run.span.first - 1, run.span.last, @layout, range)
+    }
+}
+
+fn Chain.ranges(self) -> List<Size> { Set.of(@runs.flat_map(run => run.file.keys())).keys() }
+
 pub fn Chain.changes_in(self, range: Size) -> List<Change> {
+  // This would be false if a run were left out, or read before an older one.
+  claim every all: List<Change> {
+    if succeeds and @is_true_to(all) { stand_for(result, all, @after, @through, @layout, range) }
+  }
+
+  spec links = @runs.map(run => run.span)
   var found = List<Change>()
-  for file in @files {
-    if file.has(range) { found.append(file.read<List<Change>>(range)) }
+  for done, run in @runs {
+    invariant every all: List<Change> {
+      if @is_true_to(all) {
+        stand_for(found, all, @after, timeline.end_of(links, done, @after), @layout, range)
+      }
+    }
+
+    block = if run.file.has(range) { read_block(run, range) } else { [] }
+    prove links[done] == run.span
+    prove every all: List<Change> {
+      if @is_true_to(all) {
+        stand_for(found + block, all, @after, run.span.last, @layout, range)
+      }
+    } by {
+      history.join(
+        found,
+        block,
+        all,
+        @after,
+        timeline.end_of(links, done, @after),
+        run.span.first - 1,
+        run.span.last,
+        @layout,
+        range,
+      )
+    }
+
+    found.append(block)
   }
 
   found
 }
 
 pub fn Chain.effort_to_read(self, range: Size) -> Effort {
-  effort.total(@files.map(file => file.effort_to_read(range)))
+  effort.total(@runs.map(run => run.file.effort_to_read(range)))
 }

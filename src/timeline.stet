@@ -71,10 +71,13 @@ pub fn gaps(spans: [Span], after: Lsn, through: Lsn) -> List<Span> {
 // Each link takes up where the one before it ends, or earlier. An overlap does no harm, since a
 // change holds its bytes outright, and so can be replayed twice.
 pub spec fn leads(links: [Span], after: Int, through: Int) -> Bool {
-  link = links.last() else return after == through
-  earlier = links[..links.size - 1]
-  reached = if earlier.last() is some(previous) { previous.last } else { after }
-  link.last == through and link.first <= reached + 1 <= link.last and leads(earlier, after, reached)
+  end_of(links, links.size, after) == through
+    and every i, link in links { link.first <= end_of(links, i, after) + 1 <= link.last }
+}
+
+// The moment that the first `count` links lead to.
+pub spec fn end_of(links: [Span], count: Int, after: Int) -> Int {
+  if 0 < count <= links.size { links[count - 1].last } else { after }
 }
 
 // Picks whole runs that lead from moment `after` to exactly `through`, oldest first.
