@@ -1,8 +1,9 @@
 // Runs: stretches of the log, sorted by page and condensed. Each is a sealed file, named by the
 // moments that it stands for, with a block for each range that they changed.
 import bytes
+import io
 import ./backups
-import ./changes { Change }
+import ./changes { Change, last_write }
 import ./database { Database }
 import ./effort { Effort }
 import ./history { stand_for }
@@ -84,44 +85,124 @@ pub fn sort_between(db: Database, after: Lsn, through: Lsn, run_size: RunSize) -
 }
 
 fn sort_span(db: Database, span: Span) -> Made {
-  var by_range = Map<Size, List<Change>>()
-  var scan = log.scan(db, span.first - 1, span.last)
-  while scan.next() is some(block) {
-    for change in block {
-      by_range.get_or_insert(db.layout().range_of(change.page), []).push(change)
+  claim before Database.save(_, shelf, name, _) { shelf == :runs and name == span.file_name() }
+
+  // What's saved under each range stands for the log's changes to that range.
+  claim before write_block(_, range, block) {
+    every all: List<Change> {
+      if log.reads_are_true_to(all) {
+        stand_for(block, all, span.first - 1, span.last, db.layout(), range)
+      }
     }
   }
 
-  made = save(
-    db,
-    span,
-    by_range.keys(),
-    range => by_range.swap_remove(range) else panic("the ranges are the map's keys"),
-  )
-  Made { ..made, log_bytes_read: scan.bytes_read }
+  // A range is only left out if the log didn't change it.
+  claim every all: List<Change>, range: Size {
+    if succeeds and log.reads_are_true_to(all) {
+      write_block(_, range) returned _
+        or stand_for([], all, span.first - 1, span.last, db.layout(), range)
+    }
+  }
+
+  var scan = log.scan(db, span.first - 1, span.last)
+  by_range = gather(edit scan, db.layout())
+  var made = Made { span, log_bytes_read: scan.bytes_read }
+  db.save(:runs, span.file_name(), add => write_sorted(add, by_range, edit made))
+  made
 }
 
-// `changes_in` gives all of the span's changes to one range, oldest first.
-fn save<E>(
-  db: Database,
-  span: Span,
-  ranges: [Size],
-  changes_in: fn(Size) -> List<Change> fails E,
-) -> Made {
-  var made = Made { span }
-  db.save(:runs, span.file_name(), add => {
-    for range in ranges.sorted() {
-      given = changes_in(range)
-      kept = changes.condense(given)
-      block = bytes.encode(kept)
-      add(range, block)
-      made.bytes_written += block.size
-      made.given.add(given)
-      made.kept.add(kept)
-    }
-  })
+spec fn filed_under(by_range: Map<Size, List<Change>>, range: Int) -> [Change] {
+  if Size.of(range) is some(key) and by_range.get(key) is some(own) { own } else { [] }
+}
 
-  made
+// Reads the rest of a scan, and files each change under its range.
+fn gather(edit scan: log.Scan, layout: Layout) -> Map<Size, List<Change>> {
+  require scan.reached < scan.through
+  claim every all: List<Change>, range: Size {
+    if succeeds and log.reads_are_true_to(all) {
+      stand_for(filed_under(result, range), all, old scan.reached, old scan.through, layout, range)
+    }
+  }
+
+  var by_range = Map<Size, List<Change>>()
+  spec after = scan.reached
+  spec var seen: [Change] = []
+  while scan.next() is some(part) {
+    invariant scan.through == old scan.through and scan.reached == after + seen.size
+    invariant every all: List<Change> {
+      if log.reads_are_true_to(all) { seen.is_empty() or history.follow(seen, all, after) }
+    }
+
+    invariant every page: Size, at: Int {
+      last_write(filed_under(by_range, page / layout.range_pages), page, at)
+        == last_write(seen, page, at)
+    }
+
+    file_by_range(edit by_range, layout, part)
+    proof changes.replay_in_parts(seen, part)
+    spec seen = seen + part
+  }
+
+  prove every all: List<Change>, range: Size {
+    if log.reads_are_true_to(all) {
+      stand_for(filed_under(by_range, range), all, after, scan.through, layout, range)
+    }
+  } by {
+    prove seen == history.between(all, after, scan.through)
+    history.cut_at(all, 0, after, scan.through)
+  }
+
+  by_range
+}
+
+fn file_by_range(edit by_range: Map<Size, List<Change>>, layout: Layout, part: [Change]) {
+  claim every page: Size, at: Int {
+    range = page / layout.range_pages
+    last_write(filed_under(by_range, range), page, at)
+      == (last_write(part, page, at) else last_write(filed_under(old by_range, range), page, at))
+  }
+
+  for done, change in part {
+    invariant every page: Size, at: Int {
+      range = page / layout.range_pages
+      last_write(filed_under(by_range, range), page, at)
+        == (last_write(part[..done], page, at)
+          else last_write(filed_under(old by_range, range), page, at))
+    }
+
+    by_range.get_or_insert(layout.range_of(change.page), []).push(change)
+  }
+}
+
+type AddBlock = fn(Size, [u8]) fails io.Error
+
+fn write_sorted(add: AddBlock, by_range: Map<Size, List<Change>>, edit made: Made) {
+  claim if succeeds {
+    every range, _ in by_range { write_block(_, range) returned _ }
+  }
+
+  ranges = by_range.keys().sorted()
+  for done, range in ranges {
+    invariant every earlier in ranges[..done] { write_block(_, earlier) returned _ }
+
+    given = by_range.get(range) else panic("the ranges are the map's keys")
+    write_range(add, range, given, edit made)
+  }
+}
+
+// `given` is all of the run's changes to the range, oldest first.
+fn write_range(add: AddBlock, range: Size, given: [Change], edit made: Made) {
+  kept = changes.condense(given)
+  made.bytes_written += write_block(add, range, kept)
+  made.given.add(given)
+  made.kept.add(kept)
+}
+
+// Returns the block's size in bytes.
+fn write_block(add: AddBlock, range: Size, block: [Change]) -> Size {
+  encoded = bytes.encode(block)
+  add(range, encoded)
+  encoded.size
 }
 
 // A merge could drop the very moment that a restore is heading for.
@@ -133,6 +214,16 @@ pub InUse is Shown {
 
 // Merges the runs since the last backup into one for each stretch that has no gap.
 pub fn merge(db: Database) -> List<Made> {
+  // A run is only removed once a longer one, which has all of its moments, is on disk.
+  claim before remove(_, run) {
+    any merge_chain returned merged { replaces(merged.span, run) } or any spans returned found {
+      any other in found { replaces(other, run) }
+    }
+  }
+
+  claim never uses Database.remove except [remove]
+  claim if db.control.state is :restoring { fails and remove never called }
+
   if db.control.state is :restoring { fail InUse {} }
   (runs, after, through) = (spans(db), last_backup(db), db.control.latest)
   var made = List<Made>()
@@ -141,17 +232,113 @@ pub fn merge(db: Database) -> List<Made> {
       else panic("runs with no gap between them form a chain")
     whole = Span { first: links[0].first, last: stretch.last }
     if links.size > 1 {
-      chain = open(db, links, stretch.first - 1, stretch.last)
-      made.push(save(db, whole, chain.ranges(), range => chain.changes_in(range)))
+      made.push(merge_chain(db, open(db, links, whole.first - 1, whole.last)))
     }
 
     // This also clears up after a merge that was killed once it had saved its run.
     for run in runs {
-      if run != whole and whole.contains(run) { db.remove(:runs, run.file_name()) }
+      if run != whole and whole.contains(run) { remove(db, run) }
     }
   }
 
   made
+}
+
+spec fn replaces(longer: Span, run: Span) -> Bool {
+  longer != run and longer.first <= run.first and run.last <= longer.last
+}
+
+fn remove(db: Database, run: Span) { db.remove(:runs, run.file_name()) }
+
+fn merge_chain(db: Database, chain: Chain) -> Made {
+  require chain.after < chain.through
+  claim if succeeds {
+    result.span == Span { first: chain.after + 1, last: chain.through }
+  }
+
+  claim before Database.save(_, shelf, name, _) {
+    shelf == :runs and name == Span { first: chain.after + 1, last: chain.through }.file_name()
+  }
+
+  // What's saved under each range stands for all that the chain's runs did.
+  claim before write_block(_, range, block) {
+    every all: List<Change> {
+      if chain.is_true_to(all) {
+        stand_for(block, all, chain.after, chain.through, chain.layout, range)
+      }
+    }
+  }
+
+  // A range is only left out if nothing changed it.
+  claim every all: List<Change>, range: Size {
+    if succeeds and chain.is_true_to(all) {
+      write_block(_, range) returned _
+        or stand_for([], all, chain.after, chain.through, chain.layout, range)
+    }
+  }
+
+  var made = Made { span: Span { first: chain.after + 1, last: chain.through } }
+  db.save(:runs, made.span.file_name(), add => write_merged(add, chain, edit made))
+  made
+}
+
+fn write_merged(add: AddBlock, chain: Chain, edit made: Made) {
+  claim every all: List<Change>, range: Size {
+    if succeeds and chain.is_true_to(all) {
+      write_block(_, range) returned _
+        or stand_for([], all, chain.after, chain.through, chain.layout, range)
+    }
+  }
+
+  ranges = chain.ranges().sorted()
+  for done, range in ranges {
+    invariant every earlier in ranges[..done] { write_block(_, earlier) returned _ }
+
+    write_range(add, range, chain.changes_in(range), edit made)
+  }
+
+  prove every all: List<Change>, range: Size {
+    if chain.is_true_to(all) and not ranges.has(range) {
+      stand_for([], all, chain.after, chain.through, chain.layout, range)
+    }
+  } by {
+    no_run_has(chain, all, range, chain.runs.size)
+  }
+}
+
+// If none of a chain's first `count` runs has a block for a range, nothing changed it.
+proof fn no_run_has(chain: Chain, all: [Change], range: Size, count: Int) {
+  require 0 <= count <= chain.runs.size and chain.after <= all.size
+  require every run in chain.runs {
+    stand_for([], all, run.span.first - 1, run.span.last, chain.layout, range)
+  }
+
+  claim stand_for(
+    [],
+    all,
+    chain.after,
+    timeline.end_of(chain.runs.map(run => run.span), count, chain.after),
+    chain.layout,
+    range,
+  )
+  decreases count
+
+  if count > 0 {
+    links = chain.runs.map(run => run.span)
+    no_run_has(chain, all, range, count - 1)
+    prove links[count - 1] == chain.runs[count - 1].span
+    history.join(
+      [],
+      [],
+      all,
+      chain.after,
+      timeline.end_of(links, count - 1, chain.after),
+      links[count - 1].first - 1,
+      links[count - 1].last,
+      chain.layout,
+      range,
+    )
+  }
 }
 
 fn last_backup(db: Database) -> Lsn { timeline.last_backup(backups.moments(db), db.control.latest) }
@@ -203,7 +390,15 @@ pub spec fn Chain.is_true_to(self, all: [Change]) -> Bool {
     }
 }
 
-fn Chain.ranges(self) -> List<Size> { Set.of(@runs.flat_map(run => run.file.keys())).keys() }
+fn Chain.ranges(self) -> List<Size> {
+  claim every run in @runs {
+    every range: Size {
+      if run.file.has(range) { result.has(range) }
+    }
+  }
+
+  Set.of(@runs.flat_map(run => run.file.keys())).keys()
+}
 
 pub fn Chain.changes_in(self, range: Size) -> List<Change> {
   // This would be false if a run were left out, or read before an older one.
