@@ -36,11 +36,16 @@ fn on_disk(db: Database) -> List<Lsn> {
 }
 
 // Moment 0 needs no file, since its pages are blank.
-pub type Backup { layout: Layout, file: sealed.File? }
+pub type Backup { pub readonly moment: Lsn, layout: Layout, file: sealed.File? }
 
 pub fn open(db: Database, moment: Lsn) -> Backup {
-  if moment == 0 and not moments(db).has(0) { return Backup { layout: db.layout(), file: none } }
-  Backup { layout: db.layout(), file: sealed.open(db.name(:backups, file_name(moment))) }
+  claim if succeeds { result.moment == moment }
+
+  if moment == 0 and not moments(db).has(0) {
+    return Backup { moment, layout: db.layout(), file: none }
+  }
+
+  Backup { moment, layout: db.layout(), file: sealed.open(db.name(:backups, file_name(moment))) }
 }
 
 pub fn Backup.read_range(self, range: Size) -> List<Page> {

@@ -3,7 +3,7 @@
 // A proof can't see what a file holds. So these claims are about every `history`, which is a list
 // of all the changes ever made, with change n at index n - 1. Each says that if the blocks which a
 // function read were true to that history, then so is what it passes on.
-import ./changes { Change, last_write, replay_in_parts }
+import ./changes { Change, Page, is_replay, last_write, replay_in_parts }
 import ./layout { Layout }
 
 // Whether `changes` are the ones that follow moment `after`.
@@ -34,6 +34,22 @@ pub spec fn stand_for(
         some(byte) => last_write(between(history, 0, through), page, at) == byte
         none => last_write(between(history, after, through), page, at) is none
       }
+    }
+  }
+}
+
+// What a backup has to be for one range. Each byte is the last that was written there by `moment`.
+pub spec fn are_as_of(
+  pages: [Page],
+  history: [Change],
+  moment: Int,
+  layout: Layout,
+  range: Int,
+) -> Bool {
+  pages.size <= layout.range_pages and every i, page in pages {
+    every at, byte in page {
+      (last_write(between(history, 0, moment), range * layout.range_pages + i, at) else byte)
+        == byte
     }
   }
 }
@@ -73,4 +89,27 @@ pub proof fn join(
   cut_at(history, later_after, reached, through)
   cut_at(history, after, reached, through)
   cut_at(history, 0, reached, through)
+}
+
+// Applying a run to a backup is the same as replaying the log, even if the run began before it.
+pub proof fn same_as_replay(
+  pages: [Page],
+  backed_up: [Page],
+  run: [Change],
+  history: [Change],
+  after: Int,
+  through: Int,
+  layout: Layout,
+  range: Size,
+) {
+  require range * layout.range_pages < layout.page_count
+  require are_as_of(backed_up, history, after, layout, range)
+  require stand_for(run, history, after, through, layout, range)
+  require is_replay(pages, backed_up, range * layout.range_pages, run)
+  claim is_replay(pages, backed_up, range * layout.range_pages, between(history, after, through))
+
+  cut_at(history, 0, after, through)
+  prove every i in 0..pages.size {
+    (range * layout.range_pages + i) / layout.range_pages == range
+  }
 }

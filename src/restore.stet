@@ -1,9 +1,10 @@
 // Restores a lost data file, by joining a backup with the runs after it, one range at a time.
 import ./backups { Backup }
-import ./changes
+import ./changes { Change }
 import ./data_file
 import ./database { Control, Database, Plan }
 import ./effort { Effort }
+import ./history
 import ./log
 import ./requests
 import ./restored { Receipt }
@@ -68,9 +69,13 @@ fn begin(edit db: Database, wanted: Lsn?) -> Route {
   route
 }
 
-type Sources { target: Lsn, backup: Backup, chain: Chain }
+type Sources { route: Route, backup: Backup, chain: Chain }
+  claim @backup.moment == @route.backup
+  claim @chain.after == @route.backup and @chain.through == @route.target
 
 fn open_sources(db: Database, route: Route) -> Sources {
+  claim if succeeds { result.route == route and result.chain.layout == db.layout() }
+
   // This makes up for any run that was removed after the restore began.
   _ = runs.sort_between(db, route.backup, route.target, runs.usual_run_size)
   links = timeline.chain(runs.spans(db), route.backup, route.target)
@@ -80,33 +85,73 @@ fn open_sources(db: Database, route: Route) -> Sources {
   }
 
   Sources {
-    target: route.target,
+    route,
     backup: backups.open(db, route.backup),
     chain: runs.open(db, links, route.backup, route.target),
   }
 }
 
 fn restore_range(db: Database, sources: Sources, turn: Turn) {
+  proved require sources.chain.layout == db.layout()
+  require turn.range < db.layout().range_count()
+
   // Each byte that's sealed is the runs' last write there, or else the backup's.
   claim before restored.seal(_, moment, sealed_range, sealed_pages, _) {
-    moment == sources.target
+    moment == sources.route.target
       and sealed_range == turn.range
       and last Backup.read_range(_, sealed_range) returned backed_up
       and last Chain.changes_in(_, sealed_range) returned logged
       and changes.is_replay(sealed_pages, backed_up, db.layout().first_page(sealed_range), logged)
   }
 
+  // That's what replaying the original log over the backup gives, up to the moment that's claimed.
+  claim before restored.seal(_, moment, sealed_range, sealed_pages, _) {
+    last Backup.read_range(_, sealed_range) returned backed_up and every all: List<Change> {
+      (start, first_page) = (sources.route.backup, sealed_range * db.layout().range_pages)
+      if sources.chain.is_true_to(all)
+          and history.are_as_of(backed_up, all, start, db.layout(), sealed_range) {
+        changes.is_replay(sealed_pages, backed_up, first_page, history.between(all, start, moment))
+      }
+    }
+  }
+
+  claim if succeeds { restored.seal(_, _, turn.range) returned _ }
+
   Turn { range, is_for_read } = turn
   var pages = sources.backup.read_range(range)
   since_backup = sources.chain.changes_in(range)
+  spec backed_up = pages
   changes.apply(edit pages, db.layout().first_page(range), since_backup)
+  prove every all: List<Change> {
+    Route { backup, target, .. } = sources.route
+    if sources.chain.is_true_to(all)
+        and history.are_as_of(backed_up, all, backup, db.layout(), range) {
+      changes.is_replay(
+        pages,
+        backed_up,
+        range * db.layout().range_pages,
+        history.between(all, backup, target),
+      )
+    }
+  } by {
+    history.same_as_replay(
+      pages,
+      backed_up,
+      since_backup,
+      all,
+      sources.route.backup,
+      sources.route.target,
+      db.layout(),
+      range,
+    )
+  }
 
   spent = effort.total([
     sources.backup.effort_to_read(range),
     sources.chain.effort_to_read(range),
     Effort { changes: since_backup.size },
   ])
-  restored.seal(db, sources.target, range, pages, Receipt { effort: spent, is_for_read })
+  restored.seal(db, sources.route.target, range, pages, Receipt { effort: spent, is_for_read })
 }
 
 // Restores the ranges that aren't sealed yet, for as long as `goes_on` agrees after each one.
