@@ -166,6 +166,24 @@ pub fn restore_pending(db: Database, route: Route, goes_on: fn(Turn) -> Bool) ->
     every restore_range(_, _, earlier) returned _ { earlier.range != turn.range }
   } except [goes_on]
 
+  // It looks for requests anew before each range, after any pause.
+  claim before restore_range(_, _, _) {
+    after restore_range returned _ { requests.ranges called }
+      and after is_to_go_on returned _ { requests.ranges called }
+  } except [goes_on]
+
+  // If a read was waiting then for an unrestored range, the next range is one that a read asked
+  // for.
+  claim before restore_range(_, _, turn) {
+    last requests.ranges(_) returned wanted and every range in wanted {
+      range >= db.layout().range_count() or is_sealed(range) or wanted.has(turn.range)
+    }
+  } except [goes_on]
+
+  claim if succeeds and result {
+    every range in 0..db.layout().range_count() { is_sealed(range) }
+  } except [goes_on]
+
   var schedule = Schedule(db.layout().range_count(), restored.ranges(db, route.target))
   if schedule.next([]) is none { return true }
 
@@ -174,15 +192,27 @@ pub fn restore_pending(db: Database, route: Route, goes_on: fn(Turn) -> Bool) ->
     invariant last restored.ranges(_, _) returned found
       and every range in found { schedule.finished.has(range) }
     invariant every restore_range(_, _, earlier) returned _ { schedule.finished.has(earlier.range) }
+    invariant schedule.count == db.layout().range_count()
+    invariant every range in schedule.finished { is_sealed(range) }
 
     restore_range(db, sources, turn)
     schedule.finish(turn.range)
     if turn.is_for_read { requests.remove(db, turn.range) }  // Its reader may have been killed.
-    if not goes_on(turn) { break }
+    if not is_to_go_on(turn, goes_on) { break }
   }
 
   schedule.next([]) is none
 }
+
+// The range was found sealed, or has been restored since.
+spec fn is_sealed(range: Int) -> Bool {
+  any restored.ranges(_, _) returned found {
+    any each in found { each == range }
+  } or any restore_range(_, _, turn) returned _ { turn.range == range }
+}
+
+// A claim can't name the calls of a parameter, but it can name this.
+fn is_to_go_on(turn: Turn, goes_on: fn(Turn) -> Bool) -> Bool { goes_on(turn) }
 
 // Restores just this range, unless it's sealed already.
 pub fn restore_one(db: Database, route: Route, range: Size) {
