@@ -7,11 +7,13 @@ import ./backups
 import ./database
 import ./engine
 import ./layout { Layout, PageCount, PageSize, RangePages }
+import ./log
 import ./notation
 import ./reads
 import ./replay
 import ./report
 import ./restore
+import ./restored
 import ./runs
 import ./schedule { Turn }
 import ./status
@@ -76,6 +78,21 @@ Work is cli.Cli
 Sort is cli.Cli
 Restore is cli.Cli { to as "--to MOMENT" }
 Report is cli.Cli
+
+// No command has a way around the functions whose claims say what's sealed, saved and removed.
+claim never uses restored.seal except [restore.restore_range]
+claim never uses restore.restore_range except [restore.restore_pending, restore.restore_one]
+claim never uses database.Database.clear except [restore.prepare]
+
+claim never uses database.Database.save except [
+  log.append,
+  backups.save,
+  runs.sort_span,
+  runs.merge_chain,
+  restored.seal,
+]
+
+claim never uses database.Database.remove except [runs.merge, engine.discard_uncommitted]
 
 pub fn main() -> u8 {
   command = cli.read<Command>("pagewise") catch e { return cli.report(e) }

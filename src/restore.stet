@@ -34,6 +34,15 @@ pub Refusal is Shown {
 
 // Takes up the restore that has begun, or else begins one. It's none if nothing is lost.
 pub fn prepare(edit db: Database, wanted: Lsn?, starts_over: Bool) -> Route? {
+  claim if succeeds and result is some(route) { db.restore_in_progress() == route }
+  claim if succeeds and result is some(route) and wanted is some(moment) { route.target == moment }
+
+  // A restore that has begun keeps its moment and its sealed ranges, unless it's told to start
+  // over.
+  claim if (old db).restore_in_progress() is some(route) and not starts_over {
+    Database.clear never called and db.restore_in_progress() == route
+  }
+
   if db.control.state is :holding(moment) and not data_file.is_lost(db) {
     data_file.check(db, moment)
     if (wanted else moment) != moment { fail Refusal.not_lost(moment) }
@@ -54,6 +63,20 @@ fn begin(edit db: Database, wanted: Lsn?) -> Route {
     control.last_restore is some(plan)
       and last Holdings.route_to(_, _) returned found
       and plan.route == found
+  }
+
+  // The route is chosen from the files that are on disk now.
+  claim before Holdings.route_to(held, moment) {
+    moment == (wanted else (old db).control.latest)
+      and moment <= (old db).control.latest
+      and last backups.moments(_) returned backup_files
+      and last log.spans(_) returned log_files
+      and last runs.spans(_) returned run_files
+      and held == Holdings { backups: backup_files, log: log_files, runs: run_files }
+  }
+
+  claim if succeeds {
+    db.restore_in_progress() == result and (wanted else result.target) == result.target
   }
 
   latest = db.control.latest
@@ -157,6 +180,10 @@ fn restore_range(db: Database, sources: Sources, turn: Turn) {
 // Restores the ranges that aren't sealed yet, for as long as `goes_on` agrees after each one.
 // Returns whether they're all sealed.
 pub fn restore_pending(db: Database, route: Route, goes_on: fn(Turn) -> Bool) -> Bool {
+  proved require db.restore_in_progress() == route
+  claim before restored.ranges(_, moment) { moment == route.target } except [goes_on]
+  claim before restored.seal(_, moment, _, _, _) { moment == route.target } except [goes_on]
+
   // It never restores a range that it found sealed, or one that it has restored itself.
   claim before restore_range(_, _, turn) {
     last restored.ranges(_, _) returned found and not found.has(turn.range)
@@ -216,6 +243,12 @@ fn is_to_go_on(turn: Turn, goes_on: fn(Turn) -> Bool) -> Bool { goes_on(turn) }
 
 // Restores just this range, unless it's sealed already.
 pub fn restore_one(db: Database, route: Route, range: Size) {
+  proved require db.restore_in_progress() == route
+  claim before restored.ranges(_, moment) { moment == route.target }
+  claim before restored.seal(_, moment, sealed_range, _, _) {
+    moment == route.target and sealed_range == range
+  }
+
   claim before restore_range(_, _, turn) {
     last restored.ranges(_, _) returned found and not found.has(turn.range)
   }
@@ -226,6 +259,14 @@ pub fn restore_one(db: Database, route: Route, range: Size) {
 
 // Puts the sealed ranges together as the new data file.
 pub fn finish(edit db: Database, route: Route) {
+  proved require db.restore_in_progress() == route
+
+  // The data file is given the moment of its ranges, and is claimed only once it's there.
+  claim before restored.pages(_, moment, _) { moment == route.target }
+  claim before Database.commit(_, control) {
+    control.state == :holding(route.target) and data_file.rebuild(_, route.target) returned _
+  }
+
   data_file.rebuild(db, route.target, range => restored.pages(db, route.target, range))
   db.commit(Control { ..db.control, state: :holding(route.target) })
 }
