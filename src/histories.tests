@@ -67,6 +67,12 @@ fn Restore.files_are_gone(self) -> Text {
   "pagewise: files that lead to moment {@target} are gone; put them back, or restore --start-over\n"
 }
 
+// The log files and backups, none of which the program may delete.
+fn Model.archive(self) -> Set<Text> {
+  on_disk = ["log", "backups"].flat_map(shelf => names_on(shelf).map(name => "db/{shelf}/{name}"))
+  Set.of(on_disk + @mislaid.map(file => file.0).filter(path => not path.starts_with("db/runs/")))
+}
+
 fn Model.write(edit self) {
   var images = copy @images, lines = ""
   for _ in 0..@rng.between(1, 5) {
@@ -251,7 +257,9 @@ test "whatever is lost or found, each page is as it was at the moment that's cla
     perform(init_small)
     var model = Model { rng: random.new(seed) }
     for _ in 0..80 {
+      archived = model.archive()
       model.take_step()
+      expect model.archive().has_all(archived)
       if model.data_file is :holding(moment) {
         expect contents("db/data")[..80] == model.images[moment]
       }

@@ -2,7 +2,7 @@
 import tasks
 import server/scenarios {
   HostProcess, becomes_true, check_all_or_nothing, check_concurrent, power_loss, read_file_bytes,
-  remove_file, run_command, start_command, write_file,
+  remove_file, run_command, set_disk_fault, start_command, write_file,
 }
 import ./main
 import ./scenes { contents, init_small, output, perform, refusal, sealed_in }
@@ -358,15 +358,18 @@ test "a log file that's damaged, or another database's, is never replayed" with 
   })
 }
 
+// Leaves things as if the command had been killed just before it committed.
+fn abandon(command: Str, input: Str = "") {
+  (control, data) = (contents("db/control"), contents("db/data"))
+  perform(command, input)
+  write_file("db/control", control)
+  write_file("db/data", data)
+}
+
 test "the log file of a write that never happened isn't replayed if it's put back" with scenarios {
   with_history(() => {
-    // This leaves things as if the write had been killed just before it committed.
-    (control, data) = (contents("db/control"), contents("db/data"))
-    perform("write db", "9 0 X\n9 1 Y")
+    abandon("write db", "9 0 X\n9 1 Y")
     abandoned = contents("db/log/0000000007-0000000008")
-    write_file("db/control", control)
-    write_file("db/data", data)
-
     perform("write db", "9 0 f")
     perform("write db", "9 1 g\n9 2 h")
     before = lose_data()
@@ -377,5 +380,109 @@ test "the log file of a write that never happened isn't replayed if it's put bac
     remove_file("db/log/0000000007-0000000008")
     perform("restore db")
     expect contents("db/data") == before
+  })
+}
+
+test "the backup of an accept-loss that never happened isn't restored" with scenarios {
+  with_history(() => {
+    found_later = lose_data()
+    perform("restore db --to 2")
+    abandon("accept-loss db")
+    write_file("db/data", found_later)
+    perform("write db", "9 5 f")
+    _ = lose_data()
+    perform("restore db")
+    expect page_nine() == "abca.f.d"
+  })
+}
+
+test "a write that never happened doesn't bridge the gap that accept-loss leaves" with scenarios {
+  with_history(() => {
+    abandon("write db", "9 0 X")
+    expect output("status db").contains("log      1-1 2-2 3-4 5-6\n")
+    _ = lose_data()
+    perform("restore db --to 2")
+    perform("accept-loss db")
+    _ = lose_data()
+    remove_file("db/backups/0000000007")
+    expect run_command("restore db").exit_code == 3
+    expect page_nine() == "abca...d"
+  })
+}
+
+test "a file of another moment is never written over, even if it turns up during a restore"
+    with scenarios {
+  has_begun = each(false, true)
+  with_history(() => {
+    stale = contents("db/data")
+    perform("write db", "9 0 f")
+    _ = lose_data()
+    if has_begun { perform("restore db --ranges 1") }
+    write_file("db/data", stale)
+    ran = run_command("restore db --to 7")
+    expect ran.exit_code == 1 and ran.stderr.contains("isn't this database's data file of moment 7")
+    expect contents("db/data") == stale
+  })
+}
+
+test "a range that was sealed for another moment doesn't count as finished" with scenarios {
+  with_history(() => {
+    before = lose_data()
+    perform("restore db --to 2")
+    (_, older) = (lose_data(), contents("db/restored/000003-at-2"))
+    perform("restore db --ranges 1")
+    write_file("db/restored/000003-at-2", older)
+    expect sealed_in(output("restore db")) == ["1", "2", "3"]
+    expect contents("db/data") == before
+  })
+}
+
+test "one of the database's files can't pass for another" with scenarios {
+  (source, path) = each(
+    ("db/backups/0000000001", "db/backups/0000000005"),
+    ("db/log/0000000002-0000000002", "db/runs/0000000002-0000000002"),
+    ("db/runs/0000000002-0000000002", "db/runs/0000000003-0000000003"),
+    ("db/restored/000000-at-6", "db/restored/000001-at-6"),
+    ("db/backups/0000000001", "db/control"),
+  )
+  with_history(() => {
+    perform("sort db --run-size 1")
+    _ = lose_data()
+    if path.contains("restored") { perform("read db 0") }
+    write_file(path, contents(source))
+    ran = run_command("restore db")
+    expect (ran.exit_code, ran.stderr) == (1, damage_report(path))
+    expect read_file_bytes("db/data") is none
+  })
+}
+
+fn is_wanted(range: Int) -> Bool { read_file_bytes("db/wanted/{range}") is not none }
+
+test "a request is withdrawn once it's served, even if its reader was killed" with scenarios {
+  with_history(() => {
+    _ = lose_data()
+    perform("read db 6")
+    expect not is_wanted(2)
+
+    restorer = start_slow_restore()
+    reader = start_command("read db 9")
+    expect becomes_true(1s, () => is_wanted(3))
+    reader.signal(:kill)
+    expect restorer.wait_for_exit(1m) == 0
+    expect sealed_in(restorer.stdout()) == ["0", "3", "1"] and not is_wanted(3)
+  })
+}
+
+test "a read goes first even if it comes while the restore is still sorting" with scenarios {
+  with_history(() => {
+    _ = lose_data()
+    set_disk_fault(:stalled(second_day))
+    restorer = start_command("restore db")
+    expect restorer.wait_for_exit(1s) is none and output("status db").contains("data     lost")
+    reader = start_command("read db 9 --raw")
+    expect becomes_true(1s, () => is_wanted(3))
+    set_disk_fault(:ok)
+    expect reader.wait_for_exit(1m) == 0 and reader.stdout() == "abca...d"
+    expect restorer.wait_for_exit(1m) == 0 and sealed_in(restorer.stdout()) == ["3", "0", "1", "2"]
   })
 }
