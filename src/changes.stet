@@ -169,6 +169,7 @@ fn painted_stretches(canvas: [u8?], page: Size, start: Size) -> List<Change> {
 
 fn leading_paint(canvas: [u8?]) -> List<u8> {
   claim result.size <= canvas.size and every i, byte in result { canvas[i] == byte }
+  claim result.size == canvas.size or canvas[result.size] is none
 
   var stretch = List<u8>()
   for cell in canvas { stretch.push(cell else break) }

@@ -46,6 +46,11 @@ pub fn rebuild<E>(db: Database, moment: Lsn, pages_of: fn(Size) -> List<Page> fa
 
 // Copies these changes from the log. It's safe to repeat, however far an earlier try got.
 pub fn redo(db: Database, span: Span) {
+  // The stamp vouches for the pages, so they have to be durable first.
+  claim before write_stamp(_, _, _) {
+    after io.File.write_at returned _ { io.File.sync returned _ }
+  }
+
   file = open_to_change(db, span.first - 1, span.last)
   var scan = log.scan(db, span.first - 1, span.last)
   while scan.next() is some(block) {
@@ -54,7 +59,7 @@ pub fn redo(db: Database, span: Span) {
     }
   }
 
-  file.sync()  // The stamp vouches for the pages, so they have to be durable first.
+  file.sync()
   write_stamp(db, file, span.last)
 }
 

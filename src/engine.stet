@@ -79,6 +79,10 @@ pub fn data_moment(db: Database) -> Lsn {
 
 // Makes all of the changes or none, and returns the moment after them.
 pub fn write(edit db: Database, changes: [Change]) -> Lsn {
+  // It only counts once it's in the log, and it only reaches the data file once it counts.
+  claim before Database.commit(_, _) { log.append(_, changes) returned _ }
+  claim before data_file.redo(_, _) { Database.commit returned _ }
+
   moment = data_moment(db)
   if moment < db.control.latest { fail Refusal.behind(moment) }
   for change in changes {
