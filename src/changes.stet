@@ -147,8 +147,6 @@ fn painted_stretches(canvas: [u8?], page: Size, start: Size) -> List<Change> {
 
   var stretches = List<Change>(), done = 0
   while done < canvas.size {
-    invariant is_condensed(stretches)
-
     // The stretches so far write exactly the paint that has been passed.
     invariant every other: Size, at: Int {
       last_write(stretches, other, at)

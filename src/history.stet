@@ -2,7 +2,8 @@
 //
 // A proof can't see what a file holds. So these claims are about every `history`, which is a list
 // of all the changes ever made, with change n at index n - 1. Each says that if the blocks which a
-// function read were true to that history, then so is what it passes on.
+// function read were true to that history, then so is what it passes on. Where a loss was
+// accepted, the history has empty changes for the moments that were given up, and for the new one.
 import ./changes { Change, Page, is_replay, last_write, replay_in_parts }
 import ./layout { Layout }
 
@@ -62,9 +63,11 @@ pub proof fn cut_at(history: [Change], after: Int, middle: Int, through: Int) {
         else last_write(between(history, after, middle), page, at))
   }
 
+  // The whole is its two parts, one after the other.
   prove between(history, after, through)
     == between(history, after, middle) + between(history, middle, through)
 
+  // So the later part's write wins.
   replay_in_parts(between(history, after, middle), between(history, middle, through))
 }
 
@@ -85,7 +88,6 @@ pub proof fn join(
   require later_after <= reached <= through
   claim stand_for(earlier + later, history, after, through, layout, range)
 
-  replay_in_parts(earlier, later)
   cut_at(history, later_after, reached, through)
   cut_at(history, after, reached, through)
   cut_at(history, 0, reached, through)

@@ -76,7 +76,6 @@ pub fn sort_between(db: Database, after: Lsn, through: Lsn, run_size: RunSize) -
   var made = List<Made>()
   for done, span in due {
     invariant every earlier in due[..done] { sort_span(_, earlier) returned _ }
-    invariant last timeline.unsorted returned found and found == due
 
     made.push(sort_span(db, span))
   }
@@ -148,7 +147,6 @@ fn gather(edit scan: log.Scan, layout: Layout) -> Map<Size, List<Change>> {
       stand_for(filed_under(by_range, range), all, after, scan.through, layout, range)
     }
   } by {
-    prove seen == history.between(all, after, scan.through)
     history.cut_at(all, 0, after, scan.through)
   }
 
@@ -291,11 +289,7 @@ fn write_merged(add: AddBlock, chain: Chain, edit made: Made) {
   }
 
   ranges = chain.ranges().sorted()
-  for done, range in ranges {
-    invariant every earlier in ranges[..done] { write_block(_, earlier) returned _ }
-
-    write_range(add, range, chain.changes_in(range), edit made)
-  }
+  for range in ranges { write_range(add, range, chain.changes_in(range), edit made) }
 
   prove every all: List<Change>, range: Size {
     if chain.is_true_to(all) and not ranges.has(range) {
@@ -326,7 +320,6 @@ proof fn no_run_has(chain: Chain, all: [Change], range: Size, count: Int) {
   if count > 0 {
     links = chain.runs.map(run => run.span)
     no_run_has(chain, all, range, count - 1)
-    prove links[count - 1] == chain.runs[count - 1].span
     history.join(
       [],
       [],
@@ -367,11 +360,7 @@ pub fn open(db: Database, links: [Span], after: Lsn, through: Lsn) -> Chain {
   }
 
   var runs = List<Run>()
-  for done, link in links {
-    invariant runs.map(run => run.span) == links[..done]
-
-    runs.push(open_run(db, link))
-  }
+  for link in links { runs.push(open_run(db, link)) }
 
   Chain { after, through, layout: db.layout(), runs }
 }
@@ -416,7 +405,6 @@ pub fn Chain.changes_in(self, range: Size) -> List<Change> {
     }
 
     block = if run.file.has(range) { read_block(run, range) } else { [] }
-    prove links[done] == run.span
     prove every all: List<Change> {
       if @is_true_to(all) {
         stand_for(found + block, all, @after, run.span.last, @layout, range)

@@ -138,11 +138,8 @@ fn cut(stretches: [Span], size: Size) -> List<Span> {
 
   var pieces = List<Span>()
   for done, stretch in stretches {
-    invariant every moment: Int { covers(pieces, moment) == covers(stretches[..done], moment) }
-
     var reached = stretch.first - 1
     while reached < stretch.last {
-      invariant stretch.first - 1 <= reached <= stretch.last
       invariant every moment: Int {
         covers(pieces, moment)
           == (covers(stretches[..done], moment) or stretch.first <= moment <= reached)
@@ -197,7 +194,6 @@ pub fn Holdings.route_to(self, wanted: Lsn) -> Route {
   missing = gaps(usable, backup, wanted)
   gap = missing.first() else return Route { backup, target: wanted, gap: none }
   prove covers(missing, gap.first)
-  prove every moment in backup + 1..gap.first { not covers(missing, moment) }
   Route { backup, target: gap.first - 1, gap }
 }
 
@@ -222,9 +218,6 @@ pub proof fn every_route_has_a_chain(
   if every run in held.runs + made { runs_then.has(run) } {
     prove every run in held.runs { runs_then.has(run) }
     prove every run in made { runs_then.has(run) }
-    prove every moment in backup + 1..=target { covers_within(runs_then, moment, target) } by {
-      prove covers(made, moment) or covers_within(held.runs, moment, target)
-      cases covers(made, moment)
-    }
+    prove every moment in backup + 1..=target { covers_within(runs_then, moment, target) }
   }
 }
