@@ -1,5 +1,6 @@
 // Restores a lost data file, by joining a backup with the runs after it, one range at a time.
 import ./backups { Backup }
+import ./chains { Chain }
 import ./changes { Change }
 import ./data_file
 import ./database { Control, Database, Plan }
@@ -8,7 +9,7 @@ import ./history
 import ./log
 import ./requests
 import ./restored { Receipt }
-import ./runs { Chain }
+import ./runs
 import ./schedule { Schedule, Turn }
 import ./timeline { Holdings, Lsn, Route, Span }
 
@@ -110,7 +111,7 @@ fn open_sources(db: Database, route: Route) -> Sources {
   Sources {
     route,
     backup: backups.open(db, route.backup),
-    chain: runs.open(db, links, route.backup, route.target),
+    chain: chains.open(db, links, route.backup, route.target),
   }
 }
 

@@ -3,13 +3,13 @@
 import bytes
 import io
 import ./backups
+import ./chains { Chain }
 import ./changes { Change, last_write }
 import ./database { Database }
 import ./effort { Effort }
 import ./history { stand_for }
 import ./layout { Layout }
 import ./log
-import ./sealed
 import ./timeline { Lsn, Span }
 
 // How many changes are sorted in memory at once.
@@ -230,7 +230,7 @@ pub fn merge(db: Database) -> List<Made> {
       else panic("runs with no gap between them form a chain")
     whole = Span { first: links[0].first, last: stretch.last }
     if links.size > 1 {
-      made.push(merge_chain(db, open(db, links, whole.first - 1, whole.last)))
+      made.push(merge_chain(db, chains.open(db, links, whole.first - 1, whole.last)))
     }
 
     // This also clears up after a merge that was killed once it had saved its run.
@@ -269,7 +269,7 @@ fn merge_chain(db: Database, chain: Chain) -> Made {
 
   // A range is only left out if nothing changed it.
   claim every all: List<Change>, range: Size {
-    if succeeds and chain.is_true_to(all) {
+    if succeeds and chain.lacks_no_change_of(all) {
       write_block(_, range) returned _
         or stand_for([], all, chain.after, chain.through, chain.layout, range)
     }
@@ -282,153 +282,18 @@ fn merge_chain(db: Database, chain: Chain) -> Made {
 
 fn write_merged(add: AddBlock, chain: Chain, edit made: Made) {
   claim every all: List<Change>, range: Size {
-    if succeeds and chain.is_true_to(all) {
+    if succeeds and chain.lacks_no_change_of(all) {
       write_block(_, range) returned _
         or stand_for([], all, chain.after, chain.through, chain.layout, range)
     }
   }
 
-  ranges = chain.ranges().sorted()
-  for range in ranges { write_range(add, range, chain.changes_in(range), edit made) }
+  ranges = chain.ranges()
+  for done, range in ranges {
+    invariant every earlier in ranges[..done] { write_block(_, earlier) returned _ }
 
-  prove every all: List<Change>, range: Size {
-    if chain.is_true_to(all) and not ranges.has(range) {
-      stand_for([], all, chain.after, chain.through, chain.layout, range)
-    }
-  } by {
-    no_run_has(chain, all, range, chain.runs.size)
-  }
-}
-
-// If none of a chain's first `count` runs has a block for a range, nothing changed it.
-proof fn no_run_has(chain: Chain, all: [Change], range: Size, count: Int) {
-  require 0 <= count <= chain.runs.size and chain.after <= all.size
-  require every run in chain.runs {
-    stand_for([], all, run.span.first - 1, run.span.last, chain.layout, range)
-  }
-
-  claim stand_for(
-    [],
-    all,
-    chain.after,
-    timeline.end_of(chain.runs.map(run => run.span), count, chain.after),
-    chain.layout,
-    range,
-  )
-  decreases count
-
-  if count > 0 {
-    links = chain.runs.map(run => run.span)
-    no_run_has(chain, all, range, count - 1)
-    history.join(
-      [],
-      [],
-      all,
-      chain.after,
-      timeline.end_of(links, count - 1, chain.after),
-      links[count - 1].first - 1,
-      links[count - 1].last,
-      chain.layout,
-      range,
-    )
+    write_range(add, range, chain.changes_in(range), edit made)
   }
 }
 
 fn last_backup(db: Database) -> Lsn { timeline.last_backup(backups.moments(db), db.control.latest) }
-
-type Run { span: Span, file: sealed.File }
-
-fn open_run(db: Database, span: Span) -> Run {
-  Run { span, file: sealed.open(db.name(:runs, span.file_name())) }
-}
-
-fn read_block(run: Run, range: Size) -> List<Change> { run.file.read<List<Change>>(range) }
-
-// Runs that lead from moment `after` to moment `through`, read side by side.
-pub type Chain {
-  pub readonly after: Lsn,
-  pub readonly through: Lsn,
-  pub readonly layout: Layout,
-  runs: List<Run>,
-}
-  claim timeline.leads(@runs.map(run => run.span), @after, @through)
-
-pub fn open(db: Database, links: [Span], after: Lsn, through: Lsn) -> Chain {
-  proved require timeline.leads(links, after, through)
-  claim if succeeds {
-    result.after == after and result.through == through and result.layout == db.layout()
-  }
-
-  var runs = List<Run>()
-  for link in links { runs.push(open_run(db, link)) }
-
-  Chain { after, through, layout: db.layout(), runs }
-}
-
-// Each run stands for the moments in its name, going by the blocks that it lacks and those that
-// have been read.
-pub spec fn Chain.is_true_to(self, all: [Change]) -> Bool {
-  @after <= all.size
-    and every run in @runs {
-      every range: Size {
-        run.file.has(range) or stand_for([], all, run.span.first - 1, run.span.last, @layout, range)
-      }
-    }
-    and every read_block(run, range) returned block {
-      stand_for(block, all, run.span.first - 1, run.span.last, @layout, range)
-    }
-}
-
-fn Chain.ranges(self) -> List<Size> {
-  claim every run in @runs {
-    every range: Size {
-      if run.file.has(range) { result.has(range) }
-    }
-  }
-
-  Set.of(@runs.flat_map(run => run.file.keys())).keys()
-}
-
-pub fn Chain.changes_in(self, range: Size) -> List<Change> {
-  // This would be false if a run were left out, or read before an older one.
-  claim every all: List<Change> {
-    if succeeds and @is_true_to(all) { stand_for(result, all, @after, @through, @layout, range) }
-  }
-
-  spec links = @runs.map(run => run.span)
-  var found = List<Change>()
-  for done, run in @runs {
-    invariant every all: List<Change> {
-      if @is_true_to(all) {
-        stand_for(found, all, @after, timeline.end_of(links, done, @after), @layout, range)
-      }
-    }
-
-    block = if run.file.has(range) { read_block(run, range) } else { [] }
-    prove every all: List<Change> {
-      if @is_true_to(all) {
-        stand_for(found + block, all, @after, run.span.last, @layout, range)
-      }
-    } by {
-      history.join(
-        found,
-        block,
-        all,
-        @after,
-        timeline.end_of(links, done, @after),
-        run.span.first - 1,
-        run.span.last,
-        @layout,
-        range,
-      )
-    }
-
-    found.append(block)
-  }
-
-  found
-}
-
-pub fn Chain.effort_to_read(self, range: Size) -> Effort {
-  effort.total(@runs.map(run => run.file.effort_to_read(range)))
-}
