@@ -100,6 +100,14 @@ type Sources { route: Route, backup: Backup, chain: Chain }
 fn open_sources(db: Database, route: Route) -> Sources {
   claim if succeeds { result.route == route and result.chain.layout == db.layout() }
 
+  // It looks for a chain among all of the runs that are there once the rest of the log is sorted.
+  claim before timeline.chain(listed, _, _) {
+    runs.sort_between(_, route.backup, route.target, _) returned _
+      and after runs.sort_between returned _ { runs.spans called }
+      and last runs.spans(_) returned found
+      and listed == found
+  }
+
   // This makes up for any run that was removed after the restore began.
   _ = runs.sort_between(db, route.backup, route.target, runs.usual_run_size)
   links = timeline.chain(runs.spans(db), route.backup, route.target)
