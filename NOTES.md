@@ -27,6 +27,10 @@
 - If reads wait for several ranges, the lowest goes first. They wait out a `--pause` too.
 - A data file that was restored to an earlier moment takes no writes until `accept-loss`, and each
   read of it warns. `accept-loss` uses up one new moment, so no number is ever given out twice.
+- If the backup that `accept-loss` made is lost, a restore follows the history that was given up, as
+  far as that goes, and reports a gap. It never mixes the two.
+- A run only serves moments from its end on. So if the log is lost too, a moment inside a merged run
+  can't be restored.
 - Commands take turns, apart from `status` and the reads that a running restore serves. While an
   unfinished restore isn't running, `write`, `work`, `backup` and `merge` are refused.
 - A damaged file stops the command that reads it. Once it's removed, a run or a sealed range is made

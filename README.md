@@ -82,28 +82,47 @@ The folder has the `data` file, a small `control` file, and checksummed files th
 
 ## What's proved, and what's only tested
 
+The proofs follow a change from the log to a sealed page. They stop at each file: every step is
+proved to pass on the right thing *if* the blocks that it read were right (src/history.stet).
+
 Proved:
+- Each block that a write hands over for the log holds that write's changes, under the right moment.
+  A scan gives exactly the wanted changes of the log, each once and in order (src/log.stet).
 - Sorting a list of changes by page and dropping covered bytes leaves the same last write at every
-  byte of every page, and writes no byte twice. So it makes no difference to a replay where the log
-  is cut into runs, or whether they overlap (src/changes.stet).
-- Each byte that's handed over to be sealed is the last write among the changes that were read for
-  its range, or else the byte that was read from the backup (src/restore.stet).
+  byte of every page, and writes no byte twice (src/changes.stet).
+- Sorting and merging save, under each range, the last write to every byte that the run's moments
+  changed there, and leave out only ranges that didn't change. No sorted run reaches across a gap. A
+  merge removes a run only once a longer one holds all of its moments (src/runs.stet).
+- Reading a range from several runs has the effect of the log that they stand for, even where they
+  overlap. So they're read oldest first, and none is left out (src/chains.stet).
+- Each range that's handed over to be sealed matches replaying the log over the backup, byte for
+  byte, up to the restore's moment (src/restore.stet). Nothing else seals a range (src/main.stet).
 - Going by the files that were listed, a restore's moment has no missing change between it and the
-  backup, and it falls short only at a gap. The runs that are picked lead to exactly that moment
-  (src/timeline.stet). That such runs are always found is only tested.
-- A restore never restores a range that it found sealed, nor any range twice (src/restore.stet).
-- Given the ranges that reads have asked for, the schedule picks one of those that are still
-  pending before any other, and it ends only when every range is finished (src/schedule.stet).
+  backup, and it falls short only at a gap. Once the rest of the log is sorted, a chain of runs to
+  exactly that moment is always found (src/timeline.stet).
+- A restore that has begun keeps its moment and its sealed ranges, unless it's told to start over.
+  It never restores a range that it found sealed, nor any range twice (src/restore.stet).
+- A restore lists the requests anew before each range, and after any pause. If one is for an
+  unrestored range, the next range is one that was asked for. It only says that it's done once every
+  range is sealed (src/restore.stet, src/schedule.stet).
+- A write is logged before it's committed, and committed before it reaches the data file, whose
+  pages are synced before they're stamped (src/engine.stet, src/data_file.stet).
 
 Only tested:
-- Everything that passes through files: writing, listing and reading them, and so that a whole
-  restore matches the original log. That's compared with a model, on generated histories.
+- The files themselves: that what's saved is listed and read back under the same name and key, that
+  a log file has all of its blocks, that a backup is a true copy, and that the sealed ranges are put
+  together, and pages read from them, in the right places.
+- That commands succeed when they should, and so that a whole restore matches the original log.
+  That's compared with a model, on generated histories that lose and find log files, runs and
+  backups, restore earlier moments and accept losses. Others put writes, backups, runs and restores
+  at the edges of the log's blocks.
 - That writes are all or nothing, and sealed ranges stay sealed, through simulated kills, power
   cuts and disk failures, and one real `kill -9`.
 - That commands can run side by side, and that a read's request reaches a running restore.
-- The report's numbers.
+- `accept-loss`, `verify` and the report's numbers.
 
 Checked at run time: the checksum of every block that's read from the control file, a log file, a
-backup, a run or a sealed range, and that the data file is this database's, at the right moment. The
+backup, a run or a sealed range; that each of those is the file that its name says; that the log
+files being read don't overlap; and that the data file is this database's, at the right moment. The
 data file's own pages have no checksums. `verify` finds damage there, unless it has since been
 backed up.
