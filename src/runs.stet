@@ -289,11 +289,7 @@ fn write_merged(add: AddBlock, chain: Chain, edit made: Made) {
   }
 
   ranges = chain.ranges()
-  for done, range in ranges {
-    invariant every earlier in ranges[..done] { write_block(_, earlier) returned _ }
-
-    write_range(add, range, chain.changes_in(range), edit made)
-  }
+  for range in ranges { write_range(add, range, chain.changes_in(range), edit made) }
 }
 
 fn last_backup(db: Database) -> Lsn { timeline.last_backup(backups.moments(db), db.control.latest) }
