@@ -341,6 +341,25 @@ test "a damaged file is named, and the restore can do without it" with scenarios
   })
 }
 
+test "a merge doesn't remove sound runs in favor of a damaged one" with scenarios {
+  with_history(() => {
+    (part, whole) = ("db/runs/0000000002-0000000004", "db/runs/0000000002-0000000006")
+    perform("sort db --run-size 3")
+    left_by_a_kill = contents(part)
+    perform("merge db")
+    write_file(part, left_by_a_kill)
+    remove_file(second_day)
+    damage(whole)
+    ran = run_command("merge db")
+    expect (ran.exit_code, ran.stderr) == (1, damage_report(whole))
+
+    remove_file(whole)
+    before = lose_data()
+    perform("restore db")
+    expect contents("db/data") == before
+  })
+}
+
 test "a log file that's damaged, or another database's, is never replayed" with scenarios {
   is_foreign = each(false, true)
   with_history(() => {
