@@ -2,9 +2,9 @@
 // are accepted. The real main runs each step, and a model says what has to come of it. The model
 // shares no code with the program: it keeps a copy of all 80 bytes for each moment.
 import random
-import server/scenarios { CommandResult, main_host, remove_file, run_command, write_file }
+import server/scenarios { CommandResult, remove_file, run_command, write_file }
 import ./main
-import ./scenes { contents, init_small, output, perform, refusal, sealed_in }
+import ./scenes { contents, init_small, names_on, output, perform, refusal, sealed_in }
 
 const range_count = 4
 
@@ -19,11 +19,6 @@ data Model {
 }
 
 fn Model.latest(self) -> Int { @images.size - 1 }
-
-fn names_on(shelf: Str) -> List<Text> {
-  paths = main_host().edit_disk(disk => disk.files.keys())
-  paths.filter_map(path => some(copy try path.cut_text("db/{shelf}/").1)).sorted()
-}
 
 fn number(digits: Str?) -> Int {
   digits?.to_int() else panic("a file's name is made of numbers")

@@ -1,5 +1,5 @@
 // Helpers for the tests that run the real main on a simulated machine.
-import server/scenarios { CommandResult, read_file_bytes, run_command }
+import server/scenarios { CommandResult, main_host, read_file_bytes, run_command }
 
 // Ten pages of eight bytes, in ranges of three, so the last range is short.
 pub const init_small = "init db --pages 10 --page-size 8 --range-pages 3"
@@ -18,6 +18,11 @@ pub fn refusal(message: Str) -> CommandResult {
 }
 
 pub fn contents(path: Str) -> List<u8> { read_file_bytes(path) else panic("there's no such file") }
+
+pub fn names_on(shelf: Str) -> List<Text> {
+  paths = main_host().edit_disk(disk => disk.files.keys())
+  paths.filter_map(path => some(copy try path.cut_text("db/{shelf}/").1)).sorted()
+}
 
 // The ranges that a restore says it has sealed, in order.
 pub fn sealed_in(printed: Str) -> List<Text> {

@@ -1,0 +1,93 @@
+// Generated histories in which files go bad. Commands may then fail, but whatever is still sound
+// has to stay, since it may be all that's left to restore from.
+import random
+import server/scenarios { read_file_bytes, remove_file, run_command, write_file }
+import ./main
+import ./scenes { contents, init_small, names_on, perform }
+import ./timeline { Span }
+
+data File { path: Text, bytes: List<u8> }
+
+fn files_on(shelf: Str) -> List<File> {
+  names_on(shelf)
+    .map(name => File { path: "db/{shelf}/{name}", bytes: contents("db/{shelf}/{name}") })
+}
+
+data Scene { rng: random.Rng, damaged: List<File> = [] }
+
+fn Scene.moments_in_sound_runs(self) -> Set<Int> {
+  var moments = Set<Int>()
+  for run in files_on("runs").filter(run => not @damaged.has(run)) {
+    span = Span.parse(run.path.trim_prefix("db/runs/")) else panic("a run is named by its span")
+    for moment in span.first..=span.last { moments.add(moment) }
+  }
+
+  moments
+}
+
+fn Scene.run(self, command: Str) {
+  sorted = @moments_in_sound_runs()
+  _ = run_command(command)
+  expect @moments_in_sound_runs().has_all(sorted)
+}
+
+fn Scene.damage(edit self, take file: File) {
+  at = @rng.below(file.bytes.size)
+  file.bytes[at] +%= 1
+  write_file(file.path, file.bytes)
+  @damaged.push(file)
+}
+
+fn Scene.damage_one_on(edit self, shelf: Str) {
+  files = files_on(shelf)
+  @damage(@rng.choice(files) else return)
+}
+
+// As if it had been killed before it removed any run.
+fn Scene.merge_halfway(self) {
+  parts = files_on("runs")
+  @run("merge db")
+  for part in parts { write_file(part.path, part.bytes) }
+}
+
+fn Scene.work_a_day(edit self) {
+  @run("work db --days 1 --changes 3 --seed {@rng.below(99)}")
+  @run("sort db --run-size {@rng.between(1, 3)}")
+  match @rng.below(4) {
+    0 => @run("backup db")
+    1 => @run("merge db")
+    else => @merge_halfway()
+  }
+}
+
+fn Scene.have_a_mishap(edit self) { @damage_one_on("runs") }
+
+fn Scene.carry_on(edit self) {
+  for _ in 0..3 {
+    match @rng.below(4) {
+      0 => @run("backup db")
+      1 => @work_a_day()
+      else => @run("merge db")
+    }
+  }
+}
+
+fn Scene.clear_up(self) {
+  for file in @damaged {
+    if read_file_bytes(file.path) == file.bytes { remove_file(file.path) }
+  }
+}
+
+test "whatever goes bad, no command destroys what's still sound" (seed: Int) with scenarios {
+  set_time_limit(120s)
+  scenarios.run(main.main, autostart: false, () => {
+    perform(init_small)
+    var scene = Scene { rng: random.new(seed) }
+    for _ in 0..6 {
+      scene.work_a_day()
+      scene.have_a_mishap()
+      scene.carry_on()
+      scene.clear_up()
+    }
+  })
+}
