@@ -92,7 +92,8 @@ Proved:
   byte of every page, and writes no byte twice (src/changes.stet).
 - Sorting and merging save, under each range, the last write to every byte that the run's moments
   changed there, and leave out only ranges that didn't change. No sorted run reaches across a gap. A
-  merge removes a run only once a longer one holds all of its moments (src/runs.stet).
+  merge removes a run only once it has saved, or read through, a longer one that holds all of its
+  moments (src/runs.stet).
 - Reading a range from several runs has the effect of the log that they stand for, even where they
   overlap. So they're read oldest first, and none is left out (src/chains.stet).
 - Each range that's handed over to be sealed matches replaying the log over the backup, byte for

@@ -10,6 +10,7 @@ import ./effort { Effort }
 import ./history { stand_for }
 import ./layout { Layout }
 import ./log
+import ./sealed
 import ./timeline { Lsn, Span }
 
 // How many changes are sorted in memory at once.
@@ -212,11 +213,11 @@ pub InUse is Shown {
 
 // Merges the runs since the last backup into one for each stretch that has no gap.
 pub fn merge(db: Database) -> List<Made> {
-  // A run is only removed once a longer one, which has all of its moments, is on disk.
+  // A run is only removed once a longer one, which has all of its moments, has been saved or read
+  // through. Its name alone isn't enough, since it may be damaged.
   claim before remove(_, run) {
-    any merge_chain returned merged { replaces(merged.span, run) } or any spans returned found {
-      any other in found { replaces(other, run) }
-    }
+    any merge_chain returned merged { replaces(merged.span, run) }
+      or any read_through(_, longer) returned _ { replaces(longer, run) }
   }
 
   claim never uses Database.remove except [remove]
@@ -229,14 +230,15 @@ pub fn merge(db: Database) -> List<Made> {
     links = timeline.chain(runs, stretch.first - 1, stretch.last)
       else panic("runs with no gap between them form a chain")
     whole = Span { first: links[0].first, last: stretch.last }
+    parts = runs.filter(run => run != whole and whole.contains(run))
+    if parts.is_empty() { continue }
     if links.size > 1 {
       made.push(merge_chain(db, chains.open(db, links, whole.first - 1, whole.last)))
+    } else {
+      read_through(db, whole)  // It's there already, as after a merge that was killed.
     }
 
-    // This also clears up after a merge that was killed once it had saved its run.
-    for run in runs {
-      if run != whole and whole.contains(run) { remove(db, run) }
-    }
+    for run in parts { remove(db, run) }
   }
 
   made
@@ -244,6 +246,12 @@ pub fn merge(db: Database) -> List<Made> {
 
 spec fn replaces(longer: Span, run: Span) -> Bool {
   longer != run and longer.first <= run.first and run.last <= longer.last
+}
+
+// Fails if any of the run is damaged.
+fn read_through(db: Database, run: Span) {
+  file = sealed.open(db.name(:runs, run.file_name()))
+  for range in file.keys() { _ = file.read<List<Change>>(range) }
 }
 
 fn remove(db: Database, run: Span) { db.remove(:runs, run.file_name()) }
