@@ -140,6 +140,20 @@ test "verify finds a page that was changed behind the log's back" with scenarios
   })
 }
 
+test "a second backup of a moment doesn't replace the first with a damaged page" with scenarios {
+  with_database(() => {
+    perform("write db", "9 0 PAYROLL!")
+    perform("backup db")
+    expect output("backup db") == "backed up moment 1\n"
+
+    write_file("db/data", contents("db/data").replace("PAY", "???"))
+    expect run_command("backup db")
+      == refusal("the data file differs from the backup of moment 1, which is kept; try verify")
+    remove_file("db/data")
+    expect output("read db 9 --raw") == "PAYROLL!"
+  })
+}
+
 type Digit = Int where 0 <= it <= 9
 data Stroke { page: Digit, offset: Digit, size: Digit }
 
