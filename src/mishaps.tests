@@ -8,10 +8,9 @@ import ./timeline { Span }
 
 data File { path: Text, bytes: List<u8> }
 
-fn files_on(shelf: Str) -> List<File> {
-  names_on(shelf)
-    .map(name => File { path: "db/{shelf}/{name}", bytes: contents("db/{shelf}/{name}") })
-}
+fn file_at(path: Str) -> File { File { path, bytes: contents(path) } }
+
+fn files_on(shelf: Str) -> List<File> { names_on(shelf).map(name => file_at("db/{shelf}/{name}")) }
 
 data Scene { rng: random.Rng, damaged: List<File> = [] }
 
@@ -26,8 +25,9 @@ fn Scene.moments_in_sound_runs(self) -> Set<Int> {
 }
 
 fn Scene.run(self, command: Str) {
-  sorted = @moments_in_sound_runs()
+  (archived, sorted) = (files_on("log") + files_on("backups"), @moments_in_sound_runs())
   _ = run_command(command)
+  for file in archived { expect read_file_bytes(file.path) == file.bytes }
   expect @moments_in_sound_runs().has_all(sorted)
 }
 
@@ -60,7 +60,14 @@ fn Scene.work_a_day(edit self) {
   }
 }
 
-fn Scene.have_a_mishap(edit self) { @damage_one_on("runs") }
+fn Scene.have_a_mishap(edit self) {
+  match @rng.below(6) {
+    0 => @damage_one_on("log")
+    1 => @damage_one_on("backups")
+    2 | 3 => if read_file_bytes("db/data") is not none { @damage(file_at("db/data")) }
+    else => @damage_one_on("runs")
+  }
+}
 
 fn Scene.carry_on(edit self) {
   for _ in 0..3 {
@@ -76,6 +83,9 @@ fn Scene.clear_up(self) {
   for file in @damaged {
     if read_file_bytes(file.path) == file.bytes { remove_file(file.path) }
   }
+
+  @run("restore db")
+  @run("accept-loss db")
 }
 
 test "whatever goes bad, no command destroys what's still sound" (seed: Int) with scenarios {
