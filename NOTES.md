@@ -45,5 +45,7 @@
   takes the place of the true file can't be told apart.
 - Log files and backups are never deleted. A merge deletes the runs that it replaces, and sealed
   ranges stay until the next restore begins. `verify` and `report` need the original log.
+- A second backup of the same moment only compares the data file with the first, and is refused if
+  they differ.
 - A page has up to 65,536 bytes, a range up to 4,096 pages, and a database up to 2^32 pages. One
   write or day of work, one run that's being sorted, and one range each have to fit in memory.

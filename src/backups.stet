@@ -8,12 +8,30 @@ import ./layout { Layout }
 import ./sealed
 import ./timeline { Lsn }
 
+pub data Differs { moment: Lsn }
+
+pub Differs is Shown {
+  fn text(self) -> LogLine {
+    "the data file differs from the backup of moment {@moment}, which is kept; try verify"
+  }
+}
+
 pub fn save(db: Database, moment: Lsn) {
+  // The data file has no checksums, so a backup that's there already may be the better copy.
+  if on_disk(db).has(moment) { return compare(db, moment) }
+
   db.save(:backups, file_name(moment), add => {
     for range in 0..db.layout().range_count() {
       add(range, bytes.encode(data_file.read_range(db, range)))
     }
   })
+}
+
+fn compare(db: Database, moment: Lsn) {
+  backup = open(db, moment)
+  for range in 0..db.layout().range_count() {
+    if backup.read_range(range) != data_file.read_range(db, range) { fail Differs { moment } }
+  }
 }
 
 pub fn moments(db: Database) -> List<Lsn> {
