@@ -444,6 +444,22 @@ test "a file of another moment is never written over, even if it turns up during
   })
 }
 
+test "a lost file that's put back while the new one is being put together is kept" with scenarios {
+  with_history(() => {
+    before = lose_data()
+    remove_file(second_day)
+    expect page_nine() == "aaaa...."
+    set_disk_fault(:stalled("db/restored/000003-at-2"))
+    restorer = start_command("restore db")
+    expect restorer.wait_for_exit(5s) is none
+    write_file("db/data", before)
+    set_disk_fault(:ok)
+    ended = restorer.wait_for_exit(1m)
+    expect contents("db/data") == before
+    expect ended == 1 and page_nine() == "abca...d"
+  })
+}
+
 test "a range that was sealed for another moment doesn't count as finished" with scenarios {
   with_history(() => {
     before = lose_data()
