@@ -1,11 +1,12 @@
 // Restores, by the real main on a simulated machine.
+import sim
 import tasks
 import server/scenarios {
   HostProcess, becomes_true, check_all_or_nothing, check_concurrent, power_loss, read_file_bytes,
   remove_file, run_command, set_disk_fault, start_command, write_file,
 }
 import ./main
-import ./scenes { contents, init_small, output, perform, refusal, sealed_in }
+import ./scenes { contents, init_small, names_on, output, perform, refusal, sealed_in }
 
 const second_day = "db/log/0000000003-0000000004"
 
@@ -457,6 +458,36 @@ test "a lost file that's put back while the new one is being put together is kep
     ended = restorer.wait_for_exit(1m)
     expect contents("db/data") == before
     expect ended == 1 and page_nine() == "abca...d"
+  })
+}
+
+test "a lost file that's put back at any point of a command is kept, and passes for no other moment"
+    with scenarios {
+  set_time_limit(120s)
+  command = each("restore db --to 2", "backup db", "accept-loss db", "read db 9")
+  operation = each(1..=180)
+  with_history(() => {
+    latest = lose_data()
+    perform("restore db --to 2 --ranges {if command.starts_with("restore") { 3 } else { 4 }}")
+    (ran, put_back) = sim.pause_at_file_operation(
+      operation,
+      1m,
+      () => run_command(command),
+      _ => {
+        if read_file_bytes("db/data") is not none { remove_file("db/data") }
+        write_file("db/data", latest)
+      },
+    )
+
+    if put_back is none { return }
+    expect operation < 180  // So no operation was left out.
+    expect contents("db/data") == latest
+    expect ran.stdout.contains("abca...d") == ran.stdout.starts_with("page 9 at moment 6")
+    for backup in names_on("backups")[1..] {
+      _ = lose_data()
+      _ = run_command("restore db --to {backup}")
+      expect page_nine() == "aaaa...."
+    }
   })
 }
 
