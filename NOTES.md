@@ -18,7 +18,8 @@
 
 ## Other rules that a user would notice
 - A data file is lost when it's missing. One that's cut short or of the wrong moment is refused, and
-  never written over. If the latest one turns up again, it's taken back.
+  never written over. If the latest one turns up again, it's taken back by the next command that
+  takes a turn. Until then, a sealed range is still served, at the restore's moment.
 - A read of a lost data file begins a restore, to the latest moment that can be reached. Only
   `restore` puts the data file together, even if reads have sealed every range.
 - A restore's moment is fixed when it begins. To use a log file that's found later, start over, or

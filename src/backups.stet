@@ -21,17 +21,20 @@ pub fn save(db: Database, moment: Lsn) {
   if on_disk(db).has(moment) { return compare(db, moment) }
 
   db.save(:backups, file_name(moment), add => {
-    for range in 0..db.layout().range_count() {
-      add(range, bytes.encode(data_file.read_range(db, range)))
-    }
+    for range in 0..db.layout().range_count() { add(range, bytes.encode(live_pages(db, range))) }
   })
 }
 
 fn compare(db: Database, moment: Lsn) {
   backup = open(db, moment)
   for range in 0..db.layout().range_count() {
-    if backup.read_range(range) != data_file.read_range(db, range) { fail Differs { moment } }
+    if backup.read_range(range) != live_pages(db, range) { fail Differs { moment } }
   }
+}
+
+fn live_pages(db: Database, range: Size) -> List<Page> {
+  :holding(moment) = db.control.state else panic("only a data file that's in use is backed up")
+  data_file.read_range(db, moment, range)
 }
 
 pub fn moments(db: Database) -> List<Lsn> {

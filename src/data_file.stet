@@ -1,9 +1,12 @@
 // The live data file: every page in order, and then a stamp that says whose moment it holds.
+import file_changes
 import io
 import ./changes { Change, Page }
 import ./database { Database }
 import ./log
 import ./timeline { Lsn, Span }
+
+const file_name = "data"
 
 pub data WrongFile { path: Text, moment: Lsn }
 
@@ -22,26 +25,39 @@ pub fn create_blank(db: Database) {
 }
 
 pub fn holds(db: Database, moment: Lsn) -> Bool {
+  not is_lost(db) and has_stamp(db, io.open(path(db)), moment)
+}
+
+fn has_stamp(db: Database, file: io.File, moment: Lsn) -> Bool {
   expected = stamp(db, moment)
-  not is_lost(db)
-    and io.open(path(db)).read_exact(db.layout().total_bytes(), expected.size) == expected
+  file.read_exact(db.layout().total_bytes(), expected.size) == expected
 }
 
 // Catches a file that was cut short, and an old copy that was put back.
 pub fn check(db: Database, moment: Lsn) {
-  if not holds(db, moment) { fail WrongFile { path: path(db).display(), moment } }
+  if not holds(db, moment) { fail wrong_file(db, moment) }
 }
 
-// Writes a whole new file. One of another moment is never written over, as it may be the only copy.
+// Writes a whole new file. It never writes over one, even one that turns up meanwhile, as that may
+// be the only copy. A restore that was killed at its last step has left the right one.
 pub fn rebuild<E>(db: Database, moment: Lsn, pages_of: fn(Size) -> List<Page> fails E) {
-  if not is_lost(db) { check(db, moment) }
-  io.save_with(path(db), add => {
+  if not is_lost(db) {
+    for range in 0..db.layout().range_count() {
+      if read_range(db, moment, range) != pages_of(range) { fail wrong_file(db, moment) }
+    }
+
+    return
+  }
+
+  folder = io.Folder.open_to_edit(db.folder)
+  options = file_changes.SaveOptions { mode: 0o666, overwrite: :nothing }
+  file_changes.save_many((edit batch) => batch.stage(folder, file_name, options, add => {
     for range in 0..db.layout().range_count() {
       for page in pages_of(range) { add(page) }
     }
 
     add(stamp(db, moment))
-  })
+  }))
 }
 
 // Copies these changes from the log. It's safe to repeat, however far an earlier try got.
@@ -73,7 +89,7 @@ pub fn renumber(db: Database, from: Lsn, to: Lsn) {
 fn open_to_change(db: Database, from: Lsn, to: Lsn) -> io.File {
   (file, at) = (io.open_to_write(path(db)), db.layout().total_bytes())
   (earlier, later) = (stamp(db, from), stamp(db, to))
-  wrong = WrongFile { path: path(db).display(), moment: to }
+  wrong = wrong_file(db, to)
   if file.size() != at + later.size { fail wrong }
   found = file.read_exact(at, later.size) else fail wrong
   for i, byte in found {
@@ -88,18 +104,24 @@ fn write_stamp(db: Database, file: io.File, moment: Lsn) {
   file.sync()
 }
 
-pub fn read_pages(db: Database, first: Size, count: Size) -> List<Page> {
+// The stamp is checked on each call, since an operator may put another file here at any time.
+pub fn read_pages(db: Database, moment: Lsn, first: Size, count: Size) -> List<Page> {
   page_size = db.layout().page_size
   file = io.open(path(db))
-  contents = file.read_exact(first * page_size, count * page_size) else fail file.error(:changed)
+  contents = file.read_exact(first * page_size, count * page_size) else fail wrong_file(db, moment)
+  if not has_stamp(db, file, moment) { fail wrong_file(db, moment) }
   contents.chunks(page_size).map(page => copy page)
 }
 
-pub fn read_range(db: Database, range: Size) -> List<Page> {
-  read_pages(db, db.layout().first_page(range), db.layout().pages_in(range))
+pub fn read_range(db: Database, moment: Lsn, range: Size) -> List<Page> {
+  read_pages(db, moment, db.layout().first_page(range), db.layout().pages_in(range))
 }
 
-fn path(db: Database) -> Path { "{db.folder}/data" }
+fn path(db: Database) -> Path { "{db.folder}/{file_name}" }
+
+fn wrong_file(db: Database, moment: Lsn) -> WrongFile {
+  WrongFile { path: path(db).display(), moment }
+}
 
 fn stamp(db: Database, moment: Lsn) -> List<u8> {
   concat([db.control.id.le_bytes(), u64(moment).le_bytes()])

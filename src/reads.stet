@@ -75,7 +75,7 @@ fn read_if_free(folder: Path, page: Size) -> Reading? {
 
   moment = engine.data_moment(db)
   Reading {
-    contents: data_file.read_pages(db, page, 1)[0],
+    contents: data_file.read_pages(db, moment, page, 1)[0],
     moment,
     latest: db.control.latest,
     source: :data_file,

@@ -34,7 +34,7 @@ pub fn verify(db: Database, window_bytes: Size = usual_window_bytes) -> Verdict 
 
   target = engine.data_moment(db)
   route = Route { backup: timeline.last_backup(backups.moments(db), target), target, gap: none }
-  compare(db, route, window_bytes, range => data_file.read_range(db, range))
+  compare(db, route, window_bytes, range => data_file.read_range(db, target, range))
 }
 
 fn compare<E>(

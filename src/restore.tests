@@ -457,7 +457,8 @@ test "a lost file that's put back while the new one is being put together is kep
     set_disk_fault(:ok)
     ended = restorer.wait_for_exit(1m)
     expect contents("db/data") == before
-    expect ended == 1 and page_nine() == "abca...d"
+    expect ended == 1
+    expect output("restore db") == "nothing to restore: the data file is at moment 6\n"
   })
 }
 
@@ -486,7 +487,7 @@ test "a lost file that's put back at any point of a command is kept, and passes 
     for backup in names_on("backups")[1..] {
       _ = lose_data()
       _ = run_command("restore db --to {backup}")
-      expect page_nine() == "aaaa...."
+      expect page_nine() == if backup.to_int() == 6 { "abca...d" } else { "aaaa...." }
     }
   })
 }
