@@ -59,6 +59,15 @@ test "an old copy of the data file is refused" with scenarios {
   })
 }
 
+test "a write that's refused for a padded data file doesn't happen" with scenarios {
+  with_database(() => {
+    write_file("db/data", concat([contents("db/data"), "padding"]))
+    expect run_command("write db", input: "0 0 refused!").exit_code == 1
+    remove_file("db/data")
+    expect output("read db 0 --raw") == "\0".repeat(8)
+  })
+}
+
 test "a write happens whole or not at all" with scenarios {
   with_database(() => check_all_or_nothing("write db", input: "0 0 debit\n9 0 credit", reads: [
     "read db 0 --raw", "read db 9 --raw",
