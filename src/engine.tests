@@ -85,3 +85,18 @@ test "an unfinished write isn't finished in a file that's cut short" {
   interrupt(() => write_page(1, "first"))
   expect_refused(whole[..each(0, 80, whole.size - 1)])
 }
+
+test "a write counts exactly if it succeeds, whatever the data file's size and stamp" {
+  create("db", small)
+  whole = io.read("db/data")
+  file = io.open_to_write("db/data")
+  if each(true, false) { file.resize(each(0..120)) } else { file.write_at(each(80..120), [0]) }
+
+  if io.read("db/data") == whole {
+    write_page(0, "first")
+    expect database.load("db").control.latest == 1
+  } else {
+    expect write_page(0, "first") fails data_file.WrongFile { .. }
+    expect database.load("db").control.latest == 0
+  }
+}
