@@ -17,7 +17,7 @@
 7. A damaged backup, log, run or sealed range is reported, and never becomes a page.
 
 ## Other rules that a user would notice
-- A data file is lost when it's missing. One that's cut short or of the wrong moment is refused, and
+- A data file is lost when it's missing. One of the wrong size or the wrong moment is refused, and
   never written over. If the latest one turns up again, it's taken back by the next command that
   takes a turn. Until then, a sealed range is still served, at the restore's moment.
 - A read of a lost data file begins a restore, to the latest moment that can be reached. Only

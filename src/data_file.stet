@@ -7,6 +7,7 @@ import ./log
 import ./timeline { Lsn, Span }
 
 const file_name = "data"
+const stamp_size = 16
 
 pub data WrongFile { path: Text, moment: Lsn }
 
@@ -25,15 +26,16 @@ pub fn create_blank(db: Database) {
 }
 
 pub fn holds(db: Database, moment: Lsn) -> Bool {
-  not is_lost(db) and has_stamp(db, io.open(path(db)), moment)
+  not is_lost(db) and read_stamp(db, io.open(path(db))) == stamp(db, moment)
 }
 
-fn has_stamp(db: Database, file: io.File, moment: Lsn) -> Bool {
-  expected = stamp(db, moment)
-  file.read_exact(db.layout().total_bytes(), expected.size) == expected
+// None if the file has the wrong size.
+fn read_stamp(db: Database, file: io.File) -> List<u8>? {
+  at = db.layout().total_bytes()
+  if file.size() == at + stamp_size { file.read_exact(at, stamp_size) } else { none }
 }
 
-// Catches a file that was cut short, and an old copy that was put back.
+// Catches a file that was cut short or padded, and an old copy that was put back.
 pub fn check(db: Database, moment: Lsn) {
   if not holds(db, moment) { fail wrong_file(db, moment) }
 }
@@ -87,13 +89,11 @@ pub fn renumber(db: Database, from: Lsn, to: Lsn) {
 // The file is on its way between two moments. A kill may have torn the stamp, so each of its bytes
 // may be of either one.
 fn open_to_change(db: Database, from: Lsn, to: Lsn) -> io.File {
-  (file, at) = (io.open_to_write(path(db)), db.layout().total_bytes())
+  file = io.open_to_write(path(db))
   (earlier, later) = (stamp(db, from), stamp(db, to))
-  wrong = wrong_file(db, to)
-  if file.size() != at + later.size { fail wrong }
-  found = file.read_exact(at, later.size) else fail wrong
+  found = read_stamp(db, file) else fail wrong_file(db, to)
   for i, byte in found {
-    if byte != earlier[i] and byte != later[i] { fail wrong }
+    if byte != earlier[i] and byte != later[i] { fail wrong_file(db, to) }
   }
 
   file
@@ -109,7 +109,7 @@ pub fn read_pages(db: Database, moment: Lsn, first: Size, count: Size) -> List<P
   page_size = db.layout().page_size
   file = io.open(path(db))
   contents = file.read_exact(first * page_size, count * page_size) else fail wrong_file(db, moment)
-  if not has_stamp(db, file, moment) { fail wrong_file(db, moment) }
+  if read_stamp(db, file) != stamp(db, moment) { fail wrong_file(db, moment) }
   contents.chunks(page_size).map(page => copy page)
 }
 
