@@ -378,6 +378,26 @@ test "a log file that's damaged, or another database's, is never replayed" with 
   })
 }
 
+test "an old copy of the control file is refused, and the later log is kept" with scenarios {
+  with_history(() => {
+    stale = contents("db/control")
+    for day in ["9 4 f", "9 5 g"] { perform("write db", day) }
+    latest = contents("db/control")
+    write_file("db/control", stale)
+    _ = lose_data()
+    ran = [run_command("restore db"), run_command("write db", input: "9 4 X\n9 5 Y")]
+    expect names_on("log").has("0000000008-0000000008")
+    expect ran.all(
+      each => each == refusal(
+        "the control file ends at moment 6, but there's a log file or a backup of moment 8; put the latest control file back, or move the later files away"
+      )
+    )
+
+    write_file("db/control", latest)
+    expect page_nine() == "abcafg.d"
+  })
+}
+
 // Leaves things as if the command had been killed just before it committed.
 fn abandon(command: Str, input: Str = "") {
   (control, data) = (contents("db/control"), contents("db/data"))
