@@ -101,3 +101,25 @@ test "whatever goes bad, no command destroys what's still sound" (seed: Int) wit
     }
   })
 }
+
+test "no command destroys what's later than an old control file" (seed: Int) with scenarios {
+  scenarios.run(main.main, autostart: false, () => {
+    perform(init_small)
+    var scene = Scene { rng: random.new(seed) }
+    for _ in 0..scene.rng.below(3) { scene.work_a_day() }
+    (control, data) = (contents("db/control"), contents("db/data"))
+
+    // A copy that's just one write behind is what a killed write leaves.
+    for _ in 0..scene.rng.between(2, 4) { scene.work_a_day() }
+    write_file("db/control", control)
+    match scene.rng.below(3) {
+      0 => write_file("db/data", data)
+      1 => remove_file("db/data")
+      else => {}
+    }
+
+    scene.run("restore db{if scene.rng.below(2) == 0 { " --to 0" } else { "" }}")
+    scene.run("accept-loss db")
+    scene.carry_on()
+  })
+}
