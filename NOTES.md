@@ -36,7 +36,8 @@
   unfinished restore isn't running, `write`, `work`, `backup` and `merge` are refused.
 - A damaged file stops the command that reads it. Once it's removed, a run or a sealed range is made
   again, a backup gives way to an older one, and a log file may leave a gap. The control file can't
-  be made again.
+  be made again. An old copy of it is refused if a log file or a backup begins beyond its next
+  moment.
 - A write that was killed after it committed is finished from its log file by the next command. If
   that file is gone too, move the data file away and restore. It's only finished in a data file
   whose stamp is of the moment before or after it, or is a torn mix of the two, and the same goes

@@ -47,7 +47,8 @@ pub fn discard_uncommitted(db: Database) {
   }
 }
 
-fn on_disk(db: Database) -> List<Lsn> {
+// Unlike `moments`, this has those that aren't committed too.
+pub fn on_disk(db: Database) -> List<Lsn> {
   found = db.list(:backups).filter_map(name => {
     moment = try Lsn.of(try name.parse_digits(10))
     if file_name(moment) == name { some(moment) } else { none }

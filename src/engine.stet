@@ -8,7 +8,12 @@ import ./layout { Layout }
 import ./log
 import ./timeline { Lsn, Span }
 
-pub type Refusal = lost | behind(Lsn) | no_such_page(Size) | past_end_of_page(Size)
+pub type Refusal =
+  | lost
+  | behind(Lsn)
+  | no_such_page(Size)
+  | past_end_of_page(Size)
+  | old_control(latest: Lsn, found: Lsn)
 
 pub Refusal is Shown {
   fn text(self) -> LogLine {
@@ -18,6 +23,7 @@ pub Refusal is Shown {
         "the data file was restored only to moment {moment}; restore it anew, or accept-loss"
       :no_such_page(page) => "there's no page {page}"
       :past_end_of_page(page) => "a change runs past the end of page {page}"
+      :old_control(latest, found) => "the control file ends at moment {latest}, but there's a log file or a backup of moment {found}; put the latest control file back, or move the later files away"
     }
   }
 }
@@ -46,9 +52,19 @@ pub fn try_open(folder: Path) -> Session? {
 
 fn recover(folder: Path, take lock: io.Lock) -> Session {
   var db = database.load(folder)
+  check_control(db)
   db.tidy()
   catch_up(edit db)
   Session { lock, db }
+}
+
+// A killed command only leaves a file that begins at the next moment. A later one shows that the
+// control file is an old copy, and that the files beyond it mustn't be discarded.
+fn check_control(db: Database) {
+  starts = db.spans_on(:log).map(span => span.first) + backups.on_disk(db)
+  if starts.max() is some(found) and found > db.control.latest + 1 {
+    fail Refusal.old_control(db.control.latest, found)
+  }
 }
 
 // Brings the data file up to the control file.
