@@ -6,10 +6,12 @@ with Fs, Disk, FileInfo, FileControl = FakeDisk.new()
 
 const small = Layout { page_size: 8, page_count: 10, range_pages: 3 }
 
-fn write_page(page: Size, text: Str) {
+fn write_all(changes: [Change]) {
   var session = open("db")
-  _ = write(edit session.db, [Change { page, offset: 0, bytes: text.bytes }])
+  _ = write(edit session.db, changes)
 }
+
+fn write_page(page: Size, text: Str) { write_all([Change { page, offset: 0, bytes: text.bytes }]) }
 
 fn restore_to(moment: Lsn) {
   io.remove("db/data")
@@ -77,6 +79,21 @@ test "an unfinished write is finished even if its stamp is torn" {
   io.open_to_write("db/data").write_at(88, [each(0xff, 0), each(1, 2)])
   catch_up(edit session.db)
   expect data_moment(session.db) == 0x200 and io.read("db/data").starts_with("b")
+}
+
+test "an old copy isn't taken for a torn stamp, whatever its moment" {
+  create("db", small)
+  change = Change { page: 0, offset: 0, bytes: "a".bytes }
+  write_all(List.filled(0x1ff, change))
+
+  // 0x100 has the low byte of 0x200, and the high byte of 0x1ff.
+  restore_to(each(0..0x1ff))
+  stale = io.read("db/data")
+  restore_to(0x1ff)
+  write_all([change])
+  var db = database.load("db")
+  db.commit(Control { ..db.control, state: :writing(Span { first: 0x200, last: 0x200 }) })
+  expect_refused(stale)
 }
 
 test "an unfinished write isn't finished in a file that's cut short" {

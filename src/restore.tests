@@ -423,6 +423,19 @@ test "the log file of a write that never happened isn't replayed if it's put bac
   })
 }
 
+test "the log file of a write that never happened can't take the true one's place" with scenarios {
+  with_history(() => {
+    path = "db/log/0000000007-0000000007"
+    abandon("write db", "9 0 X")
+    abandoned = contents(path)
+    perform("write db", "9 0 f")
+    _ = lose_data()
+    write_file(path, abandoned)
+    ran = run_command("read db 9 --raw")
+    expect (ran.stdout, ran.exit_code, ran.stderr) == ("", 1, damage_report(path))
+  })
+}
+
 test "the backup of an accept-loss that never happened isn't restored" with scenarios {
   with_history(() => {
     found_later = lose_data()
