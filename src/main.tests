@@ -1,8 +1,9 @@
 // These tests run the real main on a simulated machine.
+import codec
 import server/scenarios {
   check_all_or_nothing, check_concurrent, remove_file, run_command, write_file,
 }
-import ./scenes { contents, init_small, output, perform, refusal }
+import ./scenes { contents, init_small, output, perform, refusal, sealed_in }
 
 fn with_database(scene: fn()) {
   scenarios.run(main, autostart: false, () => {
@@ -217,5 +218,49 @@ test "a backup of the blank database is read like any other" with scenarios {
     write_file("db/backups/0000000000", "junk")
     remove_file("db/data")
     expect run_command("restore db").stderr.contains("db/backups/0000000000 is damaged")
+  })
+}
+
+// A real database from the first release, whose restore has sealed one of its two ranges.
+const first_release: List<(Text, Text)> = [
+  (
+    "control",
+    "hTYDx0rYXT62L84CwO5MHzdfVwAIwbW3g16ZguBl6QIBBIKIVwSNhPwav1KIiWPsDwIPAYPYaXCUKLrgAQKCauGr7VBwYWdld2lzZSBjb250cm9soQR5oIerAsf8+gAbYOB+qgAYPikAAAAAAAAA1Un02A==",
+  ),
+  (
+    "backups/0000000001",
+    "YURvbGQAYUQAAAAAgmrhq+1YI2I3YjVjMTA4MDA1NzVmMzcgYmFja3Vwcy8wMDAwMDAwMDAxogR5oIerAsf8+gAbY7uBOQAGARvrjv7kBgZEAAAAAAAAAKAXjWE=",
+  ),
+  (
+    "log/0000000001-0000000001",
+    "oQMre7W1AscAQ29sZACCauGr7VgqYjdiNWMxMDgwMDU3NWYzNyBsb2cvMDAwMDAwMDAwMS0wMDAwMDAwMDAxoQR5oIerAsf8+gEb1svilwAOQwAAAAAAAABWFsIU",
+  ),
+  (
+    "log/0000000002-0000000002",
+    "oQMre7W1AscBRHdlZWsAgmrhq+1YKmI3YjVjMTA4MDA1NzVmMzcgbG9nLzAwMDAwMDAwMDItMDAwMDAwMDAwMqEEeaCHqwLH/PoCG/kYuKQAD0MAAAAAAAAARQbxQA==",
+  ),
+  (
+    "restored/000000-at-2",
+    "YURvbGQAgk0BM/wBhPwav1KIiWPsBgIGAIJq4avtWCViN2I1YzEwODAwNTc1ZjM3IHJlc3RvcmVkLzAwMDAwMC1hdC0yogR5oIerAsf8+gAbY7uBOQAGARvtLDmPBhNGAAAAAAAAAK+mYCs=",
+  ),
+  (
+    "runs/0000000002-0000000002",
+    "oQMre7W1AscBRHdlZWsAgmrhq+1YK2I3YjVjMTA4MDA1NzVmMzcgcnVucy8wMDAwMDAwMDAyLTAwMDAwMDAwMDKhBHmgh6sCx/z6ARv5GLikAA9EAAAAAAAAAD0mah0=",
+  ),
+]
+
+test "a database from the first release is restored, and goes on" with scenarios {
+  scenarios.run(main, autostart: false, () => {
+    for (name, encoded) in first_release {
+      write_file("db/{name}", codec.from_base64(encoded) else panic("the sample is base64"))
+    }
+
+    expect sealed_in(output("restore db")) == ["1"]
+    expect codec.base64(contents("db/data")) == "b2xkAHdlZWs3X1cACMG1twIAAAAAAAAA"
+    perform("write db", "0 0 new")
+    remove_file("db/data")
+    perform("restore db")
+    expect contents("db/data").starts_with("new\0week")
+    perform("verify db")
   })
 }
