@@ -41,10 +41,12 @@
 - A write that was killed after it committed is finished from its log file by the next command. If
   that file is gone too, move the data file away and restore. It's only finished in a data file
   whose stamp is of the moment before or after it, or is a torn mix of the two, and the same goes
-  for `accept-loss`. An old copy whose moment happens to be such a mix can't be told apart.
-- The log file of a write that was killed before it committed is removed by the next write. If a
-  copy of it is put back, a command that needs those moments from the log is refused. A copy that
-  takes the place of the true file can't be told apart.
+  for `accept-loss`.
+- The log file or backup of a command that was killed before it committed is removed by the next
+  write. If a copy of it is put back, it's refused like a damaged file. So is a file that a copy of
+  the folder made after the two parted. Moments that the first release wrote have no ids of their
+  own, so for them only log files that overlap are noticed.
+- The control file grows by about 14 bytes with each write. The first release can't read it then.
 - Log files and backups are never deleted. A merge deletes the runs that it replaces, and sealed
   ranges stay until the next restore begins. `verify` and `report` need the original log.
 - A second backup of the same moment only compares the data file with the first, and is refused if

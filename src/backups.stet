@@ -20,7 +20,7 @@ pub fn save(db: Database, moment: Lsn) {
   // The data file has no checksums, so a backup that's there already may be the better copy.
   if on_disk(db).has(moment) { return compare(db, moment) }
 
-  db.save(:backups, file_name(moment), add => {
+  db.save(:backups, file_name(moment), moment, add => {
     for range in 0..db.layout().range_count() { add(range, bytes.encode(live_pages(db, range))) }
   })
 }
@@ -67,7 +67,11 @@ pub fn open(db: Database, moment: Lsn) -> Backup {
     return Backup { moment, layout: db.layout(), file: none }
   }
 
-  Backup { moment, layout: db.layout(), file: sealed.open(db.name(:backups, file_name(moment))) }
+  Backup {
+    moment,
+    layout: db.layout(),
+    file: sealed.open(db.name(:backups, file_name(moment), moment)),
+  }
 }
 
 pub fn Backup.read_range(self, range: Size) -> List<Page> {

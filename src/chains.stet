@@ -10,7 +10,7 @@ import ./timeline { Lsn, Span }
 type Run { span: Span, file: sealed.File }
 
 fn open_run(db: Database, span: Span) -> Run {
-  Run { span, file: sealed.open(db.name(:runs, span.file_name())) }
+  Run { span, file: sealed.open(db.name(:runs, span.file_name(), span.last)) }
 }
 
 fn read_block(run: Run, range: Size) -> List<Change> { run.file.read<List<Change>>(range) }

@@ -124,5 +124,5 @@ fn wrong_file(db: Database, moment: Lsn) -> WrongFile {
 }
 
 fn stamp(db: Database, moment: Lsn) -> List<u8> {
-  concat([db.control.id.le_bytes(), u64(moment).le_bytes()])
+  concat([db.id_of(moment).le_bytes(), u64(moment).le_bytes()])
 }

@@ -19,12 +19,16 @@ pub type State =
 // `sorting` is the work that had to be done before the first range, on log that no run held.
 pub data Plan { route: Route, sorting: Effort }
 
+// A random id for the moments that one write or accept-loss gave out, from `first` on.
+pub data Batch { first: Lsn, id: u64 }
+
 pub data Control {
-  id: u64,  // random, and in every file's label, so that another database's files are refused
+  id: u64,  // random, and the id of each moment before the first batch
   layout: Layout,
   latest: Lsn,  // kept here so that the loss of the log's last file shows as a gap
   state: State,
   last_restore: Plan? = none,
+  batches: List<Batch> = [],  // oldest first
 } where state is not :restoring or last_restore is not none
 
 Control is Bytes { is_saved = true }
@@ -51,7 +55,7 @@ pub fn create(folder: Path, layout: Layout) -> Database {
     fail FolderError.not_empty(folder.display())
   }
 
-  control = Control { id: Random.bytes(8).load_le64(0), layout, latest: 0, state: :unmade }
+  control = Control { id: random_id(), layout, latest: 0, state: :unmade }
   var db = Database { folder, control }
   db.commit(control)
   db
@@ -77,10 +81,26 @@ pub fn Database.restore_in_progress(self) -> Route? {
   if @control.state is :restoring { @control.last_restore?.route } else { none }
 }
 
-pub fn Database.name(self, shelf: Shelf, file_name: Str) -> sealed.Name {
+// Call this before saving any file for the next moments. The next commit saves their id.
+pub fn Database.begin_batch(edit self) {
+  @control.batches.push(Batch { first: @control.latest + 1, id: random_id() })
+}
+
+// A moment's number isn't enough to know a file by, since a killed command, a copy of the folder
+// or another database may have used it too. So each label and stamp has its moment's id.
+pub fn Database.id_of(self, moment: Lsn) -> u64 {
+  begun = @control.batches.partition_point(batch => batch.first <= moment)
+  batch = @control.batches[..begun].last() else return @control.id
+
+  // Ids differ all over, even within a batch, so that a mix of two stamps isn't a third one.
+  batch.id +% u64(moment) *% 0x9e37_79b9_7f4a_7c15
+}
+
+// `moment` is the last one that the file holds.
+pub fn Database.name(self, shelf: Shelf, file_name: Str, moment: Lsn) -> sealed.Name {
   sealed.Name {
     path: "{@path_of(shelf)}/{file_name}",
-    label: "{@control.id.hex(16)} {shelf.name}/{file_name}",
+    label: "{@id_of(moment).hex(16)} {shelf.name}/{file_name}",
   }
 }
 
@@ -88,14 +108,15 @@ pub fn Database.save<E>(
   self,
   shelf: Shelf,
   file_name: Str,
+  moment: Lsn,
   fill: fn(fn(Size, [u8]) fails io.Error) fails E | io.Error,
 ) {
   if not io.exists(@path_of(shelf)) { io.make_folders(@path_of(shelf)) }
-  sealed.save(@name(shelf, file_name), fill)
+  sealed.save(@name(shelf, file_name, moment), fill)
 }
 
 pub fn Database.remove(self, shelf: Shelf, file_name: Str) {
-  io.remove(@name(shelf, file_name).path)
+  io.remove("{@path_of(shelf)}/{file_name}")
 }
 
 pub fn Database.clear(self, shelf: Shelf) { io.remove_tree(@path_of(shelf)) }
@@ -125,6 +146,8 @@ pub fn Database.tidy(self) {
 }
 
 fn Database.path_of(self, shelf: Shelf) -> Path { "{@folder}/{shelf.name}" }
+
+fn random_id() -> u64 { Random.bytes(8).load_le64(0) }
 
 fn control_name(folder: Path) -> sealed.Name {
   sealed.Name { path: "{folder}/control", label: "pagewise control" }

@@ -108,6 +108,7 @@ pub fn write(edit db: Database, changes: [Change]) -> Lsn {
 
   if changes.is_empty() { return moment }
   discard_uncommitted(db)
+  db.begin_batch()
   span = log.append(db, changes)
   db.commit(Control { ..db.control, latest: span.last, state: :writing(span) })
   catch_up(edit db)
@@ -122,6 +123,7 @@ pub fn accept_loss(edit db: Database) -> Span? {
   if moment == latest { return none }
 
   discard_uncommitted(db)
+  db.begin_batch()
   backups.save(db, latest + 1)
   db.commit(Control { ..db.control, latest: latest + 1, state: :renumbering })
   catch_up(edit db)

@@ -35,7 +35,7 @@ pub fn append(db: Database, changes: [Change]) -> Span {
   }
 
   span = Span { first: db.control.latest + 1, last: db.control.latest + changes.size }
-  db.save(:log, span.file_name(), add => {
+  db.save(:log, span.file_name(), span.last, add => {
     for at in 0..changes.size by changes_per_block {
       write_block(add, span.first + at, changes[at..].first_items(changes_per_block))
     }
@@ -104,7 +104,7 @@ pub fn Scan.next(edit self) -> List<Change>? {
   wanted = @reached + 1
   if (@current?.0.last else 0) < wanted {
     span = @files[@files.partition_point(each => each.last < wanted)]
-    @current = (span, sealed.open(@db.name(:log, span.file_name())))
+    @current = (span, sealed.open(@db.name(:log, span.file_name(), span.last)))
   }
 
   (span, file) = @current else panic("a file was opened above")

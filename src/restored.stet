@@ -18,7 +18,7 @@ Receipt is Bytes { is_saved = true }
 pub fn seal(db: Database, moment: Lsn, range: Size, pages: List<Page>, receipt: Receipt) {
   block = bytes.encode(pages)
   spent = effort.total([receipt.effort, Effort { seeks: 1, bytes_written: block.size }])
-  db.save(:restored, file_name(moment, range), add => {
+  db.save(:restored, file_name(moment, range), moment, add => {
     add(pages_key, block)
     add(receipt_key, bytes.encode(Receipt { ..receipt, effort: spent }))
   })
@@ -32,11 +32,11 @@ pub fn ranges(db: Database, moment: Lsn) -> List<Size> {
 }
 
 pub fn pages(db: Database, moment: Lsn, range: Size) -> List<Page> {
-  sealed.load<List<Page>>(db.name(:restored, file_name(moment, range)), pages_key)
+  sealed.load<List<Page>>(db.name(:restored, file_name(moment, range), moment), pages_key)
 }
 
 pub fn receipt(db: Database, moment: Lsn, range: Size) -> Receipt {
-  sealed.load<Receipt>(db.name(:restored, file_name(moment, range)), receipt_key)
+  sealed.load<Receipt>(db.name(:restored, file_name(moment, range), moment), receipt_key)
 }
 
 fn file_name(moment: Lsn, range: Size) -> Text { "{range.zero_pad(6)}-at-{moment}" }

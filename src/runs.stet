@@ -85,7 +85,7 @@ pub fn sort_between(db: Database, after: Lsn, through: Lsn, run_size: RunSize) -
 }
 
 fn sort_span(db: Database, span: Span) -> Made {
-  claim before Database.save(_, shelf, name, _) { shelf == :runs and name == span.file_name() }
+  claim before Database.save(_, shelf, name, _, _) { shelf == :runs and name == span.file_name() }
 
   // What's saved under each range stands for the log's changes to that range.
   claim before write_block(_, range, block) {
@@ -107,7 +107,7 @@ fn sort_span(db: Database, span: Span) -> Made {
   var scan = log.scan(db, span.first - 1, span.last)
   by_range = gather(edit scan, db.layout())
   var made = Made { span, log_bytes_read: scan.bytes_read }
-  db.save(:runs, span.file_name(), add => write_sorted(add, by_range, edit made))
+  db.save(:runs, span.file_name(), span.last, add => write_sorted(add, by_range, edit made))
   made
 }
 
@@ -250,7 +250,7 @@ spec fn replaces(longer: Span, run: Span) -> Bool {
 
 // Fails if any of the run is damaged.
 fn read_through(db: Database, run: Span) {
-  file = sealed.open(db.name(:runs, run.file_name()))
+  file = sealed.open(db.name(:runs, run.file_name(), run.last))
   for range in file.keys() { _ = file.read<List<Change>>(range) }
 }
 
@@ -262,7 +262,7 @@ fn merge_chain(db: Database, chain: Chain) -> Made {
     result.span == Span { first: chain.after + 1, last: chain.through }
   }
 
-  claim before Database.save(_, shelf, name, _) {
+  claim before Database.save(_, shelf, name, _, _) {
     shelf == :runs and name == Span { first: chain.after + 1, last: chain.through }.file_name()
   }
 
@@ -284,7 +284,7 @@ fn merge_chain(db: Database, chain: Chain) -> Made {
   }
 
   var made = Made { span: Span { first: chain.after + 1, last: chain.through } }
-  db.save(:runs, made.span.file_name(), add => write_merged(add, chain, edit made))
+  db.save(:runs, made.span.file_name(), chain.through, add => write_merged(add, chain, edit made))
   made
 }
 
