@@ -99,6 +99,11 @@ pub fn write(edit db: Database, changes: [Change]) -> Lsn {
   claim before Database.commit(_, _) { log.append(_, changes) returned _ }
   claim before data_file.redo(_, _) { Database.commit returned _ }
 
+  // The moment that's acknowledged has been committed.
+  claim if succeeds and not changes.is_empty() {
+    any Database.commit(_, control) returned _ { control.latest == result }
+  }
+
   moment = data_moment(db)
   if moment < db.control.latest { fail Refusal.behind(moment) }
   for change in changes {

@@ -83,6 +83,7 @@ Report is cli.Cli
 claim never uses restored.seal except [restore.restore_range]
 claim never uses restore.restore_range except [restore.restore_pending, restore.restore_one]
 claim never uses database.Database.clear except [restore.prepare]
+claim never uses restore.prepare except [run_restore, reads.read_if_free]
 
 claim never uses database.Database.save except [
   log.append,
@@ -187,6 +188,10 @@ fn print_runs(verb: Str, made: [runs.Made]) {
 }
 
 fn run_restore(folder: Path, options: Restore) -> u8 {
+  claim before restore.prepare(_, wanted, starts_over) {
+    wanted == options.to and starts_over == options.start_over
+  }
+
   var session = engine.open(folder), count = 0
   route = restore.prepare(edit session.db, options.to, options.start_over) else {
     Console.print("nothing to restore: the data file is at moment {engine.data_moment(session.db)}")

@@ -66,6 +66,9 @@ fn read_sealed(db: Database, page: Size, source: Source) -> Reading? {
 
 // None if another command has the lock.
 fn read_if_free(folder: Path, page: Size) -> Reading? {
+  // A read never gives up the ranges that a restore has sealed.
+  claim before restore.prepare(_, _, starts_over) { not starts_over }
+
   var session = try engine.try_open(folder)
   edit db = session.db
   if restore.prepare(edit db, none, starts_over: false) is some(route) {
