@@ -478,6 +478,23 @@ test "a file of another moment is never written over, even if it turns up during
   })
 }
 
+test "a restore that was killed at its last step keeps its file, if every page is right"
+    with scenarios {
+  is_damaged = each(false, true)
+  with_history(() => {
+    _ = lose_data()
+    perform("restore db --to 2 --ranges 1")
+    unfinished = contents("db/control")
+    perform("restore db")
+    write_file("db/control", unfinished)
+    if is_damaged { damage("db/data") }
+    left = contents("db/data")
+    expect run_command("restore db").exit_code == if is_damaged { 1 } else { 0 }
+    expect contents("db/data") == left
+    expect output("status db").contains("being restored") == is_damaged
+  })
+}
+
 test "a lost file that's put back while the new one is being put together is kept" with scenarios {
   with_history(() => {
     before = lose_data()
