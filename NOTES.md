@@ -6,6 +6,17 @@
 - **Does a gap refuse the restore, or shorten it?** It shortens it. The restore ends at the last
   moment before the gap, and says so. Only a moment that's asked for with `--to` is refused.
 - **Are writes served during a restore?** Taken as no, since the spec speaks only of reads.
+- **Should a damaged page be kept out of a backup?** It isn't. The data file's pages have no
+  checksums, so `backup` copies the damage, `verify` no longer sees it, and a restore can bring it
+  back. Preventing that takes a checksum for each page, or a replay of the log before each backup.
+- **What if the backup that `accept-loss` made is lost?** A restore follows the history that was
+  given up, as far as that goes, and reports a gap. It never mixes the two. But the given-up changes
+  come back, and the later writes can't be reached. It could instead remake that backup from the
+  older one, if the control file kept where each loss began.
+- **Should the log file of an uncommitted write be kept?** The next write deletes it. A copy of the
+  control file that's just one write behind looks the same, so putting that back loses the last
+  write, with no warning if the data file is lost too. Such files could be set aside instead, for
+  an operator to clear up.
 
 ## Rules that must always hold
 1. Every restored page matches replaying the original log over the backup, byte for byte.
@@ -15,6 +26,7 @@
 5. A read of an unrestored page gets its range restored before any range that nobody asked for.
 6. A write happens whole or not at all, and one that was acknowledged survives a power cut.
 7. A damaged backup, log, run or sealed range is reported, and never becomes a page.
+8. No command writes over a committed log file or a backup, and no restore replaces a data file.
 
 ## Other rules that a user would notice
 - A data file is lost when it's missing. One of the wrong size or the wrong moment is refused, and
@@ -28,8 +40,6 @@
 - If reads wait for several ranges, the lowest goes first. They wait out a `--pause` too.
 - A data file that was restored to an earlier moment takes no writes until `accept-loss`, and each
   read of it warns. `accept-loss` uses up one new moment, so no number is ever given out twice.
-- If the backup that `accept-loss` made is lost, a restore follows the history that was given up, as
-  far as that goes, and reports a gap. It never mixes the two.
 - A run only serves moments from its end on. So if the log is lost too, a moment inside a merged run
   can't be restored.
 - Commands take turns, apart from `status` and the reads that a running restore serves. While an
@@ -46,10 +56,17 @@
   write. If a copy of it is put back, it's refused like a damaged file. So is a file that a copy of
   the folder made after the two parted. Moments that the first release wrote have no ids of their
   own, so for them only log files that overlap are noticed.
-- The control file grows by about 14 bytes with each write. The first release can't read it then.
+- The control file grows by about 12 bytes with each write. The first release can't read it then.
 - Log files and backups are never deleted. A merge deletes the runs that it replaces, and sealed
   ranges stay until the next restore begins. `verify` and `report` need the original log.
 - A second backup of the same moment only compares the data file with the first, and is refused if
   they differ.
+- `status` goes by the control file and the names of the others, so it doesn't notice a wrong or
+  damaged file.
+- `report` leaves out sorting that was done by `sort`, by a restore that was given up, or by one
+  that was killed before it had finished sorting.
+- A write whose disk fails after it has committed exits with 1, but still counts. So does an `init`
+  whose data file is too large for the disk, and its folder then has to be removed.
+- A link inside the database's folder can't lead out of it, so `log/` can't be a link to another disk.
 - A page has up to 65,536 bytes, a range up to 4,096 pages, and a database up to 2^32 pages. One
   write or day of work, one run that's being sorted, and one range each have to fit in memory.

@@ -83,7 +83,8 @@ The folder has the `data` file, a small `control` file, and checksummed files th
 ## What's proved, and what's only tested
 
 The proofs follow a change from the log to a sealed page. They stop at each file: every step is
-proved to pass on the right thing *if* the blocks that it read were right (src/history.stet).
+proved to pass on the right thing *if* the blocks that it read were right (src/history.stet). For a
+backup, that means that it agrees with the log up to its moment.
 
 Proved:
 - Each block that a write hands over for the log holds that write's changes, under the right moment.
@@ -101,13 +102,14 @@ Proved:
 - Going by the files that were listed, a restore's moment has no missing change between it and the
   backup, and it falls short only at a gap. Once the rest of the log is sorted, a chain of runs to
   exactly that moment is always found (src/timeline.stet).
-- A restore that has begun keeps its moment and its sealed ranges, unless it's told to start over.
-  It never restores a range that it found sealed, nor any range twice (src/restore.stet).
+- A `read` or a `restore` that takes up an unfinished restore keeps its moment and its sealed
+  ranges, unless it's given `--start-over`. It never restores a range that it found sealed, nor any
+  range twice (src/restore.stet, src/reads.stet, src/main.stet).
 - A restore lists the requests anew before each range, and after any pause. If one is for an
   unrestored range, the next range is one that was asked for. It only says that it's done once every
   range is sealed (src/restore.stet, src/schedule.stet).
-- A write is logged before it's committed, and committed before it reaches the data file, whose
-  pages are synced before they're stamped (src/engine.stet, src/data_file.stet).
+- A write is logged before it's committed, and committed before it succeeds or reaches the data
+  file, whose pages are synced before they're stamped (src/engine.stet, src/data_file.stet).
 
 Only tested:
 - The files themselves: that what's saved is listed and read back under the same name and key, that
@@ -119,11 +121,14 @@ Only tested:
   at the edges of the log's blocks.
 - That writes are all or nothing, and sealed ranges stay sealed, through simulated kills, power
   cuts and disk failures, and one real `kill -9`.
+- That no command destroys a sound log file, backup or run when other files are damaged,
+  that a data file which is put back during a restore is kept, and that a file from an abandoned
+  command or a copy of the folder never becomes a page.
 - That commands can run side by side, and that a read's request reaches a running restore.
 - `accept-loss`, `verify` and the report's numbers.
 
 Checked at run time: the checksum of every block that's read from the control file, a log file, a
 backup, a run or a sealed range; that each of those is the file that its name says; that the log
-files being read don't overlap; and that the data file is this database's, at the right moment. The
-data file's own pages have no checksums. `verify` finds damage there, unless it has since been
-backed up.
+files being read don't overlap; that the control file is at most one write behind the log; and that
+the data file is this database's, at the right moment. The data file's own pages have no checksums.
+`verify` finds damage there, unless it has since been backed up.
