@@ -249,12 +249,18 @@ const first_release: List<(Text, Text)> = [
   ),
 ]
 
-test "a database from the first release is restored, and goes on" with scenarios {
+fn with_sample(files: [(Text, Text)], scene: fn()) {
   scenarios.run(main, autostart: false, () => {
-    for (name, encoded) in first_release {
+    for (name, encoded) in files {
       write_file("db/{name}", codec.from_base64(encoded) else panic("the sample is base64"))
     }
 
+    scene()
+  })
+}
+
+test "a database from the first release is restored, and goes on" with scenarios {
+  with_sample(first_release, () => {
     expect sealed_in(output("restore db")) == ["1"]
     expect codec.base64(contents("db/data")) == "b2xkAHdlZWs3X1cACMG1twIAAAAAAAAA"
     perform("write db", "0 0 new")
@@ -262,5 +268,36 @@ test "a database from the first release is restored, and goes on" with scenarios
     perform("restore db")
     expect contents("db/data").starts_with("new\0week")
     perform("verify db")
+  })
+}
+
+// A real database from before pages had checksums. Its second write has committed, but hasn't
+// reached the data file.
+const second_release: List<(Text, Text)> = [
+  (
+    "control",
+    "hjYDx0rYXT62L84P3QLBKU6CwJD4uwICHwLxNVj2+OM/g16ZguBl6QIBBOCiAthdwJAfgSqSsDiLgbcBH2j1u6OEFCDxAoJq4avtUHBhZ2V3aXNlIGNvbnRyb2yhBHmgh6sCx/z6ABuCB5srABhGKQAAAAAAAACXKGpF",
+  ),
+  ("data", "b2xkAAAAAACWptwv8gS5VQEAAAAAAAAA"),
+  (
+    "log/0000000001-0000000001",
+    "oQMre7W1AscAQ29sZACCauGr7VgqNTViOTA0ZjIyZmRjYTY5NiBsb2cvMDAwMDAwMDAwMS0wMDAwMDAwMDAxoQR5oIerAsf8+gEb1svilwAOQwAAAAAAAAAGqjJ4",
+  ),
+  (
+    "log/0000000002-0000000002",
+    "oQMre7W1AscBRHdlZWsAgmrhq+1YKjJkOGYwN2Y3YTI1MGVkOTIgbG9nLzAwMDAwMDAwMDItMDAwMDAwMDAwMqEEeaCHqwLH/PoCG/kYuKQAD0MAAAAAAAAAEX54kQ==",
+  ),
+]
+
+test "a data file with no checksums is read, written and backed up" with scenarios {
+  with_sample(second_release, () => {
+    expect output("status db").contains("data     at moment 2\n")
+    expect output("read db 1 --raw") == "week"
+    perform("write db", "0 0 new")
+    perform("backup db")
+    perform("verify db")
+    remove_file("db/data")
+    perform("restore db")
+    expect contents("db/data").starts_with("new\0week")
   })
 }
