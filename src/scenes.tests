@@ -28,3 +28,9 @@ pub fn names_on(shelf: Str) -> List<Text> {
 pub fn sealed_in(printed: Str) -> List<Text> {
   printed.lines().filter_map(line => some(copy (try line.strip_prefix("sealed range ")).cut(' ').0))
 }
+
+// Four pages of eight bytes, with a backup of moment 0.
+pub fn init_tiny() {
+  perform("init db --pages 4 --page-size 8 --range-pages 2")
+  perform("backup db")
+}
