@@ -1,7 +1,8 @@
 // Damage to the data file, under the real main on a simulated machine.
+import random
 import server/scenarios { CommandResult, remove_file, run_command, write_file }
 import ./main
-import ./scenes { contents, init_tiny, names_on, output, perform, refusal }
+import ./scenes { contents, init_small, init_tiny, names_on, output, perform, refusal }
 
 fn with_payroll(scene: fn()) {
   scenarios.run(main.main, autostart: false, () => {
@@ -36,5 +37,101 @@ test "a damaged page isn't read, backed up or written, and a restore cures it" w
     remove_file("db/data")
     perform("restore db")
     expect output("read db 1 --raw") == "PAYROLL\0"
+  })
+}
+
+// What the ten pages ought to hold. A page is damaged if the file has anything else.
+data Model { rng: random.Rng, image: List<u8> = List.filled(80, u8(0)) }
+
+fn Model.page(self, page: Int) -> [u8] { @image[page * 8..][..8] }
+
+// The command has to succeed, unless it uses a damaged page. Then it has to change nothing.
+fn Model.run(self, command: Str, pages: [Int], input: Str = "") -> Text? {
+  (data, status) = (contents("db/data"), output("status db"))
+  lowest = pages.filter(page => data[page * 8..][..8] != @page(page)).min()
+    else return output(command, input)
+  expect run_command(command, input: input) == damage_report(lowest)
+  expect contents("db/data") == data and output("status db") == status
+  none
+}
+
+fn Model.write(edit self) {
+  pages = List.filled_by(@rng.between(1, 4), _ => @rng.between(0, 9))
+  var image = copy @image, lines = ""
+  for page in pages {
+    offset = @rng.below(2) * @rng.below(8)
+    text = List.filled(@rng.between(1, 8 - offset), 'a' + u8(@rng.below(26)))
+    for i, byte in text { image[page * 8 + offset + i] = byte }
+    lines.add("{page} {offset} {text.utf8_lossy()}\n")
+  }
+
+  if @run("write db", pages, lines) is not none { @image = image }
+}
+
+fn Model.damage(edit self) { flip(@rng.below(80), u8(@rng.between(1, 255))) }
+
+const all_pages: List<Int> = List.filled_by(10, page => page)
+
+fn Model.take_step(edit self) {
+  match @rng.below(8) {
+    0 => @damage()
+    1 => _ = @run("backup db", all_pages)
+    2 | 3 | 4 => @write()
+    else => {
+      page = @rng.below(10)
+      if @run("read db {page} --raw", [page]) is some(shown) { expect shown.bytes == @page(page) }
+    }
+  }
+}
+
+test "a command is refused exactly if it uses a damaged page, even with no log or backups" (
+  seed: Int,
+) with scenarios {
+  set_time_limit(120s)
+  scenarios.run(main.main, autostart: false, () => {
+    perform(init_small)
+    var model = Model { rng: random.new(seed) }
+    for _ in 0..15 { model.take_step() }
+    remove_file("db/data")
+    perform("restore db")
+    expect contents("db/data").starts_with(model.image)
+
+    for _ in 0..15 {
+      for shelf in ["log", "backups", "runs", "restored"] {
+        for name in names_on(shelf) { remove_file("db/{shelf}/{name}") }
+      }
+
+      model.take_step()
+    }
+  })
+}
+
+test "a loss isn't accepted with a damaged page" with scenarios {
+  page = each(0..3)
+  with_payroll(() => {
+    remove_file("db/data")
+    perform("restore db --to 0")
+    for damaged in [3, page] { flip(damaged * 8) }
+    expect run_command("accept-loss db") == damage_report(page)
+    expect names_on("backups").size == 1 and output("status db").contains("latest   moment 1\n")
+  })
+}
+
+test "a change to any byte of the data file stops a backup, and verify finds it" with scenarios {
+  with_payroll(
+    () => for at in 0..contents("db/data").size {
+      flip(at)
+      for command in ["backup db", "verify db"] { expect run_command(command).exit_code == 1 }
+      flip(at)
+    }
+  )
+}
+
+test "whatever stops a write, finishing it hides no damage and invents none" with scenarios {
+  with_payroll(() => {
+    simulate(() => { _ = run_command("write db", input: "1 0 BAN\n2 0 OTHER") })
+    flip(8 + 5)
+    expect run_command("read db 1") == damage_report(1)
+    expect output("read db 2 --raw") is "OTHER\0\0\0" | "\0\0\0\0\0\0\0\0"
   })
 }
