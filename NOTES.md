@@ -6,9 +6,8 @@
 - **Does a gap refuse the restore, or shorten it?** It shortens it. The restore ends at the last
   moment before the gap, and says so. Only a moment that's asked for with `--to` is refused.
 - **Are writes served during a restore?** Taken as no, since the spec speaks only of reads.
-- **Should a damaged page be kept out of a backup?** It isn't. The data file's pages have no
-  checksums, so `backup` copies the damage, `verify` no longer sees it, and a restore can bring it
-  back. Preventing that takes a checksum for each page, or a replay of the log before each backup.
+- **Does `accept-loss` fail for a damaged page when there's no loss to accept?** Taken as yes, so it
+  reads every page before it says that nothing was lost.
 - **What if the backup that `accept-loss` made is lost?** A restore follows the history that was
   given up, as far as that goes, and reports a gap. It never mixes the two. But the given-up changes
   come back, and the later writes can't be reached. It could instead remake that backup from the
@@ -27,11 +26,14 @@
 6. A write happens whole or not at all, and one that was acknowledged survives a power cut.
 7. A damaged backup, log, run or sealed range is reported, and never becomes a page.
 8. No command writes over a committed log file or a backup, and no restore replaces a data file.
+9. A damaged page is never served, backed up, or made to look sound by a later write.
 
 ## Other rules that a user would notice
 - A data file is lost when it's missing. One of the wrong size or the wrong moment is refused, and
   never written over. If the latest one turns up again, it's taken back by the next command that
   takes a turn. Until then, a sealed range is still served, at the restore's moment.
+- A write is refused for a damaged page even if it would cover all of that page. `verify` counts such
+  a page as one that differs, or calls it damaged if only its checksum is wrong.
 - A read of a lost data file begins a restore, to the latest moment that can be reached. Only
   `restore` puts the data file together, even if reads have sealed every range.
 - A restore's moment is fixed when it begins. To use a log file that's found later, start over, or
@@ -57,6 +59,7 @@
   the folder made after the two parted. Moments that the first release wrote have no ids of their
   own, so for them only log files that overlap are noticed.
 - The control file grows by about 12 bytes with each write. The first release can't read it then.
+  No earlier release can use a data file that has checksums.
 - Log files and backups are never deleted. A merge deletes the runs that it replaces, and sealed
   ranges stay until the next restore begins. `verify` and `report` need the original log.
 - A second backup of the same moment only compares the data file with the first, and is refused if

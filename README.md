@@ -80,6 +80,18 @@ command line, and 3 for a restore that a gap cut short.
 The folder has the `data` file, a small `control` file, and checksummed files that never change in
 `log/`, `backups/`, `runs/` and `restored/`. A waiting read leaves a note in `wanted/`.
 
+## When files go wrong
+
+**A damaged page.** The data file has its pages in order, and then a checksum for each. A `read`,
+`write`, day of `work`, `backup` or `accept-loss` that uses a damaged page fails, names the lowest one
+and saves nothing. Other pages can still be read and written. To cure it, move the data file away and
+restore. A write commits its pages' new checksums, so damage that comes while a killed write waits to
+be finished is noticed too, unless that write covers it and so mends it. The limits are:
+- A data file from an earlier release has no checksums until it's restored. Only `verify` finds
+  damage there, and only until it has been backed up.
+- A page passes if its checksum is changed to match, as when both are zeroed or both are put back
+  from an old copy. So does about one random damage in four billion.
+
 ## What's proved, and what's only tested
 
 The proofs follow a change from the log to a sealed page. They stop at each file: every step is
@@ -124,11 +136,13 @@ Only tested:
 - That no command destroys a sound log file, backup or run when other files are damaged,
   that a data file which is put back during a restore is kept, and that a file from an abandoned
   command or a copy of the folder never becomes a page.
+- That a read, a write, a backup or `accept-loss` is refused exactly if it uses a damaged page, and
+  that finishing a killed write hides no damage.
 - That commands can run side by side, and that a read's request reaches a running restore.
 - `accept-loss`, `verify` and the report's numbers.
 
-Checked at run time: the checksum of every block that's read from the control file, a log file, a
-backup, a run or a sealed range; that each of those is the file that its name says; that the log
-files being read don't overlap; that the control file is at most one write behind the log; and that
-the data file is this database's, at the right moment. The data file's own pages have no checksums.
-`verify` finds damage there, unless it has since been backed up.
+Checked at run time: the checksum of every page that's read from the data file or changed in it, and
+of every block that's read from the control file, a log file, a backup, a run or a sealed range; that
+each of those is the file that its name says; that the log files being read don't overlap; that the
+control file is at most one write behind the log; and that the data file is this database's, at the
+right moment.

@@ -17,7 +17,7 @@ pub Differs is Shown {
 }
 
 pub fn save(db: Database, moment: Lsn) {
-  // The data file has no checksums, so a backup that's there already may be the better copy.
+  // The data file may have no checksums, so a backup that's there already may be the better copy.
   if on_disk(db).has(moment) { return compare(db, moment) }
 
   db.save(:backups, file_name(moment), moment, add => {

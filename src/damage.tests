@@ -1,8 +1,8 @@
 // Damage to the data file, under the real main on a simulated machine.
 import random
-import server/scenarios { CommandResult, remove_file, run_command, write_file }
+import server/scenarios { remove_file, run_command, write_file }
 import ./main
-import ./scenes { contents, init_small, init_tiny, names_on, output, perform, refusal }
+import ./scenes { contents, damaged_page, init_small, init_tiny, names_on, output, perform }
 
 fn with_payroll(scene: fn()) {
   scenarios.run(main.main, autostart: false, () => {
@@ -18,18 +18,14 @@ fn flip(at: Int, bits: u8 = 1) {
   write_file("db/data", data)
 }
 
-fn damage_report(page: Int) -> CommandResult {
-  refusal("page {page} is damaged; move the data file away, and restore")
-}
-
 test "a damaged page isn't read, backed up or written, and a restore cures it" with scenarios {
   with_payroll(() => {
     flip(8, 'P' ^ 'X')
     for command in ["read db 1", "backup db", "accept-loss db", "work db --changes 200"] {
-      expect run_command(command) == damage_report(1)
+      expect run_command(command) == damaged_page(1)
     }
 
-    expect run_command("write db", input: "0 0 sound\n1 7 !") == damage_report(1)
+    expect run_command("write db", input: "0 0 sound\n1 7 !") == damaged_page(1)
     expect output("status db").contains("at moment 1\nbackups  0\nlog      1-1\n")
     perform("write db", "0 0 SOUND")
     expect output("read db 0 --raw") == "SOUND\0\0\0"
@@ -50,7 +46,7 @@ fn Model.run(self, command: Str, pages: [Int], input: Str = "") -> Text? {
   (data, status) = (contents("db/data"), output("status db"))
   lowest = pages.filter(page => data[page * 8..][..8] != @page(page)).min()
     else return output(command, input)
-  expect run_command(command, input: input) == damage_report(lowest)
+  expect run_command(command, input: input) == damaged_page(lowest)
   expect contents("db/data") == data and output("status db") == status
   none
 }
@@ -112,7 +108,7 @@ test "a loss isn't accepted with a damaged page" with scenarios {
     remove_file("db/data")
     perform("restore db --to 0")
     for damaged in [3, page] { flip(damaged * 8) }
-    expect run_command("accept-loss db") == damage_report(page)
+    expect run_command("accept-loss db") == damaged_page(page)
     expect names_on("backups").size == 1 and output("status db").contains("latest   moment 1\n")
   })
 }
@@ -131,7 +127,7 @@ test "whatever stops a write, finishing it hides no damage and invents none" wit
   with_payroll(() => {
     simulate(() => { _ = run_command("write db", input: "1 0 BAN\n2 0 OTHER") })
     flip(8 + 5)
-    expect run_command("read db 1") == damage_report(1)
+    expect run_command("read db 1") == damaged_page(1)
     expect output("read db 2 --raw") is "OTHER\0\0\0" | "\0\0\0\0\0\0\0\0"
   })
 }

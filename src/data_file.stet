@@ -1,13 +1,22 @@
-// The live data file: every page in order, and then a stamp that says whose moment it holds.
+// The live data file. Its stamp says whose moment it holds.
+//
+//     page … page | checksum of each page (4 bytes each) | stamp (16 bytes)
+//
+// A file that an earlier release made has no checksums, and is known by its size.
+import crc
 import file_changes
 import io
 import ./changes { Change, Page }
-import ./database { Database }
+import ./database { Database, PageChecksum }
 import ./log
 import ./timeline { Lsn, Span }
 
 const file_name = "data"
+const checksum_size = 4
 const stamp_size = 16
+
+// Beyond this many bytes, a new file's checksums wait on disk until its pages have been written.
+const checksums_in_memory = 1 << 20
 
 pub data WrongFile { path: Text, moment: Lsn }
 
@@ -17,22 +26,40 @@ pub WrongFile is Shown {
   }
 }
 
+pub data DamagedPage { page: Size }
+
+pub DamagedPage is Shown {
+  fn text(self) -> LogLine {
+    "page {@page} is damaged; move the data file away, and restore"
+  }
+}
+
 pub fn is_lost(db: Database) -> Bool { not io.exists(path(db)) }
 
+// The format is settled once, as the file is opened, since an operator may cut it at any time.
+type Opened { file: io.File, has_checksums: Bool }
+
+fn identify(db: Database, take file: io.File) -> Opened {
+  has_checksums = file.size() != db.layout().total_bytes() + stamp_size
+  Opened { file, has_checksums }
+}
+
+fn open(db: Database) -> Opened { identify(db, io.open(path(db))) }
+
 pub fn create_blank(db: Database) {
-  file = io.open_to_write(path(db))
-  file.resize(0)
-  write_stamp(db, file, 0)
+  opened = Opened { file: io.open_to_write(path(db)), has_checksums: true }
+  opened.file.resize(0)
+  write_stamp(db, opened, 0)
 }
 
 pub fn holds(db: Database, moment: Lsn) -> Bool {
-  not is_lost(db) and read_stamp(db, io.open(path(db))) == stamp(db, moment)
+  not is_lost(db) and read_stamp(db, open(db)) == stamp(db, moment)
 }
 
 // None if the file has the wrong size.
-fn read_stamp(db: Database, file: io.File) -> List<u8>? {
-  at = db.layout().total_bytes()
-  if file.size() == at + stamp_size { file.read_exact(at, stamp_size) } else { none }
+fn read_stamp(db: Database, opened: Opened) -> List<u8>? {
+  at = stamp_offset(db, opened)
+  if opened.file.size() == at + stamp_size { opened.file.read_exact(at, stamp_size) } else { none }
 }
 
 // Catches a file that was cut short or padded, and an old copy that was put back.
@@ -54,12 +81,43 @@ pub fn rebuild<E>(db: Database, moment: Lsn, pages_of: fn(Size) -> List<Page> fa
   folder = io.Folder.open_to_edit(db.folder)
   options = file_changes.SaveOptions { mode: 0o666, overwrite: :nothing }
   file_changes.save_many((edit batch) => batch.stage(folder, file_name, options, add => {
-    for range in 0..db.layout().range_count() {
-      for page in pages_of(range) { add(page) }
-    }
+    file_changes.spool_with(db.folder, checksums_in_memory, (edit checksums) => {
+      for range in 0..db.layout().range_count() {
+        for page in pages_of(range) {
+          add(page)
+          checksums.add(checksum(page).le_bytes())
+        }
+      }
+
+      var at: Size = 0
+      while checksums.next(edit at) is some(chunk) { add(chunk) }
+    })
 
     add(stamp(db, moment))
   }))
+}
+
+// The checksum that each page will have once these changes are made to the latest moment. It fails
+// at the lowest of those pages that's damaged.
+pub fn checksums_after(db: Database, to_make: [Change]) -> List<PageChecksum> {
+  // The highest page goes first. Reading upward sets off the system's read-ahead, and on Linux
+  // small writes to what that has cached took ten times as long.
+  var by_page = List.filled_by(to_make.size, at => at)
+  by_page.sort_by_int(at => -to_make[at].page)
+
+  (opened, moment) = (open(db), db.control.latest)
+  var checksums = List<PageChecksum>(), lowest_damaged: Size? = none
+  for own in by_page.chunks_by(at => to_make[at].page) {
+    page = to_make[own[0]].page
+    var stored = read_stored(db, opened, page, 1) else fail wrong_file(db, moment)
+    lowest_damaged = stored.first_damaged else lowest_damaged
+    for at in own { changes.apply(edit stored.pages, page, to_make[at..at + 1]) }
+    checksums.push(PageChecksum { page, checksum: checksum(stored.pages[0]) })
+  }
+
+  if read_stamp(db, opened) != stamp(db, moment) { fail wrong_file(db, moment) }
+  if lowest_damaged is some(page) { fail DamagedPage { page } }
+  checksums
 }
 
 // Copies these changes from the log. It's safe to repeat, however far an earlier try got.
@@ -69,16 +127,23 @@ pub fn redo(db: Database, span: Span) {
     after io.File.write_at returned _ { io.File.sync returned _ }
   }
 
-  file = open_to_change(db, span.first - 1, span.last)
+  opened = open_to_change(db, span.first - 1, span.last)
   var scan = log.scan(db, span.first - 1, span.last)
   while scan.next() is some(block) {
     for change in block {
-      file.write_at(change.page * db.layout().page_size + change.offset, change.bytes)
+      opened.file.write_at(change.page * db.layout().page_size + change.offset, change.bytes)
     }
   }
 
-  file.sync()
-  write_stamp(db, file, span.last)
+  // A checksum that was worked out from the file now would vouch for any damage since the commit.
+  if opened.has_checksums {
+    for each in db.control.new_checksums {
+      opened.file.write_at(checksum_offset(db, each.page), each.checksum.le_bytes())
+    }
+  }
+
+  opened.file.sync()
+  write_stamp(db, opened, span.last)
 }
 
 // Has the pages of moment `from` stand for moment `to`.
@@ -88,33 +153,75 @@ pub fn renumber(db: Database, from: Lsn, to: Lsn) {
 
 // The file is on its way between two moments. A kill may have torn the stamp, so each of its bytes
 // may be of either one.
-fn open_to_change(db: Database, from: Lsn, to: Lsn) -> io.File {
-  file = io.open_to_write(path(db))
+fn open_to_change(db: Database, from: Lsn, to: Lsn) -> Opened {
+  opened = identify(db, io.open_to_write(path(db)))
   (earlier, later) = (stamp(db, from), stamp(db, to))
-  found = read_stamp(db, file) else fail wrong_file(db, to)
+  found = read_stamp(db, opened) else fail wrong_file(db, to)
   for i, byte in found {
     if byte != earlier[i] and byte != later[i] { fail wrong_file(db, to) }
   }
 
-  file
+  opened
 }
 
-fn write_stamp(db: Database, file: io.File, moment: Lsn) {
-  file.write_at(db.layout().total_bytes(), stamp(db, moment))
-  file.sync()
+fn write_stamp(db: Database, opened: Opened, moment: Lsn) {
+  opened.file.write_at(stamp_offset(db, opened), stamp(db, moment))
+  opened.file.sync()
 }
 
-// The stamp is checked on each call, since an operator may put another file here at any time.
+// It fails at the first page that's damaged.
 pub fn read_pages(db: Database, moment: Lsn, first: Size, count: Size) -> List<Page> {
-  page_size = db.layout().page_size
-  file = io.open(path(db))
-  contents = file.read_exact(first * page_size, count * page_size) else fail wrong_file(db, moment)
-  if read_stamp(db, file) != stamp(db, moment) { fail wrong_file(db, moment) }
-  contents.chunks(page_size).map(page => copy page)
+  Stored { pages, first_damaged } = inspect(db, moment, first, count)
+  if first_damaged is some(page) { fail DamagedPage { page } }
+  pages
 }
 
 pub fn read_range(db: Database, moment: Lsn, range: Size) -> List<Page> {
   read_pages(db, moment, db.layout().first_page(range), db.layout().pages_in(range))
+}
+
+pub fn check_pages(db: Database, moment: Lsn) {
+  for range in 0..db.layout().range_count() { _ = read_range(db, moment, range) }
+}
+
+// Pages as the file has them, sound or not.
+pub data Stored { pages: List<Page>, first_damaged: Size? = none }
+
+// The stamp is checked on each call, since an operator may put another file here at any time.
+pub fn inspect(db: Database, moment: Lsn, first: Size, count: Size) -> Stored {
+  opened = open(db)
+  stored = read_stored(db, opened, first, count) else fail wrong_file(db, moment)
+  if read_stamp(db, opened) != stamp(db, moment) { fail wrong_file(db, moment) }
+  stored
+}
+
+// None if the file is too short.
+fn read_stored(db: Database, opened: Opened, first: Size, count: Size) -> Stored? {
+  page_size = db.layout().page_size
+  contents = try opened.file.read_exact(first * page_size, count * page_size)
+  pages = contents.chunks(page_size).map(page => copy page)
+  if not opened.has_checksums { return Stored { pages } }
+
+  checksums = try opened.file.read_exact(checksum_offset(db, first), count * checksum_size)
+  for at in 0..count {
+    if checksum(pages[at]) != checksums.load_le32(at * checksum_size) {
+      return Stored { pages, first_damaged: first + at }
+    }
+  }
+
+  Stored { pages }
+}
+
+// CRC-32C without its inversions. That makes a blank page's 0, so a blank file can be sparse.
+fn checksum(page: [u8]) -> u32 { ~crc.crc32c(0xffff_ffff, page) }
+
+fn checksum_offset(db: Database, page: Size) -> Size {
+  db.layout().total_bytes() + page * checksum_size
+}
+
+fn stamp_offset(db: Database, opened: Opened) -> Size {
+  checksums = if opened.has_checksums { db.layout().page_count * checksum_size } else { 0 }
+  db.layout().total_bytes() + checksums
 }
 
 fn path(db: Database) -> Path { "{db.folder}/{file_name}" }

@@ -22,13 +22,16 @@ pub data Plan { route: Route, sorting: Effort }
 // A random id for the moments that one write or accept-loss gave out, from `first` on.
 pub data Batch { first: Lsn, id: u64 }
 
+pub data PageChecksum { page: Size, checksum: u32 }
+
 pub data Control {
   id: u64,  // random, and the id of each moment before the first batch
   layout: Layout,
   latest: Lsn,  // kept here so that the loss of the log's last file shows as a gap
   state: State,
   last_restore: Plan? = none,
-  batches: List<Batch> = [],  // oldest first
+  batches: List<Batch> = [],               // oldest first
+  new_checksums: List<PageChecksum> = [],  // while :writing, for the write's pages
 } where state is not :restoring or last_restore is not none
 
 Control is Bytes { is_saved = true }

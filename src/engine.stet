@@ -82,7 +82,7 @@ fn catch_up(edit db: Database) {
     :restoring | :holding(_) => if not data_file.holds(db, db.control.latest) { return }
   }
 
-  db.commit(Control { ..db.control, state: :holding(db.control.latest) })
+  db.commit(Control { ..db.control, state: :holding(db.control.latest), new_checksums: [] })
 }
 
 // The moment that the data file holds. It fails if there's no such file to use.
@@ -112,10 +112,11 @@ pub fn write(edit db: Database, changes: [Change]) -> Lsn {
   }
 
   if changes.is_empty() { return moment }
+  new_checksums = data_file.checksums_after(db, changes)
   discard_uncommitted(db)
   db.begin_batch()
   span = log.append(db, changes)
-  db.commit(Control { ..db.control, latest: span.last, state: :writing(span) })
+  db.commit(Control { ..db.control, latest: span.last, state: :writing(span), new_checksums })
   catch_up(edit db)
   span.last
 }
@@ -125,7 +126,10 @@ pub fn write(edit db: Database, changes: [Change]) -> Lsn {
 // can't be replayed over them. No change leads to that moment, so older backups stop at a gap.
 pub fn accept_loss(edit db: Database) -> Span? {
   (moment, latest) = (data_moment(db), db.control.latest)
-  if moment == latest { return none }
+  if moment == latest {
+    data_file.check_pages(db, moment)  // It mustn't say that nothing was lost if a page was.
+    return none
+  }
 
   discard_uncommitted(db)
   db.begin_batch()

@@ -72,11 +72,18 @@ test "an unfinished write is finished even if its stamp is torn" {
   var session = open("db")
   change = Change { page: 0, offset: 0, bytes: "a".bytes }
   _ = write(edit session.db, List.filled(0x1ff, change))
-  span = log.append(session.db, [Change { ..change, bytes: "b".bytes }])
-  session.db.commit(Control { ..session.db.control, latest: 0x200, state: :writing(span) })
+  unfinished = [Change { ..change, bytes: "b".bytes }]
+  new_checksums = data_file.checksums_after(session.db, unfinished)
+  span = log.append(session.db, unfinished)
+  session.db.commit(Control {
+    ..session.db.control,
+    latest: 0x200,
+    state: :writing(span),
+    new_checksums,
+  })
 
-  // The moment's low byte comes first, after 80 bytes of pages and 8 of the database's id.
-  io.open_to_write("db/data").write_at(88, [each(0xff, 0), each(1, 2)])
+  // The moment's low byte comes first, after 80 bytes of pages, 40 of checksums and 8 of its id.
+  io.open_to_write("db/data").write_at(128, [each(0xff, 0), each(1, 2)])
   catch_up(edit session.db)
   expect data_moment(session.db) == 0x200 and io.read("db/data").starts_with("b")
 }
@@ -100,14 +107,14 @@ test "an unfinished write isn't finished in a file that's cut short" {
   create("db", small)
   whole = io.read("db/data")
   interrupt(() => write_page(1, "first"))
-  expect_refused(whole[..each(0, 80, whole.size - 1)])
+  expect_refused(whole[..each(0, 80, 96, whole.size - 1)])
 }
 
 test "a write counts exactly if it succeeds, whatever the data file's size and stamp" {
   create("db", small)
   whole = io.read("db/data")
   file = io.open_to_write("db/data")
-  if each(true, false) { file.resize(each(0..120)) } else { file.write_at(each(80..120), [0]) }
+  if each(true, false) { file.resize(each(0..160)) } else { file.write_at(each(120..160), [0]) }
 
   if io.read("db/data") == whole {
     write_page(0, "first")

@@ -4,6 +4,7 @@ import io
 import random
 import tasks
 import ./backups
+import ./data_file
 import ./database
 import ./engine
 import ./layout { Layout, PageCount, PageSize, RangePages }
@@ -94,6 +95,9 @@ claim never uses database.Database.save except [
 ]
 
 claim never uses database.Database.remove except [runs.merge, engine.discard_uncommitted]
+
+// Only `verify` gets to see a page whose checksum is wrong.
+claim never uses data_file.inspect except [data_file.read_pages, replay.verify]
 
 pub fn main() -> u8 {
   command = cli.read<Command>("pagewise") catch e { return cli.report(e) }

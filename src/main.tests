@@ -3,7 +3,7 @@ import codec
 import server/scenarios {
   check_all_or_nothing, check_concurrent, remove_file, run_command, write_file,
 }
-import ./scenes { contents, init_small, output, perform, refusal, sealed_in }
+import ./scenes { contents, damaged_page, init_small, output, perform, refusal, sealed_in }
 
 fn with_database(scene: fn()) {
   scenarios.run(main, autostart: false, () => {
@@ -157,8 +157,7 @@ test "a second backup of a moment doesn't replace the first with a damaged page"
     expect output("backup db") == "backed up moment 1\n"
 
     write_file("db/data", contents("db/data").replace("PAY", "???"))
-    expect run_command("backup db")
-      == refusal("the data file differs from the backup of moment 1, which is kept; try verify")
+    expect run_command("backup db") == damaged_page(9)
     remove_file("db/data")
     expect output("read db 9 --raw") == "PAYROLL!"
   })
@@ -262,7 +261,8 @@ fn with_sample(files: [(Text, Text)], scene: fn()) {
 test "a database from the first release is restored, and goes on" with scenarios {
   with_sample(first_release, () => {
     expect sealed_in(output("restore db")) == ["1"]
-    expect codec.base64(contents("db/data")) == "b2xkAHdlZWs3X1cACMG1twIAAAAAAAAA"
+    data = contents("db/data")  // It now has 8 bytes of checksums, between its pages and its stamp.
+    expect codec.base64(concat([data[..8], data[16..]])) == "b2xkAHdlZWs3X1cACMG1twIAAAAAAAAA"
     perform("write db", "0 0 new")
     remove_file("db/data")
     perform("restore db")
@@ -299,5 +299,27 @@ test "a data file with no checksums is read, written and backed up" with scenari
     remove_file("db/data")
     perform("restore db")
     expect contents("db/data").starts_with("new\0week")
+  })
+}
+
+test "a write to a data file with no checksums happens whole or not at all" with scenarios {
+  with_sample(second_release, () => {
+    perform("read db 0")
+    check_all_or_nothing("write db", input: "0 0 a\n1 0 b", reads: ["read db 0", "read db 1"])
+  })
+}
+
+test "a data file with no checksums doesn't replace a backup, and gains them in a restore"
+    with scenarios {
+  with_sample(second_release, () => {
+    perform("backup db")
+    write_file("db/data", contents("db/data").replace("week", "weak"))
+    expect run_command("backup db")
+      == refusal("the data file differs from the backup of moment 2, which is kept; try verify")
+
+    remove_file("db/data")
+    perform("restore db")
+    write_file("db/data", contents("db/data").replace("week", "weak"))
+    expect run_command("read db 1") == damaged_page(1)
   })
 }

@@ -34,7 +34,17 @@ pub fn verify(db: Database, window_bytes: Size = usual_window_bytes) -> Verdict 
 
   target = engine.data_moment(db)
   route = Route { backup: timeline.last_backup(backups.moments(db), target), target, gap: none }
-  compare(db, route, window_bytes, range => data_file.read_range(db, target, range))
+  var first_damaged: Size? = none
+  verdict = compare(db, route, window_bytes, range => {
+    stored =
+      data_file.inspect(db, target, db.layout().first_page(range), db.layout().pages_in(range))
+    first_damaged = first_damaged else stored.first_damaged
+    take stored.pages
+  })
+
+  // A page with the right bytes still can't be read if its checksum is damaged.
+  if verdict.differing == 0 and first_damaged is some(page) { fail data_file.DamagedPage { page } }
+  verdict
 }
 
 fn compare<E>(

@@ -17,6 +17,10 @@ pub fn refusal(message: Str) -> CommandResult {
   CommandResult { exit_code: 1, stderr: "pagewise: {message}\n" }
 }
 
+pub fn damaged_page(page: Int) -> CommandResult {
+  refusal("page {page} is damaged; move the data file away, and restore")
+}
+
 pub fn contents(path: Str) -> List<u8> { read_file_bytes(path) else panic("there's no such file") }
 
 pub fn names_on(shelf: Str) -> List<Text> {
