@@ -14,6 +14,7 @@ type DataFile = holding(moment: Int) | lost | restoring(Restore)
 data Model {
   rng: random.Rng,
   images: List<List<u8>> = [List.filled(80, u8(0))],
+  kept: Map<Int, Int> = Map(),  // for each accepted moment, the one that it kept
   data_file: DataFile = :holding(0),
   mislaid: List<(Text, List<u8>)> = [],
 }
@@ -24,38 +25,52 @@ fn number(digits: Str?) -> Int {
   digits?.to_int() else panic("a file's name is made of numbers")
 }
 
-// The moments in the shelf's files, leaving out any file that goes beyond `limit`.
-fn moments_on(shelf: Str, limit: Int = Int.max_value()) -> Set<Int> {
+// The moments that led to this one, from 0 to itself.
+fn Model.lineage(self, moment: Int) -> List<Int> {
+  if moment == 0 { [0] } else { @lineage(@kept.get(moment) else (moment - 1)) + [moment] }
+}
+
+// The moments in the shelf's files. With a lineage, it leaves out any file that ends outside that.
+fn moments_on(shelf: Str, lineage: List<Int>? = none) -> Set<Int> {
   var moments = Set<Int>()
   for name in names_on(shelf) {
     (first, last) = name.cut('-')
-    if number(last) > limit { continue }
+    if lineage?.has(number(last)) == false { continue }
     for moment in number(first)..=number(last) { moments.add(moment) }
   }
 
   moments
 }
 
-fn backup_for(moment: Int) -> Int {
-  names_on("backups").map(name => number(name)).filter(backup => backup <= moment).max() else 0
+fn Model.backup_for(self, moment: Int) -> Int {
+  lineage = @lineage(moment)
+  names_on("backups").map(name => number(name)).filter(backup => lineage.has(backup)).max() else 0
 }
 
-// Walks toward `wanted` one change at a time. A run is no use for a moment in its middle.
-fn reach(backup: Int, wanted: Int) -> Int {
-  held = moments_on("log").union(moments_on("runs", limit: wanted))
-  var moment = backup
-  while moment < wanted and held.has(moment + 1) { moment += 1 }
-  moment
+// Walks toward `wanted` one moment at a time. An accepted moment needs no file.
+fn Model.walk(self, backup: Int, wanted: Int, held: Set<Int>) -> Int {
+  var reached = backup
+  for moment in @lineage(wanted).filter(moment => moment > backup) {
+    if not (held.has(moment) or @kept.has(moment)) { break }
+    reached = moment
+  }
+
+  reached
 }
 
-fn plan_for(wanted: Int) -> Restore {
-  backup = backup_for(wanted)
-  target = reach(backup, wanted)
+// A run is no use for a moment in its middle.
+fn Model.reach(self, backup: Int, wanted: Int) -> Int {
+  @walk(backup, wanted, moments_on("log").union(moments_on("runs", @lineage(wanted))))
+}
+
+fn Model.plan_for(self, wanted: Int) -> Restore {
+  backup = @backup_for(wanted)
+  target = @reach(backup, wanted)
   Restore { backup, target, is_cut_short: target < wanted }
 }
 
-fn Restore.has_its_files(self) -> Bool {
-  backup_for(@backup) == @backup and reach(@backup, @target) == @target
+fn Model.has_files_for(self, begun: Restore) -> Bool {
+  @backup_for(begun.backup) == begun.backup and @reach(begun.backup, begun.target) == begun.target
 }
 
 fn Restore.files_are_gone(self) -> Text {
@@ -101,29 +116,43 @@ fn Model.back_up(self) {
   }
 }
 
-// The runs gain all of the log since the last backup, and no moment that the log lacks.
+// The runs gain all of the kept log since the last backup, and no moment that the log lacks.
 fn Model.sort(edit self) {
   var expected = moments_on("runs")
-  expected.extend(moments_on("log").keys().filter(moment => moment > backup_for(@latest())))
+  (backup, logged) = (@backup_for(@latest()), moments_on("log"))
+  expected.extend(@lineage(@latest()).filter(moment => moment > backup and logged.has(moment)))
   perform("sort db --run-size {@rng.between(1, 9)}")
   expect moments_on("runs") == expected
 }
 
 fn Model.merge(self) {
-  before = moments_on("runs")
+  lineage = @lineage(@latest())
+  before = (moments_on("runs"), moments_on("runs", lineage))
   if @data_file is :restoring(_) {
     expect run_command("merge db") == refusal("a restore is using the runs; finish it first")
   } else {
     perform("merge db")
   }
 
-  expect moments_on("runs") == before
+  expect (moments_on("runs"), moments_on("runs", lineage)) == before
+}
+
+fn Model.verify(self) {
+  :holding(moment) = @data_file else return
+  if @walk(@backup_for(moment), moment, moments_on("log")) == moment {
+    perform("verify db")
+  } else {
+    expect run_command("verify db").stderr.starts_with("pagewise: the log has a gap")
+  }
 }
 
 // It's one of the newest, since older files are seldom needed.
 fn Model.lose_file(edit self, shelf: Str) {
   names = names_on(shelf)
-  path = "db/{shelf}/{@rng.choice(names.last_items(3)) else return}"
+  @mislay("db/{shelf}/{@rng.choice(names.last_items(3)) else return}")
+}
+
+fn Model.mislay(edit self, path: Str) {
   @mislaid.push((path, contents(path)))
   remove_file(path)
 }
@@ -143,8 +172,8 @@ fn Model.lose_data(edit self) {
 fn Model.read(edit self) {
   page = @rng.below(10)
   range = "{page / 3}"
-  if @data_file is :lost { @data_file = :restoring(plan_for(@latest())) }
-  if @data_file is :restoring(begun) and not (begun.sealed.has(range) or begun.has_its_files()) {
+  if @data_file is :lost { @data_file = :restoring(@plan_for(@latest())) }
+  if @data_file is :restoring(begun) and not (begun.sealed.has(range) or @has_files_for(begun)) {
     expect run_command("read db {page} --raw")
       == CommandResult { exit_code: 1, stderr: begun.files_are_gone() }
     return
@@ -170,10 +199,10 @@ fn Model.restore(edit self, limit: Int) {
   if @data_file is :restoring(begun) and @rng.below(3) > 0 { return @run_restore("", begun, limit) }
 
   start_over = if @data_file is :lost { "" } else { " --start-over" }
-  if @rng.below(2) == 0 { return @run_restore(start_over, plan_for(@latest()), limit) }
+  if @rng.below(2) == 0 { return @run_restore(start_over, @plan_for(@latest()), limit) }
 
   wanted = @rng.between(max(@latest() - 12, 0), @latest())
-  (plan, options) = (plan_for(wanted), "{start_over} --to {wanted}")
+  (plan, options) = (@plan_for(wanted), "{start_over} --to {wanted}")
   if not plan.is_cut_short { return @run_restore(options, plan, limit) }
 
   ran = run_command("restore db{options}")
@@ -185,7 +214,7 @@ fn Model.restore(edit self, limit: Int) {
 
 fn Model.run_restore(edit self, options: Str, take plan: Restore, limit: Int) {
   pending = range_count - plan.sealed.size
-  is_stuck = pending > 0 and not plan.has_its_files()
+  is_stuck = pending > 0 and not @has_files_for(plan)
   ran = run_command("restore db{options} --ranges {limit}")
   expect ran.stdout.starts_with("restoring from moment {plan.backup} to moment {plan.target}\n")
   if is_stuck {
@@ -216,7 +245,9 @@ fn Model.accept_loss(edit self) {
       expect ran.exit_code == 0
         and ran.stdout.starts_with("gave up changes {moment + 1}-{@latest()},")
       @images.push(@images[moment])
+      @kept[@latest()] = moment
       @data_file = :holding(@latest())
+      if @rng.below(2) == 0 { @mislay("db/backups/{@latest().zero_pad(10)}") }
     }
     :holding(_) => expect ran == CommandResult { stdout: "nothing was lost\n" }
     :lost | :restoring(_) => expect ran == refusal("the data file is lost; restore it first")
@@ -225,7 +256,7 @@ fn Model.accept_loss(edit self) {
 
 // Any step may come at any time, but one that leads back to everyday work is likelier.
 fn Model.take_step(edit self) {
-  match @rng.below(24) {
+  match @rng.below(25) {
     0 => @write()
     1 | 2 => @back_up()
     3 | 4 => @sort()
@@ -238,6 +269,7 @@ fn Model.take_step(edit self) {
     13 | 14 => @read()
     15 | 16 => @restore(limit: @rng.between(1, range_count))
     17 => @accept_loss()
+    18 => @verify()
     else => match @data_file {
       :holding(moment) => if moment < @latest() { @accept_loss() } else { @write() }
       :lost | :restoring(_) => @restore(limit: range_count)
