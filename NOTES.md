@@ -8,10 +8,6 @@
 - **Are writes served during a restore?** Taken as no, since the spec speaks only of reads.
 - **Does `accept-loss` fail for a damaged page when there's no loss to accept?** Taken as yes, so it
   reads every page before it says that nothing was lost.
-- **What if the backup that `accept-loss` made is lost?** A restore follows the history that was
-  given up, as far as that goes, and reports a gap. It never mixes the two. But the given-up changes
-  come back, and the later writes can't be reached. It could instead remake that backup from the
-  older one, if the control file kept where each loss began.
 - **Should the log file of an uncommitted write be kept?** The next write deletes it. A copy of the
   control file that's just one write behind looks the same, so putting that back loses the last
   write, with no warning if the data file is lost too. Such files could be set aside instead, for
@@ -27,6 +23,7 @@
 7. A damaged backup, log, run or sealed range is reported, and never becomes a page.
 8. No command writes over a committed log file or a backup, and no restore replaces a data file.
 9. A damaged page is never served, backed up, or made to look sound by a later write.
+10. A given-up change never comes back, unless `--to` asks for a moment that has it.
 
 ## Other rules that a user would notice
 - A data file is lost when it's missing. One of the wrong size or the wrong moment is refused, and
@@ -38,7 +35,8 @@
   `restore` puts the data file together, even if reads have sealed every range.
 - A restore's moment is fixed when it begins. To use a log file that's found later, start over, or
   if the restore has finished, move the data file away and restore again.
-- A restore uses the last backup at or before its moment, or blank pages if there's none.
+- A restore uses the last backup in its moment's history, or blank pages if there's none. `sort` and
+  `merge` go by the latest moment's history, so they leave given-up changes and their runs alone.
 - If reads wait for several ranges, the lowest goes first. They wait out a `--pause` too.
 - A data file that was restored to an earlier moment takes no writes until `accept-loss`, and each
   read of it warns. `accept-loss` uses up one new moment, so no number is ever given out twice.

@@ -92,6 +92,12 @@ be finished is noticed too, unless that write covers it and so mends it. The lim
 - A page passes if its checksum is changed to match, as when both are zeroed or both are put back
   from an old copy. So does about one random damage in four billion.
 
+**An accepted loss.** `accept-loss` backs up the pages as a new moment, and records in the control
+file which moment that kept. So if its backup is lost too, restores, reads, `verify` and `report` go
+from an older one, and pass over what was given up. A real gap ends the restore at the last moment of
+the kept history that it can reach. `--to` can still name a given-up moment. A loss that an earlier
+release accepted has no such record, so without its backup the given-up changes are restored.
+
 ## What's proved, and what's only tested
 
 The proofs follow a change from the log to a sealed page. They stop at each file: every step is

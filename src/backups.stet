@@ -5,6 +5,7 @@ import ./data_file
 import ./database { Database }
 import ./effort { Effort }
 import ./layout { Layout }
+import ./losses
 import ./sealed
 import ./timeline { Lsn }
 
@@ -39,6 +40,11 @@ fn live_pages(db: Database, range: Size) -> List<Page> {
 
 pub fn moments(db: Database) -> List<Lsn> {
   on_disk(db).filter(moment => moment <= db.control.latest)
+}
+
+// The last backup in the history of this moment.
+pub fn last_for(db: Database, moment: Lsn) -> Lsn {
+  timeline.last_backup(losses.kept_backups(moments(db), db.losses_to(moment)), moment)
 }
 
 pub fn discard_uncommitted(db: Database) {

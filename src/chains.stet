@@ -9,8 +9,13 @@ import ./timeline { Lsn, Span }
 
 type Run { span: Span, file: sealed.File }
 
+// An accepted loss is a run with no changes.
 fn open_run(db: Database, span: Span) -> Run {
-  Run { span, file: sealed.open(db.name(:runs, span.file_name(), span.last)) }
+  name = db.name(:runs, span.file_name(), span.last)
+  Run {
+    span,
+    file: if db.control.losses.has(span) { sealed.empty(name) } else { sealed.open(name) },
+  }
 }
 
 fn read_block(run: Run, range: Size) -> List<Change> { run.file.read<List<Change>>(range) }

@@ -5,6 +5,7 @@ import file_trees
 import io
 import ./effort { Effort }
 import ./layout { Layout }
+import ./losses
 import ./sealed
 import ./timeline { Lsn, Route, Span }
 
@@ -32,6 +33,7 @@ pub data Control {
   last_restore: Plan? = none,
   batches: List<Batch> = [],               // oldest first
   new_checksums: List<PageChecksum> = [],  // while :writing, for the write's pages
+  losses: List<Span> = [],                 // those that were accepted, oldest first
 } where state is not :restoring or last_restore is not none
 
 Control is Bytes { is_saved = true }
@@ -82,6 +84,10 @@ pub fn Database.layout(self) -> Layout { @control.layout }
 
 pub fn Database.restore_in_progress(self) -> Route? {
   if @control.state is :restoring { @control.last_restore?.route } else { none }
+}
+
+pub fn Database.losses_to(self, moment: Lsn) -> List<Span> {
+  losses.leading_to(@control.losses, moment)
 }
 
 // Call this before saving any file for the next moments. The next commit saves their id.

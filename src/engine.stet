@@ -122,8 +122,8 @@ pub fn write(edit db: Database, changes: [Change]) -> Lsn {
 }
 
 // Gives up the changes that a restore stopped short of, and returns them. The restored pages are
-// backed up as a new moment, so no moment ever has two meanings, and a log file that turns up later
-// can't be replayed over them. No change leads to that moment, so older backups stop at a gap.
+// backed up as a new moment, so no moment ever has two meanings. The loss is recorded too, so that
+// an older backup leads to that moment, and not to what was given up.
 pub fn accept_loss(edit db: Database) -> Span? {
   (moment, latest) = (data_moment(db), db.control.latest)
   if moment == latest {
@@ -134,7 +134,8 @@ pub fn accept_loss(edit db: Database) -> Span? {
   discard_uncommitted(db)
   db.begin_batch()
   backups.save(db, latest + 1)
-  db.commit(Control { ..db.control, latest: latest + 1, state: :renumbering })
+  losses = db.control.losses + [Span { first: moment + 1, last: latest + 1 }]
+  db.commit(Control { ..db.control, latest: latest + 1, state: :renumbering, losses })
   catch_up(edit db)
   Span { first: moment + 1, last: latest }
 }

@@ -35,3 +35,63 @@ test "a given-up change doesn't come back when accept-loss's backup is lost" wit
     expect output("verify db").starts_with("replayed the log from moment 0 to moment 4\n")
   })
 }
+
+test "--to reaches an accepted moment or a given-up one, and that can be accepted in turn"
+    with scenarios {
+  with_loss([], () => {
+    perform("restore db --to 3")
+    expect words() == "GOOD"
+    restore_anew(" --to 2")
+    perform("accept-loss db")
+    perform("write db", "2 0 LATER")
+    remove_file("db/backups/0000000005")
+    for (options, expected) in [("", "OOPS LATER"), (" --to 4", "GOOD NEW")] {
+      restore_anew(options)
+      expect words() == expected
+      perform("verify db")
+    }
+  })
+}
+
+test "a restore goes through several losses, and a gap ends it in the kept history" with scenarios {
+  with_loss(["backup db"], () => {
+    perform("restore db")
+    perform("write db", "1 0 BAD")
+    restore_anew(" --to 4")
+    perform("accept-loss db")
+    perform("write db", "2 0 LATER")
+    remove_file("db/backups/0000000006")
+    restore_anew()
+    expect words() == "GOOD NEW LATER"
+    expect output("report db").words().list().join(" ").contains("in time order 3 ")
+
+    for (missing, reached, expected) in [(7, 6, "GOOD NEW"), (4, 3, "GOOD"), (1, 0, "")] {
+      name = "{missing.zero_pad(10)}-{missing.zero_pad(10)}"
+      remove_file("db/log/{name}")
+      remove_file("db/runs/{name}")
+      remove_file("db/data")
+      ran = run_command("restore db")
+      expect ran.exit_code == 3 and ran.stdout.ends_with("at moment {reached}\n")
+      expect words() == expected
+    }
+  })
+}
+
+test "a backup of the kept moment leads to the accepted one, with no log before it" with scenarios {
+  with_loss([], () => {
+    perform("restore db --to 1")
+    perform("backup db")
+    for shelf in ["log", "runs"] { remove_file("db/{shelf}/0000000001-0000000001") }
+    restore_anew()
+    expect words() == "GOOD NEW"
+  })
+}
+
+test "a merge doesn't mix a given-up change into the only run that has a kept one" with scenarios {
+  with_loss(["sort db --run-size 1"], () => {
+    remove_file("db/log/0000000001-0000000001")
+    expect output("merge db") == "nothing to merge\n"
+    perform("restore db")
+    expect words() == "GOOD NEW"
+  })
+}

@@ -33,7 +33,7 @@ pub fn verify(db: Database, window_bytes: Size = usual_window_bytes) -> Verdict 
   }
 
   target = engine.data_moment(db)
-  route = Route { backup: timeline.last_backup(backups.moments(db), target), target, gap: none }
+  route = Route { backup: backups.last_for(db, target), target, gap: none }
   var first_damaged: Size? = none
   verdict = compare(db, route, window_bytes, range => {
     stored =
@@ -96,9 +96,10 @@ pub fn measure(db: Database, route: Route, cache_pages: CachePages) -> Measure {
   }
 
   var cache = lru.Lru<Size, Bool>.new(cache_pages, cache_pages), changed = Set<Size>()
-  var page_fetches: Size = 0, log_blocks: Size = 0
+  var page_fetches: Size = 0, log_blocks: Size = 0, replayed: Size = 0
   log_bytes = scan_log(db, route, block => {
     log_blocks += 1
+    replayed += block.size
     for change in block {
       if cache.get(change.page) is none {
         _ = cache.put(change.page, true, weight: 1)
@@ -111,7 +112,7 @@ pub fn measure(db: Database, route: Route, cache_pages: CachePages) -> Measure {
   // A page is only fetched to be changed, so each fetch is followed by a write.
   page_bytes = page_fetches * layout.page_size
   replaying = Effort {
-    changes: route.target - route.backup,
+    changes: replayed,
     seeks: log_blocks + 2 * page_fetches,
     bytes_read: log_bytes + page_bytes,
     bytes_written: page_bytes,
@@ -120,9 +121,14 @@ pub fn measure(db: Database, route: Route, cache_pages: CachePages) -> Measure {
   Measure { copying, replaying, page_fetches, pages_changed: changed.size }
 }
 
-// Returns the bytes that it read.
+// Passes over the changes that were given up. Returns the bytes that it read.
 fn scan_log(db: Database, route: Route, visit: fn([Change])) -> Size {
-  var scan = log.scan(db, route.backup, route.target)
-  while scan.next() is some(block) { visit(block) }
-  scan.bytes_read
+  var bytes_read: Size = 0
+  for kept in timeline.gaps(db.losses_to(route.target), route.backup, route.target) {
+    var scan = log.scan(db, kept.first - 1, kept.last)
+    while scan.next() is some(block) { visit(block) }
+    bytes_read += scan.bytes_read
+  }
+
+  bytes_read
 }

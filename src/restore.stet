@@ -7,6 +7,7 @@ import ./database { Control, Database, Plan }
 import ./effort { Effort }
 import ./history
 import ./log
+import ./losses
 import ./requests
 import ./restored { Receipt }
 import ./runs
@@ -73,7 +74,10 @@ fn begin(edit db: Database, wanted: Lsn?) -> Route {
       and last backups.moments(_) returned backup_files
       and last log.spans(_) returned log_files
       and last runs.spans(_) returned run_files
-      and held == Holdings { backups: backup_files, log: log_files, runs: run_files }
+      and held == losses.kept(
+        Holdings { backups: backup_files, log: log_files, runs: run_files },
+        (old db).losses_to(moment),
+      )
   }
 
   claim if succeeds {
@@ -83,7 +87,7 @@ fn begin(edit db: Database, wanted: Lsn?) -> Route {
   latest = db.control.latest
   if (wanted else latest) > latest { fail Refusal.in_future(latest) }
   held = Holdings { backups: backups.moments(db), log: log.spans(db), runs: runs.spans(db) }
-  route = held.route_to(wanted else latest)
+  route = losses.kept(held, db.losses_to(wanted else latest)).route_to(wanted else latest)
   if wanted is some(moment) and route.gap is some(gap) { fail Refusal.beyond_gap(moment, gap) }
 
   made = runs.sort_between(db, route.backup, route.target, runs.usual_run_size)
@@ -100,17 +104,18 @@ type Sources { route: Route, backup: Backup, chain: Chain }
 fn open_sources(db: Database, route: Route) -> Sources {
   claim if succeeds { result.route == route and result.chain.layout == db.layout() }
 
-  // It looks for a chain among all of the runs that are there once the rest of the log is sorted.
+  // It looks for a chain among all of the kept runs that are there once the rest of the log is
+  // sorted.
   claim before timeline.chain(listed, _, _) {
     runs.sort_between(_, route.backup, route.target, _) returned _
       and after runs.sort_between returned _ { runs.spans called }
       and last runs.spans(_) returned found
-      and listed == found
+      and listed == losses.links(found, db.losses_to(route.target))
   }
 
   // This makes up for any run that was removed after the restore began.
   _ = runs.sort_between(db, route.backup, route.target, runs.usual_run_size)
-  links = timeline.chain(runs.spans(db), route.backup, route.target)
+  links = timeline.chain(runs.links_to(db, route.target), route.backup, route.target)
     else fail Refusal.archive_shrank(route.target)
   if timeline.last_backup(backups.moments(db), route.backup) != route.backup {
     fail Refusal.archive_shrank(route.target)

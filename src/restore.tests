@@ -206,11 +206,11 @@ test "once a loss is accepted, work goes on, and the lost changes never come bac
     perform("restore db")
     expect page_nine() == "aaaa.f.."
 
-    // The older backup leads to the history that was given up, and never to a mix of the two.
+    // The older backup leads to the history that was kept, too.
     _ = lose_data()
     remove_file("db/backups/0000000007")
-    expect run_command("restore db").exit_code == 3
-    expect page_nine() == "abca...d"
+    perform("restore db")
+    expect page_nine() == "aaaa.f.."
   })
 }
 
@@ -449,7 +449,8 @@ test "the backup of an accept-loss that never happened isn't restored" with scen
   })
 }
 
-test "a write that never happened doesn't bridge the gap that accept-loss leaves" with scenarios {
+test "a write that never happened doesn't become the moment that accept-loss gives out"
+    with scenarios {
   with_history(() => {
     abandon("write db", "9 0 X")
     expect output("status db").contains("log      1-1 2-2 3-4 5-6\n")
@@ -458,8 +459,8 @@ test "a write that never happened doesn't bridge the gap that accept-loss leaves
     perform("accept-loss db")
     _ = lose_data()
     remove_file("db/backups/0000000007")
-    expect run_command("restore db").exit_code == 3
-    expect page_nine() == "abca...d"
+    perform("restore db")
+    expect page_nine() == "aaaa...."
   })
 }
 

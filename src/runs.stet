@@ -10,6 +10,7 @@ import ./effort { Effort }
 import ./history { stand_for }
 import ./layout { Layout }
 import ./log
+import ./losses
 import ./sealed
 import ./timeline { Lsn, Span }
 
@@ -48,7 +49,12 @@ pub fn spans(db: Database) -> List<Span> {
   db.spans_on(:runs).filter(span => span.last <= db.control.latest)
 }
 
-// Sorts all of the log since the last backup that no run holds yet.
+// The runs and accepted losses that a chain to this moment can be made of.
+pub fn links_to(db: Database, moment: Lsn) -> List<Span> {
+  losses.links(spans(db), db.losses_to(moment))
+}
+
+// Sorts all of the kept log since the last backup that no run holds yet.
 pub fn sort(db: Database, run_size: RunSize) -> List<Made> {
   sort_between(db, last_backup(db), db.control.latest, run_size)
 }
@@ -60,7 +66,7 @@ pub fn sort_between(db: Database, after: Lsn, through: Lsn, run_size: RunSize) -
       and last log.spans(_) returned log_files
       and logged == log_files
       and last spans(_) returned run_files
-      and sorted == run_files
+      and sorted == losses.links(run_files, db.losses_to(through))
   }
 
   claim before sort_span(_, span) {
@@ -73,7 +79,7 @@ pub fn sort_between(db: Database, after: Lsn, through: Lsn, run_size: RunSize) -
     }
   }
 
-  due = timeline.unsorted(log.spans(db), spans(db), after, through, run_size)
+  due = timeline.unsorted(log.spans(db), links_to(db, through), after, through, run_size)
   var made = List<Made>()
   for done, span in due {
     invariant every earlier in due[..done] { sort_span(_, earlier) returned _ }
@@ -211,7 +217,7 @@ pub InUse is Shown {
   fn text(self) -> LogLine { "a restore is using the runs; finish it first" }
 }
 
-// Merges the runs since the last backup into one for each stretch that has no gap.
+// Merges the runs since the last backup into one for each stretch that has no gap or loss.
 pub fn merge(db: Database) -> List<Made> {
   // A run is only removed once a longer one, which has all of its moments, has been saved or read
   // through. Its name alone isn't enough, since it may be damaged.
@@ -224,7 +230,8 @@ pub fn merge(db: Database) -> List<Made> {
   claim if db.control.state is :restoring { fails and remove never called }
 
   if db.control.state is :restoring { fail InUse {} }
-  (runs, after, through) = (spans(db), last_backup(db), db.control.latest)
+  (after, through) = (last_backup(db), db.control.latest)
+  runs = losses.kept_runs(spans(db), db.losses_to(through))
   var made = List<Made>()
   for stretch in timeline.gaps(timeline.gaps(runs, after, through), after, through) {
     links = timeline.chain(runs, stretch.first - 1, stretch.last)
@@ -300,4 +307,4 @@ fn write_merged(add: AddBlock, chain: Chain, edit made: Made) {
   for range in ranges { write_range(add, range, chain.changes_in(range), edit made) }
 }
 
-fn last_backup(db: Database) -> Lsn { timeline.last_backup(backups.moments(db), db.control.latest) }
+fn last_backup(db: Database) -> Lsn { backups.last_for(db, db.control.latest) }

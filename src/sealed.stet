@@ -55,6 +55,9 @@ pub type File { name: Name, entries: List<Entry> }
 
 pub fn open(name: Name) -> File { read_index(name, io.open(name.path)) }
 
+// It has no blocks, so it needn't be on disk.
+pub fn empty(name: Name) -> File { File { name, entries: [] } }
+
 pub fn File.keys(self) -> List<Size> { @entries.map(entry => entry.key) }
 
 pub fn File.has(self, key: Size) -> Bool { @entry(key) is not none }
