@@ -117,9 +117,13 @@ Proved:
   overlap. So they're read oldest first, and none is left out (src/chains.stet).
 - Each range that's handed over to be sealed matches replaying the log over the backup, byte for
   byte, up to the restore's moment (src/restore.stet). Nothing else seals a range (src/main.stet).
-- Going by the files that were listed, a restore's moment has no missing change between it and the
+- Going by the files that were listed, a restore's moment has no kept change missing since the
   backup, and it falls short only at a gap. Once the rest of the log is sorted, a chain of runs to
   exactly that moment is always found (src/timeline.stet).
+- Going by the losses in the control file, a restore neither begins nor ends at a moment that was
+  given up on the way to the wanted one, never stops at a loss, and reads no run that has a change
+  which was given up on the way. `accept-loss` records its loss in the commit that gives out its
+  moment (src/losses.stet, src/restore.stet, src/engine.stet).
 - A `read` or a `restore` that takes up an unfinished restore keeps its moment and its sealed
   ranges, unless it's given `--start-over`. It never restores a range that it found sealed, nor any
   range twice (src/restore.stet, src/reads.stet, src/main.stet).
@@ -145,7 +149,7 @@ Only tested:
 - That a read, a write, a backup or `accept-loss` is refused exactly if it uses a damaged page, and
   that finishing a killed write hides no damage.
 - That commands can run side by side, and that a read's request reaches a running restore.
-- `accept-loss`, `verify` and the report's numbers.
+- The rest of `accept-loss`, and `verify` and the report's numbers.
 
 Checked at run time: the checksum of every page that's read from the data file or changed in it, and
 of every block that's read from the control file, a log file, a backup, a run or a sealed range; that

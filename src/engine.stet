@@ -125,6 +125,15 @@ pub fn write(edit db: Database, changes: [Change]) -> Lsn {
 // backed up as a new moment, so no moment ever has two meanings. The loss is recorded too, so that
 // an older backup leads to that moment, and not to what was given up.
 pub fn accept_loss(edit db: Database) -> Span? {
+  // The loss is recorded by the very commit that gives out its moment.
+  claim if succeeds and result is some(lost) {
+    every Database.commit(_, control) returned _ {
+      control.latest == lost.last + 1
+        and control.losses
+          == (old db).control.losses + [Span { first: lost.first, last: lost.last + 1 }]
+    }
+  }
+
   (moment, latest) = (data_moment(db), db.control.latest)
   if moment == latest {
     data_file.check_pages(db, moment)  // It mustn't say that nothing was lost if a page was.

@@ -113,6 +113,15 @@ fn open_sources(db: Database, route: Route) -> Sources {
       and listed == losses.links(found, db.losses_to(route.target))
   }
 
+  // No run that it reads has a change that was given up on the way to its moment.
+  claim before chains.open(_, chosen, _, _) {
+    every link in chosen {
+      db.losses_to(route.target).has(link) or every change in link.first..=link.last {
+        losses.has_change(db.control.losses, route.target, change)
+      }
+    }
+  }
+
   // This makes up for any run that was removed after the restore began.
   _ = runs.sort_between(db, route.backup, route.target, runs.usual_run_size)
   links = timeline.chain(runs.links_to(db, route.target), route.backup, route.target)

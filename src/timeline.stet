@@ -83,7 +83,7 @@ pub spec fn end_of(links: [Span], count: Int, after: Int) -> Int {
 // Picks whole runs that lead from moment `after` to exactly `through`, oldest first.
 pub fn chain(runs: [Span], after: Lsn, through: Lsn) -> List<Span>? {
   claim if result is some(links) {
-    leads(links, after, through) and every link in links { runs.has(link) }
+    leads(links, after, through) and every link in links { runs.has(link) and link.last <= through }
   }
 
   // It finds a chain whenever there is one.
