@@ -1,5 +1,5 @@
 // Log files and backups that are beyond the latest moment, under the real main.
-import server/scenarios { remove_file, run_command, write_file }
+import server/scenarios { power_loss, remove_file, run_command, write_file }
 import ./main
 import ./scenes { contents, init_tiny, names_on, output, perform }
 
@@ -35,5 +35,16 @@ test "a write that an old control file lacks is named by restore, and then set a
     remove_file("db/data")
     perform("restore db")
     expect output("read db 1 --raw") == "OTHER\0\0\0"
+  })
+}
+
+test "whatever fails while a file is set aside, it's kept" with scenarios {
+  with_old_control(() => {
+    only_copy = contents(second_write)
+    _ = run_command("restore db")
+    simulate(() => { _ = run_command("write db", input: "1 0 OTHER") })
+    expect run_command("write db", input: "2 0 AGAIN").exit_code == 0
+    power_loss()
+    expect names_on("aside").any(name => contents("db/aside/{name}") == only_copy)
   })
 }

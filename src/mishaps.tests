@@ -12,7 +12,7 @@ fn file_at(path: Str) -> File { File { path, bytes: contents(path) } }
 
 fn files_on(shelf: Str) -> List<File> { names_on(shelf).map(name => file_at("db/{shelf}/{name}")) }
 
-data Scene { rng: random.Rng, damaged: List<File> = [] }
+data Scene { rng: random.Rng, damaged: List<File> = [], uncommitted: List<File> = [] }
 
 fn Scene.moments_in_sound_runs(self) -> Set<Int> {
   var moments = Set<Int>()
@@ -26,8 +26,17 @@ fn Scene.moments_in_sound_runs(self) -> Set<Int> {
 
 fn Scene.run(self, command: Str) {
   (archived, sorted) = (files_on("log") + files_on("backups"), @moments_in_sound_runs())
-  _ = run_command(command)
-  for file in archived { expect read_file_bytes(file.path) == file.bytes }
+  was_aside = files_on("aside")
+  ran = run_command(command)
+  for file in was_aside { expect read_file_bytes(file.path) == file.bytes }
+
+  moved = archived.filter(file => read_file_bytes(file.path) != file.bytes)
+  arrived = files_on("aside").filter(file => not was_aside.has(file))
+  expect arrived.map(file => file.bytes).sorted() == moved.map(file => file.bytes).sorted()
+  for file in moved {
+    expect @uncommitted.has(file) and ran.stderr.contains("set aside {file.path}")
+  }
+
   expect @moments_in_sound_runs().has_all(sorted)
 }
 
@@ -109,7 +118,7 @@ test "no command destroys what's later than an old control file" (seed: Int) wit
     for _ in 0..scene.rng.below(3) { scene.work_a_day() }
     (control, data) = (contents("db/control"), contents("db/data"))
 
-    // A copy that's just one write behind is what a killed write leaves.
+    // A copy that's just one write behind is what a killed write leaves, and is tested below.
     for _ in 0..scene.rng.between(2, 4) { scene.work_a_day() }
     write_file("db/control", control)
     match scene.rng.below(3) {
@@ -121,5 +130,43 @@ test "no command destroys what's later than an old control file" (seed: Int) wit
     scene.run("restore db{if scene.rng.below(2) == 0 { " --to 0" } else { "" }}")
     scene.run("accept-loss db")
     scene.carry_on()
+  })
+}
+
+// Leaves things as if the command had been killed just before it committed.
+fn Scene.abandon(edit self, command: Str) {
+  (before, archived) =
+    ([file_at("db/control"), file_at("db/data")], files_on("log") + files_on("backups"))
+  @run(command)
+  for file in before { write_file(file.path, file.bytes) }
+  @uncommitted.append(
+    (files_on("log") + files_on("backups")).filter(file => not archived.has(file))
+  )
+}
+
+test "no command destroys an uncommitted log file or backup, however many have its name" (seed: Int)
+    with scenarios {
+  set_time_limit(120s)
+  scenarios.run(main.main, autostart: false, () => {
+    perform(init_small)
+    var scene = Scene { rng: random.new(seed) }
+    for _ in 0..4 {
+      is_loss = scene.rng.below(2) == 0
+      if is_loss {
+        remove_file("db/data")
+        scene.run("restore db --to 0")
+      }
+
+      command = if is_loss {
+        "accept-loss db"
+      } else {
+        "work db --days 1 --changes {scene.rng.between(1, 2)}"
+      }
+
+      for _ in 0..scene.rng.below(4) { scene.abandon(command) }
+      scene.run(command)
+    }
+
+    expect files_on("aside").size == scene.uncommitted.size
   })
 }
