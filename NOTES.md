@@ -8,10 +8,6 @@
 - **Are writes served during a restore?** Taken as no, since the spec speaks only of reads.
 - **Does `accept-loss` fail for a damaged page when there's no loss to accept?** Taken as yes, so it
   reads every page before it says that nothing was lost.
-- **Should the log file of an uncommitted write be kept?** The next write deletes it. A copy of the
-  control file that's just one write behind looks the same, so putting that back loses the last
-  write, with no warning if the data file is lost too. Such files could be set aside instead, for
-  an operator to clear up.
 
 ## Rules that must always hold
 1. Every restored page matches replaying the original log over the backup, byte for byte.
@@ -21,7 +17,7 @@
 5. A read of an unrestored page gets its range restored before any range that nobody asked for.
 6. A write happens whole or not at all, and one that was acknowledged survives a power cut.
 7. A damaged backup, log, run or sealed range is reported, and never becomes a page.
-8. No command writes over a committed log file or a backup, and no restore replaces a data file.
+8. No command destroys a log file or a backup, committed or not, and no restore replaces a data file.
 9. A damaged page is never served, backed up, or made to look sound by a later write.
 10. A given-up change never comes back, unless `--to` asks for a moment that has it.
 
@@ -52,9 +48,10 @@
   that file is gone too, move the data file away and restore. It's only finished in a data file
   whose stamp is of the moment before or after it, or is a torn mix of the two, and the same goes
   for `accept-loss`.
-- The log file or backup of a command that was killed before it committed is removed by the next
-  write. If a copy of it is put back, it's refused like a damaged file. So is a file that a copy of
-  the folder made after the two parted. Moments that the first release wrote have no ids of their
+- Only `restore` names the files that are beyond the latest moment, and not a read that begins one.
+- A file that's set aside keeps its name, with `.2`, `.3` and so on added if that's taken. If it's put
+  back once its moments have been reused, it's refused like a damaged file. So is a file that a copy
+  of the folder made after the two parted. Moments that the first release wrote have no ids of their
   own, so for them only log files that overlap are noticed.
 - The control file grows by about 12 bytes with each write. The first release can't read it then.
   No earlier release can use a data file that has checksums.

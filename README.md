@@ -98,6 +98,11 @@ from an older one, and pass over what was given up. A real gap ends the restore 
 the kept history that it can reach. `--to` can still name a given-up moment. A loss that an earlier
 release accepted has no such record, so without its backup the given-up changes are restored.
 
+**A file beyond the latest moment.** A command that's killed before it commits can leave a log file or
+a backup there. So does putting back an old control file, and then it may be the only copy of a write.
+`restore` names each such file, and doesn't use it. The next `write`, `work` or `accept-loss` moves it
+to `aside/` and says so. Nothing there is used or removed, and `status` counts the files.
+
 ## What's proved, and what's only tested
 
 The proofs follow a change from the log to a sealed page. They stop at each file: every step is
@@ -143,7 +148,8 @@ Only tested:
   at the edges of the log's blocks.
 - That writes are all or nothing, and sealed ranges stay sealed, through simulated kills, power
   cuts and disk failures, and one real `kill -9`.
-- That no command destroys a sound log file, backup or run when other files are damaged,
+- That no command destroys a sound log file, backup or run when other files are damaged, that a file
+  which is set aside is kept whatever fails,
   that a data file which is put back during a restore is kept, and that a file from an abandoned
   command or a copy of the folder never becomes a page.
 - That a read, a write, a backup or `accept-loss` is refused exactly if it uses a damaged page, and

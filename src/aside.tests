@@ -1,5 +1,5 @@
 // Log files and backups that are beyond the latest moment, under the real main.
-import server/scenarios { power_loss, remove_file, run_command, write_file }
+import server/scenarios { CommandResult, power_loss, remove_file, run_command, write_file }
 import ./main
 import ./scenes { contents, init_tiny, names_on, output, perform }
 
@@ -46,5 +46,37 @@ test "whatever fails while a file is set aside, it's kept" with scenarios {
     expect run_command("write db", input: "2 0 AGAIN").exit_code == 0
     power_loss()
     expect names_on("aside").any(name => contents("db/aside/{name}") == only_copy)
+  })
+}
+
+test "any file with such a name is set aside, and nothing there is tidied away" with scenarios {
+  scenarios.run(main.main, autostart: false, () => {
+    heading = "pages    4 of 8 bytes, in 2 ranges\nlatest   moment"
+    expect output("init db --pages 4 --page-size 8 --range-pages 2")
+      == "{heading} 0\ndata     at moment 0\nbackups  none\nlog      none\nruns     none\n"
+    expect output("write db", "0 0 ONE\n") == "wrote 1 change, up to moment 1\n"
+    write_file("db/log/0000000002-0000000003", "a log file that was left over")
+    expect run_command("write db", input: "1 0 TWO\n") == CommandResult {
+      stdout: "wrote 1 change, up to moment 2\n",
+      stderr: "pagewise: set aside db/log/0000000002-0000000003 as db/aside/0000000002-0000000003\n",
+    }
+
+    expect output("status db")
+      == "{heading} 2\ndata     at moment 2\nbackups  none\nlog      1-1 2-2\nruns     none\naside    1 file\n"
+
+    write_file("db/backups/0000000003", "a backup that was left over")
+    expect run_command("restore db").stderr.contains("db/backups/0000000003")
+    expect run_command("write db", input: "2 0 THREE\n") == CommandResult {
+      stdout: "wrote 1 change, up to moment 3\n",
+      stderr: "pagewise: set aside db/backups/0000000003 as db/aside/0000000003\n",
+    }
+
+    expect output("backup db") == "backed up moment 3\n"
+    expect output("status db")
+      == "{heading} 3\ndata     at moment 3\nbackups  3\nlog      1-1 2-2 3-3\nruns     none\naside    2 files\n"
+
+    write_file("db/aside/.control.084e1cb596b7e53e.saving~", "named like a half-written file")
+    perform("write db", "3 0 FOUR")
+    expect names_on("aside").size == 3
   })
 }

@@ -47,10 +47,9 @@ pub fn last_for(db: Database, moment: Lsn) -> Lsn {
   timeline.last_backup(losses.kept_backups(moments(db), db.losses_to(moment)), moment)
 }
 
-pub fn discard_uncommitted(db: Database) {
-  for moment in on_disk(db) {
-    if moment > db.control.latest { db.remove(:backups, file_name(moment)) }
-  }
+// The names of the backups that are beyond the latest moment.
+pub fn uncommitted(db: Database) -> List<Text> {
+  on_disk(db).filter(moment => moment > db.control.latest).map(file_name)
 }
 
 // Unlike `moments`, this has those that aren't committed too.

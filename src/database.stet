@@ -154,7 +154,7 @@ pub fn Database.tidy(self) {
   }
 }
 
-fn Database.path_of(self, shelf: Shelf) -> Path { "{@folder}/{shelf.name}" }
+pub fn Database.path_of(self, shelf: Shelf) -> Path { "{@folder}/{shelf.name}" }
 
 fn random_id() -> u64 { Random.bytes(8).load_le64(0) }
 

@@ -1,5 +1,6 @@
 // Opening a database, and its everyday work while the data file is there.
 import io
+import ./aside
 import ./backups
 import ./changes { Change }
 import ./data_file
@@ -53,13 +54,14 @@ pub fn try_open(folder: Path) -> Session? {
 fn recover(folder: Path, take lock: io.Lock) -> Session {
   var db = database.load(folder)
   check_control(db)
+  aside.sync(db)
   db.tidy()
   catch_up(edit db)
   Session { lock, db }
 }
 
 // A killed command only leaves a file that begins at the next moment. A later one shows that the
-// control file is an old copy, and that the files beyond it mustn't be discarded.
+// control file is an old copy.
 fn check_control(db: Database) {
   starts = db.spans_on(:log).map(span => span.first) + backups.on_disk(db)
   if starts.max() is some(found) and found > db.control.latest + 1 {
@@ -113,7 +115,7 @@ pub fn write(edit db: Database, changes: [Change]) -> Lsn {
 
   if changes.is_empty() { return moment }
   new_checksums = data_file.checksums_after(db, changes)
-  discard_uncommitted(db)
+  aside.move_leftovers(db)
   db.begin_batch()
   span = log.append(db, changes)
   db.commit(Control { ..db.control, latest: span.last, state: :writing(span), new_checksums })
@@ -140,19 +142,13 @@ pub fn accept_loss(edit db: Database) -> Span? {
     return none
   }
 
-  discard_uncommitted(db)
+  aside.move_leftovers(db)
   db.begin_batch()
   backups.save(db, latest + 1)
   losses = db.control.losses + [Span { first: moment + 1, last: latest + 1 }]
   db.commit(Control { ..db.control, latest: latest + 1, state: :renumbering, losses })
   catch_up(edit db)
   Span { first: moment + 1, last: latest }
-}
-
-// Removes what a killed command saved for moments that are about to be given out again.
-fn discard_uncommitted(db: Database) {
-  log.discard_uncommitted(db)
-  backups.discard_uncommitted(db)
 }
 
 pub fn check_page(layout: Layout, page: Size) {

@@ -44,10 +44,9 @@ pub fn append(db: Database, changes: [Change]) -> Span {
   span
 }
 
-pub fn discard_uncommitted(db: Database) {
-  for span in db.spans_on(:log) {
-    if span.first > db.control.latest { db.remove(:log, span.file_name()) }
-  }
+// The names of the files that go beyond the latest moment.
+pub fn uncommitted(db: Database) -> List<Text> {
+  db.spans_on(:log).filter(span => span.last > db.control.latest).map(span => span.file_name())
 }
 
 pub fn spans(db: Database) -> List<Span> {

@@ -3,6 +3,7 @@ import cli
 import io
 import random
 import tasks
+import ./aside
 import ./backups
 import ./data_file
 import ./database
@@ -94,7 +95,7 @@ claim never uses database.Database.save except [
   restored.seal,
 ]
 
-claim never uses database.Database.remove except [runs.merge, engine.discard_uncommitted]
+claim never uses database.Database.remove except [runs.merge]
 
 // Only `verify` gets to see a page whose checksum is wrong.
 claim never uses data_file.inspect except [data_file.read_pages, replay.verify]
@@ -196,13 +197,19 @@ fn run_restore(folder: Path, options: Restore) -> u8 {
     wanted == options.to and starts_over == options.start_over
   }
 
-  var session = engine.open(folder), count = 0
+  var session = engine.open(folder) catch engine.Refusal(refusal) {
+    if refusal is :old_control(_, _) { aside.warn_of_leftovers(database.load(folder)) }
+    fail refusal
+  }
+
+  aside.warn_of_leftovers(session.db)
   route = restore.prepare(edit session.db, options.to, options.start_over) else {
     Console.print("nothing to restore: the data file is at moment {engine.data_moment(session.db)}")
     return 0
   }
 
   Console.print("restoring from moment {route.backup} to moment {route.target}")
+  var count = 0
   is_whole = restore.restore_pending(session.db, route, turn => {
     Console.print(describe_turn(session.db.layout(), turn))
     count += 1

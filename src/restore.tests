@@ -2,21 +2,26 @@
 import sim
 import tasks
 import server/scenarios {
-  HostProcess, becomes_true, check_all_or_nothing, check_concurrent, power_loss, read_file_bytes,
-  remove_file, run_command, set_disk_fault, start_command, write_file,
+  CommandResult, HostProcess, becomes_true, check_all_or_nothing, check_concurrent, power_loss,
+  read_file_bytes, remove_file, run_command, set_disk_fault, start_command, write_file,
 }
 import ./main
 import ./scenes { contents, init_small, names_on, output, perform, refusal, sealed_in }
+import ./status
 
 const second_day = "db/log/0000000003-0000000004"
 
 // A backup at moment 1, and three writes after it. Page 9 tells each moment from the others.
+fn make_history() {
+  perform(init_small)
+  perform("write db", "9 0 ........")
+  perform("backup db")
+  for day in ["9 0 aaaa", "9 1 bb\n9 2 c", "9 7 d\n0 0 eeeeeeee"] { perform("write db", day) }
+}
+
 fn with_history(scene: fn()) {
   scenarios.run(main.main, autostart: false, () => {
-    perform(init_small)
-    perform("write db", "9 0 ........")
-    perform("backup db")
-    for day in ["9 0 aaaa", "9 1 bb\n9 2 c", "9 7 d\n0 0 eeeeeeee"] { perform("write db", day) }
+    make_history()
     scene()
   })
 }
@@ -214,8 +219,20 @@ test "once a loss is accepted, work goes on, and the lost changes never come bac
   })
 }
 
+// A second try sets the first one's backup aside, so that line of `status` is left out.
+fn main_without_aside_line() -> u8 {
+  if Env.args()[0] != "status" { return main.main() }
+  lines = status.describe(database.load("db")) catch _ { return 1 }
+  for line in lines {
+    if not line.starts_with("aside ") { Console.print(line) }
+  }
+
+  0
+}
+
 test "accepting a loss happens whole or not at all" with scenarios {
-  with_history(() => {
+  scenarios.run(main_without_aside_line, autostart: false, () => {
+    make_history()
     _ = lose_data()
     perform("restore db --to 2")
     check_all_or_nothing("accept-loss db", reads: ["status db", "read db 9"])
@@ -387,11 +404,13 @@ test "an old copy of the control file is refused, and the later log is kept" wit
     _ = lose_data()
     ran = [run_command("restore db"), run_command("write db", input: "9 4 X\n9 5 Y")]
     expect names_on("log").has("0000000008-0000000008")
-    expect ran.all(
-      each => each == refusal(
-        "the control file ends at moment 6, but there's a log file or a backup of moment 8; put the latest control file back, or move the later files away"
-      )
+    refused = refusal(
+      "the control file ends at moment 6, but there's a log file or a backup of moment 8; put the latest control file back, or move the later files away"
     )
+    named = [7, 8].map(
+      moment => "pagewise: db/log/000000000{moment}-000000000{moment} is beyond the latest moment, 6, so it isn't used; the control file may be an old copy\n"
+    )
+    expect ran == [CommandResult { ..refused, stderr: named.join("") + refused.stderr }, refused]
 
     write_file("db/control", latest)
     expect page_nine() == "abcafg.d"
@@ -406,11 +425,17 @@ fn abandon(command: Str, input: Str = "") {
   write_file("db/data", data)
 }
 
+// Gives out the moments of a command that was abandoned.
+fn supersede(command: Str, input: Str = "") {
+  ran = run_command(command, input: input)
+  expect ran.exit_code == 0 and ran.stderr.lines() is [line] and line.contains("set aside")
+}
+
 test "the log file of a write that never happened isn't replayed if it's put back" with scenarios {
   with_history(() => {
     abandon("write db", "9 0 X\n9 1 Y")
     abandoned = contents("db/log/0000000007-0000000008")
-    perform("write db", "9 0 f")
+    supersede("write db", "9 0 f")
     perform("write db", "9 1 g\n9 2 h")
     before = lose_data()
     write_file("db/log/0000000007-0000000008", abandoned)
@@ -428,7 +453,7 @@ test "the log file of a write that never happened can't take the true one's plac
     path = "db/log/0000000007-0000000007"
     abandon("write db", "9 0 X")
     abandoned = contents(path)
-    perform("write db", "9 0 f")
+    supersede("write db", "9 0 f")
     _ = lose_data()
     write_file(path, abandoned)
     ran = run_command("read db 9 --raw")
@@ -442,7 +467,7 @@ test "the backup of an accept-loss that never happened isn't restored" with scen
     perform("restore db --to 2")
     abandon("accept-loss db")
     write_file("db/data", found_later)
-    perform("write db", "9 5 f")
+    supersede("write db", "9 5 f")
     _ = lose_data()
     perform("restore db")
     expect page_nine() == "abca.f.d"
@@ -455,8 +480,8 @@ test "a write that never happened doesn't become the moment that accept-loss giv
     abandon("write db", "9 0 X")
     expect output("status db").contains("log      1-1 2-2 3-4 5-6\n")
     _ = lose_data()
-    perform("restore db --to 2")
-    perform("accept-loss db")
+    expect run_command("restore db --to 2").stderr.contains("is beyond the latest moment")
+    supersede("accept-loss db")
     _ = lose_data()
     remove_file("db/backups/0000000007")
     perform("restore db")

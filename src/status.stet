@@ -1,4 +1,5 @@
 // Describes a database. It takes no lock, so that a running restore can be watched.
+import ./aside
 import ./backups
 import ./data_file
 import ./database { Database }
@@ -8,7 +9,7 @@ import ./runs
 
 pub fn describe(db: Database) -> List<Text> {
   layout = db.layout()
-  [
+  var lines: List<Text> = [
     "pages    {layout.page_count} of {layout.page_size.with_noun("byte", "bytes")}, in {layout.range_count().with_noun("range", "ranges")}",
     "latest   moment {db.control.latest}",
     "data     {describe_data(db)}",
@@ -16,6 +17,13 @@ pub fn describe(db: Database) -> List<Text> {
     "log      {listed(log.spans(db))}",
     "runs     {listed(runs.spans(db))}",
   ]
+
+  set_aside = aside.names(db).size
+  if set_aside > 0 {
+    lines.push("aside    {set_aside.with_noun("file", "files")}")
+  }
+
+  lines
 }
 
 fn describe_data(db: Database) -> Text {
