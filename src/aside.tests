@@ -1,5 +1,8 @@
 // Log files and backups that are beyond the latest moment, under the real main.
-import server/scenarios { CommandResult, power_loss, remove_file, run_command, write_file }
+import sim
+import server/scenarios {
+  CommandResult, power_loss, read_file_bytes, remove_file, run_command, write_file,
+}
 import ./main
 import ./scenes { contents, init_tiny, names_on, output, perform }
 
@@ -78,5 +81,30 @@ test "any file with such a name is set aside, and nothing there is tidied away" 
     write_file("db/aside/.control.084e1cb596b7e53e.saving~", "named like a half-written file")
     perform("write db", "3 0 FOUR")
     expect names_on("aside").size == 3
+  })
+}
+
+test "a log file or backup that's put back at any point of a command is kept" with scenarios {
+  set_time_limit(120s)
+  (command, path) = each(("write db", second_write), ("backup db", "db/backups/0000000001"))
+  operation = each(1..=250)
+  scenarios.run(main.main, autostart: false, () => {
+    init_tiny()
+    perform("write db", "0 0 ONE")
+    (_, was_put_back) = sim.pause_at_file_operation(
+      operation,
+      1m,
+      () => run_command(command, input: "1 0 TWO"),
+      _ => {
+        is_free = read_file_bytes(path) is none
+        if is_free { write_file(path, "put back") }
+        is_free
+      },
+    )
+
+    if was_put_back != true { return }
+    expect operation < 250  // So no operation was left out.
+    places = [path] + names_on("aside").map(name => "db/aside/{name}")
+    expect places.any(place => contents(place) == "put back".bytes)
   })
 }
