@@ -121,7 +121,7 @@ pub fn Database.save<E>(
   fill: fn(fn(Size, [u8]) fails io.Error) fails E | io.Error,
 ) {
   if not io.exists(@path_of(shelf)) { io.make_folders(@path_of(shelf)) }
-  sealed.save(@name(shelf, file_name, moment), fill)
+  sealed.save_new(@path_of(shelf), file_name, @name(shelf, file_name, moment).label, fill)
 }
 
 pub fn Database.remove(self, shelf: Shelf, file_name: Str) {

@@ -6,6 +6,7 @@
 // label that says what the file is, so that one can't pass for another by being renamed.
 import bytes { Anywhere, Bytes }
 import crc
+import file_changes
 import io
 import ./effort { Effort }
 
@@ -28,20 +29,40 @@ Index is Bytes { is_saved = true }
 
 // `fill` adds each block with its key, in rising order of keys.
 pub fn save<E>(name: Name, fill: fn(fn(Size, [u8]) fails io.Error) fails E | io.Error) {
-  io.save_with(name.path, write => {
-    var index = Index { label: name.label, entries: [] }, offset: Size = 0
-    fill((key, block) => {
-      if index.entries.last() is some(last) and last.key >= key { panic("keys have to rise") }
-      index.entries.push(Entry { key, offset, size: block.size, checksum: crc.crc32c(0, block) })
-      offset += block.size
-      write(block)
-    })
+  io.save_with(name.path, write => write_all(write, name.label, fill))
+}
 
-    encoded = bytes.encode(index)
-    write(encoded)
-    write(u64(encoded.size).le_bytes())
-    write(crc.crc32c(0, encoded).le_bytes())
+// Like `save`, but it fails if the name is taken, even by a file that turns up meanwhile.
+pub fn save_new<E>(
+  folder: Path,
+  file_name: Str,
+  label: Str,
+  fill: fn(fn(Size, [u8]) fails io.Error) fails E | io.Error,
+) {
+  opened = io.Folder.open_to_edit(folder)
+  options = file_changes.SaveOptions { mode: 0o666, overwrite: :nothing }
+  file_changes.save_many(
+    (edit batch) => batch.stage(opened, file_name, options, write => write_all(write, label, fill))
+  )
+}
+
+fn write_all<E>(
+  write: fn([u8]) fails io.Error,
+  label: Str,
+  fill: fn(fn(Size, [u8]) fails io.Error) fails E | io.Error,
+) {
+  var index = Index { label, entries: [] }, offset: Size = 0
+  fill((key, block) => {
+    if index.entries.last() is some(last) and last.key >= key { panic("keys have to rise") }
+    index.entries.push(Entry { key, offset, size: block.size, checksum: crc.crc32c(0, block) })
+    offset += block.size
+    write(block)
   })
+
+  encoded = bytes.encode(index)
+  write(encoded)
+  write(u64(encoded.size).le_bytes())
+  write(crc.crc32c(0, encoded).le_bytes())
 }
 
 // Reads one value. This is safe even while the file is being replaced.
