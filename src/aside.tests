@@ -78,6 +78,12 @@ test "any file with such a name is set aside, and nothing there is tidied away" 
     expect output("status db")
       == "{heading} 3\ndata     at moment 3\nbackups  3\nlog      1-1 2-2 3-3\nruns     none\naside    2 files\n"
 
+    data = contents("db/data")
+    write_file("db/data", "junk")
+    expect output("status db")
+      == "{heading} 3\ndata     wrong file, expected moment 3\nbackups  3\nlog      1-1 2-2 3-3\nruns     none\naside    2 files\n"
+
+    write_file("db/data", data)
     write_file("db/aside/.control.084e1cb596b7e53e.saving~", "named like a half-written file")
     perform("write db", "3 0 FOUR")
     expect names_on("aside").size == 3
