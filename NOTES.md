@@ -59,8 +59,8 @@
   ranges stay until the next restore begins. `verify` and `report` need the original log.
 - A second backup of the same moment only compares the data file with the first, and is refused if
   they differ.
-- `status` goes by the control file and the names of the others, so it doesn't notice a wrong or
-  damaged file.
+- `status` checks the data file's size and stamp, except during a restore, and says `can't be read`
+  if it can't. It doesn't look for damaged pages, and goes by the names of the other files.
 - `report` leaves out sorting that was done by `sort`, by a restore that was given up, or by one
   that was killed before it had finished sorting.
 - A write whose disk fails after it has committed exits with 1, but still counts. So does an `init`

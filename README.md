@@ -75,7 +75,7 @@ command line, and 3 for a restore that a gap cut short.
 | `accept-loss` | Goes on from a restore that ended before the latest moment |
 | `verify` | Compares every page, or every restored one, with an ordinary replay |
 | `report` | Compares the last restore's work with an ordinary replay's |
-| `status` | Lists what's on disk, and how far a restore has got |
+| `status` | Lists what's on disk, and how far a restore has got. It says `wrong file` of a data file that a read would refuse for its size or its moment |
 
 The folder has the `data` file, a small `control` file, and checksummed files that never change in
 `log/`, `backups/`, `runs/` and `restored/`. A waiting read leaves a note in `wanted/`.

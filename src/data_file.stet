@@ -151,17 +151,26 @@ pub fn renumber(db: Database, from: Lsn, to: Lsn) {
   write_stamp(db, open_to_change(db, from, to), to)
 }
 
-// The file is on its way between two moments. A kill may have torn the stamp, so each of its bytes
-// may be of either one.
 fn open_to_change(db: Database, from: Lsn, to: Lsn) -> Opened {
   opened = identify(db, io.open_to_write(path(db)))
+  if not has_stamp_between(db, opened, from, to) { fail wrong_file(db, to) }
+  opened
+}
+
+// Whether the file is at one of these moments, or on its way from the first to the second.
+pub fn is_between(db: Database, from: Lsn, to: Lsn) -> Bool {
+  has_stamp_between(db, open(db), from, to)
+}
+
+// A kill may have torn the stamp, so each of its bytes may be of either moment.
+fn has_stamp_between(db: Database, opened: Opened, from: Lsn, to: Lsn) -> Bool {
   (earlier, later) = (stamp(db, from), stamp(db, to))
-  found = read_stamp(db, opened) else fail wrong_file(db, to)
+  found = read_stamp(db, opened) else return false
   for i, byte in found {
-    if byte != earlier[i] and byte != later[i] { fail wrong_file(db, to) }
+    if byte != earlier[i] and byte != later[i] { return false }
   }
 
-  opened
+  true
 }
 
 fn write_stamp(db: Database, opened: Opened, moment: Lsn) {

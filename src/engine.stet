@@ -76,8 +76,7 @@ fn catch_up(edit db: Database) {
     :holding(moment) if moment == db.control.latest => return
     :writing(span) => if not data_file.is_lost(db) { data_file.redo(db, span) }
     :renumbering => if not data_file.is_lost(db) {
-      plan = db.control.last_restore else panic("a loss is only accepted after a restore")
-      data_file.renumber(db, plan.route.target, db.control.latest)
+      data_file.renumber(db, kept_moment(db), db.control.latest)
     }
 
     // The file is there if the restore was killed at its last step, or if the lost one turned up.
@@ -85,6 +84,24 @@ fn catch_up(edit db: Database) {
   }
 
   db.commit(Control { ..db.control, state: :holding(db.control.latest), new_checksums: [] })
+}
+
+fn kept_moment(db: Database) -> Lsn {
+  plan = db.control.last_restore else panic("a loss is only accepted after a restore")
+  plan.route.target
+}
+
+// Whether a read would refuse the data file for its size or its stamp, even after `catch_up`.
+// It fails if the file should be there and is missing.
+pub fn has_wrong_file(db: Database) -> Bool {
+  latest = db.control.latest
+  match db.control.state {
+    :unmade | :restoring => false
+    :holding(moment) =>
+      not (data_file.is_between(db, moment, moment) or data_file.is_between(db, latest, latest))
+    :writing(span) => not data_file.is_between(db, span.first - 1, span.last)
+    :renumbering => not data_file.is_between(db, kept_moment(db), latest)
+  }
 }
 
 // The moment that the data file holds. It fails if there's no such file to use.

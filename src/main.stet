@@ -271,5 +271,5 @@ fn print_report(folder: Path, options: Report) {
 }
 
 fn print_status(folder: Path) {
-  for line in status.describe(database.load(folder)) { Console.print(line) }
+  for line in status.describe(folder) { Console.print(line) }
 }

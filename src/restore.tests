@@ -222,7 +222,7 @@ test "once a loss is accepted, work goes on, and the lost changes never come bac
 // A second try sets the first one's backup aside, so that line of `status` is left out.
 fn main_without_aside_line() -> u8 {
   if Env.args()[0] != "status" { return main.main() }
-  lines = status.describe(database.load("db")) catch _ { return 1 }
+  lines = status.describe("db") catch _ { return 1 }
   for line in lines {
     if not line.starts_with("aside ") { Console.print(line) }
   }

@@ -1,18 +1,20 @@
 // Describes a database. It takes no lock, so that a running restore can be watched.
 import ./aside
 import ./backups
-import ./data_file
 import ./database { Database }
+import ./engine
 import ./log
 import ./restored
 import ./runs
 
-pub fn describe(db: Database) -> List<Text> {
+pub fn describe(folder: Path) -> List<Text> {
+  var db = database.load(folder)
+  finding = look_at_data(edit db)
   layout = db.layout()
   var lines: List<Text> = [
     "pages    {layout.page_count} of {layout.page_size.with_noun("byte", "bytes")}, in {layout.range_count().with_noun("range", "ranges")}",
     "latest   moment {db.control.latest}",
-    "data     {describe_data(db)}",
+    "data     {describe_data(db, finding)}",
     "backups  {listed(backups.moments(db))}",
     "log      {listed(log.spans(db))}",
     "runs     {listed(runs.spans(db))}",
@@ -26,13 +28,37 @@ pub fn describe(db: Database) -> List<Text> {
   lines
 }
 
-fn describe_data(db: Database) -> Text {
-  match db.control.state {
-    :restoring => describe_restore(db)
-    :unmade => "at moment 0"
-    :holding(_) | :writing(_) | :renumbering if data_file.is_lost(db) => "lost"
-    :writing(_) | :renumbering => "at moment {db.control.latest}"
-    :holding(moment) => "at moment {moment}"
+type Finding = right | wrong | lost | unreadable
+
+// Another command may have taken the file beyond this copy of the control file. It would have
+// committed first, so a file is only wrong if the control file is still the same.
+fn look_at_data(edit db: Database) -> Finding {
+  loop {
+    is_wrong = engine.has_wrong_file(db) catch e {
+      return if e.reason is :missing { :lost } else { :unreadable }
+    }
+
+    if not is_wrong { return :right }
+
+    now = database.load(db.folder)
+    if now.control == db.control { return :wrong }
+    db = now
+  }
+}
+
+fn describe_data(db: Database, finding: Finding) -> Text {
+  moment = match db.control.state {
+    :restoring => return describe_restore(db)
+    :unmade => return "at moment 0"
+    :writing(_) | :renumbering => db.control.latest
+    :holding(held) => held
+  }
+
+  match finding {
+    :right => "at moment {moment}"
+    :wrong => "wrong file, expected moment {moment}"
+    :lost => "lost"
+    :unreadable => "can't be read, expected moment {moment}"
   }
 }
 

@@ -1,6 +1,6 @@
 // What `status` says of the data file, under the real main on a simulated machine.
 import server/scenarios {
-  check_concurrent, remove_file, run_command, set_disk_fault, start_command, write_file,
+  check_concurrent, main_host, remove_file, run_command, set_disk_fault, start_command, write_file,
 }
 import ./main
 import ./scenes { contents, init_tiny, output, perform }
@@ -78,5 +78,12 @@ test "status doesn't wait for a write" with scenarios {
     var seen = List<Text>()
     while writer.wait_for_exit(300ms) is none { seen.push_unique(data_line()) }
     expect seen == ["data     at moment 1", "data     at moment 2"]
+  })
+}
+
+test "status still lists the rest when the data file can't be read" with scenarios {
+  with_one_write(() => {
+    main_host().edit_disk((edit disk) => { disk.denied = ["db/data"] })
+    expect data_line() == "data     can't be read, expected moment 1"
   })
 }
