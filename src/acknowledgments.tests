@@ -1,7 +1,7 @@
 // What a command says of its work when the disk fails, under the real main.
-import server/scenarios { run_command, set_disk_fault }
+import server/scenarios { power_loss, remove_file, run_command, set_disk_fault }
 import ./main
-import ./scenes { init_tiny, output }
+import ./scenes { init_tiny, output, perform }
 
 test "a write whose disk fails after the commit says that it counts" with scenarios {
   scenarios.run(main.main, autostart: false, () => {
@@ -12,5 +12,36 @@ test "a write whose disk fails after the commit says that it counts" with scenar
     expect output("read db 1 --raw") == "TWO\0\0\0\0\0"
     expect ran.exit_code == 1 and ran.stderr.contains("db/data")
     expect ran.stderr.contains("the write counts, up to moment 2")
+  })
+}
+
+fn moments_in(text: Str) -> List<Int> {
+  text.split_text("moment ").filter_map(rest => try rest.words().first()?.trim_suffix(",").to_int())
+}
+
+fn latest() -> Int { moments_in(output("status db"))[0] }
+
+test "wherever the disk fails, the last moment that a command names is the latest" with scenarios {
+  set_time_limit(120s)
+  command = each("write db", "work db --days 2 --changes 2", "accept-loss db")
+  scenarios.run(main.main, autostart: false, () => {
+    init_tiny()
+    perform("write db", "0 0 ONE")
+    if command == "accept-loss db" {
+      remove_file("db/data")
+      perform("restore db --to 0")
+    }
+
+    ran = simulate(only: [:error], () => run_command(command, input: "1 0 TWO"))
+    named = [1] + moments_in(ran.stdout + ran.stderr)
+    if ran.stderr.contains("may count") {
+      expect named.last_items(2).has(latest())
+      return
+    }
+
+    expect latest() == named.last()
+    if ran.stderr.contains("power cut") { return }
+    power_loss()
+    expect latest() == named.last()
   })
 }
