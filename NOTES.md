@@ -63,8 +63,8 @@
   if it can't. It doesn't look for damaged pages, and goes by the names of the other files.
 - `report` leaves out sorting that was done by `sort`, by a restore that was given up, or by one
   that was killed before it had finished sorting.
-- A write whose disk fails after it has committed exits with 1, but still counts. So does an `init`
-  whose data file is too large for the disk, and its folder then has to be removed.
+- An `init` whose data file is too large for the disk exits with 1, but still counts, and its folder
+  then has to be removed.
 - A link inside the database's folder can't lead out of it, so `log/` can't be a link to another disk.
 - A page has up to 65,536 bytes, a range up to 4,096 pages, and a database up to 2^32 pages. One
   write or day of work, one run that's being sorted, and one range each have to fit in memory.

@@ -103,6 +103,11 @@ a backup there. So does putting back an old control file, and then it may be the
 `restore` names each such file, and doesn't use it. The next `write`, `work` or `accept-loss` moves it
 to `aside/` and says so. Nothing there is used or removed, and `status` counts the files.
 
+**A disk that fails during a write.** If that's after the commit, the write exits with 1, but says
+that it counts, and up to which moment. So do a day of `work` and `accept-loss`. If the commit was made
+but not synced, it adds that a power cut could still undo it. If the control file can't be read back
+either, it says that it may count, and `status` will tell.
+
 ## What's proved, and what's only tested
 
 The proofs follow a change from the log to a sealed page. They stop at each file: every step is
@@ -136,7 +141,8 @@ Proved:
   unrestored range, the next range is one that was asked for. It only says that it's done once every
   range is sealed (src/restore.stet, src/schedule.stet).
 - A write is logged before it's committed, and committed before it succeeds or reaches the data
-  file, whose pages are synced before they're stamped (src/engine.stet, src/data_file.stet).
+  file, whose pages are synced before they're stamped. If it fails once its commit has succeeded, the
+  failure is the one that says it counts, with the right moment (src/engine.stet, src/data_file.stet).
 
 Only tested:
 - The files themselves: that what's saved is listed and read back under the same name and key, that

@@ -29,6 +29,21 @@ pub Refusal is Shown {
   }
 }
 
+pub table Standing | verb: LogLine | caveat: LogLine {
+  committed        | "counts"      | "in spite of a later failure"
+  unsynced         | "counts"      | "but a power cut before the next read or write could undo it"
+  unknown          | "may count"   | "and status will tell"
+}
+
+// A failure that didn't stop the command's work from counting, or may not have.
+pub data LateFailure { what: LogLine, moment: Lsn, standing: Standing, cause: LogLine }
+
+pub LateFailure is Shown {
+  fn text(self) -> LogLine {
+    "{@what} {@standing.verb}, up to moment {@moment}, {@standing.caveat}: {@cause}"
+  }
+}
+
 pub fn create(folder: Path, layout: Layout) {
   io.make_folders(folder)
   _lock = io.lock("{folder}/")
@@ -123,6 +138,12 @@ pub fn write(edit db: Database, changes: [Change]) -> Lsn {
     any Database.commit(_, control) returned _ { control.latest == result }
   }
 
+  // If it fails once it has committed, it says that it counts, and up to which moment.
+  claim if fails and Database.commit returned _ {
+    fails LateFailure { standing: :committed, moment: named, .. }
+      and named == (old db).control.latest + changes.size
+  }
+
   moment = data_moment(db)
   if moment < db.control.latest { fail Refusal.behind(moment) }
   for change in changes {
@@ -135,8 +156,13 @@ pub fn write(edit db: Database, changes: [Change]) -> Lsn {
   aside.move_leftovers(db)
   db.begin_batch()
   span = log.append(db, changes)
-  db.commit(Control { ..db.control, latest: span.last, state: :writing(span), new_checksums })
-  catch_up(edit db)
+  advance(edit db, "the write", Control {
+    ..db.control,
+    latest: span.last,
+    state: :writing(span),
+    new_checksums,
+  })
+
   span.last
 }
 
@@ -163,9 +189,32 @@ pub fn accept_loss(edit db: Database) -> Span? {
   db.begin_batch()
   backups.save(db, latest + 1)
   losses = db.control.losses + [Span { first: moment + 1, last: latest + 1 }]
-  db.commit(Control { ..db.control, latest: latest + 1, state: :renumbering, losses })
-  catch_up(edit db)
+  advance(edit db, "the accepted loss", Control {
+    ..db.control,
+    latest: latest + 1,
+    state: :renumbering,
+    losses,
+  })
+
   Span { first: moment + 1, last: latest }
+}
+
+// Commits new moments, and brings the data file up to them.
+fn advance(edit db: Database, what: LogLine, take control: Control) {
+  moment = control.latest
+  db.commit(control) catch e {
+    // A save can fail after the new file has taken its name, and then every later command sees it.
+    on_disk = database.load(db.folder) catch _ {
+      fail LateFailure { what, moment, standing: :unknown, cause: "{e}" }
+    }
+
+    if on_disk.control.latest != moment { fail e }
+    fail LateFailure { what, moment, standing: :unsynced, cause: "{e}" }
+  }
+
+  catch_up(edit db) catch e {
+    fail LateFailure { what, moment, standing: :committed, cause: "{e}" }
+  }
 }
 
 pub fn check_page(layout: Layout, page: Size) {

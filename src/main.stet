@@ -134,7 +134,7 @@ fn write(folder: Path) {
   changes = notation.parse_changes(io.read_stdin())
   var session = engine.open(folder)
   moment = engine.write(edit session.db, changes)
-  Console.print(describe_write(changes.size, moment))
+  acknowledge("", changes.size, moment)
 }
 
 fn read(folder: Path, page: Size, options: Read) {
@@ -156,12 +156,17 @@ fn work(folder: Path, options: Work) {
   for day in 1..=options.days {
     changes = workload.day(edit rng, session.db.layout(), options.changes)
     moment = engine.write(edit session.db, changes)
-    Console.print("day {day}: {describe_write(changes.size, moment)}")
+    acknowledge("day {day}: ", changes.size, moment)
   }
 }
 
-fn describe_write(count: Size, moment: Lsn) -> Text {
-  "wrote {count.with_noun("change", "changes")}, up to moment {moment}"
+// Standard output may be on a failing disk too.
+fn acknowledge(prefix: Str, count: Size, moment: Lsn) {
+  Console.print("{prefix}wrote {count.with_noun("change", "changes")}, up to moment {moment}")
+  if Stdout.flush() is :failed(reason) {
+    cause: LogLine = "{io.Error { path: "standard output", reason }}"
+    fail engine.LateFailure { what: "the write", moment, standing: :committed, cause }
+  }
 }
 
 fn back_up(folder: Path) {

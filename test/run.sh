@@ -46,3 +46,12 @@ cmp lost db/data
 expect_text verdict 'checked 16,384 pages, and every byte matches'
 "$PROGRAM" report db > report
 grep -qE 'Replay takes [0-9]{3}\.[0-9] times as long' report
+
+# One byte goes bad, far into the file.
+printf X | dd of=db/data bs=1 seek=$((16000 * 4096)) conv=notrunc 2> /dev/null
+if "$PROGRAM" backup db 2> refusal; then exit 1; fi
+expect_text refusal 'page 16000 is damaged'
+
+# A sound page is still written, and the write says so even if its output is lost.
+if echo '0 0 SOUND' | "$PROGRAM" write db > /dev/full 2> failure; then exit 1; fi
+expect_text failure 'the write counts, up to moment 730002'
