@@ -89,8 +89,8 @@ restore. A write commits its pages' new checksums, so damage that comes while a 
 be finished is noticed too, unless that write covers it and so mends it. The limits are:
 - A data file from an earlier release has no checksums until it's restored. Only `verify` finds
   damage there, and only until it has been backed up.
-- A page passes if its checksum is changed to match, as when both are zeroed or both are put back
-  from an old copy. So does about one random damage in four billion.
+- A page passes if its checksum is changed to match, as when just those two are zeroed, or both are
+  put back from an old copy. So does about one random change in four billion.
 
 **An accepted loss.** `accept-loss` backs up the pages as a new moment, and records in the control
 file which moment that kept. So if its backup is lost too, restores, reads, `verify` and `report` go

@@ -131,3 +131,14 @@ test "whatever stops a write, finishing it hides no damage and invents none" wit
     expect output("read db 2 --raw") is "OTHER\0\0\0" | "\0\0\0\0\0\0\0\0"
   })
 }
+
+test "no stretch of zeros makes a page pass for a blank one" with scenarios {
+  with_payroll(() => {
+    whole = contents("db/data")
+    for end in 9..=whole.size {
+      write_file("db/data", concat([whole[..8], List.filled(end - 8, u8(0)), whole[end..]]))
+      ran = run_command("read db 1")
+      expect (ran.exit_code, ran.stdout) == (1, "")
+    }
+  })
+}

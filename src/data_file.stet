@@ -1,6 +1,6 @@
 // The live data file. Its stamp says whose moment it holds.
 //
-//     page … page | checksum of each page (4 bytes each) | stamp (16 bytes)
+//     page … page | fence | checksum of each page (4 bytes each) | stamp (16 bytes)
 //
 // A file that an earlier release made has no checksums, and is known by its size.
 import crc
@@ -12,6 +12,10 @@ import ./log
 import ./timeline { Lsn, Span }
 
 const file_name = "data"
+
+// A blank page's checksum is 0. So a stretch of zeros that covered a page and its checksum would
+// pass, if it didn't have to cover this too.
+const fence = "checksum"
 const checksum_size = 4
 const stamp_size = 16
 
@@ -49,6 +53,7 @@ fn open(db: Database) -> Opened { identify(db, io.open(path(db))) }
 pub fn create_blank(db: Database) {
   opened = Opened { file: io.open_to_write(path(db)), has_checksums: true }
   opened.file.resize(0)
+  opened.file.write_at(db.layout().total_bytes(), fence)
   write_stamp(db, opened, 0)
 }
 
@@ -56,10 +61,16 @@ pub fn holds(db: Database, moment: Lsn) -> Bool {
   not is_lost(db) and read_stamp(db, open(db)) == stamp(db, moment)
 }
 
-// None if the file has the wrong size.
+// None if the file has the wrong size, or has lost its fence.
 fn read_stamp(db: Database, opened: Opened) -> List<u8>? {
   at = stamp_offset(db, opened)
-  if opened.file.size() == at + stamp_size { opened.file.read_exact(at, stamp_size) } else { none }
+  if opened.file.size() != at + stamp_size { return none }
+  if opened.has_checksums {
+    found = try opened.file.read_exact(db.layout().total_bytes(), fence.size)
+    if found != fence.bytes { return none }
+  }
+
+  opened.file.read_exact(at, stamp_size)
 }
 
 // Catches a file that was cut short or padded, and an old copy that was put back.
@@ -89,6 +100,7 @@ pub fn rebuild<E>(db: Database, moment: Lsn, pages_of: fn(Size) -> List<Page> fa
         }
       }
 
+      add(fence)
       var at: Size = 0
       while checksums.next(edit at) is some(chunk) { add(chunk) }
     })
@@ -225,12 +237,12 @@ fn read_stored(db: Database, opened: Opened, first: Size, count: Size) -> Stored
 fn checksum(page: [u8]) -> u32 { ~crc.crc32c(0xffff_ffff, page) }
 
 fn checksum_offset(db: Database, page: Size) -> Size {
-  db.layout().total_bytes() + page * checksum_size
+  db.layout().total_bytes() + fence.size + page * checksum_size
 }
 
 fn stamp_offset(db: Database, opened: Opened) -> Size {
-  checksums = if opened.has_checksums { db.layout().page_count * checksum_size } else { 0 }
-  db.layout().total_bytes() + checksums
+  layout = db.layout()
+  if opened.has_checksums { checksum_offset(db, layout.page_count) } else { layout.total_bytes() }
 }
 
 fn path(db: Database) -> Path { "{db.folder}/{file_name}" }

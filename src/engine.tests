@@ -82,8 +82,8 @@ test "an unfinished write is finished even if its stamp is torn" {
     new_checksums,
   })
 
-  // The moment's low byte comes first, after 80 bytes of pages, 40 of checksums and 8 of its id.
-  io.open_to_write("db/data").write_at(128, [each(0xff, 0), each(1, 2)])
+  // The moment's low byte comes first, after 128 bytes of pages and checksums, and 8 of its id.
+  io.open_to_write("db/data").write_at(136, [each(0xff, 0), each(1, 2)])
   catch_up(edit session.db)
   expect data_moment(session.db) == 0x200 and io.read("db/data").starts_with("b")
 }
@@ -114,7 +114,7 @@ test "a write counts exactly if it succeeds, whatever the data file's size and s
   create("db", small)
   whole = io.read("db/data")
   file = io.open_to_write("db/data")
-  if each(true, false) { file.resize(each(0..160)) } else { file.write_at(each(120..160), [0]) }
+  if each(true, false) { file.resize(each(0..170)) } else { file.write_at(each(80..170), [0]) }
 
   if io.read("db/data") == whole {
     write_page(0, "first")

@@ -261,8 +261,10 @@ fn with_sample(files: [(Text, Text)], scene: fn()) {
 test "a database from the first release is restored, and goes on" with scenarios {
   with_sample(first_release, () => {
     expect sealed_in(output("restore db")) == ["1"]
-    data = contents("db/data")  // It now has 8 bytes of checksums, between its pages and its stamp.
-    expect codec.base64(concat([data[..8], data[16..]])) == "b2xkAHdlZWs3X1cACMG1twIAAAAAAAAA"
+
+    // It now has a fence and checksums, between its pages and its stamp.
+    data = contents("db/data")
+    expect codec.base64(concat([data[..8], data[24..]])) == "b2xkAHdlZWs3X1cACMG1twIAAAAAAAAA"
     perform("write db", "0 0 new")
     remove_file("db/data")
     perform("restore db")
