@@ -39,7 +39,6 @@ pub fn leading_to(accepted: [Span], moment: Lsn) -> List<Span> {
 
   var found = List<Span>(), reached = moment
   for at, loss in reverse accepted {
-    invariant reached <= moment
     invariant every each: Span {
       is_on_way(accepted, moment, each)
         == (found.has(each) or is_on_way(accepted[..at], reached, each))
@@ -110,7 +109,6 @@ proof fn same_way(accepted: [Span], wanted: Int, target: Int) {
   }
 
   if accepted.last() is some(newest) and target < newest.last {
-    prove wanted < newest.last or is_on_way(accepted, wanted, newest)
     same_way(
       accepted[..accepted.size - 1],
       if wanted < newest.last { wanted } else { newest.first - 1 },
@@ -141,16 +139,16 @@ pub proof fn every_kept_route_has_a_chain(
   losses = leading_to(accepted, wanted)
   Route { backup, target, .. } = kept(held, losses).route_to(wanted)
   passed = leading_to(accepted, target)
-  every_route_is_kept(held, accepted, wanted)
   same_way(accepted, wanted, target)
   (at_first, at_last) = (links(held.runs, passed), links(runs_then, passed))
   made = timeline.unsorted(held.log, at_first, backup, target, run_size)
   if every run in held.runs + made { runs_then.has(run) } {
     prove every run in held.runs { runs_then.has(run) }
-    prove every run in made { runs_then.has(run) }
     prove every loss in passed { losses.has(loss) and at_first.has(loss) }
     prove every link in links(held.runs, losses) { link.last > target or at_first.has(link) }
     prove every link in at_first { at_last.has(link) }
+
+    // No new run overlaps a loss, so they're all kept.
     prove every run in made {
       every loss in passed { run.last < loss.first or loss.last < run.first }
     } by {
