@@ -1,23 +1,20 @@
 # Notes
 
 ## Open questions about the spec
-- **Is a lost log file a gap if a run still holds its changes?** Taken as no. A gap is a stretch of
-  moments after the backup that neither the log nor a run holds.
-- **Does a gap refuse the restore, or shorten it?** It shortens it. The restore ends at the last
-  moment before the gap, and says so. Only a moment that's asked for with `--to` is refused.
-- **Are writes served during a restore?** Taken as no, since the spec speaks only of reads.
 - **Does `accept-loss` fail for a damaged page when there's no loss to accept?** Taken as yes, so it
   reads every page before it says that nothing was lost.
 
 ## Rules that must always hold
-1. Every restored page matches replaying the original log over the backup, byte for byte.
+1. Every restored page matches replaying the original log's kept changes over the backup, byte for
+   byte.
 2. Sorting and merging drop only the bytes that a later change covers.
 3. A restore never claims a moment beyond a gap in the log.
 4. A range that was finished before a kill is never restored again.
 5. A read of an unrestored page gets its range restored before any range that nobody asked for.
 6. A write happens whole or not at all, and one that was acknowledged survives a power cut.
 7. A damaged backup, log, run or sealed range is reported, and never becomes a page.
-8. No command destroys a log file or a backup, committed or not, and no restore replaces a data file.
+8. No command destroys a log file or a backup, committed or not, and no restore replaces a data
+   file.
 9. A damaged page is never served, backed up, or made to look sound by a later write.
 10. A given-up change never comes back, unless `--to` asks for a moment that has it.
 
@@ -25,10 +22,13 @@
 - A data file is lost when it's missing. One of the wrong size or the wrong moment is refused, and
   never written over. If the latest one turns up again, it's taken back by the next command that
   takes a turn. Until then, a sealed range is still served, at the restore's moment.
-- A write is refused for a damaged page even if it would cover all of that page. `verify` counts such
-  a page as one that differs, or calls it damaged if only its checksum is wrong.
+- A write is refused for a damaged page even if it would cover all of that page. `verify` counts
+  such a page as one that differs, or calls it damaged if only its checksum is wrong.
 - A read of a lost data file begins a restore, to the latest moment that can be reached. Only
   `restore` puts the data file together, even if reads have sealed every range.
+- A gap is a stretch of kept changes after the backup that neither the log nor a run holds. A
+  restore ends at the last moment before it, and says so. Only a moment that's asked for with `--to`
+  is refused.
 - A restore's moment is fixed when it begins. To use a log file that's found later, start over, or
   if the restore has finished, move the data file away and restore again.
 - A restore uses the last backup in its moment's history, or blank pages if there's none. `sort` and
@@ -38,8 +38,9 @@
   read of it warns. `accept-loss` uses up one new moment, so no number is ever given out twice.
 - A run only serves moments from its end on. So if the log is lost too, a moment inside a merged run
   can't be restored.
-- Commands take turns, apart from `status` and the reads that a running restore serves. While an
-  unfinished restore isn't running, `write`, `work`, `backup` and `merge` are refused.
+- Commands take turns, apart from `status` and the reads that a running restore serves. So no write
+  is served during a restore. While an unfinished restore isn't running, `write`, `work`, `backup`
+  and `merge` are refused.
 - A damaged file stops the command that reads it. Once it's removed, a run or a sealed range is made
   again, a backup gives way to an older one, and a log file may leave a gap. The control file can't
   be made again. An old copy of it is refused if a log file or a backup begins beyond its next
@@ -49,10 +50,10 @@
   whose stamp is of the moment before or after it, or is a torn mix of the two, and the same goes
   for `accept-loss`.
 - Only `restore` names the files that are beyond the latest moment, and not a read that begins one.
-- A file that's set aside keeps its name, with `.2`, `.3` and so on added if that's taken. If it's put
-  back once its moments have been reused, it's refused like a damaged file. So is a file that a copy
-  of the folder made after the two parted. Moments that the first release wrote have no ids of their
-  own, so for them only log files that overlap are noticed.
+- A file that's set aside keeps its name, with `.2`, `.3` and so on added if that's taken. If it's
+  put back once its moments have been reused, it's refused like a damaged file. So is a file that a
+  copy of the folder made after the two parted. Moments that the first release wrote have no ids of
+  their own, so for them only log files that overlap are noticed.
 - The control file grows by about 12 bytes with each write. The first release can't read it then.
   No earlier release can use a data file that has checksums.
 - Log files and backups are never deleted. A merge deletes the runs that it replaces, and sealed
@@ -65,6 +66,7 @@
   that was killed before it had finished sorting.
 - An `init` whose data file is too large for the disk exits with 1, but still counts, and its folder
   then has to be removed.
-- A link inside the database's folder can't lead out of it, so `log/` can't be a link to another disk.
+- A link inside the database's folder can't lead out of it, so `log/` can't be a link to another
+  disk.
 - A page has up to 65,536 bytes, a range up to 4,096 pages, and a database up to 2^32 pages. One
   write or day of work, one run that's being sorted, and one range each have to fit in memory.

@@ -83,10 +83,11 @@ The folder has the `data` file, a small `control` file, and checksummed files th
 ## When files go wrong
 
 **A damaged page.** The data file has its pages in order, and then a checksum for each. A `read`,
-`write`, day of `work`, `backup` or `accept-loss` that uses a damaged page fails, names the lowest one
-and saves nothing. Other pages can still be read and written. To cure it, move the data file away and
-restore. A write commits its pages' new checksums, so damage that comes while a killed write waits to
-be finished is noticed too, unless that write covers it and so mends it. The limits are:
+`write`, day of `work`, `backup` or `accept-loss` that uses a damaged page fails, names the lowest
+one and saves nothing. Other pages can still be read and written. To cure it, move the data file
+away and restore. A write commits its pages' new checksums, so damage that comes while a killed
+write waits to be finished is noticed too, unless that write covers it and so mends it. The limits
+are:
 - A data file from an earlier release has no checksums until it's restored. Only `verify` finds
   damage there, and only until it has been backed up.
 - A page passes if its checksum is changed to match, as when just those two are zeroed, or both are
@@ -94,19 +95,20 @@ be finished is noticed too, unless that write covers it and so mends it. The lim
 
 **An accepted loss.** `accept-loss` backs up the pages as a new moment, and records in the control
 file which moment that kept. So if its backup is lost too, restores, reads, `verify` and `report` go
-from an older one, and pass over what was given up. A real gap ends the restore at the last moment of
-the kept history that it can reach. `--to` can still name a given-up moment. A loss that an earlier
-release accepted has no such record, so without its backup the given-up changes are restored.
+from an older one, and pass over what was given up. A real gap ends the restore at the last moment
+of the kept history that it can reach. `--to` can still name a given-up moment. A loss that an
+earlier release accepted has no such record, so without its backup the given-up changes are
+restored.
 
-**A file beyond the latest moment.** A command that's killed before it commits can leave a log file or
-a backup there. So does putting back an old control file, and then it may be the only copy of a write.
-`restore` names each such file, and doesn't use it. The next `write`, `work` or `accept-loss` moves it
-to `aside/` and says so. Nothing there is used or removed, and `status` counts the files.
+**A file beyond the latest moment.** A command that's killed before it commits can leave a log file
+or a backup there. So does putting back an old control file, and then it may be the only copy of a
+write. `restore` names each such file, and doesn't use it. The next `write`, `work` or `accept-loss`
+moves it to `aside/` and says so. Nothing there is used or removed, and `status` counts the files.
 
 **A disk that fails during a write.** If that's after the commit, the write exits with 1, but says
-that it counts, and up to which moment. So do a day of `work` and `accept-loss`. If the commit was made
-but not synced, it adds that a power cut could still undo it. If the control file can't be read back
-either, it says that it may count, and `status` will tell.
+that it counts, and up to which moment. So do a day of `work` and `accept-loss`. If the commit was
+made but not synced, it adds that a power cut could still undo it. If the control file can't be read
+back either, it says that it may count, and `status` will tell.
 
 ## What's proved, and what's only tested
 
@@ -129,7 +131,7 @@ Proved:
   byte, up to the restore's moment (src/restore.stet). Nothing else seals a range (src/main.stet).
 - Going by the files that were listed, a restore's moment has no kept change missing since the
   backup, and it falls short only at a gap. Once the rest of the log is sorted, a chain of runs to
-  exactly that moment is always found (src/timeline.stet).
+  exactly that moment is always found (src/timeline.stet, src/losses.stet).
 - Going by the losses in the control file, a restore neither begins nor ends at a moment that was
   given up on the way to the wanted one, never stops at a loss, and reads no run that has a change
   which was given up on the way. `accept-loss` records its loss in the commit that gives out its
@@ -141,8 +143,9 @@ Proved:
   unrestored range, the next range is one that was asked for. It only says that it's done once every
   range is sealed (src/restore.stet, src/schedule.stet).
 - A write is logged before it's committed, and committed before it succeeds or reaches the data
-  file, whose pages are synced before they're stamped. If it fails once its commit has succeeded, the
-  failure is the one that says it counts, with the right moment (src/engine.stet, src/data_file.stet).
+  file, whose pages are synced before they're stamped. If it fails once its commit has succeeded,
+  the failure is the one that says it counts, with the right moment (src/engine.stet,
+  src/data_file.stet).
 
 Only tested:
 - The files themselves: that what's saved is listed and read back under the same name and key, that
@@ -155,16 +158,17 @@ Only tested:
 - That writes are all or nothing, and sealed ranges stay sealed, through simulated kills, power
   cuts and disk failures, and one real `kill -9`.
 - That no command destroys a sound log file, backup or run when other files are damaged, that a file
-  which is set aside is kept whatever fails,
-  that a data file which is put back during a restore is kept, and that a file from an abandoned
-  command or a copy of the folder never becomes a page.
+  which is set aside is kept whatever fails, that a data file which is put back during a restore is
+  kept, and that a file from an abandoned command or a copy of the folder never becomes a page.
 - That a read, a write, a backup or `accept-loss` is refused exactly if it uses a damaged page, and
   that finishing a killed write hides no damage.
+- That `status` calls a data file wrong exactly if a read refuses it, and what a write says when its
+  commit itself fails.
 - That commands can run side by side, and that a read's request reaches a running restore.
 - The rest of `accept-loss`, and `verify` and the report's numbers.
 
-Checked at run time: the checksum of every page that's read from the data file or changed in it, and
-of every block that's read from the control file, a log file, a backup, a run or a sealed range; that
-each of those is the file that its name says; that the log files being read don't overlap; that the
-control file is at most one write behind the log; and that the data file is this database's, at the
-right moment.
+Checked at run time: the checksum of every page that's read or changed in a data file that has them,
+and of every block that's read from the control file, a log file, a backup, a run or a sealed range;
+that each of those is the file that its name says; that the log files being read don't overlap; that
+the control file is at most one write behind the log; and that the data file is this database's, at
+the right moment.
