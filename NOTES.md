@@ -1,8 +1,7 @@
 # Notes
 
 ## Open questions about the spec
-- **Does `accept-loss` fail for a damaged page when there's no loss to accept?** Taken as yes, so it
-  reads every page before it says that nothing was lost.
+None.
 
 ## Rules that must always hold
 1. Every restored page matches replaying the original log's kept changes over the backup, byte for
@@ -17,13 +16,29 @@
    file.
 9. A damaged page is never served, backed up, or made to look sound by a later write.
 10. A given-up change never comes back, unless `--to` asks for a moment that has it.
+11. A repaired page matches replaying the kept log over the backup, to exactly the data file's
+    moment, byte for byte.
+12. A repair never alters a sound page.
+13. After a kill, power cut or disk failure in a repair, each page is right or still known to be
+    damaged, and one that was reported repaired stays repaired.
+14. A repair uses up no moment, and adds, alters and removes no log file, backup, run or sealed
+    range.
 
 ## Other rules that a user would notice
 - A data file is lost when it's missing. One of the wrong size or the wrong moment is refused, and
   never written over. If the latest one turns up again, it's taken back by the next command that
   takes a turn. Until then, a sealed range is still served, at the restore's moment.
 - A write is refused for a damaged page even if it would cover all of that page. `verify` counts
-  such a page as one that differs, or calls it damaged if only its checksum is wrong.
+  such a page as one that differs, or calls it damaged if only its checksum is wrong, and then advises
+  `repair` too.
+- `accept-loss` reads every page before it says that nothing was lost, and fails for a damaged one.
+- A repair's counts have commas, as in `checked 4,096 pages: 1,000 damaged`. Its last line leaves
+  out the search for damage, and like `report`, checksums and indexes. Pages that lie side by side
+  take one seek to write.
+- A repair that's stopped by a damaged file or a failing disk prints no total. The pages that it has
+  listed by then are repaired.
+- If a restore to an earlier moment was killed at its last step, and the file that it left is then
+  damaged, that file is still being restored. So it can't be repaired, and has to be moved away.
 - A read of a lost data file begins a restore, to the latest moment that can be reached. Only
   `restore` puts the data file together, even if reads have sealed every range.
 - A gap is a stretch of kept changes after the backup that neither the log nor a run holds. A
@@ -39,8 +54,8 @@
 - A run only serves moments from its end on. So if the log is lost too, a moment inside a merged run
   can't be restored.
 - Commands take turns, apart from `status` and the reads that a running restore serves. So no write
-  is served during a restore. While an unfinished restore isn't running, `write`, `work`, `backup`
-  and `merge` are refused.
+  is served during a restore. While an unfinished restore isn't running, `write`, `work`, `backup`,
+  `merge` and `repair` are refused.
 - A damaged file stops the command that reads it. Once it's removed, a run or a sealed range is made
   again, a backup gives way to an older one, and a log file may leave a gap. The control file can't
   be made again. An old copy of it is refused if a log file or a backup begins beyond its next
