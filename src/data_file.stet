@@ -38,6 +38,14 @@ pub DamagedPage is Shown {
   }
 }
 
+pub data NoChecksums {}
+
+pub NoChecksums is Shown {
+  fn text(self) -> LogLine {
+    "the data file has no checksums; to give it some, move it away, and restore"
+  }
+}
+
 pub fn is_lost(db: Database) -> Bool { not io.exists(path(db)) }
 
 // The format is settled once, as the file is opened, since an operator may cut it at any time.
@@ -122,7 +130,7 @@ pub fn checksums_after(db: Database, to_make: [Change]) -> List<PageChecksum> {
   for own in by_page.chunks_by(at => to_make[at].page) {
     page = to_make[own[0]].page
     var stored = read_stored(db, opened, page, 1) else fail wrong_file(db, moment)
-    lowest_damaged = stored.first_damaged else lowest_damaged
+    lowest_damaged = stored.damaged.first() else lowest_damaged
     for at in own { changes.apply(edit stored.pages, page, to_make[at..at + 1]) }
     checksums.push(PageChecksum { page, checksum: checksum(stored.pages[0]) })
   }
@@ -156,6 +164,44 @@ pub fn redo(db: Database, span: Span) {
 
   opened.file.sync()
   write_stamp(db, opened, span.last)
+}
+
+// Writes these pages over those of them that are damaged. They're durable once it returns.
+pub fn mend(db: Database, moment: Lsn, pages: Map<Size, Page>) {
+  // The file is checked anew, since it may not be the one in which the damage was found.
+  opened = identify(db, io.open_to_write(path(db), create: false))
+  check_mendable(db, opened, moment)
+  var damaged = List<Size>()
+  for page, _ in pages {
+    if is_damaged(db, opened, moment, page) { damaged.push(page) }
+  }
+
+  // The right checksums have to be durable first. A wrong one, such as a zeroed or an old one,
+  // could match a page that's half written.
+  for page in damaged { write_checksum(db, opened, page, pages[page]) }
+  opened.file.sync()
+  for page in damaged { write_page(db, opened, page, pages[page]) }
+  opened.file.sync()
+}
+
+fn check_mendable(db: Database, opened: Opened, moment: Lsn) {
+  if read_stamp(db, opened) != stamp(db, moment) { fail wrong_file(db, moment) }
+  if not opened.has_checksums { fail NoChecksums {} }
+}
+
+fn is_damaged(db: Database, opened: Opened, moment: Lsn, page: Size) -> Bool {
+  stored = read_stored(db, opened, page, 1) else fail wrong_file(db, moment)
+  stored.damaged.has(page)
+}
+
+fn write_checksum(db: Database, opened: Opened, page: Size, contents: [u8]) {
+  opened.file.write_at(checksum_offset(db, page), checksum(contents).le_bytes())
+}
+
+fn write_page(db: Database, opened: Opened, page: Size, contents: [u8]) {
+  require contents.size == db.layout().page_size
+
+  opened.file.write_at(page * db.layout().page_size, contents)
 }
 
 // Has the pages of moment `from` stand for moment `to`.
@@ -192,8 +238,8 @@ fn write_stamp(db: Database, opened: Opened, moment: Lsn) {
 
 // It fails at the first page that's damaged.
 pub fn read_pages(db: Database, moment: Lsn, first: Size, count: Size) -> List<Page> {
-  Stored { pages, first_damaged } = inspect(db, moment, first, count)
-  if first_damaged is some(page) { fail DamagedPage { page } }
+  Stored { pages, damaged } = inspect(db, moment, first, count)
+  if damaged.first() is some(page) { fail DamagedPage { page } }
   pages
 }
 
@@ -205,8 +251,8 @@ pub fn check_pages(db: Database, moment: Lsn) {
   for range in 0..db.layout().range_count() { _ = read_range(db, moment, range) }
 }
 
-// Pages as the file has them, sound or not.
-pub data Stored { pages: List<Page>, first_damaged: Size? = none }
+// Pages as the file has them, sound or not, and the numbers of the damaged ones in order.
+pub data Stored { pages: List<Page>, damaged: List<Size> = [] }
 
 // The stamp is checked on each call, since an operator may put another file here at any time.
 pub fn inspect(db: Database, moment: Lsn, first: Size, count: Size) -> Stored {
@@ -224,13 +270,12 @@ fn read_stored(db: Database, opened: Opened, first: Size, count: Size) -> Stored
   if not opened.has_checksums { return Stored { pages } }
 
   checksums = try opened.file.read_exact(checksum_offset(db, first), count * checksum_size)
+  var damaged = List<Size>()
   for at in 0..count {
-    if checksum(pages[at]) != checksums.load_le32(at * checksum_size) {
-      return Stored { pages, first_damaged: first + at }
-    }
+    if checksum(pages[at]) != checksums.load_le32(at * checksum_size) { damaged.push(first + at) }
   }
 
-  Stored { pages }
+  Stored { pages, damaged }
 }
 
 // CRC-32C without its inversions. That makes a blank page's 0, so a blank file can be sparse.

@@ -38,7 +38,7 @@ pub fn verify(db: Database, window_bytes: Size = usual_window_bytes) -> Verdict 
   verdict = compare(db, route, window_bytes, range => {
     stored =
       data_file.inspect(db, target, db.layout().first_page(range), db.layout().pages_in(range))
-    first_damaged = first_damaged else stored.first_damaged
+    first_damaged = first_damaged else stored.damaged.first()
     take stored.pages
   })
 
