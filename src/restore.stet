@@ -86,8 +86,7 @@ fn begin(edit db: Database, wanted: Lsn?) -> Route {
 
   latest = db.control.latest
   if (wanted else latest) > latest { fail Refusal.in_future(latest) }
-  held = Holdings { backups: backups.moments(db), log: log.spans(db), runs: runs.spans(db) }
-  route = losses.kept(held, db.losses_to(wanted else latest)).route_to(wanted else latest)
+  route = holdings_for(db, wanted else latest).route_to(wanted else latest)
   if wanted is some(moment) and route.gap is some(gap) { fail Refusal.beyond_gap(moment, gap) }
 
   made = runs.sort_between(db, route.backup, route.target, runs.usual_run_size)
@@ -95,6 +94,12 @@ fn begin(edit db: Database, wanted: Lsn?) -> Route {
   db.clear(:restored)
   db.commit(Control { ..db.control, state: :restoring, last_restore: Plan { route, sorting } })
   route
+}
+
+// What's on disk now of the history that leads to this moment.
+pub fn holdings_for(db: Database, moment: Lsn) -> Holdings {
+  held = Holdings { backups: backups.moments(db), log: log.spans(db), runs: runs.spans(db) }
+  losses.kept(held, db.losses_to(moment))
 }
 
 type Sources { route: Route, backup: Backup, chain: Chain }
