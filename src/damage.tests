@@ -2,7 +2,7 @@
 import random
 import server/scenarios { remove_file, run_command, write_file }
 import ./main
-import ./scenes { contents, damaged_page, init_small, init_tiny, names_on, output, perform }
+import ./scenes { contents, damaged_page, flip, init_small, init_tiny, names_on, output, perform }
 
 fn with_payroll(scene: fn()) {
   scenarios.run(main.main, autostart: false, () => {
@@ -10,12 +10,6 @@ fn with_payroll(scene: fn()) {
     perform("write db", "1 0 PAYROLL")
     scene()
   })
-}
-
-fn flip(at: Int, bits: u8 = 1) {
-  var data = contents("db/data")
-  data[at] ^= bits
-  write_file("db/data", data)
 }
 
 test "a damaged page isn't read, backed up or written, and a restore cures it" with scenarios {

@@ -166,6 +166,30 @@ pub fn redo(db: Database, span: Span) {
   write_stamp(db, opened, span.last)
 }
 
+// The damaged pages from `next` up to `end`, in order. It reads a range's worth at a time and moves
+// `next` past them, and stops early once it has found `enough`.
+pub fn find_damaged(
+  db: Database,
+  moment: Lsn,
+  edit next: Size,
+  end: Size,
+  enough: Size,
+) -> List<Size> {
+  require enough >= 1
+
+  opened = open(db)
+  check_mendable(db, opened, moment)
+  var found = List<Size>()
+  while next < end and found.size < enough {
+    count = min(db.layout().range_pages, end - next)
+    stored = read_stored(db, opened, next, count) else fail wrong_file(db, moment)
+    found.extend(stored.damaged)
+    next += count
+  }
+
+  found
+}
+
 // Writes these pages over those of them that are damaged. They're durable once it returns.
 pub fn mend(db: Database, moment: Lsn, pages: Map<Size, Page>) {
   // The file is checked anew, since it may not be the one in which the damage was found.

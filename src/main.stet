@@ -12,6 +12,7 @@ import ./layout { Layout, PageCount, PageSize, RangePages }
 import ./log
 import ./notation
 import ./reads
+import ./repair
 import ./replay
 import ./report
 import ./restore
@@ -22,7 +23,7 @@ import ./status
 import ./timeline { Lsn }
 import ./workload
 
-// The exit code of a restore that a gap in the log kept from the latest moment.
+// The exit code of a restore or a repair that a gap in the log kept from its moment.
 const stopped_at_gap: u8 = 3
 
 // Keeps pages in the folder DB, and restores them from a backup and a log that's sorted by page.
@@ -35,6 +36,7 @@ type Command =
   | sort(db: cli.File, Sort)  // sort the log since the last backup into runs
   | merge(db: cli.File)  // merge those runs into one
   | restore(db: cli.File, Restore)  // rebuild a lost data file, or go on doing so
+  | repair(db: cli.File, Repair)  // rebuild the data file's damaged pages where they lie
   | verify(db: cli.File)  // check each page against an ordinary replay
   | accept_loss(db: cli.File)  // go on from a restore that ended early
   | report(db: cli.File, Report)  // compare the last restore's work with an ordinary replay's
@@ -69,6 +71,11 @@ data Restore {
   start_over: Bool,      // give up a restore that has begun, and choose the moment again
 }
 
+data Repair {
+  page: Size?,  // check and repair only this page
+  check: Bool,  // list the damaged pages, and repair nothing
+}
+
 data Report {
   cache: replay.CachePages = 256,  // how many pages the ordinary replay keeps in memory
 }
@@ -79,6 +86,7 @@ Read is cli.Cli
 Work is cli.Cli
 Sort is cli.Cli
 Restore is cli.Cli { to as "--to MOMENT" }
+Repair is cli.Cli
 Report is cli.Cli
 
 // No command has a way around the functions whose claims say what's sealed, saved and removed.
@@ -115,6 +123,7 @@ fn run(command: Command) -> u8 {
     :sort(db, options) => sort(db.path(), options)
     :merge(db) => merge(db.path())
     :restore(db, options) => return run_restore(db.path(), options)
+    :repair(db, options) => return run_repair(db.path(), options)
     :verify(db) => return verify(db.path())
     :accept_loss(db) => accept_loss(db.path())
     :report(db, options) => print_report(db.path(), options)
@@ -239,6 +248,25 @@ fn describe_turn(layout: Layout, turn: Turn) -> Text {
   first = layout.first_page(turn.range)
   reason = if turn.is_for_read { ", moved to the front by a read" } else { "" }
   "sealed range {turn.range} (pages {first}-{first + layout.pages_in(turn.range) - 1}){reason}"
+}
+
+fn run_repair(folder: Path, options: Repair) -> u8 {
+  session = engine.open(folder)
+  outcome =
+    repair.sweep(session.db, options.page, options.check, finding => Console.print("{finding}"))
+  checked = outcome.checked.with_noun("page", "pages")
+  Console.print(
+    "checked {checked}: {outcome.damaged.with_commas()} damaged, {outcome.repaired.with_commas()} repaired"
+  )
+  if outcome.repaired > 0 {
+    Console.print("rebuilding took {report.in_words(outcome.effort)}")
+  }
+
+  if outcome.gap is some(gap) {
+    return io.report(stopped_at_gap, "pagewise: can't repair: the log has a gap at changes {gap}")
+  }
+
+  if outcome.repaired < outcome.damaged { 1 } else { 0 }
 }
 
 fn verify(folder: Path) -> u8 {

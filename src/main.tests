@@ -325,3 +325,10 @@ test "a data file with no checksums doesn't replace a backup, and gains them in 
     expect run_command("read db 1") == damaged_page(1)
   })
 }
+
+test "a data file with no checksums can't be repaired" with scenarios {
+  with_sample(second_release, () => {
+    expect run_command("repair db{each("", " --check", " --page 1")}")
+      == refusal("the data file has no checksums; to give it some, move it away, and restore")
+  })
+}

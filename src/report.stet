@@ -106,6 +106,13 @@ fn row(name: Str, work: Effort) -> List<Text> {
   ]
 }
 
+pub fn in_words(work: Effort) -> Text {
+  seeks = work.seeks.with_noun("seek", "seeks")
+  bytes_read = printf.format_size(work.bytes_read, :decimal)
+  bytes_written = printf.format_size(work.bytes_written, :decimal)
+  "{seeks}, {bytes_read} read and {bytes_written} written: {rounded(work.disk_time())} of disk time"
+}
+
 fn rounded(time: Duration) -> Text {
   seconds = time.float_seconds()
   if time < 1s { return "{time.ms()} ms" }

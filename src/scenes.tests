@@ -1,5 +1,5 @@
 // Helpers for the tests that run the real main on a simulated machine.
-import server/scenarios { CommandResult, main_host, read_file_bytes, run_command }
+import server/scenarios { CommandResult, main_host, read_file_bytes, run_command, write_file }
 
 // Ten pages of eight bytes, in ranges of three, so the last range is short.
 pub const init_small = "init db --pages 10 --page-size 8 --range-pages 3"
@@ -22,6 +22,13 @@ pub fn damaged_page(page: Int) -> CommandResult {
 }
 
 pub fn contents(path: Str) -> List<u8> { read_file_bytes(path) else panic("there's no such file") }
+
+// Damages one byte of the data file.
+pub fn flip(at: Int, bits: u8 = 1) {
+  var data = contents("db/data")
+  data[at] ^= bits
+  write_file("db/data", data)
+}
 
 pub fn names_on(shelf: Str) -> List<Text> {
   paths = main_host().edit_disk(disk => disk.files.keys())
