@@ -1,8 +1,11 @@
 // Damage to the data file, under the real main on a simulated machine.
 import random
-import server/scenarios { remove_file, run_command, write_file }
+import server/scenarios { CommandResult, remove_file, run_command, write_file }
 import ./main
-import ./scenes { contents, damaged_page, flip, init_small, init_tiny, names_on, output, perform }
+import ./scenes {
+  beyond_repair, contents, damaged_page, flip, init_small, init_tiny, names_on, output, perform,
+  repair_notice,
+}
 
 fn with_payroll(scene: fn()) {
   scenarios.run(main.main, autostart: false, () => {
@@ -12,10 +15,10 @@ fn with_payroll(scene: fn()) {
   })
 }
 
-test "a damaged page isn't read, backed up or written, and a restore cures it" with scenarios {
+test "a damaged page isn't backed up or written, and a restore cures it" with scenarios {
   with_payroll(() => {
     flip(8, 'P' ^ 'X')
-    for command in ["read db 1", "backup db", "accept-loss db", "work db --changes 200"] {
+    for command in ["backup db", "accept-loss db", "work db --changes 200"] {
       expect run_command(command) == damaged_page(1)
     }
 
@@ -31,7 +34,12 @@ test "a damaged page isn't read, backed up or written, and a restore cures it" w
 }
 
 // What the ten pages ought to hold. A page is damaged if the file has anything else.
-data Model { rng: random.Rng, image: List<u8> = List.filled(80, u8(0)) }
+data Model {
+  rng: random.Rng,
+  image: List<u8> = List.filled(80, u8(0)),
+  moment: Int = 0,
+  has_archive: Bool = true,
+}
 
 fn Model.page(self, page: Int) -> [u8] { @image[page * 8..][..8] }
 
@@ -55,7 +63,27 @@ fn Model.write(edit self) {
     lines.add("{page} {offset} {text.utf8_lossy()}\n")
   }
 
-  if @run("write db", pages, lines) is not none { @image = image }
+  if @run("write db", pages, lines) is not none {
+    (@image, @moment) = (image, @moment + pages.size)
+  }
+}
+
+// A damaged page is repaired, unless the log has gone.
+fn Model.read(self, page: Int) {
+  (data, status) = (contents("db/data"), output("status db"))
+  ran = run_command("read db {page} --raw")
+  if data[page * 8..][..8] == @page(page) {
+    expect ran == CommandResult { stdout: @page(page).utf8_lossy() }
+  } else if @has_archive or @moment == 0 {
+    expect ran
+      == CommandResult { stdout: @page(page).utf8_lossy(), stderr: repair_notice(page, @moment) }
+    expect contents("db/data") == concat([data[..page * 8], @page(page), data[page * 8 + 8..]])
+  } else {
+    expect ran == beyond_repair(page, "the log has a gap at changes 1-{@moment}")
+    expect contents("db/data") == data
+  }
+
+  expect output("status db") == status
 }
 
 fn Model.damage(edit self) { flip(@rng.below(80), u8(@rng.between(1, 255))) }
@@ -67,10 +95,7 @@ fn Model.take_step(edit self) {
     0 => @damage()
     1 => _ = @run("backup db", all_pages)
     2 | 3 | 4 => @write()
-    else => {
-      page = @rng.below(10)
-      if @run("read db {page} --raw", [page]) is some(shown) { expect shown.bytes == @page(page) }
-    }
+    else => @read(@rng.below(10))
   }
 }
 
@@ -86,6 +111,7 @@ test "a command is refused exactly if it uses a damaged page, even with no log o
     perform("restore db")
     expect contents("db/data").starts_with(model.image)
 
+    model.has_archive = false
     for _ in 0..15 {
       for shelf in ["log", "backups", "runs", "restored"] {
         for name in names_on(shelf) { remove_file("db/{shelf}/{name}") }
@@ -121,13 +147,16 @@ test "whatever stops a write, finishing it hides no damage and invents none" wit
   with_payroll(() => {
     simulate(() => { _ = run_command("write db", input: "1 0 BAN\n2 0 OTHER") })
     flip(8 + 5)
-    expect run_command("read db 1") == damaged_page(1)
+    ran = run_command("read db 1 --raw")
+    expect ran == CommandResult { stdout: "BANROLL\0", stderr: repair_notice(1, 3) }
+      or ran == CommandResult { stdout: "PAYROLL\0", stderr: repair_notice(1, 1) }
     expect output("read db 2 --raw") is "OTHER\0\0\0" | "\0\0\0\0\0\0\0\0"
   })
 }
 
 test "no stretch of zeros makes a page pass for a blank one" with scenarios {
   with_payroll(() => {
+    remove_file("db/log/0000000001-0000000001")  // So the page can't be repaired.
     whole = contents("db/data")
     for end in 9..=whole.size {
       write_file("db/data", concat([whole[..8], List.filled(end - 8, u8(0)), whole[end..]]))

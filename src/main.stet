@@ -148,6 +148,10 @@ fn write(folder: Path) {
 
 fn read(folder: Path, page: Size, options: Read) {
   reading = reads.read(folder, page)
+  if reading.source is :repaired {
+    Log.line("pagewise: repaired page {page} at moment {reading.moment}")
+  }
+
   if reading.moment < reading.latest {
     Log.line("pagewise: this is moment {reading.moment}, and the latest was {reading.latest}")
   }

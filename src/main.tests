@@ -1,9 +1,11 @@
 // These tests run the real main on a simulated machine.
 import codec
 import server/scenarios {
-  check_all_or_nothing, check_concurrent, remove_file, run_command, write_file,
+  CommandResult, check_all_or_nothing, check_concurrent, remove_file, run_command, write_file,
 }
-import ./scenes { contents, damaged_page, init_small, output, perform, refusal, sealed_in }
+import ./scenes {
+  contents, damaged_page, init_small, output, perform, refusal, repair_notice, sealed_in,
+}
 
 fn with_database(scene: fn()) {
   scenarios.run(main, autostart: false, () => {
@@ -322,7 +324,8 @@ test "a data file with no checksums doesn't replace a backup, and gains them in 
     remove_file("db/data")
     perform("restore db")
     write_file("db/data", contents("db/data").replace("week", "weak"))
-    expect run_command("read db 1") == damaged_page(1)
+    expect run_command("read db 1 --raw")
+      == CommandResult { stdout: "week", stderr: repair_notice(1, 2) }
   })
 }
 

@@ -5,6 +5,7 @@ import ./changes { Page }
 import ./data_file
 import ./database { Database }
 import ./engine
+import ./repair
 import ./requests
 import ./restore
 import ./restored
@@ -18,6 +19,13 @@ pub table Source | description: Str {
   data_file      | "from the data file"
   sealed_range   | "from a sealed range"
   on_demand      | "restored on demand"
+  repaired       | "repaired on demand"
+}
+
+pub data BeyondRepair { page: Size, cause: LogLine }
+
+pub BeyondRepair is Shown {
+  fn text(self) -> LogLine { "page {@page} is damaged, and can't be repaired: {@cause}" }
 }
 
 // A page as it was at `moment`, which is before `latest` if a restore ended early.
@@ -76,11 +84,18 @@ fn read_if_free(folder: Path, page: Size) -> Reading? {
     return read_sealed(db, page, :on_demand)
   }
 
+  read_live(db, page)
+}
+
+// Reads the page from the data file, once it has been repaired if it's damaged.
+fn read_live(db: Database, page: Size) -> Reading {
   moment = engine.data_moment(db)
-  Reading {
-    contents: data_file.read_pages(db, moment, page, 1)[0],
-    moment,
-    latest: db.control.latest,
-    source: :data_file,
+  var source = Source.data_file
+  pages = data_file.read_pages(db, moment, page, 1) catch data_file.DamagedPage(_) {
+    _ = repair.pages(db, moment, [page]) catch e { fail BeyondRepair { page, cause: "{e}" } }
+    source = :repaired
+    data_file.read_pages(db, moment, page, 1)
   }
+
+  Reading { contents: pages[0], moment, latest: db.control.latest, source }
 }

@@ -1,7 +1,7 @@
 // Repairs, by the real main on a simulated machine.
 import server/scenarios { CommandResult, main_host, remove_file, run_command, write_file }
 import ./main
-import ./scenes { contents, flip, output, perform, refusal }
+import ./scenes { beyond_repair, contents, flip, output, perform, refusal, repair_notice }
 
 const init_four = "init db --pages 4 --page-size 8 --range-pages 2"
 const backup = "db/backups/0000000001"
@@ -128,6 +128,8 @@ test "a gap stops every page's repair, until the missing file is back" with scen
       stderr: "pagewise: can't repair: the log has a gap at changes 4-4\n",
     }
 
+    expect run_command("read db 3") == beyond_repair(3, "the log has a gap at changes 4-4")
+
     expect all_files() == before
 
     write_file(last_log, missing)
@@ -148,8 +150,9 @@ test "a damaged file that a repair needs is named" with scenarios {
     damage_three_ways()
     damage_first_block(path)
     before = all_files()
-    expect run_command("repair db")
-      == refusal("the file {path} is damaged, or isn't the file that its name says")
+    cause = "the file {path} is damaged, or isn't the file that its name says"
+    expect run_command("repair db") == refusal(cause)
+    expect run_command("read db 1 --raw") == beyond_repair(1, cause)
     expect all_files() == before
   })
 }
@@ -197,5 +200,21 @@ test "a data file at an earlier moment is repaired to that, and still takes no w
     expect output("repair db").starts_with("repaired page 0 at moment 2\n")
     expect all_files() == before and output("report db") == reported
     expect run_command("write db", input: "0 0 x").stderr.contains("restored only to moment 2")
+  })
+}
+
+test "a read repairs its own page and no other" with scenarios {
+  with_history(_ => {
+    damage_three_ways()
+    ran = run_command("read db 1")
+    expect (ran.exit_code, ran.stderr) == (0, repair_notice(1, 4))
+    expect ran.stdout.starts_with("page 1 at moment 4, repaired on demand\n")
+    expect ran.stdout.contains("PAYROLL!")
+    expect output("read db 1") == ran.stdout.replace("repaired on demand", "from the data file")
+
+    expect run_command("read db 3 --raw")
+      == CommandResult { stdout: "\0\0TAX\0\0\0", stderr: repair_notice(3, 4) }
+    expect run_command("repair db --check").stdout
+      == "page 0 is damaged\nchecked 4 pages: 1 damaged, 0 repaired\n"
   })
 }

@@ -21,6 +21,15 @@ pub fn damaged_page(page: Int) -> CommandResult {
   refusal("page {page} is damaged; move the data file away, and restore")
 }
 
+// What a read says on standard error once it has repaired its page.
+pub fn repair_notice(page: Int, moment: Int) -> Text {
+  "pagewise: repaired page {page} at moment {moment}\n"
+}
+
+pub fn beyond_repair(page: Int, cause: Str) -> CommandResult {
+  refusal("page {page} is damaged, and can't be repaired: {cause}")
+}
+
 pub fn contents(path: Str) -> List<u8> { read_file_bytes(path) else panic("there's no such file") }
 
 // Damages one byte of the data file.
