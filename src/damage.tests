@@ -33,6 +33,19 @@ test "a damaged page isn't backed up or written, and a restore cures it" with sc
   })
 }
 
+test "a command that advises a repair makes none, and works after one" with scenarios {
+  command =
+    each("write db", "work db --days 1 --changes 200", "backup db", "accept-loss db", "verify db")
+  with_payroll(() => {
+    flip(44)  // This is in page 1's checksum.
+    damaged = contents("db/data")
+    expect run_command(command, input: "1 7 !") == damaged_page(1)
+    expect contents("db/data") == damaged
+    perform("repair db")
+    perform(command, "1 7 !")
+  })
+}
+
 // What the ten pages ought to hold. A page is damaged if the file has anything else.
 data Model {
   rng: random.Rng,

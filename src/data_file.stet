@@ -33,6 +33,13 @@ pub WrongFile is Shown {
 pub data DamagedPage { page: Size }
 
 pub DamagedPage is Shown {
+  fn text(self) -> LogLine { "page {@page} is damaged; run repair" }
+}
+
+// Damage to the file that an unfinished restore left, which `repair` would refuse.
+pub data DamagedWhileRestoring { page: Size }
+
+pub DamagedWhileRestoring is Shown {
   fn text(self) -> LogLine {
     "page {@page} is damaged; move the data file away, and restore"
   }
@@ -91,7 +98,11 @@ pub fn check(db: Database, moment: Lsn) {
 pub fn rebuild<E>(db: Database, moment: Lsn, pages_of: fn(Size) -> List<Page> fails E) {
   if not is_lost(db) {
     for range in 0..db.layout().range_count() {
-      if read_range(db, moment, range) != pages_of(range) { fail wrong_file(db, moment) }
+      found = read_range(db, moment, range) catch DamagedPage(damaged) {
+        fail DamagedWhileRestoring { page: damaged.page }
+      }
+
+      if found != pages_of(range) { fail wrong_file(db, moment) }
     }
 
     return

@@ -515,7 +515,14 @@ test "a restore that was killed at its last step keeps its file, if every page i
     write_file("db/control", unfinished)
     if is_damaged { damage("db/data") }
     left = contents("db/data")
-    expect run_command("restore db").exit_code == if is_damaged { 1 } else { 0 }
+    if is_damaged {
+      ran = run_command("restore db")
+      expect (ran.exit_code, ran.stderr)
+        == (1, "pagewise: page 0 is damaged; move the data file away, and restore\n")
+    } else {
+      perform("restore db")
+    }
+
     expect contents("db/data") == left
     expect output("status db").contains("being restored") == is_damaged
   })

@@ -17,9 +17,7 @@ pub fn refusal(message: Str) -> CommandResult {
   CommandResult { exit_code: 1, stderr: "pagewise: {message}\n" }
 }
 
-pub fn damaged_page(page: Int) -> CommandResult {
-  refusal("page {page} is damaged; move the data file away, and restore")
-}
+pub fn damaged_page(page: Int) -> CommandResult { refusal("page {page} is damaged; run repair") }
 
 // What a read says on standard error once it has repaired its page.
 pub fn repair_notice(page: Int, moment: Int) -> Text {
