@@ -1,10 +1,14 @@
-// Long, generated histories, in which files are lost and found, restores are cut short and losses
-// are accepted. The real main runs each step, and a model says what has to come of it. The model
-// shares no code with the program: it keeps a copy of all 80 bytes for each moment.
+// Long, generated histories, in which files are lost and found, restores are cut short, losses are
+// accepted and pages are repaired. The real main runs each step, and a model says what has to come
+// of it. The model shares no code with the program: it keeps a copy of all 80 bytes for each
+// moment.
 import random
 import server/scenarios { CommandResult, remove_file, run_command, write_file }
 import ./main
-import ./scenes { contents, init_small, names_on, output, perform, refusal, sealed_in }
+import ./scenes {
+  all_files, contents, flip, init_small, names_on, output, perform, refusal, repair_notice,
+  sealed_in,
+}
 
 const range_count = 4
 
@@ -254,6 +258,71 @@ fn Model.accept_loss(edit self) {
   }
 }
 
+// Damages the bytes, the checksums or both of a few pages, and returns those pages in order.
+fn Model.damage(edit self) -> List<Int> {
+  pages = Set.of(List.filled_by(@rng.between(1, 6), _ => Int(@rng.below(10)))).keys().sorted()
+  for page in pages {
+    kind = @rng.below(3)
+    if kind != 0 { flip(page * 8 + @rng.below(8), u8(@rng.between(1, 255))) }
+    if kind != 1 {
+      flip(88 + page * 4 + @rng.below(4), u8(@rng.between(1, 255)))
+    }
+  }
+
+  pages
+}
+
+// A repair works exactly if a restore would reach the data file's moment. Then every file is as it
+// was before the damage, and otherwise none has changed.
+fn Model.damage_and_repair(edit self) {
+  :holding(moment) = @data_file else return
+  sound = all_files()
+  pages = @damage()
+  (damaged, plan) = (all_files(), @plan_for(moment))
+  alone = pages[@rng.below(pages.size)]
+  way = @rng.below(3)
+  if way == 1 { @read_damaged(alone, plan) }
+  if way == 2 { expect_repair(" --page {alone}", "1 page", [alone], plan) }
+  is_repaired = way != 0 and not plan.is_cut_short
+  expect_repair("", "10 pages", pages.filter(page => page != alone or not is_repaired), plan)
+
+  if plan.is_cut_short {
+    expect all_files() == damaged
+    write_file("db/data", sound["db/data"])
+  } else {
+    expect all_files() == sound
+  }
+}
+
+fn Model.read_damaged(self, page: Int, plan: Restore) {
+  ran = run_command("read db {page} --raw")
+  if plan.is_cut_short {
+    expect (ran.exit_code, ran.stdout) == (1, "")
+    expect ran.stderr.contains("page {page} is damaged") and plan.has_gap_named_in(ran.stderr)
+  } else {
+    expect ran.exit_code == 0 and ran.stdout.bytes == @images[plan.target][page * 8..][..8]
+    expect ran.stderr.starts_with(repair_notice(page, plan.target))
+  }
+}
+
+fn expect_repair(options: Str, checked: Str, pages: [Int], plan: Restore) {
+  ran = run_command("repair db{options}")
+  total = "checked {checked}: {pages.size} damaged"
+  if plan.is_cut_short {
+    listed = pages.map(page => "page {page} is damaged\n").join("")
+    expect (ran.exit_code, ran.stdout) == (3, "{listed}{total}, 0 repaired\n")
+    expect plan.has_gap_named_in(ran.stderr)
+  } else {
+    listed = pages.map(page => "repaired page {page} at moment {plan.target}\n").join("")
+    expect (ran.exit_code, ran.stderr) == (0, "")
+    expect ran.stdout.starts_with("{listed}{total}, {pages.size} repaired\n")
+  }
+}
+
+fn Restore.has_gap_named_in(self, message: Str) -> Bool {
+  message.contains("the log has a gap at changes {@target + 1}-")
+}
+
 // Any step may come at any time, but one that leads back to everyday work is likelier.
 fn Model.take_step(edit self) {
   match @rng.below(25) {
@@ -290,6 +359,8 @@ test "whatever is lost or found, each page is as it was at the moment that's cla
       if model.data_file is :holding(moment) {
         expect contents("db/data")[..80] == model.images[moment]
       }
+
+      if model.rng.below(4) == 0 { model.damage_and_repair() }
     }
   })
 }

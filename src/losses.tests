@@ -1,7 +1,7 @@
 // Restores that go through an accepted loss, by the real main on a simulated machine.
 import server/scenarios { remove_file, run_command }
 import ./main
-import ./scenes { contents, init_tiny, output, perform }
+import ./scenes { contents, flip, init_tiny, output, perform }
 
 fn restore_anew(options: Str = "") {
   remove_file("db/data")
@@ -93,5 +93,15 @@ test "a merge doesn't mix a given-up change into the only run that has a kept on
     expect output("merge db") == "nothing to merge\n"
     perform("restore db")
     expect words() == "GOOD NEW"
+  })
+}
+
+test "a repair follows the history of the data file's own moment, kept or given up" with scenarios {
+  (moment, expected) = each((1, "GOOD"), (2, "OOPS"), (3, "GOOD"), (4, "GOOD NEW"))
+  with_loss([each("status db", "backup db", "sort db")], () => {
+    perform("restore db --to {moment}")
+    for page in [0, 1] { flip(page * 8) }
+    expect output("repair db").starts_with("repaired page 0 at moment {moment}\n")
+    expect words() == expected
   })
 }

@@ -1,7 +1,9 @@
 // Repairs, by the real main on a simulated machine.
-import server/scenarios { CommandResult, main_host, remove_file, run_command, write_file }
+import server/scenarios { CommandResult, remove_file, run_command, write_file }
 import ./main
-import ./scenes { beyond_repair, contents, flip, output, perform, refusal, repair_notice }
+import ./scenes {
+  all_files, beyond_repair, contents, flip, output, perform, refusal, repair_notice,
+}
 
 const init_four = "init db --pages 4 --page-size 8 --range-pages 2"
 const backup = "db/backups/0000000001"
@@ -39,8 +41,6 @@ const three_damaged = """
   checked 4 pages: 3 damaged, 0 repaired
 
   """
-
-fn all_files() -> Map<Text, List<u8>> { main_host().edit_disk(disk => copy disk.files) }
 
 test "with no damage, a repair needs only the right data file" with scenarios {
   scenarios.run(main.main, autostart: false, () => {

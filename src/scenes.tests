@@ -37,6 +37,8 @@ pub fn flip(at: Int, bits: u8 = 1) {
   write_file("db/data", data)
 }
 
+pub fn all_files() -> Map<Text, List<u8>> { main_host().edit_disk(disk => copy disk.files) }
+
 pub fn names_on(shelf: Str) -> List<Text> {
   paths = main_host().edit_disk(disk => disk.files.keys())
   paths.filter_map(path => some(copy try path.cut_text("db/{shelf}/").1)).sorted()
