@@ -1,5 +1,9 @@
 // Repairs, by the real main on a simulated machine.
-import server/scenarios { CommandResult, remove_file, run_command, write_file }
+import sim
+import tasks
+import server/scenarios {
+  CommandResult, check_concurrent, power_loss, remove_file, run_command, write_file,
+}
 import ./main
 import ./scenes {
   all_files, beyond_repair, contents, flip, output, perform, refusal, repair_notice,
@@ -13,7 +17,7 @@ const last_log = "db/log/0000000004-0000000004"
 // Page 1 has a part from the backup, a part from a run and a part from unsorted log. The scene is
 // given a copy of the sound data file.
 fn with_history(scene: fn([u8])) {
-  scenarios.run(main.main, autostart: false, () => {
+  scenarios.run(main_with_batches, autostart: false, () => {
     perform(init_four)
     perform("write db", "1 0 PAY.....")
     perform("backup db")
@@ -216,5 +220,110 @@ test "a read repairs its own page and no other" with scenarios {
       == CommandResult { stdout: "\0\0TAX\0\0\0", stderr: repair_notice(3, 4) }
     expect run_command("repair db --check").stdout
       == "page 0 is damaged\nchecked 4 pages: 1 damaged, 0 repaired\n"
+  })
+}
+
+// Adds a command, `batches`, which is like `repair db` with a batch for each range that has damage.
+fn main_with_batches() -> u8 {
+  if Env.args()[0] != "batches" { return main.main() }
+  session = engine.open("db") catch _ { return 1 }
+  outcome = sweep(session.db, none, false, finding => {
+    Console.print("{finding}")
+    _ = Stdout.flush()
+  }, batch_bytes: 1) catch _ {
+    return 1
+  }
+
+  Console.print(
+    "{outcome.damaged} damaged, {outcome.repaired} repaired, {outcome.effort.seeks} seeks"
+  )
+  0
+}
+
+test "a repair in batches reads the unsorted log once for each" with scenarios {
+  with_history(sound => {
+    damage_three_ways()
+    expect output("batches")
+      == [0, 1, 3].map(page => "repaired page {page} at moment 4\n").join("")
+        + "3 damaged, 3 repaired, 8 seeks\n"
+    expect contents("db/data") == sound
+
+    damage_three_ways()
+    remove_file(last_log)
+    expect output("batches")
+      == [0, 1, 3].map(page => "page {page} is damaged\n").join("")
+        + "3 damaged, 0 repaired, 0 seeks\n"
+  })
+}
+
+test "whatever stops a repair, each page is right or known to be damaged, and stays as reported"
+    with scenarios {
+  set_time_limit(120s)
+  command = each("repair db", "batches", "read db 1 --raw")
+  with_history(sound => {
+    damage_three_ways()
+    ran = simulate(() => run_command(command))
+    power_loss()
+
+    listed = run_command("repair db --check").stdout
+    expect listed.contains("checked 4 pages")
+    for page in 0..4 {
+      if listed.contains("page {page} is damaged") {
+        expect page != 2 and not (ran.stdout + ran.stderr).contains("repaired page {page}")
+      } else {
+        expect contents("db/data")[page * 8..][..8] == sound[page * 8..][..8]
+      }
+    }
+
+    perform("repair db")
+    expect contents("db/data") == sound
+  })
+}
+
+test "whatever stops a repair, a write that follows it is kept through a power cut" with scenarios {
+  with_history(_ => {
+    damage_three_ways()
+    simulate(() => { _ = run_command("repair db") })
+    is_written = run_command("write db", input: "1 0 B").exit_code == 0
+    power_loss()
+    expect run_command("read db 1 --raw").stdout == if is_written { "BAYROLL!" } else { "PAYROLL!" }
+  })
+}
+
+test "a repair takes its turn beside another command" with scenarios {
+  set_time_limit(120s)
+  (first, second) = (each("repair db", "read db 1"), each("repair db", "read db 1", "write db"))
+  with_history(_ => {
+    damage_three_ways()
+    check_concurrent(
+      first,
+      second,
+      reads: ["repair db --check", "read db 1"],
+      second_input: "1 0 B",
+    )
+  })
+}
+
+test "a file of another moment that's put in place at any point of a repair is left alone"
+    with scenarios {
+  set_time_limit(120s)
+  operation = each(1..=150)
+  with_history(sound => {
+    perform("write db", "1 0 B")
+    damage_three_ways()
+    stale = concat(["????????????", sound[12..]])
+    (_, put_back) = sim.pause_at_file_operation(
+      operation,
+      1m,
+      () => run_command("repair db"),
+      _ => {
+        remove_file("db/data")
+        write_file("db/data", stale)
+      },
+    )
+
+    if put_back is none { return }
+    expect operation < 150  // So no operation was left out.
+    expect contents("db/data") == stale
   })
 }
