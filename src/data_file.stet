@@ -203,19 +203,54 @@ pub fn find_damaged(
 
 // Writes these pages over those of them that are damaged. They're durable once it returns.
 pub fn mend(db: Database, moment: Lsn, pages: Map<Size, Page>) {
+  claim never uses io.File.write_at except [write_checksum, write_page]
+
+  // It only writes a page that it found damaged, and only with what it was given for that page.
+  claim before write_checksum(_, _, page, contents) {
+    is_damaged(_, _, _, page) returned true and pages.get(page) is some(given) and given == contents
+  }
+
+  claim before write_page(_, _, page, contents) {
+    is_damaged(_, _, _, page) returned true and pages.get(page) is some(given) and given == contents
+  }
+
+  // The right checksums have to be durable first. A wrong one, such as a zeroed or an old one,
+  // could match a page that's half written.
+  claim before write_page(_, _, page, _) {
+    write_checksum(_, _, page) returned _
+      and after write_checksum returned _ { io.File.sync returned _ }
+  }
+
+  claim if succeeds {
+    every page, _ in pages {
+      is_damaged(_, _, _, page) returned false or write_page(_, _, page) returned _
+    }
+  }
+
+  claim if succeeds {
+    after io.File.write_at returned _ { io.File.sync returned _ }
+  }
+
   // The file is checked anew, since it may not be the one in which the damage was found.
   opened = identify(db, io.open_to_write(path(db), create: false))
   check_mendable(db, opened, moment)
   var damaged = List<Size>()
   for page, _ in pages {
+    invariant every each, _ in pages {
+      _rest.has(each) or damaged.has(each) or is_damaged(_, _, _, each) returned false
+    }
+
     if is_damaged(db, opened, moment, page) { damaged.push(page) }
   }
 
-  // The right checksums have to be durable first. A wrong one, such as a zeroed or an old one,
-  // could match a page that's half written.
   for page in damaged { write_checksum(db, opened, page, pages[page]) }
   opened.file.sync()
-  for page in damaged { write_page(db, opened, page, pages[page]) }
+  for done, page in damaged {
+    invariant every earlier in damaged[..done] { write_page(_, _, earlier) returned _ }
+
+    write_page(db, opened, page, pages[page])
+  }
+
   opened.file.sync()
 }
 

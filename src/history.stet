@@ -55,6 +55,13 @@ pub spec fn are_as_of(
   }
 }
 
+// Whether these are the bytes that the changes up to `moment` leave in a page that began blank.
+pub spec fn is_page_at(contents: [u8], history: [Change], moment: Int, page: Int) -> Bool {
+  every at, byte in contents {
+    byte == (last_write(between(history, 0, moment), page, at) else 0)
+  }
+}
+
 pub proof fn cut_at(history: [Change], after: Int, middle: Int, through: Int) {
   require 0 <= after <= middle <= through <= history.size
   claim every page: Size, at: Int {

@@ -104,6 +104,7 @@ claim never uses database.Database.save except [
 ]
 
 claim never uses database.Database.remove except [runs.merge]
+claim never uses data_file.mend except [repair.pages]
 
 // Only `verify` gets to see a page whose checksum is wrong.
 claim never uses data_file.inspect except [data_file.read_pages, replay.verify]

@@ -1,8 +1,10 @@
 // Finds the data file's damaged pages, and rebuilds them where they lie.
+import ./changes { Change }
 import ./data_file
 import ./database { Database }
 import ./effort { Effort }
 import ./engine
+import ./history
 import ./log
 import ./rebuild
 import ./timeline { Lsn, Span }
@@ -46,6 +48,11 @@ pub fn sweep(
   announce: fn(Finding),
   batch_bytes: Size = usual_batch_bytes,
 ) -> Outcome {
+  claim never uses files except [files.read, data_file.mend, announce]
+  claim before data_file.mend(_, moment, _) {
+    not only_checks and db.control.state == :holding(moment)
+  } except [announce]
+
   layout = db.layout()
   if only_page is some(page) { engine.check_page(layout, page) }
   if db.control.state is :restoring { fail BeingRestored {} }
@@ -81,6 +88,21 @@ fn Outcome.try_to_repair(edit self, db: Database, moment: Lsn, batch: [Size]) ->
 
 // Repairs these pages, which are listed in order, in the data file of `moment`.
 pub fn pages(db: Database, moment: Lsn, damaged: [Size]) -> Effort {
+  // It hands over just these pages, each as the changes up to exactly that moment left it.
+  claim before data_file.mend(_, stamped, rebuilt) {
+    stamped == moment and every page: Size { rebuilt.has(page) == damaged.has(page) }
+  }
+
+  claim before data_file.mend(_, _, rebuilt) {
+    every all: List<Change> {
+      if rebuild.reads_are_true_to(all, db.layout()) {
+        every page, contents in rebuilt { history.is_page_at(contents, all, moment, page) }
+      }
+    }
+  }
+
+  claim never uses files except [files.read, data_file.mend]
+
   draft = rebuild.pages(db, moment, damaged)
   data_file.mend(db, moment, draft.pages)
 
