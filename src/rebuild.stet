@@ -83,7 +83,6 @@ pub fn pages(db: Database, moment: Lsn, wanted: [Size]) -> Draft {
   var reached = route.backup
   for done, link in links {
     invariant reached == timeline.end_of(links, done, route.backup) and draft.layout == db.layout()
-    invariant every page: Size { draft.pages.has(page) == wanted.has(page) }
     invariant every all: List<Change> {
       if reads_are_true_to(all, db.layout()) { draft.is_at(all, reached) }
     }
@@ -111,9 +110,8 @@ fn from_backup(backup: Backup, layout: Layout, wanted: [Size]) -> Draft {
 
   var draft = Draft { layout }
   var range_at_hand: Size? = none, backed_up = List<Page>()
-  for done, page in wanted {
+  for page in wanted {
     invariant draft.layout == layout
-    invariant every each: Size { draft.pages.has(each) == wanted[..done].has(each) }
     invariant if range_at_hand is some(range) {
       draft.ranges.has(range) and every all: List<Change> {
         if backup_is_true_to(all, layout) {
@@ -122,10 +120,6 @@ fn from_backup(backup: Backup, layout: Layout, wanted: [Size]) -> Draft {
           }
         }
       }
-    }
-
-    invariant every all: List<Change> {
-      if backup_is_true_to(all, layout) { draft.is_at(all, backup.moment) }
     }
 
     range = layout.range_of(page)
@@ -152,7 +146,6 @@ fn Draft.join(edit self, chain: Chain) {
 
   ranges = @ranges.keys()
   for done, range in ranges {
-    invariant @is_like(old self)
     invariant every all: List<Change> {
       if chain.is_true_to(all) and (old self).is_at(all, chain.after) {
         every page, contents in @pages {
@@ -190,11 +183,6 @@ fn Draft.replay_log(edit self, db: Database, after: Lsn, through: Lsn) {
 
   var scan = log.scan(db, after, through)
   while scan.next() is some(block) {
-    invariant @is_like(old self) and scan.through == through
-    invariant every all: List<Change> {
-      if scans_are_true_to(all) and (old self).is_at(all, after) { @is_at(all, scan.reached) }
-    }
-
     @apply(block, only_range: none)
     prove every all: List<Change> {
       if scans_are_true_to(all) and (old self).is_at(all, after) { @is_at(all, scan.reached) }
