@@ -58,20 +58,50 @@ disk. Try leaving out `merge`, or `sort` too, or giving replay more memory with 
     ./pagewise restore gap        # ends at moment 100, and exits with 3
     ./pagewise accept-loss gap    # gives up changes 101-300, so that writes can go on
 
+## A lesson about repair
+
+A bad page needn't cost a whole restore. The same backup and runs can rebuild it where it lies.
+
+    ./pagewise init fix
+    ./pagewise backup fix
+    ./pagewise work fix
+    ./pagewise sort fix
+    ./pagewise merge fix
+    cp fix/data sound
+
+    printf OOPS | dd of=fix/data bs=4096 seek=7 conv=notrunc      # two pages go bad
+    printf OOPS | dd of=fix/data bs=4096 seek=3001 conv=notrunc
+    ./pagewise repair fix --check # lists both, and exits with 1
+    ./pagewise read fix 7 > page  # repairs page 7, and serves it
+    ./pagewise repair fix         # finds the other
+    cmp sound fix/data            # the same, byte for byte
+
+The last repair says:
+
+```text
+repaired page 3001 at moment 210000
+checked 4,096 pages: 1 damaged, 1 repaired
+rebuilding took 3 seeks, 329.3 kB read and 4.1 kB written: 26 ms of disk time
+```
+
+That's a seek for the page's range of the backup, one for its range of the run, and one to write it.
+The first lesson's restore took 3.0 s. Try leaving out `merge`, or `sort` too.
+
 ## Commands
 
 Each takes the database's folder, and has `--help`. The exit code is 1 for a failure, 2 for a wrong
-command line, and 3 for a restore that a gap cut short.
+command line, and 3 for a restore that a gap cut short or a repair that one prevented.
 
 | Command | What it does |
 |-|-|
 | `init` | Makes a database, with `--pages`, `--page-size` and `--range-pages` |
 | `write` | Makes all of the changes on standard input, or none. A line is `PAGE OFFSET TEXT` or `PAGE OFFSET x'C1C2'` |
 | `work` | Makes up `--days` of `--changes` each, from a `--seed` |
-| `read` | Shows a page, or with `--raw` its bytes. If the data file is lost, that page's range is restored first |
+| `read` | Shows a page, or with `--raw` its bytes. If the data file is lost, that page's range is restored first. If the page is damaged, it's repaired first |
 | `backup` | Copies the data file |
 | `sort`, `merge` | Sort the log since the last backup into runs of `--run-size` changes, and merge those |
 | `restore` | Restores the ranges that aren't sealed yet, and puts the data file together. `--to` picks an earlier moment, `--ranges` stops early, `--pause` slows it down, and `--start-over` gives up a restore that has begun |
+| `repair` | Checks every page, or one with `--page`, and rebuilds the damaged ones in the data file. `--check` only lists them, and exits with 1 if there are any |
 | `accept-loss` | Goes on from a restore that ended before the latest moment |
 | `verify` | Compares every page, or every restored one, with an ordinary replay |
 | `report` | Compares the last restore's work with an ordinary replay's |
@@ -82,16 +112,22 @@ The folder has the `data` file, a small `control` file, and checksummed files th
 
 ## When files go wrong
 
-**A damaged page.** The data file has its pages in order, and then a checksum for each. A `read`,
-`write`, day of `work`, `backup` or `accept-loss` that uses a damaged page fails, names the lowest
-one and saves nothing. Other pages can still be read and written. To cure it, move the data file
-away and restore. A write commits its pages' new checksums, so damage that comes while a killed
-write waits to be finished is noticed too, unless that write covers it and so mends it. The limits
-are:
+**A damaged page.** The data file has its pages in order, and then a checksum for each. A `write`,
+day of `work`, `backup` or `accept-loss` that uses a damaged page fails, names the lowest one and
+saves nothing. Other pages can still be read and written. To cure it, run `repair`, or just read the
+page. A write commits its pages' new checksums, so damage that comes while a killed write waits to
+be finished is noticed too, unless that write covers it and so mends it. The limits are:
 - A data file from an earlier release has no checksums until it's restored. Only `verify` finds
   damage there, and only until it has been backed up.
 - A page passes if its checksum is changed to match, as when just those two are zeroed, or both are
   put back from an old copy. So does about one random change in four billion.
+
+**A repair.** It goes by the files that a restore to the data file's own moment would use, and
+changes none of them. It holds about 64 MiB of damaged pages at a time, rounded up to whole ranges,
+and reads any unsorted log once for each such batch. If a gap keeps it from that moment, it repairs
+nothing. A damaged file that it needs stops it, and is named. In either case, a `read` of the page
+fails and says why. A data file that's lost, wrong, being restored or without checksums can't be
+repaired, and needs a restore.
 
 **An accepted loss.** `accept-loss` backs up the pages as a new moment, and records in the control
 file which moment that kept. So if its backup is lost too, restores, reads, `verify` and `report` go
@@ -112,9 +148,9 @@ back either, it says that it may count, and `status` will tell.
 
 ## What's proved, and what's only tested
 
-The proofs follow a change from the log to a sealed page. They stop at each file: every step is
-proved to pass on the right thing *if* the blocks that it read were right (src/history.stet). For a
-backup, that means that it agrees with the log up to its moment.
+The proofs follow a change from the log to a sealed or repaired page. They stop at each file: every
+step is proved to pass on the right thing *if* the blocks that it read were right
+(src/history.stet). For a backup, that means that it agrees with the log up to its moment.
 
 Proved:
 - Each block that a write hands over for the log holds that write's changes, under the right moment.
@@ -146,6 +182,14 @@ Proved:
   file, whose pages are synced before they're stamped. If it fails once its commit has succeeded,
   the failure is the one that says it counts, with the right moment (src/engine.stet,
   src/data_file.stet).
+- Each page that a repair hands over to be written matches replaying the kept log over the backup,
+  byte for byte, to exactly the moment that it was asked for. For `repair`, that's the control
+  file's moment for the data file. No given-up change is replayed, from a run or from the log
+  (src/rebuild.stet, src/repair.stet).
+- A repair writes a page or a checksum only if it has just found that page damaged. It syncs the
+  checksums before it writes the pages, and syncs those before their batch succeeds
+  (src/data_file.stet). Once it has its turn, it changes files in no other way, and with `--check`
+  not at all (src/repair.stet).
 
 Only tested:
 - The files themselves: that what's saved is listed and read back under the same name and key, that
@@ -160,8 +204,12 @@ Only tested:
 - That no command destroys a sound log file, backup or run when other files are damaged, that a file
   which is set aside is kept whatever fails, that a data file which is put back during a restore is
   kept, and that a file from an abandoned command or a copy of the folder never becomes a page.
-- That a read, a write, a backup or `accept-loss` is refused exactly if it uses a damaged page, and
-  that finishing a killed write hides no damage.
+- That a write, a backup or `accept-loss` is refused exactly if it uses a damaged page, and that
+  finishing a killed write hides no damage.
+- That a repair or a read finds exactly the damaged pages, writes them in the right places, and
+  works exactly if a restore would reach the data file's moment. That after a kill, power cut or
+  disk failure, each page is right or known to be damaged, and one that was reported stays repaired.
+  And how much a repair reads.
 - That `status` calls a data file wrong exactly if a read refuses it, and what a write says when its
   commit itself fails.
 - That commands can run side by side, and that a read's request reaches a running restore.
