@@ -1,7 +1,10 @@
 # Notes
 
 ## Open questions about the spec
-None.
+- Should `read --at` show a moment that was given up? Rule 10 makes an exception only for `--to`. It
+  does show it, since any moment may be asked for, `--to` can restore that one, and a look brings
+  nothing back into the database. If rule 10 means that such a change mustn't even be seen, those
+  moments have to be refused.
 
 ## Rules that must always hold
 1. Every restored page matches replaying the original log's kept changes over the backup, byte for
@@ -23,6 +26,9 @@ None.
     damaged, and one that was reported repaired stays repaired.
 14. A repair uses up no moment, and adds, alters and removes no log file, backup, run or sealed
     range.
+15. A page that `read --at` shows is, byte for byte, what the page held at that moment.
+16. Such a look uses up no moment and begins no restore, and a database that took writes before
+    still takes them.
 
 ## Other rules that a user would notice
 - A data file is lost when it's missing. One of the wrong size or the wrong moment is refused, and
@@ -39,8 +45,11 @@ None.
   listed by then are repaired.
 - If a restore to an earlier moment was killed at its last step, and the file that it left is then
   damaged, that file is still being restored. So it can't be repaired, and has to be moved away.
-- A read of a lost data file begins a restore, to the latest moment that can be reached. Only
-  `restore` puts the data file together, even if reads have sealed every range.
+- Without `--at`, a read of a lost data file begins a restore, to the latest moment that can be
+  reached. Only `restore` puts the data file together, even if reads have sealed every range.
+- A look goes by the backup, runs and log that a restore to its moment would, and never by the data
+  file or a sealed range. So a gap or a damaged file stops it, with exit code 1, even for the data
+  file's own moment. It doesn't finish a killed write, but makes its commit durable.
 - A gap is a stretch of kept changes after the backup that neither the log nor a run holds. A
   restore ends at the last moment before it, and says so. Only a moment that's asked for with `--to`
   is refused.
@@ -52,18 +61,18 @@ None.
 - A data file that was restored to an earlier moment takes no writes until `accept-loss`, and each
   read of it warns. `accept-loss` uses up one new moment, so no number is ever given out twice.
 - A run only serves moments from its end on. So if the log is lost too, a moment inside a merged run
-  can't be restored.
-- Commands take turns, apart from `status` and the reads that a running restore serves. So no write
-  is served during a restore. While an unfinished restore isn't running, `write`, `work`, `backup`,
-  `merge` and `repair` are refused.
+  can't be restored or looked at.
+- Commands take turns, apart from `status`, `read --at` and the reads that a running restore serves.
+  So no write is served during a restore. While an unfinished restore isn't running, `write`,
+  `work`, `backup`, `merge` and `repair` are refused.
 - A damaged file stops the command that reads it. Once it's removed, a run or a sealed range is made
   again, a backup gives way to an older one, and a log file may leave a gap. The control file can't
   be made again. An old copy of it is refused if a log file or a backup begins beyond its next
   moment.
-- A write that was killed after it committed is finished from its log file by the next command. If
-  that file is gone too, move the data file away and restore. It's only finished in a data file
-  whose stamp is of the moment before or after it, or is a torn mix of the two, and the same goes
-  for `accept-loss`.
+- A write that was killed after it committed is finished from its log file by the next command that
+  takes a turn. If that file is gone too, move the data file away and restore. It's only finished in
+  a data file whose stamp is of the moment before or after it, or is a torn mix of the two, and the
+  same goes for `accept-loss`.
 - Only `restore` names the files that are beyond the latest moment, and not a read that begins one.
 - A file that's set aside keeps its name, with `.2`, `.3` and so on added if that's taken. If it's
   put back once its moments have been reused, it's refused like a damaged file. So is a file that a
