@@ -105,3 +105,14 @@ test "a repair follows the history of the data file's own moment, kept or given 
     expect words() == expected
   })
 }
+
+test "a look follows the history of its own moment, and brings nothing back" with scenarios {
+  with_loss([each("status db", "backup db", "sort db")], () => {
+    for (moment, word) in [(1, "GOOD"), (2, "OOPS"), (3, "GOOD"), (4, "GOOD")] {
+      expect output("read db 0 --at {moment} --raw") == "{word}\0\0\0\0"
+    }
+
+    perform("restore db")
+    expect words() == "GOOD NEW"
+  })
+}

@@ -1,4 +1,5 @@
 // The command that drives the engine.
+import big
 import cli
 import io
 import random
@@ -49,7 +50,8 @@ data Init {
 }
 
 data Read {
-  raw: Bool,  // print just the page's bytes
+  raw: Bool,     // print just the page's bytes
+  at: big.Nat?,  // show the page as it was at this moment, from the history
 }
 
 data Work {
@@ -82,7 +84,7 @@ data Report {
 
 Command is cli.Cli
 Init is cli.Cli
-Read is cli.Cli
+Read is cli.Cli { at as "--at MOMENT" }
 Work is cli.Cli
 Sort is cli.Cli
 Restore is cli.Cli { to as "--to MOMENT" }
@@ -148,12 +150,16 @@ fn write(folder: Path) {
 }
 
 fn read(folder: Path, page: Size, options: Read) {
-  reading = reads.read(folder, page)
+  reading = match options.at {
+    some(moment) => reads.look(folder, page, moment)
+    none => reads.read(folder, page)
+  }
+
   if reading.source is :repaired {
     Log.line("pagewise: repaired page {page} at moment {reading.moment}")
   }
 
-  if reading.moment < reading.latest {
+  if options.at is none and reading.moment < reading.latest {
     Log.line("pagewise: this is moment {reading.moment}, and the latest was {reading.latest}")
   }
 

@@ -1,10 +1,12 @@
 // Reads a page, whether or not the data file is there.
+import big
 import io
 import tasks
 import ./changes { Page }
 import ./data_file
 import ./database { Database }
 import ./engine
+import ./rebuild
 import ./repair
 import ./requests
 import ./restore
@@ -20,6 +22,7 @@ pub table Source | description: Str {
   sealed_range   | "from a sealed range"
   on_demand      | "restored on demand"
   repaired       | "repaired on demand"
+  history        | "from the history"
 }
 
 pub data BeyondRepair { page: Size, cause: LogLine }
@@ -28,7 +31,8 @@ pub BeyondRepair is Shown {
   fn text(self) -> LogLine { "page {@page} is damaged, and can't be repaired: {@cause}" }
 }
 
-// A page as it was at `moment`, which is before `latest` if a restore ended early.
+// A page as it was at `moment`, which is before `latest` if a restore ended early, or if an
+// earlier moment was asked for.
 pub data Reading { contents: Page, moment: Lsn, latest: Lsn, source: Source }
 
 // A running restore holds the lock throughout. So this asks it for the range, and then waits for
@@ -98,4 +102,21 @@ fn read_live(db: Database, page: Size) -> Reading {
   }
 
   Reading { contents: pages[0], moment, latest: db.control.latest, source }
+}
+
+// Rebuilds the page as it was at the wanted moment, in memory. The number may be of any size, since
+// one that's too large for an Lsn is just another that's beyond the latest.
+pub fn look(folder: Path, page: Size, wanted: big.Nat) -> Reading {
+  session = engine.open(folder)
+  db = session.db
+  engine.check_page(db.layout(), page)
+  latest = db.control.latest
+  moment = moment_up_to(latest, wanted) else fail restore.Refusal.in_future(latest)
+  contents = rebuild.pages(db, moment, [page]).pages[page]
+  Reading { contents, moment, latest, source: :history }
+}
+
+fn moment_up_to(latest: Lsn, wanted: big.Nat) -> Lsn? {
+  moment = try Lsn.of(try wanted.to_u64())
+  if moment <= latest { moment } else { none }
 }
