@@ -66,9 +66,21 @@ pub fn try_open(folder: Path) -> Session? {
   recover(folder, lock)
 }
 
+// What has been committed so far, for a command that takes no turn and needs no data file.
+pub fn snapshot(folder: Path) -> Database {
+  // The files are listed first, or writes in between would make the control file look old.
+  found = last_start(database.load(folder))
+  db = database.load(folder)
+  check_control(db, found)
+
+  // The newest moments' commit may not be durable yet, and a power cut mustn't undo what was seen.
+  if db.control.state is :writing(_) | :renumbering { io.sync(folder) }
+  db
+}
+
 fn recover(folder: Path, take lock: io.Lock) -> Session {
   var db = database.load(folder)
-  check_control(db)
+  check_control(db, last_start(db))
   aside.sync(db)
   db.tidy()
   catch_up(edit db)
@@ -77,11 +89,16 @@ fn recover(folder: Path, take lock: io.Lock) -> Session {
 
 // A killed command only leaves a file that begins at the next moment. A later one shows that the
 // control file is an old copy.
-fn check_control(db: Database) {
-  starts = db.spans_on(:log).map(span => span.first) + backups.on_disk(db)
-  if starts.max() is some(found) and found > db.control.latest + 1 {
+fn check_control(db: Database, start: Lsn?) {
+  if start is some(found) and found > db.control.latest + 1 {
     fail Refusal.old_control(db.control.latest, found)
   }
+}
+
+// The last moment at which a log file or a backup begins, whether or not it's committed.
+fn last_start(db: Database) -> Lsn? {
+  starts = db.spans_on(:log).map(span => span.first) + backups.on_disk(db)
+  starts.max()
 }
 
 // Brings the data file up to the control file.

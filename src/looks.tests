@@ -1,5 +1,9 @@
 // Looks at earlier moments with `read --at`, by the real main on a simulated machine.
-import server/scenarios { remove_file, run_command, write_file }
+import sim
+import server/scenarios {
+  becomes_true, check_concurrent, power_loss, remove_file, run_command, set_disk_fault,
+  start_command, write_file,
+}
 import ./main
 import ./scenes { all_files, contents, flip, output, perform, refusal }
 
@@ -119,4 +123,65 @@ test "a damaged file that a look needs is named" with scenarios {
       == refusal("the file {path} is damaged, or isn't the file that its name says")
     expect look_at(needed_from - 1) == page_one[needed_from - 1]
   })
+}
+
+test "a look refuses an old copy of the control file" with scenarios {
+  with_history(() => {
+    control = contents("db/control")
+    for _ in 0..2 { perform("write db", "0 0 MORE") }
+    write_file("db/control", control)
+    ran = run_command("read db 1 --at 2")
+    expect (ran.exit_code, ran.stdout) == (1, "")
+    expect ran.stderr.contains("the control file ends at moment 4")
+  })
+}
+
+test "a look shows a write that's unfinished, and leaves it for when the data file is back"
+    with scenarios {
+  with_history(() => {
+    set_disk_fault(:error_after(9))  // That's as far as the data file's first sync.
+    expect run_command("write db", input: "1 0 L").stderr.contains("in spite of a later failure")
+    set_disk_fault(:ok)
+
+    unfinished = contents("db/data")
+    if each(false, true) { remove_file("db/data") } else { write_file("db/data", "junk") }
+    expect look_at(5) == "LOPSOLL!"
+    write_file("db/data", unfinished)
+    expect output("write db", "1 1 A") == "wrote 1 change, up to moment 6\n"
+  })
+}
+
+test "whatever stops a write, a moment that has been looked at survives a power cut"
+    with scenarios {
+  with_history(() => {
+    simulate(() => { _ = run_command("write db", input: "1 0 L") })
+    seen = run_command("read db 1 --at 5 --raw")
+    expect seen.stdout == "LOPSOLL!" or seen == refusal("the log ends at moment 4")
+    power_loss()
+    if seen.exit_code == 0 { expect output("read db 1 --raw") == seen.stdout }
+  })
+}
+
+test "a look doesn't wait for a running restore" with scenarios {
+  with_history(() => {
+    remove_file("db/data")
+    restorer = start_command("restore db --pause 2s")
+    expect becomes_true(1s, () => restorer.stdout().contains("sealed range 0"))
+    expect look_at(2) == page_one[2]
+    expect output("status db").contains("with 1 of 2 ranges sealed")
+    expect restorer.wait_for_exit(1m) == 0
+  })
+}
+
+test "a look that's held up at any point isn't upset by a merge or by later writes" with scenarios {
+  set_time_limit(120s)
+  other = each("merge db", "work db --days 2 --changes 1", "sort db", "backup db")
+  with_history(() => {
+    if each(false, true) { remove_file(sorted_log) }
+    check_concurrent("read db 1 --at 4 --raw", other, reads: ["status db"])
+  })
+}
+
+test "a look falls back on the log if a merge drops its moment meanwhile" with scenarios {
+  with_history(() => check_concurrent("read db 1 --at 2 --raw", "merge db", reads: ["status db"]))
 }

@@ -11,6 +11,7 @@ import ./repair
 import ./requests
 import ./restore
 import ./restored
+import ./runs
 import ./timeline { Lsn }
 
 // A waiting read looks again soon at first, and then less often.
@@ -107,13 +108,21 @@ fn read_live(db: Database, page: Size) -> Reading {
 // Rebuilds the page as it was at the wanted moment, in memory. The number may be of any size, since
 // one that's too large for an Lsn is just another that's beyond the latest.
 pub fn look(folder: Path, page: Size, wanted: big.Nat) -> Reading {
-  session = engine.open(folder)
-  db = session.db
+  db = engine.snapshot(folder)
   engine.check_page(db.layout(), page)
   latest = db.control.latest
   moment = moment_up_to(latest, wanted) else fail restore.Refusal.in_future(latest)
-  contents = rebuild.pages(db, moment, [page]).pages[page]
-  Reading { contents, moment, latest, source: :history }
+
+  // A look takes no turn, since a restore may have it. So a merge can remove runs from under it.
+  loop {
+    listed = runs.spans(db)
+    draft = rebuild.pages(db, moment, [page]) catch e {
+      if runs.spans(db) == listed { fail e }
+      continue
+    }
+
+    return Reading { contents: draft.pages[page], moment, latest, source: :history }
+  }
 }
 
 fn moment_up_to(latest: Lsn, wanted: big.Nat) -> Lsn? {
