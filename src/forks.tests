@@ -53,8 +53,14 @@ fn restore_beside(path: Str, stray: [u8], moment: Int, image: [u8]) {
   if path.contains("restored") { perform("restore db --to {moment} --ranges 1") }
   is_shared = read_file_bytes(path) == stray
   write_file(path, stray)
+  seen = List.filled_by(10, page => run_command("read db {page} --at {moment} --raw"))
+  for page, look in seen {
+    expect look.stdout.bytes == image[page * 8..][..8] or (look.exit_code, look.stdout) == (1, "")
+  }
+
   ran = run_command("restore db --to {moment}")
   if ran.exit_code == 0 {
+    expect seen.all(look => look.exit_code == 0)
     expect contents("db/data") == image
   } else {
     expect ran.exit_code == 1 and not is_shared

@@ -197,6 +197,20 @@ fn Model.read(edit self) {
   }
 }
 
+// A look works exactly if a restore would reach its moment, and changes no file.
+fn Model.look(edit self) {
+  (page, moment) = (@rng.below(10), @rng.between(0, @latest()))
+  (before, plan) = (all_files(), @plan_for(moment))
+  ran = run_command("read db {page} --at {moment} --raw")
+  if plan.is_cut_short {
+    expect (ran.exit_code, ran.stdout) == (1, "") and plan.has_gap_named_in(ran.stderr)
+  } else {
+    expect ran == CommandResult { stdout: @images[moment][page * 8..][..8].utf8_lossy() }
+  }
+
+  expect all_files() == before
+}
+
 // Restores up to `limit` more ranges, of the restore that has begun or of a new one.
 fn Model.restore(edit self, limit: Int) {
   @lose_data()
@@ -361,6 +375,7 @@ test "whatever is lost or found, each page is as it was at the moment that's cla
       }
 
       if model.rng.below(4) == 0 { model.damage_and_repair() }
+      model.look()
     }
   })
 }
