@@ -150,6 +150,11 @@ fn write(folder: Path) {
 }
 
 fn read(folder: Path, page: Size, options: Read) {
+  // With `--at`, it only looks, and does so at the page and the moment that were asked for.
+  claim never uses files except [reads.look, reads.read]
+  claim if options.at is not none { reads.read never called }
+  claim before reads.look(_, wanted_page, moment) { wanted_page == page and options.at == moment }
+
   reading = match options.at {
     some(moment) => reads.look(folder, page, moment)
     none => reads.read(folder, page)

@@ -2,10 +2,11 @@
 import big
 import io
 import tasks
-import ./changes { Page }
+import ./changes { Change, Page }
 import ./data_file
 import ./database { Database }
 import ./engine
+import ./history
 import ./rebuild
 import ./repair
 import ./requests
@@ -108,6 +109,22 @@ fn read_live(db: Database, page: Size) -> Reading {
 // Rebuilds the page as it was at the wanted moment, in memory. The number may be of any size, since
 // one that's too large for an Lsn is just another that's beyond the latest.
 pub fn look(folder: Path, page: Size, wanted: big.Nat) -> Reading {
+  claim if succeeds { wanted.to_u64() is some(number) and result.moment == number }
+
+  // The page is as the changes up to that moment left it, and that moment has been committed.
+  claim if succeeds {
+    last engine.snapshot(_) returned seen
+      and result.moment <= seen.control.latest
+      and every all: List<Change> {
+        if rebuild.reads_are_true_to(all, seen.layout()) {
+          history.is_page_at(result.contents, all, result.moment, page)
+        }
+      }
+  }
+
+  // So it can't use up a moment, begin a restore or stand in the way of a write.
+  claim never uses files except [files.read, io.sync]
+
   db = engine.snapshot(folder)
   engine.check_page(db.layout(), page)
   latest = db.control.latest
