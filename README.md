@@ -87,6 +87,29 @@ rebuilding took 3 seeks, 329.3 kB read and 4.1 kB written: 26 ms of disk time
 That's a seek for the page's range of the backup, one for its range of the run, and one to write it.
 The first lesson's restore took 3.0 s. Try leaving out `merge`, or `sort` too.
 
+## A lesson about a bad write
+
+To find the moment before a bad write, look at the page as it was.
+
+    ./pagewise init past --pages 4 --page-size 8
+    printf '1 0 PAYROLLS\n3 2 TAX\n1 0 OOPS\n' | ./pagewise write past
+    ./pagewise read past 1 --at 3 # OOPSOLLS, so that's too late
+    ./pagewise read past 1 --at 2 # PAYROLLS
+    mv past/data spoiled
+    ./pagewise restore past --to 2
+    ./pagewise accept-loss past   # gives up change 3, so that writes can go on
+
+The second look says:
+
+```text
+page 1 at moment 2, from the history
+00000000  50 41 59 52 4f 4c 4c 53                           |PAYROLLS|
+```
+
+A look changes nothing, and works while the data file is lost or being restored. It rebuilds one
+page as a repair to that moment would, so a gap or a damaged file stops it. A moment inside a run
+takes longer, since it has to come from the log.
+
 ## Commands
 
 Each takes the database's folder, and has `--help`. The exit code is 1 for a failure, 2 for a wrong
@@ -97,7 +120,7 @@ command line, and 3 for a restore that a gap cut short or a repair that one prev
 | `init` | Makes a database, with `--pages`, `--page-size` and `--range-pages` |
 | `write` | Makes all of the changes on standard input, or none. A line is `PAGE OFFSET TEXT` or `PAGE OFFSET x'C1C2'` |
 | `work` | Makes up `--days` of `--changes` each, from a `--seed` |
-| `read` | Shows a page, or with `--raw` its bytes. If the data file is lost, that page's range is restored first. If the page is damaged, it's repaired first |
+| `read` | Shows a page, or with `--raw` its bytes. If the data file is lost, that page's range is restored first. If the page is damaged, it's repaired first. `--at` shows it as it was at any moment from 0 to the latest, and restores and repairs nothing |
 | `backup` | Copies the data file |
 | `sort`, `merge` | Sort the log since the last backup into runs of `--run-size` changes, and merge those |
 | `restore` | Restores the ranges that aren't sealed yet, and puts the data file together. `--to` picks an earlier moment, `--ranges` stops early, `--pause` slows it down, and `--start-over` gives up a restore that has begun |
@@ -148,8 +171,8 @@ back either, it says that it may count, and `status` will tell.
 
 ## What's proved, and what's only tested
 
-The proofs follow a change from the log to a sealed or repaired page. They stop at each file: every
-step is proved to pass on the right thing *if* the blocks that it read were right
+The proofs follow a change from the log to a page that's sealed, repaired or looked at. They stop at
+each file: every step is proved to pass on the right thing *if* the blocks that it read were right
 (src/history.stet). For a backup, that means that it agrees with the log up to its moment.
 
 Proved:
@@ -190,6 +213,9 @@ Proved:
   checksums before it writes the pages, and syncs those before their batch succeeds
   (src/data_file.stet). Once it has its turn, it changes files in no other way, and with `--check`
   not at all (src/repair.stet).
+- Each byte that `read --at` hands over to be printed is what that page held at exactly the moment
+  that was asked for, which isn't beyond the latest. Looking makes, alters and removes no file
+  (src/reads.stet, src/rebuild.stet, src/main.stet).
 
 Only tested:
 - The files themselves: that what's saved is listed and read back under the same name and key, that
@@ -210,6 +236,8 @@ Only tested:
   works exactly if a restore would reach the data file's moment. That after a kill, power cut or
   disk failure, each page is right or known to be damaged, and one that was reported stays repaired.
   And how much a repair reads.
+- That a look prints the whole page, works exactly if a restore would reach its moment, and shows no
+  moment that a power cut could still undo.
 - That `status` calls a data file wrong exactly if a read refuses it, and what a write says when its
   commit itself fails.
 - That commands can run side by side, and that a read's request reaches a running restore.
