@@ -37,7 +37,12 @@ pub fn flip(at: Int, bits: u8 = 1) {
   write_file("db/data", data)
 }
 
-pub fn all_files() -> Map<Text, List<u8>> { main_host().edit_disk(disk => copy disk.files) }
+// The fake disk may keep an empty entry of its own, under a name that no file can have.
+pub fn all_files() -> Map<Text, List<u8>> {
+  var files = main_host().edit_disk(disk => copy disk.files)
+  files.retain((path, held) => not (path.starts_with("\0") and held.is_empty()))
+  files
+}
 
 pub fn names_on(shelf: Str) -> List<Text> {
   paths = main_host().edit_disk(disk => disk.files.keys())
