@@ -171,53 +171,57 @@ back either, it says that it may count, and `status` will tell.
 
 ## What's proved, and what's only tested
 
-The proofs follow a change from the log to a page that's sealed, repaired or looked at. They stop at
-each file: every step is proved to pass on the right thing *if* the blocks that it read were right
-(src/history.stet). For a backup, that means that it agrees with the log up to its moment.
+The proofs follow a change from the log to a page that's sealed, repaired or looked at. They can't
+see inside files, so each step is proved right *if* what it read was right (src/history.stet). A
+backup is right if it agrees with the log up to its moment. A change is *kept* unless `accept-loss`
+gave it up on the way to the moment that's wanted.
 
 Proved:
-- Each block that a write hands over for the log holds that write's changes, under the right moment.
-  A scan gives exactly the wanted changes of the log, each once and in order (src/log.stet).
-- Sorting a list of changes by page and dropping covered bytes leaves the same last write at every
-  byte of every page, and writes no byte twice (src/changes.stet).
-- Sorting and merging save, under each range, the last write to every byte that the run's moments
-  changed there, and leave out only ranges that didn't change. No sorted run reaches across a gap. A
-  merge removes a run only once it has saved, or read through, a longer one that holds all of its
-  moments (src/runs.stet).
-- Reading a range from several runs has the effect of the log that they stand for, even where they
-  overlap. So they're read oldest first, and none is left out (src/chains.stet).
-- Each range that's handed over to be sealed matches replaying the log over the backup, byte for
-  byte, up to the restore's moment (src/restore.stet). Nothing else seals a range (src/main.stet).
-- Going by the files that were listed, a restore's moment has no kept change missing since the
-  backup, and it falls short only at a gap. Once the rest of the log is sorted, a chain of runs to
-  exactly that moment is always found (src/timeline.stet, src/losses.stet).
-- Going by the losses in the control file, a restore neither begins nor ends at a moment that was
-  given up on the way to the wanted one, never stops at a loss, and reads no run that has a change
-  which was given up on the way. `accept-loss` records its loss in the commit that gives out its
-  moment (src/losses.stet, src/restore.stet, src/engine.stet).
+- A write gives the log its own changes, under the right moments. Reading the log gives exactly the
+  wanted changes, each once and in order (src/log.stet).
+- Sorting changes by page and dropping covered bytes doesn't alter their effect on any page, and
+  leaves no byte written twice (src/changes.stet).
+- A new run, sorted or merged, gets the last write to every byte that its moments changed. No sorted
+  run reaches across a gap. A merge removes a run only once it has saved or checked a longer one that
+  holds all of its moments. That the check finds damage is only tested (src/runs.stet).
+- Reading a range from several runs has the same effect as replaying their log, even where they
+  overlap (src/chains.stet).
+- Each range that's sent to be sealed matches replaying the log over the backup, byte for byte, up
+  to the restore's moment (src/restore.stet). Nothing else seals a range (src/main.stet).
+- A restore never claims a moment beyond a gap: going by the files' names, the log or a run holds
+  every kept change since its backup. Once the rest of the log is sorted, runs that lead to exactly
+  that moment are always found. That it picks the best backup and goes as far as it could is only
+  tested (src/timeline.stet, src/losses.stet).
+- A restore begins and ends at kept moments, reads only runs of kept changes, and never takes an
+  accepted loss for a gap. That goes by the losses in the control file. `accept-loss` records its
+  loss and its new moment together, but that it records the right changes is only tested
+  (src/losses.stet, src/restore.stet, src/engine.stet).
 - A `read` or a `restore` that takes up an unfinished restore keeps its moment and its sealed
   ranges, unless it's given `--start-over`. It never restores a range that it found sealed, nor any
   range twice (src/restore.stet, src/reads.stet, src/main.stet).
-- A restore lists the requests anew before each range, and after any pause. If one is for an
-  unrestored range, the next range is one that was asked for. It only says that it's done once every
-  range is sealed (src/restore.stet, src/schedule.stet).
-- A write is logged before it's committed, and committed before it succeeds or reaches the data
-  file, whose pages are synced before they're stamped. If it fails once its commit has succeeded,
-  the failure is the one that says it counts, with the right moment (src/engine.stet,
+- A restore looks for waiting reads before each range, and after any pause. If any wants an
+  unrestored range, a wanted range goes next. Its pass over the ranges only counts as complete once
+  every range is sealed (src/restore.stet, src/schedule.stet).
+- A write is logged first, then committed, and only then reaches the data file or succeeds. Its
+  pages are synced before the data file is stamped with the new moment. If updating the data file
+  fails, the error says that the write counts, with the right moment (src/engine.stet,
   src/data_file.stet).
-- Each page that a repair hands over to be written matches replaying the kept log over the backup,
-  byte for byte, to exactly the moment that it was asked for. For `repair`, that's the control
-  file's moment for the data file. No given-up change is replayed, from a run or from the log
-  (src/rebuild.stet, src/repair.stet).
+- Each page that `repair` rebuilds matches replaying the kept log over the backup, byte for byte, to
+  exactly the moment that the control file gives for the data file. It replays only kept changes. A
+  read's repair is the same, but its choice of moment is only tested (src/rebuild.stet,
+  src/repair.stet).
 - A repair writes a page or a checksum only if it has just found that page damaged. It syncs the
   checksums before it writes the pages, and syncs those before their batch succeeds
-  (src/data_file.stet). Once it has its turn, it changes files in no other way, and with `--check`
-  not at all (src/repair.stet).
-- Each byte that `read --at` hands over to be printed is what that page held at exactly the moment
-  that was asked for, which isn't beyond the latest. Looking makes, alters and removes no file
-  (src/reads.stet, src/rebuild.stet, src/main.stet).
+  (src/data_file.stet). The repair itself changes nothing else, and with `--check` nothing at all
+  (src/repair.stet). But first, even with `--check`, it finishes or clears up after a killed command.
+- Each byte that `read --at` rebuilds is what that page held at exactly the moment that was asked
+  for, which isn't beyond the latest. Looking makes, alters and removes no file (src/reads.stet,
+  src/rebuild.stet, src/main.stet).
 
 Only tested:
+- How input is read, and what each command prints and exits with, including a page's bytes and the
+  news that a restore is done.
+- That a write puts the right bytes in the data file, and that an ordinary read gets them back.
 - The files themselves: that what's saved is listed and read back under the same name and key, that
   a log file has all of its blocks, that a backup is a true copy, and that the sealed ranges are put
   together, and pages read from them, in the right places.
@@ -243,8 +247,12 @@ Only tested:
 - That commands can run side by side, and that a read's request reaches a running restore.
 - The rest of `accept-loss`, and `verify` and the report's numbers.
 
-Checked at run time: the checksum of every page that's read or changed in a data file that has them,
-and of every block that's read from the control file, a log file, a backup, a run or a sealed range;
-that each of those is the file that its name says; that the log files being read don't overlap; that
-the control file is at most one write behind the log; and that the data file is this database's, at
-the right moment.
+Checked at run time:
+- The checksum of every page that's read or changed, if the data file has checksums.
+- The checksum of every block that's read from the control file, a log file, a backup, a run or a
+  sealed range, and that each of those is the file that its name says.
+- That the log files being read don't overlap.
+- That the control file is at most one write behind the log. `status` doesn't check that, and nor
+  does a read from a range that's already sealed (bug 2 in REVIEWS.md).
+- That the data file is this database's, at the right moment. That goes by its size and its stamp,
+  so a file that a killed write left can pass for the moment before (bug 1 in REVIEWS.md).
