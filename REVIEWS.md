@@ -100,3 +100,6 @@ parts only tested:
 
 README.md also said that `repair --check` changes no file once it has its turn. It does finish a
 killed write then, as NOTES.md says.
+
+With the merge's slip alone, the 150 tests of `stet test` pass too. The committed code checks every
+block, but a test that damages a later block of the longer run would keep it so.
