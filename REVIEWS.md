@@ -103,3 +103,83 @@ killed write then, as NOTES.md says.
 
 With the merge's slip alone, the 150 tests of `stet test` pass too. The committed code checks every
 block, but a test that damages a later block of the longer run would keep it so.
+
+## 2027-01-08, of 1fd623e
+
+A second look at the same code, so the three bugs above are still there.
+
+### Bugs, worst first
+
+**4. If the folder is replaced during a write, the database that took its place is lost.**
+
+    ./pagewise init other --pages 4 --page-size 8
+    echo '0 0 PAYROLL' | ./pagewise write other
+    ./pagewise backup other
+    ./pagewise init db
+    ./pagewise work db --days 1 --changes 2000000 &
+    until ls -A db/log 2>/dev/null | grep -q .; do :; done   # it's saving its log file
+    mv db was; mv other db; wait
+    ./pagewise read db 0
+
+- Right: the write goes to the database that it began in, or fails. The other one, which no command
+  was writing, still gives `PAYROLL`. Rule 6 has its acknowledged write survive.
+- Seen: the other database's control file is written over with the first one's, and NOTES.md says
+  that it can't be made again. `read` refuses its data file, and `restore` and `read --at 1` call its
+  sound backup damaged. `work` says that `the write counts, up to moment 2000000`, but `was` is
+  still at moment 0.
+- The swap needn't be aimed: 13 of 40 at random times in a default `work` wrote over the control
+  file. So did 21 of 40 where `db` was a link, and `ln -sfn other db` pointed it at the other one.
+
+**5. An out-of-date page passes as sound if what changed was a record with its own CRC-32C.**
+
+    ./pagewise init crc --pages 4 --page-size 8
+    echo "0 0 x'5041593142116de4'" | ./pagewise write crc    # PAY1, and its CRC-32C
+    cp crc/data before
+    echo "0 0 x'50415932b6e23df7'" | ./pagewise write crc    # PAY2, and its CRC-32C
+    dd if=before of=crc/data bs=8 count=1 conv=notrunc       # the disk loses the page's write
+    ./pagewise read crc 0
+    ./pagewise repair crc --check
+    ./pagewise backup crc; ./pagewise verify crc
+    rm crc/data; ./pagewise restore crc; ./pagewise read crc 0
+
+- Right: the page is found damaged, and repaired to `PAY2` (rule 9). It's found if the records have
+  no CRC. README.md's limits don't cover this, since only the page was put back, not its checksum,
+  and it's no chance of one in four billion. Records that end in a CRC-32C are ordinary in storage.
+- Seen: `PAY1` as `page 0 at moment 2`, with exit 0, and `0 damaged`. The backup takes it, `verify`
+  then says that every byte matches, and the restore gives `PAY1`. Only a `verify` before the backup
+  notices. `repair --check` also misses such a record in the middle of a 4,096-byte page.
+
+### For the owner to decide
+
+Each of these was seen.
+- **A read can delete the last copy of the pages.** After a finished restore, `restored/` holds every
+  page. If the data file, log, runs and backups are then lost, a plain `read` begins a restore to
+  moment 0, deletes those ranges, and serves a blank page with a warning. `--start-over`, which a
+  stuck restore advises, also deletes ranges that nothing can make again.
+- **Anything else in `restored/` is deleted too,** unannounced, even a whole database that was made
+  at `db/restored`, with its log and backups (rule 8).
+- **A read can wait half a minute for its turn.** Beside three loops of `verify` one waited 31 s, and
+  beside two loops of `work --days 1`, 19 s. None of those commands took more than 0.4 s.
+- **A second `restore` hides a gap.** The first exits with 3. The next says `nothing to restore` and
+  exits with 0, with no word that the data file is behind. So a script that retries sees success.
+- **A page that the disk can't read isn't repaired.** With EIO on that page alone, as from a bad
+  sector, `repair --page` stops with `the system reported an error`.
+- If a killed write's log file is lost, `status` calls the data file right, while `read` and `restore`
+  say only `the log has a gap`. The cure, to move the data file away, is only in NOTES.md.
+- If `restored/` is removed to save space, `report` says that a finished restore `isn't finished`.
+- `verify` took 1.9 GB of memory for a 400 MB data file of 4-byte pages.
+
+### What else was tried, and found right
+
+- 79,000 simulated power cuts in 761 random histories, some after a real kill. The built program's
+  system calls were replayed with unsynced writes and names dropped or torn. No acknowledged write,
+  sealed range or repair was lost, and no page was wrong. Leaving out the syncs of the data file,
+  `log/` or `restored/` made this check fail, as it should.
+- EIO, EINTR and ENOSPC at each system call of twelve command lines (8,790 runs), and each file
+  with each byte changed, or cut at each length (24,316 runs). None gave a wrong page or a panic.
+- 86,000 reads and looks beside restores, `--start-over`, merges and a data file that kept vanishing.
+- Databases made by three earlier releases, with a killed write, a half-done restore or a loss.
+- At 1 GB, a repair of 1,000 pages took 0.5 s and a restore 6 s. With every page damaged it took
+  74 MB. Also 65,536-byte pages in the largest range, 50 million pages, and 100,000 ranges.
+- README.md's four lessons, Ctrl-C, closed standard streams, odd folder names, files that look like
+  temporary ones, and links in place of `log/`, `backups/`, `restored/` and `control`.
