@@ -335,3 +335,38 @@ test "a data file with no checksums can't be repaired" with scenarios {
       == refusal("the data file has no checksums; to give it some, move it away, and restore")
   })
 }
+
+// A real database whose pages have CRCs. Its second write has committed, but hasn't reached the
+// data file.
+const third_release: List<(Text, Text)> = [
+  (
+    "control",
+    "iDYDx0rYXed5PrYvzg/d5OkCwSlOgsCQ+LsCAh/W+9yB0IjRhKECK3uHqwEbxuuitINemYLgZekCAQTgogLYXcCQHxcCVF21VRAnAR8PFszJEKmNJQJggmrhq+1QcGFnZXdpc2UgY29udHJvbKEEeaCHqwLH/PoAGyAabpsAGFcpAAAAAAAAAI4abzs=",
+  ),
+  ("data", "b2xkAAAAAABjaGVja3N1bYg1f90AAAAALH6e3G7PR8UBAAAAAAAAAA=="),
+  (
+    "log/0000000001-0000000001",
+    "oQMre7W1AscAQ29sZACCauGr7VgqYzU0N2NmNmVkYzllN2UyYyBsb2cvMDAwMDAwMDAwMS0wMDAwMDAwMDAxoQR5oIerAsf8+gEb1svilwAOQwAAAAAAAACAdZ8F",
+  ),
+  (
+    "log/0000000002-0000000002",
+    "oQMre7W1AscBRHdlZWsAgmrhq+1YKjYxZmM5YzgzYzg2MTBlMzkgbG9nLzAwMDAwMDAwMDItMDAwMDAwMDAwMqEEeaCHqwLH/PoCG/kYuKQAD0MAAAAAAAAAX6QBzw==",
+  ),
+]
+
+test "a data file with CRCs has its killed write finished, and is written and repaired"
+    with scenarios {
+  with_sample(third_release, () => {
+    expect output("status db").contains("data     at moment 2\n")
+    expect output("read db 1 --raw") == "week"
+    perform("write db", "0 0 new")
+    expect output("repair db --check") == "checked 2 pages: 0 damaged, 0 repaired\n"
+
+    sound = contents("db/data")
+    write_file("db/data", sound.replace("week", "weak"))
+    expect run_command("backup db") == damaged_page(1)
+    perform("repair db")
+    expect contents("db/data") == sound
+    perform("backup db")
+  })
+}
