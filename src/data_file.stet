@@ -2,11 +2,13 @@
 //
 //     page … page | fence | checksum of each page (4 bytes each) | stamp (16 bytes)
 //
-// A file that an earlier release made has no checksums, and is known by its size.
+// A file that an earlier release made keeps its format until it's restored. Either it has CRCs, and
+// is known by its fence, or it has no checksums, and is known by its size.
 import crc
 import file_changes
 import io
 import ./changes { Change, Page }
+import ./checksums
 import ./database { Database, PageChecksum }
 import ./log
 import ./timeline { Lsn, Span }
@@ -14,8 +16,14 @@ import ./timeline { Lsn, Span }
 const file_name = "data"
 
 // A blank page's checksum is 0. So a stretch of zeros that covered a page and its checksum would
-// pass, if it didn't have to cover this too.
-const fence = "checksum"
+// pass, if it didn't have to cover the fence too.
+table Format | fence: Str {
+  unchecked  | ""
+  crcs       | "checksum"
+  hashes     | "pagehash"
+}
+
+const fence_size = 8
 const checksum_size = 4
 const stamp_size = 16
 
@@ -56,19 +64,30 @@ pub NoChecksums is Shown {
 pub fn is_lost(db: Database) -> Bool { not io.exists(path(db)) }
 
 // The format is settled once, as the file is opened, since an operator may cut it at any time.
-type Opened { file: io.File, has_checksums: Bool }
+type Opened { file: io.File, format: Format }
 
 fn identify(db: Database, take file: io.File) -> Opened {
-  has_checksums = file.size() != db.layout().total_bytes() + stamp_size
-  Opened { file, has_checksums }
+  if file.size() == db.layout().total_bytes() + stamp_size {
+    return Opened { file, format: :unchecked }
+  }
+
+  format: Format = if has_fence(db, file, :crcs) { :crcs } else { :hashes }
+  Opened { file, format }
 }
+
+fn has_fence(db: Database, file: io.File, format: Format) -> Bool {
+  file.read_exact(db.layout().total_bytes(), fence_size) is some(found)
+    and found == format.fence.bytes
+}
+
+fn Opened.has_checksums(self) -> Bool { @format is not :unchecked }
 
 fn open(db: Database) -> Opened { identify(db, io.open(path(db))) }
 
 pub fn create_blank(db: Database) {
-  opened = Opened { file: io.open_to_write(path(db)), has_checksums: true }
+  opened = Opened { file: io.open_to_write(path(db)), format: :hashes }
   opened.file.resize(0)
-  opened.file.write_at(db.layout().total_bytes(), fence)
+  opened.file.write_at(db.layout().total_bytes(), opened.format.fence)
   write_stamp(db, opened, 0)
 }
 
@@ -80,11 +99,7 @@ pub fn holds(db: Database, moment: Lsn) -> Bool {
 fn read_stamp(db: Database, opened: Opened) -> List<u8>? {
   at = stamp_offset(db, opened)
   if opened.file.size() != at + stamp_size { return none }
-  if opened.has_checksums {
-    found = try opened.file.read_exact(db.layout().total_bytes(), fence.size)
-    if found != fence.bytes { return none }
-  }
-
+  if opened.has_checksums() and not has_fence(db, opened.file, opened.format) { return none }
   opened.file.read_exact(at, stamp_size)
 }
 
@@ -111,17 +126,17 @@ pub fn rebuild<E>(db: Database, moment: Lsn, pages_of: fn(Size) -> List<Page> fa
   folder = io.Folder.open_to_edit(db.folder)
   options = file_changes.SaveOptions { mode: 0o666, overwrite: :nothing }
   file_changes.save_many((edit batch) => batch.stage(folder, file_name, options, add => {
-    file_changes.spool_with(db.folder, checksums_in_memory, (edit checksums) => {
+    file_changes.spool_with(db.folder, checksums_in_memory, (edit spool) => {
       for range in 0..db.layout().range_count() {
         for page in pages_of(range) {
           add(page)
-          checksums.add(checksum(page).le_bytes())
+          spool.add(page_hash(page).le_bytes())
         }
       }
 
-      add(fence)
+      add(Format.hashes.fence)
       var at: Size = 0
-      while checksums.next(edit at) is some(chunk) { add(chunk) }
+      while spool.next(edit at) is some(chunk) { add(chunk) }
     })
 
     add(stamp(db, moment))
@@ -137,18 +152,22 @@ pub fn checksums_after(db: Database, to_make: [Change]) -> List<PageChecksum> {
   by_page.sort_by_int(at => -to_make[at].page)
 
   (opened, moment) = (open(db), db.control.latest)
-  var checksums = List<PageChecksum>(), lowest_damaged: Size? = none
+  var after = List<PageChecksum>(), lowest_damaged: Size? = none
   for own in by_page.chunks_by(at => to_make[at].page) {
     page = to_make[own[0]].page
     var stored = read_stored(db, opened, page, 1) else fail wrong_file(db, moment)
     lowest_damaged = stored.damaged.first() else lowest_damaged
     for at in own { changes.apply(edit stored.pages, page, to_make[at..at + 1]) }
-    checksums.push(PageChecksum { page, checksum: checksum(stored.pages[0]) })
+    after.push(PageChecksum {
+      page,
+      checksum: page_crc(stored.pages[0]),
+      hash: page_hash(stored.pages[0]),
+    })
   }
 
   if read_stamp(db, opened) != stamp(db, moment) { fail wrong_file(db, moment) }
   if lowest_damaged is some(page) { fail DamagedPage { page } }
-  checksums
+  after
 }
 
 // Copies these changes from the log. It's safe to repeat, however far an earlier try got.
@@ -167,9 +186,10 @@ pub fn redo(db: Database, span: Span) {
   }
 
   // A checksum that was worked out from the file now would vouch for any damage since the commit.
-  if opened.has_checksums {
+  if opened.has_checksums() {
     for each in db.control.new_checksums {
-      opened.file.write_at(checksum_offset(db, each.page), each.checksum.le_bytes())
+      checksum = if opened.format is :crcs { each.checksum } else { each.hash else continue }
+      opened.file.write_at(checksum_offset(db, each.page), checksum.le_bytes())
     }
   }
 
@@ -256,7 +276,7 @@ pub fn mend(db: Database, moment: Lsn, pages: Map<Size, Page>) {
 
 fn check_mendable(db: Database, opened: Opened, moment: Lsn) {
   if read_stamp(db, opened) != stamp(db, moment) { fail wrong_file(db, moment) }
-  if not opened.has_checksums { fail NoChecksums {} }
+  if not opened.has_checksums() { fail NoChecksums {} }
 }
 
 fn is_damaged(db: Database, opened: Opened, moment: Lsn, page: Size) -> Bool {
@@ -265,7 +285,7 @@ fn is_damaged(db: Database, opened: Opened, moment: Lsn, page: Size) -> Bool {
 }
 
 fn write_checksum(db: Database, opened: Opened, page: Size, contents: [u8]) {
-  opened.file.write_at(checksum_offset(db, page), checksum(contents).le_bytes())
+  opened.file.write_at(checksum_offset(db, page), opened.checksum(contents).le_bytes())
 }
 
 fn write_page(db: Database, opened: Opened, page: Size, contents: [u8]) {
@@ -337,27 +357,38 @@ fn read_stored(db: Database, opened: Opened, first: Size, count: Size) -> Stored
   page_size = db.layout().page_size
   contents = try opened.file.read_exact(first * page_size, count * page_size)
   pages = contents.chunks(page_size).map(page => copy page)
-  if not opened.has_checksums { return Stored { pages } }
+  if not opened.has_checksums() { return Stored { pages } }
 
-  checksums = try opened.file.read_exact(checksum_offset(db, first), count * checksum_size)
+  saved = try opened.file.read_exact(checksum_offset(db, first), count * checksum_size)
   var damaged = List<Size>()
   for at in 0..count {
-    if checksum(pages[at]) != checksums.load_le32(at * checksum_size) { damaged.push(first + at) }
+    if opened.checksum(pages[at]) != saved.load_le32(at * checksum_size) {
+      damaged.push(first + at)
+    }
   }
 
   Stored { pages, damaged }
 }
 
-// CRC-32C without its inversions. That makes a blank page's 0, so a blank file can be sparse.
-fn checksum(page: [u8]) -> u32 { ~crc.crc32c(0xffff_ffff, page) }
+fn Opened.checksum(self, page: [u8]) -> u32 {
+  if @format is :crcs { page_crc(page) } else { page_hash(page) }
+}
+
+// A blank page's is 0, so that a blank file can be sparse.
+fn page_hash(page: [u8]) -> u32 {
+  if page.all(byte => byte == 0) { 0 } else { checksums.hash(page) }
+}
+
+// CRC-32C without its inversions, which makes a blank page's 0 too.
+fn page_crc(page: [u8]) -> u32 { ~crc.crc32c(0xffff_ffff, page) }
 
 fn checksum_offset(db: Database, page: Size) -> Size {
-  db.layout().total_bytes() + fence.size + page * checksum_size
+  db.layout().total_bytes() + fence_size + page * checksum_size
 }
 
 fn stamp_offset(db: Database, opened: Opened) -> Size {
   layout = db.layout()
-  if opened.has_checksums { checksum_offset(db, layout.page_count) } else { layout.total_bytes() }
+  if opened.has_checksums() { checksum_offset(db, layout.page_count) } else { layout.total_bytes() }
 }
 
 fn path(db: Database) -> Path { "{db.folder}/{file_name}" }

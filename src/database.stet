@@ -23,7 +23,9 @@ pub data Plan { route: Route, sorting: Effort }
 // A random id for the moments that one write or accept-loss gave out, from `first` on.
 pub data Batch { first: Lsn, id: u64 }
 
-pub data PageChecksum { page: Size, checksum: u32 }
+// A write may be finished in a data file of either format, so it commits a page's CRC and its hash.
+// An earlier release committed only the CRC.
+pub data PageChecksum { page: Size, checksum: u32, hash: u32? = none }
 
 pub data Control {
   id: u64,  // random, and the id of each moment before the first batch

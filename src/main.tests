@@ -1,7 +1,8 @@
 // These tests run the real main on a simulated machine.
 import codec
 import server/scenarios {
-  CommandResult, check_all_or_nothing, check_concurrent, remove_file, run_command, write_file,
+  CommandResult, check_all_or_nothing, check_concurrent, remove_file, run_command, set_disk_fault,
+  write_file,
 }
 import ./scenes {
   contents, damaged_page, init_small, output, perform, refusal, repair_notice, sealed_in,
@@ -368,5 +369,25 @@ test "a data file with CRCs has its killed write finished, and is written and re
     perform("repair db")
     expect contents("db/data") == sound
     perform("backup db")
+  })
+}
+
+test "a data file with CRCs gains hashes in a restore, and a killed write is finished in either"
+    with scenarios {
+  (begins_in, ends_in) = (each(0, 1), each(0, 1))
+  with_sample(third_release, () => {
+    perform("read db 0")
+    with_crcs = contents("db/data")
+    remove_file("db/data")
+    perform("restore db")
+    files = [with_crcs, contents("db/data")]
+    expect files[0].contains("checksum") and files[1].contains("pagehash")
+
+    write_file("db/data", files[begins_in])
+    set_disk_fault(:error_after(9))  // That's as far as the data file's first sync.
+    expect run_command("write db", input: "0 0 new").stderr.contains("in spite of a later failure")
+    set_disk_fault(:ok)
+    write_file("db/data", files[ends_in])
+    expect output("read db 0 --raw") == "new\0"
   })
 }
