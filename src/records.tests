@@ -112,7 +112,8 @@ test "no file passes as sound with an older record in it, whatever checksum that
     remove_file("db/data")
     perform("read db 0")
     expect_noticed("db/runs/0000000001-0000000011", "read db 0 --at 11", versions)
-    expect_noticed("db/restored/000000-at-11", "restore db", versions)
+    expect_noticed("db/restored/000000-at-11", "read db 0", versions)
+    perform("restore db")
     expect_noticed("db/data", "backup db", versions)
     expect_noticed("db/backups/0000000011", "read db 0 --at 11", versions)
   })

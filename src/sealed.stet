@@ -1,6 +1,6 @@
 // Sealed files: written once, whole or not at all, and checked whenever they're read.
 //
-//     block … block | index | size of the index (8 bytes) | checksum of the index (4 bytes)
+//     block … block | index | size of the index (8 bytes) | CRC of the index (4 bytes)
 //
 // Each block is one encoded value with a numeric key. The index has each block's checksum, and a
 // label that says what the file is, so that one can't pass for another by being renamed.
@@ -8,6 +8,7 @@ import bytes { Anywhere, Bytes }
 import crc
 import file_changes
 import io
+import ./checksums
 import ./effort { Effort }
 
 const trailer_size = 12
@@ -24,7 +25,9 @@ pub Damaged is Shown {
 }
 
 data Entry { key: Size, offset: Size, size: Size, checksum: u32 }
-data Index { label: Text, entries: List<Entry> }
+
+// The blocks' checksums are hashes, or CRCs if an earlier release saved them.
+data Index { label: Text, entries: List<Entry>, has_hashes: Bool = false }
 Index is Bytes { is_saved = true }
 
 // `fill` adds each block with its key, in rising order of keys.
@@ -51,10 +54,10 @@ fn write_all<E>(
   label: Str,
   fill: fn(fn(Size, [u8]) fails io.Error) fails E | io.Error,
 ) {
-  var index = Index { label, entries: [] }, offset: Size = 0
+  var index = Index { label, entries: [], has_hashes: true }, offset: Size = 0
   fill((key, block) => {
     if index.entries.last() is some(last) and last.key >= key { panic("keys have to rise") }
-    index.entries.push(Entry { key, offset, size: block.size, checksum: crc.crc32c(0, block) })
+    index.entries.push(Entry { key, offset, size: block.size, checksum: checksums.hash(block) })
     offset += block.size
     write(block)
   })
@@ -72,7 +75,7 @@ pub fn load<T: Bytes<Anywhere> + Owned>(name: Name, key: Size) -> T {
 }
 
 // A file whose index has been read. It holds no descriptor, so any number of runs can be merged.
-pub type File { name: Name, entries: List<Entry> }
+pub type File { name: Name, entries: List<Entry>, has_hashes: Bool = true }
 
 pub fn open(name: Name) -> File { read_index(name, io.open(name.path)) }
 
@@ -98,7 +101,8 @@ fn File.entry(self, key: Size) -> Entry? {
 
 fn File.read_from<T: Bytes<Anywhere> + Owned>(self, handle: io.File, key: Size) -> T {
   entry = @entry(key) else fail @name.damaged()
-  read_checked<T>(handle, entry.offset, entry.size, entry.checksum) else fail @name.damaged()
+  read_checked<T>(handle, entry.offset, entry.size, entry.checksum, @has_hashes)
+    else fail @name.damaged()
 }
 
 fn read_index(name: Name, handle: io.File) -> File {
@@ -107,10 +111,10 @@ fn read_index(name: Name, handle: io.File) -> File {
   trailer = handle.read_exact(index_end, trailer_size) else fail name.damaged()
   index_size = Size.of(trailer.load_le64(0)) else fail name.damaged()
   offset = Size.of(index_end - index_size) else fail name.damaged()
-  index =
-    read_checked<Index>(handle, offset, index_size, trailer.load_le32(8)) else fail name.damaged()
+  index = read_checked<Index>(handle, offset, index_size, trailer.load_le32(8), is_hash: false)
+    else fail name.damaged()
   if index.label != name.label { fail name.damaged() }
-  File { name, entries: index.entries }
+  File { name, entries: index.entries, has_hashes: index.has_hashes }
 }
 
 fn read_checked<T: Bytes<Anywhere> + Owned>(
@@ -118,9 +122,11 @@ fn read_checked<T: Bytes<Anywhere> + Owned>(
   offset: Size,
   size: Size,
   checksum: u32,
+  is_hash: Bool,
 ) -> T? {
   block = try handle.read_exact(offset, size)
-  if crc.crc32c(0, block) == checksum { bytes.try_decode<T>(block) } else { none }
+  found = if is_hash { checksums.hash(block) } else { crc.crc32c(0, block) }
+  if found == checksum { bytes.try_decode<T>(block) } else { none }
 }
 
 fn Name.damaged(self) -> Damaged { Damaged { path: @path.display() } }
