@@ -374,9 +374,12 @@ fn Opened.checksum(self, page: [u8]) -> u32 {
   if @format is :crcs { page_crc(page) } else { page_hash(page) }
 }
 
+// Comparing a page with this is many times faster than testing each byte.
+const zeros = [u8(0); 65_536]
+
 // A blank page's is 0, so that a blank file can be sparse.
 fn page_hash(page: [u8]) -> u32 {
-  if page.all(byte => byte == 0) { 0 } else { checksums.hash(page) }
+  if page == zeros[..page.size] { 0 } else { checksums.hash(page) }
 }
 
 // CRC-32C without its inversions, which makes a blank page's 0 too.
