@@ -5,7 +5,6 @@
 // A file that an earlier release made keeps its format until it's restored. Either it has CRCs, and
 // is known by its fence, or it has no checksums, and is known by its size.
 import crc
-import file_changes
 import io
 import ./changes { Change, Page }
 import ./checksums
@@ -26,9 +25,6 @@ table Format | fence: Str {
 const fence_size = 8
 const checksum_size = 4
 const stamp_size = 16
-
-// Beyond this many bytes, a new file's checksums wait on disk until its pages have been written.
-const checksums_in_memory = 1 << 20
 
 pub data WrongFile { path: Text, moment: Lsn }
 
@@ -61,17 +57,22 @@ pub NoChecksums is Shown {
   }
 }
 
-pub fn is_lost(db: Database) -> Bool { not io.exists(path(db)) }
+pub fn is_lost(db: Database) -> Bool { not db.home.exists(file_name) }
 
 // The format is settled once, as the file is opened, since an operator may cut it at any time.
 type Opened { file: io.File, format: Format }
 
 fn identify(db: Database, take file: io.File) -> Opened {
-  if file.size() == db.layout().total_bytes() + stamp_size {
-    return Opened { file, format: :unchecked }
+  size = file.size()
+  format: Format = if size == db.layout().total_bytes() + stamp_size {
+    :unchecked
+  } else if size == checksum_offset(db, db.layout().page_count) + stamp_size
+      and has_fence(db, file, :crcs) {
+    :crcs
+  } else {
+    :hashes
   }
 
-  format: Format = if has_fence(db, file, :crcs) { :crcs } else { :hashes }
   Opened { file, format }
 }
 
@@ -82,17 +83,17 @@ fn has_fence(db: Database, file: io.File, format: Format) -> Bool {
 
 fn Opened.has_checksums(self) -> Bool { @format is not :unchecked }
 
-fn open(db: Database) -> Opened { identify(db, io.open(path(db))) }
+fn open(db: Database) -> Opened { identify(db, db.home.open(file_name)) }
 
 pub fn create_blank(db: Database) {
-  opened = Opened { file: io.open_to_write(path(db)), format: :hashes }
+  opened = Opened { file: db.home.open_to_write(file_name), format: :hashes }
   opened.file.resize(0)
   opened.file.write_at(db.layout().total_bytes(), opened.format.fence)
   write_stamp(db, opened, 0)
 }
 
 pub fn holds(db: Database, moment: Lsn) -> Bool {
-  not is_lost(db) and read_stamp(db, open(db)) == stamp(db, moment)
+  not is_lost(db) and is_between(db, moment, moment)
 }
 
 // None if the file has the wrong size, or has lost its fence.
@@ -123,24 +124,19 @@ pub fn rebuild<E>(db: Database, moment: Lsn, pages_of: fn(Size) -> List<Page> fa
     return
   }
 
-  folder = io.Folder.open_to_edit(db.folder)
-  options = file_changes.SaveOptions { mode: 0o666, overwrite: :nothing }
-  file_changes.save_many((edit batch) => batch.stage(folder, file_name, options, add => {
-    file_changes.spool_with(db.folder, checksums_in_memory, (edit spool) => {
-      for range in 0..db.layout().range_count() {
-        for page in pages_of(range) {
-          add(page)
-          spool.add(page_hash(page).le_bytes())
-        }
-      }
+  layout = db.layout()
+  db.home.assemble(file_name, write_at => {
+    for range in 0..layout.range_count() {
+      (first, pages) = (layout.first_page(range), pages_of(range))
+      var hashes = List<u8>()
+      for page in pages { hashes.put_le32(page_hash(page)) }
+      write_at(first * layout.page_size, pages.join([]))
+      write_at(checksum_offset(db, first), hashes)
+    }
 
-      add(Format.hashes.fence)
-      var at: Size = 0
-      while spool.next(edit at) is some(chunk) { add(chunk) }
-    })
-
-    add(stamp(db, moment))
-  }))
+    write_at(layout.total_bytes(), Format.hashes.fence)
+    write_at(checksum_offset(db, layout.page_count), stamp(db, moment))
+  })
 }
 
 // The checksum that each page will have once these changes are made to the latest moment. It fails
@@ -252,7 +248,7 @@ pub fn mend(db: Database, moment: Lsn, pages: Map<Size, Page>) {
   }
 
   // The file is checked anew, since it may not be the one in which the damage was found.
-  opened = identify(db, io.open_to_write(path(db), create: false))
+  opened = identify(db, db.home.open_to_write(file_name, create: false))
   check_mendable(db, opened, moment)
   var damaged = List<Size>()
   for page, _ in pages {
@@ -300,14 +296,15 @@ pub fn renumber(db: Database, from: Lsn, to: Lsn) {
 }
 
 fn open_to_change(db: Database, from: Lsn, to: Lsn) -> Opened {
-  opened = identify(db, io.open_to_write(path(db)))
+  opened = identify(db, db.home.open_to_write(file_name))
   if not has_stamp_between(db, opened, from, to) { fail wrong_file(db, to) }
   opened
 }
 
 // Whether the file is at one of these moments, or on its way from the first to the second.
 pub fn is_between(db: Database, from: Lsn, to: Lsn) -> Bool {
-  has_stamp_between(db, open(db), from, to)
+  opened = open(db) catch io.Error { reason: :is_folder, .. } { return false }
+  has_stamp_between(db, opened, from, to)
 }
 
 // A kill may have torn the stamp, so each of its bytes may be of either moment.
@@ -394,10 +391,8 @@ fn stamp_offset(db: Database, opened: Opened) -> Size {
   if opened.has_checksums() { checksum_offset(db, layout.page_count) } else { layout.total_bytes() }
 }
 
-fn path(db: Database) -> Path { "{db.folder}/{file_name}" }
-
 fn wrong_file(db: Database, moment: Lsn) -> WrongFile {
-  WrongFile { path: path(db).display(), moment }
+  WrongFile { path: db.home.name_of(file_name), moment }
 }
 
 fn stamp(db: Database, moment: Lsn) -> List<u8> {

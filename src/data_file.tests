@@ -1,5 +1,6 @@
 // Mending pages in place. They're large enough for a power cut to tear a write to one.
 import system { FakeDisk }
+import ./home { Home }
 import ./engine
 import ./layout { Layout }
 
@@ -8,9 +9,9 @@ with Fs, Disk, FileInfo, FileControl = FakeDisk.new()
 const page_size = 1024
 
 // At moment 1, page 1 is blank but for its last byte. Returns a copy of the sound file too.
-fn make_database() -> (Database, List<u8>) {
-  engine.create("db", Layout { page_size, page_count: 3, range_pages: 2 })
-  var session = engine.open("db")
+fn make_database(folder: Home) -> (Database, List<u8>) {
+  engine.create(folder, Layout { page_size, page_count: 3, range_pages: 2 })
+  var session = engine.open(folder)
   _ = engine.write(edit session.db, [Change { page: 1, offset: page_size - 1, bytes: "!".bytes }])
   (session.db, io.read("db/data"))
 }
@@ -26,7 +27,8 @@ fn mend_page_one(db: Database, sound: [u8]) {
 }
 
 test "only the damaged pages are written, whatever is handed over" {
-  (db, sound) = make_database()
+  folder = home.create("db")
+  (db, sound) = make_database(folder)
   overwrite(each(page_size, 2 * page_size - 1, checksum_offset(db, 1)), "?")
   var pages = Map<Size, Page>()
   for page in 0..3 { pages[page] = sound[page_size..][..page_size] }
@@ -36,7 +38,8 @@ test "only the damaged pages are written, whatever is handed over" {
 }
 
 test "a half-written page doesn't pass for a blank one, even if its checksum was zeroed" {
-  (db, sound) = make_database()
+  folder = home.create("db")
+  (db, sound) = make_database(folder)
 
   // The page would be blank if just its first half were put right.
   overwrite(page_size, concat(["?", List.filled(page_size - 1, u8(0))]))
@@ -44,11 +47,13 @@ test "a half-written page doesn't pass for a blank one, even if its checksum was
   Disk.power_loss_after = each(0..=4)
   mend_page_one(db, sound) catch _ {}
   Disk.restart(each(0..40))
-  expect io.read("db/data") == sound or inspect(db, 1, 0, 3).damaged == [1]
+  reopened = home.open("db")
+  expect io.read("db/data") == sound or inspect(database.load(reopened), 1, 0, 3).damaged == [1]
 }
 
 test "a second try doesn't rely on a checksum whose sync failed" {
-  (db, sound) = make_database()
+  folder = home.create("db")
+  (db, sound) = make_database(folder)
   for at in [page_size, checksum_offset(db, 1)] { overwrite(at, "????") }
   Disk.failing_syncs = 1
   expect mend_page_one(db, sound) fails io.Error { .. }
@@ -58,7 +63,8 @@ test "a second try doesn't rely on a checksum whose sync failed" {
 }
 
 test "a file that has gone isn't made again, and one that took its place is left alone" {
-  (db, sound) = make_database()
+  folder = home.create("db")
+  (db, sound) = make_database(folder)
   io.remove("db/data")
   expect mend_page_one(db, sound) fails io.Error { reason: :missing, .. }
   expect is_lost(db)

@@ -1,9 +1,9 @@
-// A database's folder, and its control file, whose every save is a point of commitment.
+// A database's shelves, and its control file, whose every save is a point of commitment.
 import bytes { Bytes }
-import file_changes
 import file_trees
 import io
 import ./effort { Effort }
+import ./home { Home, NoDatabase }
 import ./layout { Layout }
 import ./losses
 import ./sealed
@@ -40,45 +40,40 @@ pub data Control {
 
 Control is Bytes { is_saved = true }
 
-pub type Database { pub readonly folder: Path, pub readonly control: Control }
+pub type Database { pub readonly home: read Home, pub readonly control: Control }
 
 // The subfolders that hold sealed files.
 pub type Shelf = log | backups | runs | restored
 
-pub type FolderError = no_database(Text) | not_empty(Text)
+pub data NotEmpty { folder: Text }
 
-pub FolderError is Shown {
-  fn text(self) -> LogLine {
-    match self {
-      :no_database(folder) => "there's no database in {folder}"
-      :not_empty(folder) => "the folder {folder} isn't empty"
-    }
-  }
+pub NotEmpty is Shown {
+  fn text(self) -> LogLine { "the folder {@folder} isn't empty" }
 }
 
 // The caller holds the folder's lock.
-pub fn create(folder: Path, layout: Layout) -> Database {
-  if not io.list_names(folder).all(name => file_trees.is_unfinished(name)) {
-    fail FolderError.not_empty(folder.display())
+pub fn create(home: Home, layout: Layout) -> Database {
+  if not home.list("").all(name => file_trees.is_unfinished(name)) {
+    fail NotEmpty { folder: home.name_of("") }
   }
 
   control = Control { id: random_id(), layout, latest: 0, state: :unmade }
-  var db = Database { folder, control }
+  var db = Database { home, control }
   db.commit(control)
   db
 }
 
 // Without the lock, this is a snapshot that another command may overtake.
-pub fn load(folder: Path) -> Database {
-  control = sealed.load<Control>(control_name(folder), 0) catch io.Error { reason: :missing, .. } {
-    fail FolderError.no_database(folder.display())
+pub fn load(home: Home) -> Database {
+  control = sealed.load<Control>(control_name(home), 0) catch io.Error { reason: :missing, .. } {
+    fail NoDatabase { folder: home.name_of("") }
   }
 
-  Database { folder, control }
+  Database { home, control }
 }
 
 pub fn Database.commit(edit self, take control: Control) {
-  sealed.save(control_name(@folder), add => add(0, bytes.encode(control)))
+  sealed.save(control_name(@home), add => add(0, bytes.encode(control)))
   @control = control
 }
 
@@ -110,7 +105,8 @@ pub fn Database.id_of(self, moment: Lsn) -> u64 {
 // `moment` is the last one that the file holds.
 pub fn Database.name(self, shelf: Shelf, file_name: Str, moment: Lsn) -> sealed.Name {
   sealed.Name {
-    path: "{@path_of(shelf)}/{file_name}",
+    home: @home,
+    path: "{shelf.name}/{file_name}",
     label: "{@id_of(moment).hex(16)} {shelf.name}/{file_name}",
   }
 }
@@ -122,19 +118,17 @@ pub fn Database.save<E>(
   moment: Lsn,
   fill: fn(fn(Size, [u8]) fails io.Error) fails E | io.Error,
 ) {
-  if not io.exists(@path_of(shelf)) { io.make_folders(@path_of(shelf)) }
-  sealed.save_new(@path_of(shelf), file_name, @name(shelf, file_name, moment).label, fill)
+  @home.make_folder(shelf.name)
+  sealed.save_new(@name(shelf, file_name, moment), fill)
 }
 
 pub fn Database.remove(self, shelf: Shelf, file_name: Str) {
-  io.remove("{@path_of(shelf)}/{file_name}")
+  @home.remove("{shelf.name}/{file_name}")
 }
 
-pub fn Database.clear(self, shelf: Shelf) { io.remove_tree(@path_of(shelf)) }
+pub fn Database.clear(self, shelf: Shelf) { @home.remove_tree(shelf.name) }
 
-pub fn Database.list(self, shelf: Shelf) -> List<Text> {
-  io.list_names(@path_of(shelf)) catch io.Error { reason: :missing, .. } { [] }
-}
+pub fn Database.list(self, shelf: Shelf) -> List<Text> { @home.list(shelf.name) }
 
 // In order of time. A file with any other kind of name isn't ours, and is left alone.
 pub fn Database.spans_on(self, shelf: Shelf) -> List<Span> {
@@ -148,18 +142,16 @@ pub fn Database.spans_on(self, shelf: Shelf) -> List<Span> {
 
 // A killed command may leave half-written files, and whole ones whose names aren't durable yet.
 pub fn Database.tidy(self) {
-  for folder in [@folder] + Shelf.all.map(shelf => @path_of(shelf)) {
-    if io.exists(folder) {
-      _ = file_changes.remove_temps(folder)
-      io.sync(folder)
-    }
+  @home.remove_unfinished("", name => name is "control" | "data")
+  @home.sync("")
+  for shelf in Shelf.all {
+    @home.remove_unfinished(shelf.name, name => name.get(0) is some('0'..='9'))
+    @home.sync(shelf.name)
   }
 }
 
-pub fn Database.path_of(self, shelf: Shelf) -> Path { "{@folder}/{shelf.name}" }
-
 fn random_id() -> u64 { Random.bytes(8).load_le64(0) }
 
-fn control_name(folder: Path) -> sealed.Name {
-  sealed.Name { path: "{folder}/control", label: "pagewise control" }
+fn control_name(home: Home) -> sealed.Name {
+  sealed.Name { home, path: "control", label: "pagewise control" }
 }

@@ -5,6 +5,7 @@ import ./backups
 import ./changes { Change }
 import ./data_file
 import ./database { Control, Database }
+import ./home { Home }
 import ./layout { Layout }
 import ./log
 import ./timeline { Lsn, Span }
@@ -44,10 +45,9 @@ pub LateFailure is Shown {
   }
 }
 
-pub fn create(folder: Path, layout: Layout) {
-  io.make_folders(folder)
-  _lock = io.lock("{folder}/")
-  var db = database.create(folder, layout)
+pub fn create(home: Home, layout: Layout) {
+  _lock = home.lock()
+  var db = database.create(home, layout)
   catch_up(edit db)
 }
 
@@ -55,31 +55,31 @@ pub fn create(folder: Path, layout: Layout) {
 pub type Session { lock: io.Lock, pub db: Database }
 
 // Waits for its turn, and then finishes whatever a killed command had committed to.
-pub fn open(folder: Path) -> Session {
-  _ = database.load(folder)  // This has the better message for a folder that's missing.
-  recover(folder, io.lock("{folder}/"))
+pub fn open(home: Home) -> Session {
+  _ = database.load(home)  // There's no turn to wait for if there's no database.
+  recover(home, home.lock())
 }
 
 // Like `open`, but it's none if another command has the lock.
-pub fn try_open(folder: Path) -> Session? {
-  lock = io.lock("{folder}/", 0s) catch io.Error { reason: :busy, .. } { return none }
-  recover(folder, lock)
+pub fn try_open(home: Home) -> Session? {
+  lock = home.lock(0s) catch io.Error { reason: :busy, .. } { return none }
+  recover(home, lock)
 }
 
 // What has been committed so far, for a command that takes no turn and needs no data file.
-pub fn snapshot(folder: Path) -> Database {
+pub fn snapshot(home: Home) -> Database {
   // The files are listed first, or writes in between would make the control file look old.
-  found = last_start(database.load(folder))
-  db = database.load(folder)
+  found = last_start(database.load(home))
+  db = database.load(home)
   check_control(db, found)
 
   // The newest moments' commit may not be durable yet, and a power cut mustn't undo what was seen.
-  if db.control.state is :writing(_) | :renumbering { io.sync(folder) }
+  if db.control.state is :writing(_) | :renumbering { home.sync("") }
   db
 }
 
-fn recover(folder: Path, take lock: io.Lock) -> Session {
-  var db = database.load(folder)
+fn recover(home: Home, take lock: io.Lock) -> Session {
+  var db = database.load(home)
   check_control(db, last_start(db))
   aside.sync(db)
   db.tidy()
@@ -221,7 +221,7 @@ fn advance(edit db: Database, what: LogLine, take control: Control) {
   moment = control.latest
   db.commit(control) catch e {
     // A save can fail after the new file has taken its name, and then every later command sees it.
-    on_disk = database.load(db.folder) catch _ {
+    on_disk = database.load(db.home) catch _ {
       fail LateFailure { what, moment, standing: :unknown, cause: "{e}" }
     }
 

@@ -7,7 +7,8 @@ with Fs, Disk, FileInfo, FileControl = FakeDisk.new()
 const small = Layout { page_size: 8, page_count: 10, range_pages: 3 }
 
 fn write_all(changes: [Change]) {
-  var session = open("db")
+  folder = home.open("db")
+  var session = open(folder)
   _ = write(edit session.db, changes)
 }
 
@@ -15,7 +16,8 @@ fn write_page(page: Size, text: Str) { write_all([Change { page, offset: 0, byte
 
 fn restore_to(moment: Lsn) {
   io.remove("db/data")
-  var session = open("db")
+  folder = home.open("db")
+  var session = open(folder)
   route = restore.prepare(edit session.db, moment, starts_over: false) else panic("it's lost")
   expect restore.restore_pending(session.db, route, _ => true)
   restore.finish(edit session.db, route)
@@ -28,7 +30,12 @@ fn interrupt<E>(work: fn() fails E) {
   Fs.failing_changes = []
 }
 
-fn moment_found() -> Lsn { data_moment(open("db").db) }
+fn latest() -> Lsn {
+  folder = home.open("db")
+  database.load(folder).control.latest
+}
+
+fn moment_found() -> Lsn { data_moment(open(home.open("db")).db) }
 
 fn expect_refused(wrong_file: [u8]) {
   io.save("db/data", wrong_file)
@@ -37,29 +44,30 @@ fn expect_refused(wrong_file: [u8]) {
 }
 
 test "an unfinished write isn't finished in an old copy, or in another database's file" {
-  create("db", small)
-  create("other", small)
+  create(home.create("db"), small)
+  create(home.create("other"), small)
   wrong_file = if each(true, false) { io.read("db/data") } else { io.read("other/data") }
   write_page(0, "first")
   interrupt(() => write_page(1, "second"))
   expect_refused(wrong_file)
 
-  restore_to(database.load("db").control.latest)
+  restore_to(latest())
   expect io.read("db/data").starts_with("first")
 }
 
 test "a lost data file that turns up during accept-loss never passes for the restored one" {
-  create("db", small)
+  create(home.create("db"), small)
   write_page(0, "kept")
   write_page(0, "given up")
   lost_file = io.read("db/data")
   restore_to(1)
   interrupt(() => {
-    var session = open("db")
+    folder = home.open("db")
+    var session = open(folder)
     _ = accept_loss(edit session.db)
   })
 
-  if database.load("db").control.latest == 3 {
+  if latest() == 3 {
     expect_refused(lost_file)
   } else {
     io.save("db/data", lost_file)
@@ -68,8 +76,9 @@ test "a lost data file that turns up during accept-loss never passes for the res
 }
 
 test "an unfinished write is finished even if its stamp is torn" {
-  create("db", small)
-  var session = open("db")
+  create(home.create("db"), small)
+  folder = home.open("db")
+  var session = open(folder)
   change = Change { page: 0, offset: 0, bytes: "a".bytes }
   _ = write(edit session.db, List.filled(0x1ff, change))
   unfinished = [Change { ..change, bytes: "b".bytes }]
@@ -89,7 +98,7 @@ test "an unfinished write is finished even if its stamp is torn" {
 }
 
 test "an old copy isn't taken for a torn stamp, whatever its moment" {
-  create("db", small)
+  create(home.create("db"), small)
   change = Change { page: 0, offset: 0, bytes: "a".bytes }
   write_all(List.filled(0x1ff, change))
 
@@ -98,29 +107,30 @@ test "an old copy isn't taken for a torn stamp, whatever its moment" {
   stale = io.read("db/data")
   restore_to(0x1ff)
   write_all([change])
-  var db = database.load("db")
+  folder = home.open("db")
+  var db = database.load(folder)
   db.commit(Control { ..db.control, state: :writing(Span { first: 0x200, last: 0x200 }) })
   expect_refused(stale)
 }
 
 test "an unfinished write isn't finished in a file that's cut short" {
-  create("db", small)
+  create(home.create("db"), small)
   whole = io.read("db/data")
   interrupt(() => write_page(1, "first"))
   expect_refused(whole[..each(0, 80, 96, whole.size - 1)])
 }
 
 test "a write counts exactly if it succeeds, whatever the data file's size and stamp" {
-  create("db", small)
+  create(home.create("db"), small)
   whole = io.read("db/data")
   file = io.open_to_write("db/data")
   if each(true, false) { file.resize(each(0..170)) } else { file.write_at(each(80..170), [0]) }
 
   if io.read("db/data") == whole {
     write_page(0, "first")
-    expect database.load("db").control.latest == 1
+    expect latest() == 1
   } else {
     expect write_page(0, "first") fails data_file.WrongFile { .. }
-    expect database.load("db").control.latest == 0
+    expect latest() == 0
   }
 }

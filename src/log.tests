@@ -1,6 +1,7 @@
 // What happens at the edges of the log's blocks, which small histories never reach.
 import io
 import system { FakeDisk }
+import ./home { Home }
 import ./backups
 import ./engine
 import ./layout { Layout }
@@ -29,9 +30,9 @@ fn image_at(moment: Lsn) -> List<u8> {
   image
 }
 
-fn new_session() -> engine.Session {
-  engine.create("db", Layout { page_size: 256, page_count: 100, range_pages: 16 })
-  engine.open("db")
+fn new_session(folder: Home) -> engine.Session {
+  engine.create(folder, Layout { page_size: 256, page_count: 100, range_pages: 16 })
+  engine.open(folder)
 }
 
 fn scanned(db: Database, wanted: Span) -> List<Change> {
@@ -43,7 +44,8 @@ fn scanned(db: Database, wanted: Span) -> List<Change> {
 test "a scan gives exactly the wanted changes, from and to each side of each edge" {
   // The second file's last block is full, has one change, or lacks one.
   latest = 3 + 2 * changes_per_block + each(0, 1, -1)
-  var session = new_session()
+  folder = home.create("db")
+  var session = new_session(folder)
   _ = engine.write(edit session.db, changes_between(0, 3))
   _ = engine.write(edit session.db, changes_between(3, latest))
   _ = engine.write(edit session.db, changes_between(latest, latest + 2))
@@ -58,7 +60,8 @@ test "a scan gives exactly the wanted changes, from and to each side of each edg
 }
 
 test "a scan refuses a stretch with a gap" {
-  var session = new_session()
+  folder = home.create("db")
+  var session = new_session(folder)
   for day in 0..3 {
     _ = engine.write(edit session.db, changes_between(2 * day, 2 * day + 2))
   }
@@ -98,7 +101,8 @@ test "a write, a backup, a run or a restore may end at or near the edge of a blo
 ) {
   set_time_limit(120s)
   latest = 2 * changes_per_block + 2
-  var session = new_session()
+  folder = home.create("db")
+  var session = new_session(folder)
   edit db = session.db
   _ = engine.write(edit db, changes_between(0, first_write.count()))
   _ = engine.write(edit db, changes_between(first_write.count(), latest))

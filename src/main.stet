@@ -9,6 +9,7 @@ import ./backups
 import ./data_file
 import ./database
 import ./engine
+import ./home { Home }
 import ./layout { Layout, PageCount, PageSize, RangePages }
 import ./log
 import ./notation
@@ -118,38 +119,38 @@ pub fn main() -> u8 {
 
 fn run(command: Command) -> u8 {
   match command {
-    :init(db, options) => init(db.path(), options)
-    :write(db) => write(db.path())
-    :read(db, page, options) => read(db.path(), page, options)
-    :work(db, options) => work(db.path(), options)
-    :backup(db) => back_up(db.path())
-    :sort(db, options) => sort(db.path(), options)
-    :merge(db) => merge(db.path())
-    :restore(db, options) => return run_restore(db.path(), options)
-    :repair(db, options) => return run_repair(db.path(), options)
-    :verify(db) => return verify(db.path())
-    :accept_loss(db) => accept_loss(db.path())
-    :report(db, options) => print_report(db.path(), options)
-    :status(db) => print_status(db.path())
+    :init(db, options) => init(home.create(db.path()), options)
+    :write(db) => write(home.open(db.path()))
+    :read(db, page, options) => read(home.open(db.path()), page, options)
+    :work(db, options) => work(home.open(db.path()), options)
+    :backup(db) => back_up(home.open(db.path()))
+    :sort(db, options) => sort(home.open(db.path()), options)
+    :merge(db) => merge(home.open(db.path()))
+    :restore(db, options) => return run_restore(home.open(db.path()), options)
+    :repair(db, options) => return run_repair(home.open(db.path()), options)
+    :verify(db) => return verify(home.open(db.path()))
+    :accept_loss(db) => accept_loss(home.open(db.path()))
+    :report(db, options) => print_report(home.open(db.path()), options)
+    :status(db) => print_status(home.open(db.path()))
   }
 
   0
 }
 
-fn init(folder: Path, options: Init) {
+fn init(folder: Home, options: Init) {
   Init { pages, page_size, range_pages } = options
   engine.create(folder, Layout { page_size, page_count: pages, range_pages })
   print_status(folder)
 }
 
-fn write(folder: Path) {
+fn write(folder: Home) {
   changes = notation.parse_changes(io.read_stdin())
   var session = engine.open(folder)
   moment = engine.write(edit session.db, changes)
   acknowledge("", changes.size, moment)
 }
 
-fn read(folder: Path, page: Size, options: Read) {
+fn read(folder: Home, page: Size, options: Read) {
   // With `--at`, it only looks, and does so at the page and the moment that were asked for.
   claim never uses files except [reads.look, reads.read]
   claim if options.at is not none { reads.read never called }
@@ -176,7 +177,7 @@ fn read(folder: Path, page: Size, options: Read) {
   }
 }
 
-fn work(folder: Path, options: Work) {
+fn work(folder: Home, options: Work) {
   var session = engine.open(folder), rng = random.new(options.seed)
   for day in 1..=options.days {
     changes = workload.day(edit rng, session.db.layout(), options.changes)
@@ -194,19 +195,19 @@ fn acknowledge(prefix: Str, count: Size, moment: Lsn) {
   }
 }
 
-fn back_up(folder: Path) {
+fn back_up(folder: Home) {
   session = engine.open(folder)
   moment = engine.data_moment(session.db)
   backups.save(session.db, moment)
   Console.print("backed up moment {moment}")
 }
 
-fn sort(folder: Path, options: Sort) {
+fn sort(folder: Home, options: Sort) {
   session = engine.open(folder)
   print_runs("sort", runs.sort(session.db, options.run_size))
 }
 
-fn merge(folder: Path) {
+fn merge(folder: Home) {
   session = engine.open(folder)
   print_runs("merge", runs.merge(session.db))
 }
@@ -222,7 +223,7 @@ fn print_runs(verb: Str, made: [runs.Made]) {
   }
 }
 
-fn run_restore(folder: Path, options: Restore) -> u8 {
+fn run_restore(folder: Home, options: Restore) -> u8 {
   claim before restore.prepare(_, wanted, starts_over) {
     wanted == options.to and starts_over == options.start_over
   }
@@ -266,7 +267,7 @@ fn describe_turn(layout: Layout, turn: Turn) -> Text {
   "sealed range {turn.range} (pages {first}-{first + layout.pages_in(turn.range) - 1}){reason}"
 }
 
-fn run_repair(folder: Path, options: Repair) -> u8 {
+fn run_repair(folder: Home, options: Repair) -> u8 {
   session = engine.open(folder)
   outcome =
     repair.sweep(session.db, options.page, options.check, finding => Console.print("{finding}"))
@@ -285,7 +286,7 @@ fn run_repair(folder: Path, options: Repair) -> u8 {
   if outcome.repaired < outcome.damaged { 1 } else { 0 }
 }
 
-fn verify(folder: Path) -> u8 {
+fn verify(folder: Home) -> u8 {
   session = engine.open(folder)
   verdict = replay.verify(session.db)
   checked = verdict.checked.with_noun("page", "pages")
@@ -303,7 +304,7 @@ fn verify(folder: Path) -> u8 {
   0
 }
 
-fn accept_loss(folder: Path) {
+fn accept_loss(folder: Home) {
   var session = engine.open(folder)
   if engine.accept_loss(edit session.db) is some(lost) {
     Console.print(
@@ -314,11 +315,11 @@ fn accept_loss(folder: Path) {
   }
 }
 
-fn print_report(folder: Path, options: Report) {
+fn print_report(folder: Home, options: Report) {
   session = engine.open(folder)
   Console.print(report.compare(session.db, options.cache))
 }
 
-fn print_status(folder: Path) {
+fn print_status(folder: Home) {
   for line in status.describe(folder) { Console.print(line) }
 }

@@ -7,6 +7,7 @@ import ./data_file
 import ./database { Database }
 import ./engine
 import ./history
+import ./home { Home }
 import ./rebuild
 import ./repair
 import ./requests
@@ -39,10 +40,10 @@ pub data Reading { contents: Page, moment: Lsn, latest: Lsn, source: Source }
 
 // A running restore holds the lock throughout. So this asks it for the range, and then waits for
 // either the sealed file, which needs no lock, or the lock, to do the work itself.
-pub fn read(folder: Path, page: Size) -> Reading {
+pub fn read(home: Home, page: Size) -> Reading {
   var has_asked = false, wait = shortest_wait
   loop {
-    db = database.load(folder)
+    db = database.load(home)
     engine.check_page(db.layout(), page)
     range = db.layout().range_of(page)
     var found = read_sealed(db, page, if has_asked { :on_demand } else { :sealed_range })
@@ -52,7 +53,7 @@ pub fn read(folder: Path, page: Size) -> Reading {
         has_asked = true
       }
 
-      found = read_if_free(folder, page)
+      found = read_if_free(home, page)
     }
 
     if found is some(reading) {
@@ -79,11 +80,11 @@ fn read_sealed(db: Database, page: Size, source: Source) -> Reading? {
 }
 
 // None if another command has the lock.
-fn read_if_free(folder: Path, page: Size) -> Reading? {
+fn read_if_free(home: Home, page: Size) -> Reading? {
   // A read never gives up the ranges that a restore has sealed.
   claim before restore.prepare(_, _, starts_over) { not starts_over }
 
-  var session = try engine.try_open(folder)
+  var session = try engine.try_open(home)
   edit db = session.db
   if restore.prepare(edit db, none, starts_over: false) is some(route) {
     restore.restore_one(db, route, db.layout().range_of(page))
@@ -108,7 +109,7 @@ fn read_live(db: Database, page: Size) -> Reading {
 
 // Rebuilds the page as it was at the wanted moment, in memory. The number may be of any size, since
 // one that's too large for an Lsn is just another that's beyond the latest.
-pub fn look(folder: Path, page: Size, wanted: big.Nat) -> Reading {
+pub fn look(home: Home, page: Size, wanted: big.Nat) -> Reading {
   claim if succeeds { wanted.to_u64() is some(number) and result.moment == number }
 
   // The page is as the changes up to that moment left it, and that moment has been committed.
@@ -123,9 +124,9 @@ pub fn look(folder: Path, page: Size, wanted: big.Nat) -> Reading {
   }
 
   // So it can't use up a moment, begin a restore or stand in the way of a write.
-  claim never uses files except [files.read, io.sync]
+  claim never uses files except [files.read, io.Folder.sync]
 
-  db = engine.snapshot(folder)
+  db = engine.snapshot(home)
   engine.check_page(db.layout(), page)
   latest = db.control.latest
   moment = moment_up_to(latest, wanted) else fail restore.Refusal.in_future(latest)

@@ -1,6 +1,7 @@
 import io
 import random
 import system { FakeDisk }
+import ./home { Home }
 import ./engine
 import ./runs
 import ./timeline { Span }
@@ -11,9 +12,9 @@ with Fs, Disk, FileInfo, FileControl = FakeDisk.new()
 const small = Layout { page_size: 8, page_count: 10, range_pages: 3 }
 
 // Four writes of five changes, with a backup after the first. Returns the changes too.
-fn make_history(seed: Int) -> (Database, List<Change>) {
-  engine.create("db", small)
-  var session = engine.open("db"), rng = random.new(seed), made = List<Change>()
+fn make_history(folder: Home, seed: Int) -> (Database, List<Change>) {
+  engine.create(folder, small)
+  var session = engine.open(folder), rng = random.new(seed), made = List<Change>()
   for day in 0..4 {
     today = workload.day(edit rng, small, 5)
     moment = engine.write(edit session.db, today)
@@ -33,7 +34,8 @@ test "pages are rebuilt to any moment, whichever stretches of the log are sorted
   wanted: List<PageNumber>,
   stretches: [(PastMoment, PastMoment); 3],
 ) {
-  (db, made) = make_history(seed)
+  folder = home.create("db")
+  (db, made) = make_history(folder, seed)
   for (after, through) in stretches { _ = runs.sort_between(db, after, through, 7) }
 
   var image = List.filled(80, u8(0))
@@ -46,14 +48,16 @@ test "pages are rebuilt to any moment, whichever stretches of the log are sorted
 }
 
 test "the log is read once, and so is each range of the backup that has a wanted page" {
-  (db, _) = make_history(1)
+  folder = home.create("db")
+  (db, _) = make_history(folder, 1)
   expect pages(db, 20, [0]).effort.seeks == 2
   expect pages(db, 20, [0, 1, 2]).effort == pages(db, 20, [0]).effort
   expect pages(db, 20, [0, 1, 4, 9]).effort.seeks == 4
 }
 
 test "a gap only matters to the moments beyond it" {
-  (db, _) = make_history(1)
+  folder = home.create("db")
+  (db, _) = make_history(folder, 1)
   io.remove("db/log/0000000011-0000000015")
   expect pages(db, 10, [0]).pages.has(0)
   expect pages(db, 20, [0]) fails log.Gap { missing: Span { first: 11, last: 15 } }

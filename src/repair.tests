@@ -4,6 +4,7 @@ import tasks
 import server/scenarios {
   CommandResult, check_concurrent, power_loss, remove_file, run_command, write_file,
 }
+import ./home
 import ./main
 import ./scenes {
   all_files, beyond_repair, contents, flip, output, perform, refusal, repair_notice,
@@ -226,7 +227,8 @@ test "a read repairs its own page and no other" with scenarios {
 // Adds a command, `batches`, which is like `repair db` with a batch for each range that has damage.
 fn main_with_batches() -> u8 {
   if Env.args()[0] != "batches" { return main.main() }
-  session = engine.open("db") catch _ { return 1 }
+  folder = home.open("db") catch _ { return 1 }
+  session = engine.open(folder) catch _ { return 1 }
   outcome = sweep(session.db, none, false, finding => {
     Console.print("{finding}")
     _ = Stdout.flush()

@@ -1,21 +1,19 @@
 // How a read tells a restore in another process which range it's waiting for: by an empty file in
 // wanted/. These only affect the order of the work, so they needn't be durable.
-import io
 import ./database { Database }
 
+const folder = "wanted"
+
 pub fn add(db: Database, range: Size) {
-  if io.exists(path(db, range)) { return }
-  io.make_folders(folder(db), durable: false)
-  io.open_to_write(path(db, range), durable: false).close()
+  if db.home.exists(path(range)) { return }
+  db.home.make_folder(folder, durable: false)
+  db.home.open_to_write(path(range), durable: false).close()
 }
 
-pub fn remove(db: Database, range: Size) { io.remove(path(db, range), durable: false) }
+pub fn remove(db: Database, range: Size) { db.home.remove(path(range), durable: false) }
 
 pub fn ranges(db: Database) -> List<Size> {
-  names = io.list_names(folder(db)) catch io.Error { reason: :missing, .. } { [] }
-  names.filter_map(name => Size.of(try name.parse_digits(10))).sorted()
+  db.home.list(folder).filter_map(name => Size.of(try name.parse_digits(10))).sorted()
 }
 
-fn folder(db: Database) -> Path { "{db.folder}/wanted" }
-
-fn path(db: Database, range: Size) -> Path { "{folder(db)}/{range}" }
+fn path(range: Size) -> Text { "{folder}/{range}" }

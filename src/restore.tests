@@ -5,6 +5,7 @@ import server/scenarios {
   CommandResult, HostProcess, becomes_true, check_all_or_nothing, check_concurrent, power_loss,
   read_file_bytes, remove_file, run_command, set_disk_fault, start_command, write_file,
 }
+import ./home
 import ./main
 import ./scenes { contents, init_small, names_on, output, perform, refusal, sealed_in }
 import ./status
@@ -222,7 +223,7 @@ test "once a loss is accepted, work goes on, and the lost changes never come bac
 // A second try sets the first one's backup aside, so that line of `status` is left out.
 fn main_without_aside_line() -> u8 {
   if Env.args()[0] != "status" { return main.main() }
-  lines = status.describe("db") catch _ { return 1 }
+  lines = status.describe(home.open("db")) catch _ { return 1 }
   for line in lines {
     if not line.starts_with("aside ") { Console.print(line) }
   }

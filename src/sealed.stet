@@ -6,15 +6,15 @@
 // label that says what the file is, so that one can't pass for another by being renamed.
 import bytes { Anywhere, Bytes }
 import crc
-import file_changes
 import io
 import ./checksums
 import ./effort { Effort }
+import ./home { Home }
 
 const trailer_size = 12
 
 // Where a file belongs, and the label that it has to have.
-pub data Name { path: Path, label: Text }
+pub data Name { home: read Home, path: Text, label: Text }
 
 pub data Damaged { path: Text }
 
@@ -32,21 +32,12 @@ Index is Bytes { is_saved = true }
 
 // `fill` adds each block with its key, in rising order of keys.
 pub fn save<E>(name: Name, fill: fn(fn(Size, [u8]) fails io.Error) fails E | io.Error) {
-  io.save_with(name.path, write => write_all(write, name.label, fill))
+  name.home.save(name.path, write => write_all(write, name.label, fill))
 }
 
 // Like `save`, but it fails if the name is taken, even by a file that turns up meanwhile.
-pub fn save_new<E>(
-  folder: Path,
-  file_name: Str,
-  label: Str,
-  fill: fn(fn(Size, [u8]) fails io.Error) fails E | io.Error,
-) {
-  opened = io.Folder.open_to_edit(folder)
-  options = file_changes.SaveOptions { mode: 0o666, overwrite: :nothing }
-  file_changes.save_many(
-    (edit batch) => batch.stage(opened, file_name, options, write => write_all(write, label, fill))
-  )
+pub fn save_new<E>(name: Name, fill: fn(fn(Size, [u8]) fails io.Error) fails E | io.Error) {
+  name.home.save_new(name.path, write => write_all(write, name.label, fill))
 }
 
 fn write_all<E>(
@@ -70,17 +61,20 @@ fn write_all<E>(
 
 // Reads one value. This is safe even while the file is being replaced.
 pub fn load<T: Bytes<Anywhere> + Owned>(name: Name, key: Size) -> T {
-  handle = io.open(name.path)
+  handle = name.open()
   read_index(name, handle).read_from<T>(handle, key)
 }
 
 // A file whose index has been read. It holds no descriptor, so any number of runs can be merged.
 pub type File { name: Name, entries: List<Entry>, has_hashes: Bool = true }
 
-pub fn open(name: Name) -> File { read_index(name, io.open(name.path)) }
+pub fn open(take name: Name) -> File {
+  handle = name.open()
+  read_index(name, handle)
+}
 
 // It has no blocks, so it needn't be on disk.
-pub fn empty(name: Name) -> File { File { name, entries: [] } }
+pub fn empty(take name: Name) -> File { File { name, entries: [] } }
 
 pub fn File.keys(self) -> List<Size> { @entries.map(entry => entry.key) }
 
@@ -91,7 +85,7 @@ pub fn File.effort_to_read(self, key: Size) -> Effort {
 }
 
 pub fn File.read<T: Bytes<Anywhere> + Owned>(self, key: Size) -> T {
-  @read_from<T>(io.open(@name.path), key)
+  @read_from<T>(@name.open(), key)
 }
 
 fn File.entry(self, key: Size) -> Entry? {
@@ -105,7 +99,9 @@ fn File.read_from<T: Bytes<Anywhere> + Owned>(self, handle: io.File, key: Size) 
     else fail @name.damaged()
 }
 
-fn read_index(name: Name, handle: io.File) -> File {
+fn read_index(take name: Name, handle: io.File) -> File {
+  from name
+
   size = handle.size()
   index_end = Size.of(size - trailer_size) else fail name.damaged()
   trailer = handle.read_exact(index_end, trailer_size) else fail name.damaged()
@@ -129,4 +125,6 @@ fn read_checked<T: Bytes<Anywhere> + Owned>(
   if found == checksum { bytes.try_decode<T>(block) } else { none }
 }
 
-fn Name.damaged(self) -> Damaged { Damaged { path: @path.display() } }
+fn Name.open(self) -> io.File { @home.open(@path) }
+
+fn Name.damaged(self) -> Damaged { Damaged { path: @home.name_of(@path) } }

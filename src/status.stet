@@ -3,12 +3,13 @@ import ./aside
 import ./backups
 import ./database { Database }
 import ./engine
+import ./home { Home }
 import ./log
 import ./restored
 import ./runs
 
-pub fn describe(folder: Path) -> List<Text> {
-  var db = database.load(folder)
+pub fn describe(home: Home) -> List<Text> {
+  var db = database.load(home)
   finding = look_at_data(edit db)
   layout = db.layout()
   var lines: List<Text> = [
@@ -40,7 +41,7 @@ fn look_at_data(edit db: Database) -> Finding {
 
     if not is_wrong { return :right }
 
-    now = database.load(db.folder)
+    now = database.load(db.home)
     if now.control == db.control { return :wrong }
     db = now
   }

@@ -90,7 +90,7 @@ test "wherever its folder is swapped, a command carries on where it began, and s
   ((command, options, outcome), is_link) = (each(commands), each(false, true))
 
   // The first operation is where it begins.
-  operation = each(2..=300)
+  operation = each(2..=220)
   scenarios.run(main.main, autostart: false, () => {
     for folder in ["own", "other"] { prepare(folder, command) }
     if is_link { link("db", "own") } else { move("own", "db") }
@@ -109,7 +109,7 @@ test "wherever its folder is swapped, a command carries on where it began, and s
     )
 
     if swapped is none { return }
-    expect operation < 300  // So no operation was left out.
+    expect operation < 220  // So no operation was left out.
     expect files_in(if is_link { "other" } else { "db" }) == others
     expect ran.exit_code == 0
     expect output("status own").contains(outcome)
