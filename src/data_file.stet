@@ -1,4 +1,5 @@
-// The live data file. Its stamp says whose moment it holds.
+// The live data file. Its stamp says whose moment it holds. While a write is changing it, that
+// write's mark stands in place of the stamp, so that it passes for no moment.
 //
 //     page … page | fence | checksum of each page (4 bytes each) | stamp (16 bytes)
 //
@@ -89,7 +90,7 @@ pub fn create_blank(db: Database) {
   opened = Opened { file: db.home.open_to_write(file_name), format: :hashes }
   opened.file.resize(0)
   opened.file.write_at(db.layout().total_bytes(), opened.format.fence)
-  write_stamp(db, opened, 0)
+  write_stamp(db, opened, stamp(db, 0))
 }
 
 pub fn holds(db: Database, moment: Lsn) -> Bool {
@@ -173,8 +174,18 @@ pub fn redo(db: Database, span: Span) {
     after io.File.write_at returned _ { io.File.sync returned _ }
   }
 
+  // No page is changed until the earlier moment's stamp has gone.
+  claim before io.File.write_at(_, at, _) {
+    at >= db.layout().total_bytes()
+      or write_stamp(_, _, mark(db, span.last)) returned _
+      or last read_stamp(_, _) returned found and found == stamp(db, span.last)
+  }
+
   opened = open_to_change(db, span.first - 1, span.last)
   var scan = log.scan(db, span.first - 1, span.last)
+
+  // A file that has the whole write keeps its stamp, since it may be the only copy.
+  if read_stamp(db, opened) != stamp(db, span.last) { write_stamp(db, opened, mark(db, span.last)) }
   while scan.next() is some(block) {
     for change in block {
       opened.file.write_at(change.page * db.layout().page_size + change.offset, change.bytes)
@@ -190,7 +201,7 @@ pub fn redo(db: Database, span: Span) {
   }
 
   opened.file.sync()
-  write_stamp(db, opened, span.last)
+  write_stamp(db, opened, stamp(db, span.last))
 }
 
 // The damaged pages from `next` up to `end`, in order. It reads a range's worth at a time and moves
@@ -292,7 +303,7 @@ fn write_page(db: Database, opened: Opened, page: Size, contents: [u8]) {
 
 // Has the pages of moment `from` stand for moment `to`.
 pub fn renumber(db: Database, from: Lsn, to: Lsn) {
-  write_stamp(db, open_to_change(db, from, to), to)
+  write_stamp(db, open_to_change(db, from, to), stamp(db, to))
 }
 
 fn open_to_change(db: Database, from: Lsn, to: Lsn) -> Opened {
@@ -307,19 +318,24 @@ pub fn is_between(db: Database, from: Lsn, to: Lsn) -> Bool {
   has_stamp_between(db, opened, from, to)
 }
 
-// A kill may have torn the stamp, so each of its bytes may be of either moment.
+// A kill may have torn the stamp, so each of its bytes may be of either moment, or of the mark.
 fn has_stamp_between(db: Database, opened: Opened, from: Lsn, to: Lsn) -> Bool {
   (earlier, later) = (stamp(db, from), stamp(db, to))
+  midway = if from == to { copy later } else { mark(db, to) }
   found = read_stamp(db, opened) else return false
   for i, byte in found {
-    if byte != earlier[i] and byte != later[i] { return false }
+    if byte != earlier[i] and byte != midway[i] and byte != later[i] { return false }
   }
 
   true
 }
 
-fn write_stamp(db: Database, opened: Opened, moment: Lsn) {
-  opened.file.write_at(stamp_offset(db, opened), stamp(db, moment))
+fn write_stamp(db: Database, opened: Opened, bytes: [u8]) {
+  claim if succeeds {
+    after io.File.write_at returned _ { io.File.sync returned _ }
+  }
+
+  opened.file.write_at(stamp_offset(db, opened), bytes)
   opened.file.sync()
 }
 
@@ -398,3 +414,6 @@ fn wrong_file(db: Database, moment: Lsn) -> WrongFile {
 fn stamp(db: Database, moment: Lsn) -> List<u8> {
   concat([db.id_of(moment).le_bytes(), u64(moment).le_bytes()])
 }
+
+// The mark of the write that ends at this moment. No moment is large enough to have it as a stamp.
+fn mark(db: Database, moment: Lsn) -> List<u8> { stamp(db, moment).map(byte => ~byte) }

@@ -1,16 +1,20 @@
 // A data file that's moved away in the middle of a write, and put back later, under the real main.
 import server/scenarios {
-  becomes_true, power_loss, remove_file, run_command, set_disk_fault, start_command, write_file,
+  CommandResult, becomes_true, power_loss, remove_file, run_command, set_disk_fault, start_command,
+  write_file,
 }
 import ./main
-import ./scenes { contents, init_tiny, output, perform, refusal }
+import ./scenes { contents, init_tiny, output, perform, refusal, repair_notice }
 
-const wrong_file =
-  "the file db/data isn't this database's data file of moment 1; move it away, and restore"
+fn wrong_file(moment: Int) -> CommandResult {
+  refusal(
+    "the file db/data isn't this database's data file of moment {moment}; move it away, and restore"
+  )
+}
 
-fn restore_moment_one() {
+fn restore_to(moment: Int) {
   remove_file("db/data")
-  perform("restore db --to 1")
+  perform("restore db --to {moment}")
 }
 
 test "the file of a killed write doesn't pass for the moment before it" with scenarios {
@@ -26,15 +30,13 @@ test "the file of a killed write doesn't pass for the moment before it" with sce
     set_disk_fault(:ok)
 
     spoiled = contents("db/data")
-    restore_moment_one()
+    restore_to(1)
     write_file("db/data", spoiled)
-    for command in ["read db 0", "accept-loss db"] {
-      expect run_command(command) == refusal(wrong_file)
-    }
+    for command in ["read db 0", "accept-loss db"] { expect run_command(command) == wrong_file(1) }
 
     expect output("status db").contains("data     wrong file, expected moment 1\n")
 
-    restore_moment_one()
+    restore_to(1)
     expect run_command("read db 0 --raw").stdout == "GOOD\0\0\0\0"
   })
 }
@@ -45,28 +47,63 @@ test "whatever stops a write, its file only passes for a moment that it holds wh
   (is_moved, loses_power) = (each(false, true), each(false, true))
   scenarios.run(main.main, autostart: false, () => {
     // The pages are large, so that a power cut can keep any one of them and not the stamp.
+    // Both have been written before. The next test has one that hasn't.
     perform("init db --pages 3")
-    perform("write db", "0 0 GOOD\n")
+    perform("write db", "0 0 GOOD\n2 0 GOOD")
     older = contents("db/data")
     simulate(() => { _ = run_command("write db", input: "0 0 BAD!\n2 0 BAD!") })
     if loses_power { power_loss() }
 
     left = contents("db/data")
-    is_committed = output("status db").contains("latest   moment 3\n")
+    is_committed = run_command("read db 0 --at 4").exit_code == 0
     if is_moved and is_committed {
-      restore_moment_one()
+      restore_to(2)
       write_file("db/data", left)
     }
 
     shown = output("status db")
     ran = [0, 2].map(page => run_command("read db {page}"))
-    if ran[0].stdout.starts_with("page 0 at moment 3") {
+    if ran[0].stdout.starts_with("page 0 at moment 4") {
       expect is_committed and ran.all(read => read.stdout.contains("BAD!") and read.stderr == "")
-    } else if ran[0].stdout.starts_with("page 0 at moment 1") {
+    } else if ran[0].stdout.starts_with("page 0 at moment 2") {
       expect left == older and (is_moved or not is_committed)
     } else {
-      expect is_moved and ran.all(read => read == refusal(wrong_file))
-      expect shown.contains("data     wrong file, expected moment 1\n")
+      expect is_moved and ran.all(read => read == wrong_file(2))
+      expect shown.contains("data     wrong file, expected moment 2\n")
     }
+  })
+}
+
+test "a page that a failed sync kept from the disk for good is found, and repaired" with scenarios {
+  scenarios.run(main.main, autostart: false, () => {
+    perform("init db --pages 3")
+    perform("write db", "0 0 GOOD")
+    set_disk_fault(:error_after(8), checks_next_run: false)  // That's as far as the pages' sync.
+    expect run_command("write db", input: "2 0 NEW").stderr.contains("the write counts")
+    set_disk_fault(:ok)
+    perform("read db 0")
+    power_loss()
+    ran = run_command("read db 2 --raw")
+    expect ran.stdout.starts_with("NEW") and ran.stderr == repair_notice(2, 2)
+  })
+}
+
+test "a file that has the whole write is still taken back, if its log file goes bad"
+    with scenarios {
+  scenarios.run(main.main, autostart: false, () => {
+    init_tiny()
+    perform("write db", "0 0 GOOD")
+    set_disk_fault(:error_after(11))  // That's as far as the last commit.
+    expect run_command("write db", input: "0 0 ONLY").stderr.contains("db/control")
+    set_disk_fault(:ok)
+    (whole, log_file) = (contents("db/data"), "db/log/0000000002-0000000002")
+    write_file(log_file, "junk")
+    expect run_command("read db 0").stderr.contains("{log_file} is damaged")
+    expect contents("db/data") == whole
+
+    remove_file(log_file)
+    restore_to(1)
+    write_file("db/data", whole)
+    expect output("read db 0 --raw") == "ONLY\0\0\0\0"
   })
 }
