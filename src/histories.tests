@@ -21,6 +21,7 @@ data Model {
   kept: Map<Int, Int> = Map(),  // for each accepted moment, the one that it kept
   data_file: DataFile = :holding(0),
   mislaid: List<(Text, List<u8>)> = [],
+  aside: Map<Text, List<u8>> = Map(),
 }
 
 fn Model.latest(self) -> Int { @images.size - 1 }
@@ -85,6 +86,32 @@ fn Restore.files_are_gone(self) -> Text {
 fn Model.archive(self) -> Set<Text> {
   on_disk = ["log", "backups"].flat_map(shelf => names_on(shelf).map(name => "db/{shelf}/{name}"))
   Set.of(on_disk + @mislaid.map(file => file.0).filter(path => not path.starts_with("db/runs/")))
+}
+
+// These are in restored/ too, and no restore made them.
+const bystanders: List<Text> = [
+  "notes.txt",
+  "0-at-1",
+  "000004-at-1",
+  "000000-at-1.old",
+  "log/0000000001-0000000001",
+  ".control.084e1cb596b7e53e.saving~",
+  ".1999-notes.084e1cb596b7e53e.saving~",
+]
+
+// A restore is about to begin, and has to set aside each sealed range that couldn't be made again.
+// Returns what it has to say of them.
+fn Model.spare_ranges(edit self) -> Text {
+  var notices = ""
+  for name in names_on("restored").filter(name => not bystanders.has(name)) {
+    if not @plan_for(number(name.cut_last('-').1)).is_cut_short { continue }
+    copies = @aside.count((place, _) => place.cut('.').0 == name)
+    place = if copies == 0 { copy name } else { "{name}.{copies + 1}" }
+    notices.add("pagewise: set aside db/restored/{name} as db/aside/{place}\n")
+    @aside[place] = contents("db/restored/{name}")
+  }
+
+  notices
 }
 
 fn Model.write(edit self) {
@@ -176,6 +203,7 @@ fn Model.lose_data(edit self) {
 fn Model.read(edit self) {
   page = @rng.below(10)
   range = "{page / 3}"
+  notices = if @data_file is :lost { @spare_ranges() } else { "" }
   if @data_file is :lost { @data_file = :restoring(@plan_for(@latest())) }
   if @data_file is :restoring(begun) and not (begun.sealed.has(range) or @has_files_for(begun)) {
     expect run_command("read db {page} --raw")
@@ -193,7 +221,7 @@ fn Model.read(edit self) {
   warning = "pagewise: this is moment {moment}, and the latest was {@latest()}\n"
   expect run_command("read db {page} --raw") == CommandResult {
     stdout: @images[moment][page * 8..][..8].utf8_lossy(),
-    stderr: if moment < @latest() { warning } else { "" },
+    stderr: if moment < @latest() { notices + warning } else { notices },
   }
 }
 
@@ -214,14 +242,22 @@ fn Model.look(edit self) {
 // Restores up to `limit` more ranges, of the restore that has begun or of a new one.
 fn Model.restore(edit self, limit: Int) {
   @lose_data()
-  if @data_file is :restoring(begun) and @rng.below(3) > 0 { return @run_restore("", begun, limit) }
+  if @data_file is :restoring(begun) and @rng.below(3) > 0 {
+    return @run_restore("", begun, limit, "")
+  }
 
   start_over = if @data_file is :lost { "" } else { " --start-over" }
-  if @rng.below(2) == 0 { return @run_restore(start_over, @plan_for(@latest()), limit) }
+  if @rng.below(2) == 0 {
+    notices = @spare_ranges()
+    return @run_restore(start_over, @plan_for(@latest()), limit, notices)
+  }
 
   wanted = @rng.between(max(@latest() - 12, 0), @latest())
   (plan, options) = (@plan_for(wanted), "{start_over} --to {wanted}")
-  if not plan.is_cut_short { return @run_restore(options, plan, limit) }
+  if not plan.is_cut_short {
+    notices = @spare_ranges()
+    return @run_restore(options, plan, limit, notices)
+  }
 
   ran = run_command("restore db{options}")
   expect ran.exit_code == 1
@@ -230,7 +266,7 @@ fn Model.restore(edit self, limit: Int) {
     )
 }
 
-fn Model.run_restore(edit self, options: Str, take plan: Restore, limit: Int) {
+fn Model.run_restore(edit self, options: Str, take plan: Restore, limit: Int, notices: Str) {
   pending = range_count - plan.sealed.size
   is_stuck = pending > 0 and not @has_files_for(plan)
   ran = run_command("restore db{options} --ranges {limit}")
@@ -242,8 +278,9 @@ fn Model.run_restore(edit self, options: Str, take plan: Restore, limit: Int) {
 
   if plan.is_cut_short {
     expect ran.exit_code == 3 and ran.stderr.ends_with("ends at moment {plan.target}\n")
+    expect ran.stderr.starts_with("{notices}pagewise: the log has a gap")
   } else {
-    expect (ran.exit_code, ran.stderr) == (0, "")
+    expect (ran.exit_code, ran.stderr) == (0, notices)
   }
 
   expect sealed_in(ran.stdout).size == min(limit, pending)
@@ -365,11 +402,14 @@ test "whatever is lost or found, each page is as it was at the moment that's cla
   set_time_limit(120s)
   scenarios.run(main.main, autostart: false, () => {
     perform(init_small)
+    for name in bystanders { write_file("db/restored/{name}", name) }
     var model = Model { rng: random.new(seed) }
     for _ in 0..80 {
       archived = model.archive()
       model.take_step()
       expect model.archive().has_all(archived)
+      expect Map.of(names_on("aside"), name => (name, contents("db/aside/{name}"))) == model.aside
+      expect names_on("restored").count(name => bystanders.has(name)) == bystanders.size
       if model.data_file is :holding(moment) {
         expect contents("db/data")[..80] == model.images[moment]
       }

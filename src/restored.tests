@@ -1,5 +1,6 @@
 // What becomes of the files in restored/ when the next restore begins, under the real main.
-import server/scenarios { remove_file, run_command }
+import sim
+import server/scenarios { power_loss, remove_file, run_command, write_file }
 import ./main
 import ./scenes { contents, names_on, perform }
 
@@ -50,5 +51,41 @@ test "a whole database in restored/ outlasts a restore" with scenarios {
     perform("write db/restored/inner", "0 0 INNER")
     expect run_command("restore db").exit_code == 3
     expect run_command("read db/restored/inner 0 --raw").stdout == "INNER\0\0\0"
+  })
+}
+
+test "whatever fails as a restore begins, the last copy is kept" with scenarios {
+  set_time_limit(120s)
+  with_last_copy("", sealed => {
+    simulate(() => { _ = run_command("read db 0") })
+    expect run_command("restore db").exit_code == 3
+    power_loss()
+    expect sealed.all(range => set_aside().has(range))
+  })
+}
+
+test "a file is only deleted if it's this history's sealed range, whatever its name"
+    with scenarios {
+  scenarios.run(main.main, autostart: false, () => {
+    for folder in ["db", "other"] {
+      perform("init {folder} --pages 4 --page-size 8 --range-pages 1")
+      perform("write {folder}", "0 0 {folder}")
+      remove_file("{folder}/data")
+      perform("restore {folder}")
+    }
+
+    others = contents("other/restored/000000-at-1")
+    write_file("db/restored/000000-at-1", others)
+    remove_file("db/restored/000001-at-1")
+    write_file("db/restored/000001-at-1/notes", "in a folder")
+    write_file("db/restored/000002-at-9", "beyond the latest")
+    write_file("db/restored/.000003-at-1.084e1cb596b7e53e.saving~", "half written")
+    remove_file("db/data")
+    ran = run_command("restore db --to 0")
+    expect ran.exit_code == 0
+    expect ran.stderr
+      == ["000000-at-1", "000001-at-1", "000002-at-9"].map(name => notice(name)).join("")
+    expect set_aside() == [others, "in a folder".bytes, "beyond the latest".bytes]
+    expect names_on("restored") == [0, 1, 2, 3].map(range => "00000{range}-at-0")
   })
 }
