@@ -1,20 +1,23 @@
-// Log files and backups that are beyond the latest moment. A command that was killed before it
-// committed leaves one. But so does an old copy of the control file, and then it may be the only
-// copy of an acknowledged write. So it's moved to aside/, for an operator to judge.
+// aside/ has the files that are in the way, but may be the only copy of something. They're for an
+// operator to judge.
+//
+// Some are leftovers: log files and backups that are beyond the latest moment. A command that was
+// killed before it committed leaves one. But so does an old copy of the control file, and then it
+// may be the only copy of an acknowledged write.
 import ./backups
 import ./database { Database, Shelf }
 import ./log
 
 const folder = "aside"
 
-data Leftover { path: Text, name: Text }
+data Shelved { path: Text, name: Text }
 
-fn leftovers(db: Database) -> List<Leftover> {
+fn leftovers(db: Database) -> List<Shelved> {
   on(:log, log.uncommitted(db)) + on(:backups, backups.uncommitted(db))
 }
 
-fn on(shelf: Shelf, names: [Text]) -> List<Leftover> {
-  names.map(name => Leftover { path: "{shelf.name}/{name}", name })
+fn on(shelf: Shelf, names: [Text]) -> List<Shelved> {
+  names.map(name => Shelved { path: "{shelf.name}/{name}", name })
 }
 
 pub fn warn_of_leftovers(db: Database) {
@@ -26,24 +29,31 @@ pub fn warn_of_leftovers(db: Database) {
 }
 
 // Call this before their moments are given out again.
-pub fn move_leftovers(db: Database) {
-  for file in leftovers(db) {
-    db.home.make_folder(folder)
-    place = free_place(db, file.name)
+pub fn move_leftovers(db: Database) { move_all(db, leftovers(db)) }
+
+pub fn move(db: Database, shelf: Shelf, file_names: [Text]) { move_all(db, on(shelf, file_names)) }
+
+fn move_all(db: Database, files: [Shelved]) {
+  if files.is_empty() { return }
+  db.home.make_folder(folder)
+  var taken = Set.of(names(db))
+  for file in files {
+    name = free_name(taken, file.name)
+    place = "{folder}/{name}"
     db.home.rename_new(file.path, place)
     Log.line("pagewise: set aside {db.home.name_of(file.path)} as {db.home.name_of(place)}")
+    taken.add(name)
   }
 }
 
-fn free_place(db: Database, name: Str) -> Text {
-  taken = Set.of(names(db))
+fn free_name(taken: Set<Text>, name: Str) -> Text {
   var free: Text = name, number = 1
   while taken.has(free) {
     number += 1
     free = "{name}.{number}"
   }
 
-  "{folder}/{free}"
+  free
 }
 
 // After a killed move, the new name has to be made durable before the removal of the old one is.

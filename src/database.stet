@@ -6,6 +6,7 @@ import ./effort { Effort }
 import ./home { Home, NoDatabase }
 import ./layout { Layout }
 import ./losses
+import ./restored
 import ./sealed
 import ./timeline { Lsn, Route, Span }
 
@@ -126,7 +127,11 @@ pub fn Database.remove(self, shelf: Shelf, file_name: Str) {
   @home.remove("{shelf.name}/{file_name}")
 }
 
-pub fn Database.clear(self, shelf: Shelf) { @home.remove_tree(shelf.name) }
+// Removes many files, with one sync.
+pub fn Database.clear(self, shelf: Shelf, file_names: [Text]) {
+  for file_name in file_names { @home.remove("{shelf.name}/{file_name}", durable: false) }
+  @home.sync(shelf.name)
+}
 
 pub fn Database.list(self, shelf: Shelf) -> List<Text> { @home.list(shelf.name) }
 
@@ -145,8 +150,16 @@ pub fn Database.tidy(self) {
   @home.remove_unfinished("", name => name is "control" | "data")
   @home.sync("")
   for shelf in Shelf.all {
-    @home.remove_unfinished(shelf.name, name => name.get(0) is some('0'..='9'))
+    @home.remove_unfinished(shelf.name, name => shelf.holds_such(name))
     @home.sync(shelf.name)
+  }
+}
+
+fn Shelf.holds_such(self, file_name: Str) -> Bool {
+  match self {
+    :log | :runs => Span.parse(file_name) is not none
+    :backups => file_name.parse_digits(10) is not none
+    :restored => restored.parse_name(file_name) is not none
   }
 }
 

@@ -101,8 +101,6 @@ pub fn Home.remove(self, name: Str, durable: Bool = true) {
   @follow(name, :keep_link, place => @folder.remove(place, durable))
 }
 
-pub fn Home.remove_tree(self, name: Str) { @folder.remove_tree(name) }
-
 // It does nothing if there's nothing of that name.
 pub fn Home.sync(self, name: Str) { @follow(name, :follow, place => @folder.sync(place)) }
 

@@ -17,6 +17,7 @@ import ./reads
 import ./repair
 import ./replay
 import ./report
+import ./requests
 import ./restore
 import ./restored
 import ./runs
@@ -95,7 +96,8 @@ Report is cli.Cli
 // No command has a way around the functions whose claims say what's sealed, saved and removed.
 claim never uses restored.seal except [restore.restore_range]
 claim never uses restore.restore_range except [restore.restore_pending, restore.restore_one]
-claim never uses database.Database.clear except [restore.prepare]
+claim never uses database.Database.clear except [restore.retire_ranges]
+claim never uses restore.retire_ranges except [restore.prepare]
 claim never uses restore.prepare except [run_restore, reads.read_if_free]
 
 claim never uses database.Database.save except [
@@ -107,6 +109,14 @@ claim never uses database.Database.save except [
 ]
 
 claim never uses database.Database.remove except [runs.merge]
+
+claim never uses Home.remove except [
+  database.Database.clear,
+  database.Database.remove,
+  Home.remove_unfinished,
+  requests.remove,
+]
+
 claim never uses data_file.mend except [repair.pages]
 
 // Only `verify` gets to see a page whose checksum is wrong.

@@ -1,4 +1,5 @@
 // Restores a lost data file, by joining a backup with the runs after it, one range at a time.
+import ./aside
 import ./backups { Backup }
 import ./chains { Chain }
 import ./changes { Change }
@@ -42,7 +43,7 @@ pub fn prepare(edit db: Database, wanted: Lsn?, starts_over: Bool) -> Route? {
   // A restore that has begun keeps its moment and its sealed ranges, unless it's told to start
   // over.
   claim if (old db).restore_in_progress() is some(route) and not starts_over {
-    Database.clear never called and db.restore_in_progress() == route
+    retire_ranges never called and db.restore_in_progress() == route
   }
 
   if db.control.state is :holding(moment) and not data_file.is_lost(db) {
@@ -65,7 +66,7 @@ fn begin(edit db: Database, wanted: Lsn?) -> Route {
     control.last_restore is some(plan)
       and last Holdings.route_to(_, _) returned found
       and plan.route == found
-  }
+  } except [retire_ranges]
 
   // The route is chosen from the files that are on disk now.
   claim before Holdings.route_to(held, moment) {
@@ -78,7 +79,7 @@ fn begin(edit db: Database, wanted: Lsn?) -> Route {
         Holdings { backups: backup_files, log: log_files, runs: run_files },
         (old db).losses_to(moment),
       )
-  }
+  } except [retire_ranges]
 
   claim if succeeds {
     db.restore_in_progress() == result and (wanted else result.target) == result.target
@@ -91,9 +92,38 @@ fn begin(edit db: Database, wanted: Lsn?) -> Route {
 
   made = runs.sort_between(db, route.backup, route.target, runs.usual_run_size)
   sorting = effort.total(made.map(run => run.effort_to_sort()))
-  db.clear(:restored)
+  retire_ranges(db)
   db.commit(Control { ..db.control, state: :restoring, last_restore: Plan { route, sorting } })
   route
+}
+
+// Clears away what earlier restores have sealed. A range that couldn't be made again is set aside.
+fn retire_ranges(db: Database) {
+  claim never uses files except [files.read, aside.move, discard]
+
+  // It only deletes a moment's ranges if the files on disk lead all the way to that moment.
+  claim before discard(_, moment, _) {
+    last holdings_for(_, moment) returned held and held.route_to(moment).target == moment
+  }
+
+  for moment, ranges in restored.by_moment(db) {
+    is_in_reach = holdings_for(db, moment).route_to(moment).gap is none
+    var spare = List<Size>(), needed = List<Text>()
+    for range in ranges {
+      if is_in_reach and restored.is_genuine(db, moment, range) {
+        spare.push(range)
+      } else {
+        needed.push(restored.file_name(moment, range))
+      }
+    }
+
+    aside.move(db, :restored, needed)
+    if is_in_reach { discard(db, moment, spare) }
+  }
+}
+
+fn discard(db: Database, moment: Lsn, ranges: [Size]) {
+  db.clear(:restored, ranges.map(range => restored.file_name(moment, range)))
 }
 
 // What's on disk now of the history that leads to this moment.

@@ -24,11 +24,33 @@ pub fn seal(db: Database, moment: Lsn, range: Size, pages: List<Page>, receipt: 
   })
 }
 
-pub fn ranges(db: Database, moment: Lsn) -> List<Size> {
-  db.list(:restored).filter_map(name => {
-    range = try Size.of(try name.cut('-').0.parse_digits(10))
-    if file_name(moment, range) == name { some(range) } else { none }
-  })
+// The moment and the range that a file is named for.
+pub fn parse_name(name: Str) -> (Lsn, Size)? {
+  (before, after) = name.cut_text("-at-")
+  range = try Size.of(try before.parse_digits(10))
+  moment = try Lsn.of(try (try after).parse_digits(10))
+  if file_name(moment, range) == name { (moment, range) } else { none }
+}
+
+// The sealed ranges of each moment. A file with any other kind of name isn't ours, and is left
+// alone.
+pub fn by_moment(db: Database) -> Map<Lsn, List<Size>> {
+  var found = Map<Lsn, List<Size>>()
+  for name in db.list(:restored) {
+    (moment, range) = parse_name(name) else continue
+    if range < db.layout().range_count() { found.get_or_insert(moment, []).push(range) }
+  }
+
+  found
+}
+
+pub fn ranges(db: Database, moment: Lsn) -> List<Size> { by_moment(db).swap_remove(moment) else [] }
+
+// Whether the file's label shows that it's the one that its name says. If it can't be read, it
+// doesn't.
+pub fn is_genuine(db: Database, moment: Lsn, range: Size) -> Bool {
+  _ = sealed.open(db.name(:restored, file_name(moment, range), moment)) catch _ { return false }
+  true
 }
 
 pub fn pages(db: Database, moment: Lsn, range: Size) -> List<Page> {
@@ -39,4 +61,4 @@ pub fn receipt(db: Database, moment: Lsn, range: Size) -> Receipt {
   sealed.load<Receipt>(db.name(:restored, file_name(moment, range), moment), receipt_key)
 }
 
-fn file_name(moment: Lsn, range: Size) -> Text { "{range.zero_pad(6)}-at-{moment}" }
+pub fn file_name(moment: Lsn, range: Size) -> Text { "{range.zero_pad(6)}-at-{moment}" }
