@@ -418,6 +418,22 @@ test "an old copy of the control file is refused, and the later log is kept" wit
   })
 }
 
+test "an old control file doesn't get an old page served from a sealed range" with scenarios {
+  scenarios.run(main.main, autostart: false, () => {
+    perform("init db --pages 4 --page-size 8 --range-pages 2")
+    perform("write db", "1 0 OLD")
+    _ = lose_data()
+    perform("read db 1")
+    stale = contents("db/control")
+    perform("restore db")
+    for change in ["1 0 NEW", "1 0 NEWEST"] { perform("write db", change) }
+    write_file("db/control", stale)
+    ran = run_command("read db 1")
+    expect (ran.exit_code, ran.stdout) == (1, "") and ran == run_command("verify db")
+    expect ran.stderr.contains("the control file ends at moment 1")
+  })
+}
+
 // Leaves things as if the command had been killed just before it committed.
 fn abandon(command: Str, input: Str = "") {
   (control, data) = (contents("db/control"), contents("db/data"))
