@@ -114,3 +114,21 @@ test "a log file or backup that's put back at any point of a command is kept" wi
     expect places.any(place => contents(place) == "put back".bytes)
   })
 }
+
+test "a stray file in restored/ is no bar to status, and a later write's log file stops a read"
+    with scenarios {
+  scenarios.run(main.main, autostart: false, () => {
+    perform("init db --pages 4 --page-size 8 --range-pages 2")
+    for change in ["0 0 x'5041593142116de4'", "0 0 x'50415932b6e23df7'"] {
+      perform("write db", change)
+    }
+
+    write_file("db/restored/notes.txt", "an operator's notes")
+    expect output("status db")
+      == "pages    4 of 8 bytes, in 2 ranges\nlatest   moment 2\ndata     at moment 2\nbackups  none\nlog      1-1 2-2\nruns     none\n"
+
+    write_file("db/log/0000000004-0000000004", "a later write's log file")
+    ran = run_command("read db 0")
+    expect (ran.exit_code, ran.stdout) == (1, "") and ran.stderr.contains("control")
+  })
+}

@@ -1,9 +1,9 @@
 // Generated histories in which files go bad. Commands may then fail, but whatever is still sound
 // has to stay, since it may be all that's left to restore from.
 import random
-import server/scenarios { read_file_bytes, remove_file, run_command, write_file }
+import server/scenarios { read_file_bytes, remove_file, run_command, set_disk_fault, write_file }
 import ./main
-import ./scenes { contents, init_small, names_on, perform }
+import ./scenes { all_files, contents, init_small, names_on, perform }
 import ./timeline { Span }
 
 data File { path: Text, bytes: List<u8> }
@@ -130,6 +130,53 @@ test "no command destroys what's later than an old control file" (seed: Int) wit
     scene.run("restore db{if scene.rng.below(2) == 0 { " --to 0" } else { "" }}")
     scene.run("accept-loss db")
     scene.carry_on()
+  })
+}
+
+// What a database can be in the middle of when its control file is copied.
+type Stage = at_rest | writing | restoring | all_sealed | behind
+
+fn reach(stage: Stage) {
+  if stage is :restoring | :all_sealed | :behind { remove_file("db/data") }
+  match stage {
+    :at_rest => {}
+    :writing => {
+      set_disk_fault(:error_after(8))  // That's as far as the data file's first sync.
+      expect run_command("write db", input: "1 0 ODD").stderr
+        .contains("in spite of a later failure")
+      set_disk_fault(:ok)
+    }
+    :restoring => perform("read db 1")
+    :all_sealed => for page in [0, 3, 6, 9] { perform("read db {page}") }
+    :behind => perform("restore db --to 0")
+  }
+}
+
+test "every command but status refuses an old control file, whenever it was copied" with scenarios {
+  (stage, is_lost) = (each(Stage.all), each(false, true))
+  scenarios.run(main.main, autostart: false, () => {
+    perform(init_small)
+    perform("write db", "1 0 OLD")
+    reach(stage)
+    control = contents("db/control")
+    for command in ["restore db", "accept-loss db", "work db --days 2 --changes 3"] {
+      perform(command)
+    }
+
+    write_file("db/control", control)
+    if is_lost { remove_file("db/data") }
+
+    (before, refused) = (all_files(), run_command("verify db"))
+    expect (refused.exit_code, refused.stdout) == (1, "")
+    expect refused.stderr.contains("the control file ends at moment")
+    reads: List<Text> = ["read db 1", "read db 1 --raw", "read db 9", "read db 1 --at 1"]
+    others = ["write", "work", "backup", "sort", "merge", "repair", "accept-loss", "report"]
+    for command in reads + others.map(name => "{name} db") {
+      expect run_command(command) == refused
+    }
+
+    expect run_command("restore db").stderr.ends_with(refused.stderr)
+    expect all_files() == before
   })
 }
 
