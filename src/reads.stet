@@ -41,21 +41,26 @@ pub data Reading { contents: Page, moment: Lsn, latest: Lsn, source: Source }
 // A running restore holds the lock throughout. So this asks it for the range, and then waits for
 // either the sealed file, which needs no lock, or the lock, to do the work itself.
 pub fn read(home: Home, page: Size) -> Reading {
+  // It only serves a sealed range once the control file has been checked against the log.
+  claim before restored.pages(_, _, _) {
+    engine.snapshot returned _ or engine.try_open returned some(_)
+  }
+
   var has_asked = false, wait = shortest_wait
   loop {
-    db = database.load(home)
+    var db = database.load(home), found: Reading? = none
     engine.check_page(db.layout(), page)
     range = db.layout().range_of(page)
-    var found = read_sealed(db, page, if has_asked { :on_demand } else { :sealed_range })
-    if found is none {
-      if db.control.state is :restoring or data_file.is_lost(db) {
+    if db.control.state is :restoring or data_file.is_lost(db) {
+      db = engine.snapshot(home)
+      found = read_sealed(db, page, if has_asked { :on_demand } else { :sealed_range })
+      if found is none {
         requests.add(db, range)
         has_asked = true
       }
-
-      found = read_if_free(home, page)
     }
 
+    if found is none { found = read_if_free(home, page) }
     if found is some(reading) {
       if has_asked { requests.remove(db, range) }
       return reading
