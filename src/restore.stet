@@ -64,36 +64,44 @@ pub fn prepare(edit db: Database, wanted: Lsn?, starts_over: Bool) -> Route? {
 fn begin(edit db: Database, wanted: Lsn?) -> Route {
   claim before Database.commit(_, control) {
     control.last_restore is some(plan)
-      and last Holdings.route_to(_, _) returned found
+      and last choose_route(_, wanted) returned found
       and plan.route == found
-  } except [retire_ranges]
+  }
+
+  claim if succeeds {
+    db.restore_in_progress() == result and (wanted else result.target) == result.target
+  }
+
+  route = choose_route(db, wanted)
+  made = runs.sort_between(db, route.backup, route.target, runs.usual_run_size)
+  sorting = effort.total(made.map(run => run.effort_to_sort()))
+  retire_ranges(db)
+  db.commit(Control { ..db.control, state: :restoring, last_restore: Plan { route, sorting } })
+  route
+}
+
+fn choose_route(db: Database, wanted: Lsn?) -> Route {
+  claim if succeeds {
+    last Holdings.route_to(_, _) returned found and result == found
+  }
 
   // The route is chosen from the files that are on disk now.
   claim before Holdings.route_to(held, moment) {
-    moment == (wanted else (old db).control.latest)
-      and moment <= (old db).control.latest
+    moment == (wanted else db.control.latest)
+      and moment <= db.control.latest
       and last backups.moments(_) returned backup_files
       and last log.spans(_) returned log_files
       and last runs.spans(_) returned run_files
       and held == losses.kept(
         Holdings { backups: backup_files, log: log_files, runs: run_files },
-        (old db).losses_to(moment),
+        db.losses_to(moment),
       )
-  } except [retire_ranges]
-
-  claim if succeeds {
-    db.restore_in_progress() == result and (wanted else result.target) == result.target
   }
 
   latest = db.control.latest
   if (wanted else latest) > latest { fail Refusal.in_future(latest) }
   route = holdings_for(db, wanted else latest).route_to(wanted else latest)
   if wanted is some(moment) and route.gap is some(gap) { fail Refusal.beyond_gap(moment, gap) }
-
-  made = runs.sort_between(db, route.backup, route.target, runs.usual_run_size)
-  sorting = effort.total(made.map(run => run.effort_to_sort()))
-  retire_ranges(db)
-  db.commit(Control { ..db.control, state: :restoring, last_restore: Plan { route, sorting } })
   route
 }
 
