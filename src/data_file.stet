@@ -27,6 +27,9 @@ const fence_size = 8
 const checksum_size = 4
 const stamp_size = 16
 
+// A new file's pages are joined into writes of this size. Joining a whole large range is slower.
+const bytes_per_write = 256 << 10
+
 pub data WrongFile { path: Text, moment: Lsn }
 
 pub WrongFile is Shown {
@@ -128,11 +131,14 @@ pub fn rebuild<E>(db: Database, moment: Lsn, pages_of: fn(Size) -> List<Page> fa
   layout = db.layout()
   db.home.assemble(file_name, write_at => {
     for range in 0..layout.range_count() {
-      (first, pages) = (layout.first_page(range), pages_of(range))
-      var hashes = List<u8>()
-      for page in pages { hashes.put_le32(page_hash(page)) }
-      write_at(first * layout.page_size, pages.join([]))
-      write_at(checksum_offset(db, first), hashes)
+      var first = layout.first_page(range)
+      for pages in pages_of(range).chunks(bytes_per_write / layout.page_size) {
+        var hashes = List<u8>()
+        for page in pages { hashes.put_le32(page_hash(page)) }
+        write_at(first * layout.page_size, pages.join([]))
+        write_at(checksum_offset(db, first), hashes)
+        first += pages.size
+      }
     }
 
     write_at(layout.total_bytes(), Format.hashes.fence)

@@ -57,6 +57,16 @@ test "a lost data file comes back in one pass, however much was sorted beforehan
   })
 }
 
+test "a range that takes several writes is put together in the right places" with scenarios {
+  scenarios.run(main.main, autostart: false, () => {
+    perform("init db --pages 11 --page-size 65535 --range-pages 6")
+    perform("write db", List.filled_by(11, page => "{page} 65000 page {page}\n").join(""))
+    before = lose_data()
+    perform("restore db")
+    expect contents("db/data") == before
+  })
+}
+
 test "a gap ends the restore, until the missing file is found" with scenarios {
   with_history(() => {
     (before, missing) = (lose_data(), contents(second_day))
