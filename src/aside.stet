@@ -3,7 +3,8 @@
 //
 // Some are leftovers: log files and backups that are beyond the latest moment. A command that was
 // killed before it committed leaves one. But so does an old copy of the control file, and then it
-// may be the only copy of an acknowledged write.
+// may be the only copy of an acknowledged write. The rest are sealed ranges that can't be made
+// again.
 import ./backups
 import ./database { Database, Shelf }
 import ./log

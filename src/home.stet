@@ -125,14 +125,21 @@ fn Home.follow<T: Owned, E>(
   act(name) catch io.Error { reason: :link, .. } { act(@resolve(name, last)) }
 }
 
+// This goes by the path. So its answer, even that something is missing, only counts if the path
+// still leads here.
 fn Home.resolve(self, name: Str, last: file_details.LastLink) -> Text {
   place = file_details.resolve_inside_text(@path, name, last) catch e {
+    @check_unmoved()
     fail @folder.error(name, e.reason)
   }
 
-  // That went by the path, so it may have read another database's links.
+  @check_unmoved()
+  place
+}
+
+fn Home.check_unmoved(self) {
   if io.stat(@path) is some(named) and @folder.stat() is some(own) and named.is_same_file(own) {
-    return place
+    return
   }
 
   fail @folder.error("", :changed)

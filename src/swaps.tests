@@ -151,3 +151,23 @@ test "a link within the folder is followed, and stays a link" with scenarios {
     expect not all_files().has(path.display())
   })
 }
+
+test "a log that's behind a link doesn't look empty once the folder has moved" with scenarios {
+  set_time_limit(120s)
+  operation = each(2..=80)
+  scenarios.run(main.main, autostart: false, () => {
+    init_tiny()
+    perform("write db", "0 0 ONE")
+    move("db/log", "db/moved")
+    link("db/log", "moved")
+    (ran, moved) = sim.pause_at_file_operation(
+      operation,
+      1m,
+      () => run_command("status db"),
+      _ => move("db", "was"),
+    )
+    if moved is none { return }
+    expect operation < 80  // So no operation was left out.
+    expect ran.stdout.contains("log      1-1\n") or (ran.exit_code, ran.stdout) == (1, "")
+  })
+}
