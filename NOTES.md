@@ -1,10 +1,9 @@
 # Notes
 
 ## Open questions about the spec
-- Should `read --at` show a moment that was given up? Rule 10 makes an exception only for `--to`. It
-  does show it, since any moment may be asked for, `--to` can restore that one, and a look brings
-  nothing back into the database. If rule 10 means that such a change mustn't even be seen, those
-  moments have to be refused.
+- Is a killed write's data file "the wrong file" even if the write had finished in it, stamp and
+  all? It isn't treated so. It's the latest file, so unless a loss has been accepted it's taken
+  back, and read as the later moment. Until then, `status` still gives the restored moment.
 
 ## Rules that must always hold
 1. Every restored page matches replaying the original log's kept changes over the backup, byte for
@@ -18,7 +17,8 @@
 8. No command destroys a log file or a backup, committed or not, and no restore replaces a data
    file.
 9. A damaged page is never served, backed up, or made to look sound by a later write.
-10. A given-up change never comes back, unless `--to` asks for a moment that has it.
+10. A given-up change never comes back, unless `--to` asks for a moment that has it. `read --at` may
+    show such a moment too.
 11. A repaired page matches replaying the kept log over the backup, to exactly the data file's
     moment, byte for byte.
 12. A repair never alters a sound page.
@@ -29,14 +29,17 @@
 15. A page that `read --at` shows is, byte for byte, what the page held at that moment.
 16. Such a look uses up no moment and begins no restore, and a database that took writes before
     still takes them.
+17. A page that's served or backed up is what its moment held, within README.md's limits.
+18. No command changes a database other than the one that it began in.
+19. Beginning a restore destroys nothing that can't be made again.
 
 ## Other rules that a user would notice
 - A data file is lost when it's missing. One of the wrong size or the wrong moment is refused, and
   never written over. If the latest one turns up again, it's taken back by the next command that
   takes a turn. Until then, a sealed range is still served, at the restore's moment.
 - A write is refused for a damaged page even if it would cover all of that page. `verify` counts
-  such a page as one that differs, or calls it damaged if only its checksum is wrong, and then advises
-  `repair` too.
+  such a page as one that differs, or calls it damaged if only its checksum is wrong, and then
+  advises `repair` too.
 - `accept-loss` reads every page before it says that nothing was lost, and fails for a damaged one.
 - A repair's counts have commas, as in `checked 4,096 pages: 1,000 damaged`. Its last line leaves
   out the search for damage, and like `report`, checksums and indexes. Pages that lie side by side
@@ -71,17 +74,20 @@
   moment.
 - A write that was killed after it committed is finished from its log file by the next command that
   takes a turn. If that file is gone too, move the data file away and restore. It's only finished in
-  a data file whose stamp is of the moment before or after it, or is a torn mix of the two, and the
-  same goes for `accept-loss`.
+  a data file that has the stamp of the moment before or after it, or that write's mark, or a torn
+  mix of those, and the same goes for `accept-loss`.
 - Only `restore` names the files that are beyond the latest moment, and not a read that begins one.
 - A file that's set aside keeps its name, with `.2`, `.3` and so on added if that's taken. If it's
   put back once its moments have been reused, it's refused like a damaged file. So is a file that a
   copy of the folder made after the two parted. Moments that the first release wrote have no ids of
   their own, so for them only log files that overlap are noticed.
-- The control file grows by about 12 bytes with each write. The first release can't read it then.
-  No earlier release can use a data file that has checksums.
+- The control file grows by about 12 bytes with each write. No earlier release can read a file that
+  this one has made, and that includes the control file once this one has saved it.
 - Log files and backups are never deleted. A merge deletes the runs that it replaces, and sealed
   ranges stay until the next restore begins. `verify` and `report` need the original log.
+- A file that has a sealed range's name, but not its label or a sound index, is set aside when a
+  restore begins, even if its moment can be reached. A range beyond the last isn't such a name.
+- Half-written files are only tidied away if they're named for one of the database's own.
 - A second backup of the same moment only compares the data file with the first, and is refused if
   they differ.
 - `status` checks the data file's size and stamp, except during a restore, and says `can't be read`
@@ -91,6 +97,7 @@
 - An `init` whose data file is too large for the disk exits with 1, but still counts, and its folder
   then has to be removed.
 - A link inside the database's folder can't lead out of it, so `log/` can't be a link to another
-  disk.
+  disk. One that stays inside is followed, but a command fails if it needs to do so after the folder
+  has moved.
 - A page has up to 65,536 bytes, a range up to 4,096 pages, and a database up to 2^32 pages. One
   write or day of work, one run that's being sorted, and one range each have to fit in memory.

@@ -133,17 +133,31 @@ command line, and 3 for a restore that a gap cut short or a repair that one prev
 The folder has the `data` file, a small `control` file, and checksummed files that never change in
 `log/`, `backups/`, `runs/` and `restored/`. A waiting read leaves a note in `wanted/`.
 
+A command opens the folder as it starts, and carries on there even if the folder is moved, or a link
+to it is repointed. Its messages still use the name that it was given. A database is known by its
+folder, so don't swap the files inside one while a command runs.
+
 ## When files go wrong
 
 **A damaged page.** The data file has its pages in order, and then a checksum for each. A `write`,
 day of `work`, `backup` or `accept-loss` that uses a damaged page fails, names the lowest one and
 saves nothing. Other pages can still be read and written. To cure it, run `repair`, or just read the
 page. A write commits its pages' new checksums, so damage that comes while a killed write waits to
-be finished is noticed too, unless that write covers it and so mends it. The limits are:
-- A data file from an earlier release has no checksums until it's restored. Only `verify` finds
-  damage there, and only until it has been backed up.
+be finished is noticed too, unless that write covers it and so mends it. The checksum is 32 bits of
+XXH64, so it doesn't matter what checksums the page's own records carry. The limits are:
+- A data file from an earlier release keeps its format until it's restored. It has either no
+  checksums, or CRC-32Cs, which take an old version of a record that ends in its own CRC-32C for the
+  new. Only `verify` finds such damage, and only until it has been backed up. The log files,
+  backups, runs and sealed ranges that an earlier release saved have CRC-32Cs too.
 - A page passes if its checksum is changed to match, as when just those two are zeroed, or both are
-  put back from an old copy. So does about one random change in four billion.
+  put back from an old copy. So does about one random change in four billion. Some disks can zero
+  both, if their first sync fails and the power is cut later.
+
+**A killed write's data file.** A write marks the file before it changes any page, and stamps it
+with the new moment last. Left in place, the file has its write finished. If it's put back after a
+restore, it's refused as the wrong file, and `status` says so. Move it away and restore again. The
+limit is that earlier releases made no mark. So a file in which one of them was killed can pass for
+the moment before that write, and only `verify` tells, before any `backup` or `accept-loss`.
 
 **A repair.** It goes by the files that a restore to the data file's own moment would use, and
 changes none of them. It holds about 64 MiB of damaged pages at a time, rounded up to whole ranges,
@@ -164,6 +178,11 @@ or a backup there. So does putting back an old control file, and then it may be 
 write. `restore` names each such file, and doesn't use it. The next `write`, `work` or `accept-loss`
 moves it to `aside/` and says so. Nothing there is used or removed, and `status` counts the files.
 
+**Sealed ranges that are the last copy.** A restore that begins, even for a `read`, clears away the
+ranges that earlier ones sealed. It deletes them only if their moment can still be reached, going by
+the names of the backups, runs and log. Otherwise it moves them to `aside/` and says so. Anything
+else in `restored/` stays, apart from a restore's own half-written files.
+
 **A disk that fails during a write.** If that's after the commit, the write exits with 1, but says
 that it counts, and up to which moment. So do a day of `work` and `accept-loss`. If the commit was
 made but not synced, it adds that a power cut could still undo it. If the control file can't be read
@@ -182,8 +201,8 @@ Proved:
 - Sorting changes by page and dropping covered bytes doesn't alter their effect on any page, and
   leaves no byte written twice (src/changes.stet).
 - A new run, sorted or merged, gets the last write to every byte that its moments changed. No sorted
-  run reaches across a gap. A merge removes a run only once it has saved or checked a longer one that
-  holds all of its moments. That the check finds damage is only tested (src/runs.stet).
+  run reaches across a gap. A merge removes a run only once it has saved or checked a longer one
+  that holds all of its moments. That the check finds damage is only tested (src/runs.stet).
 - Reading a range from several runs has the same effect as replaying their log, even where they
   overlap (src/chains.stet).
 - Each range that's sent to be sealed matches replaying the log over the backup, byte for byte, up
@@ -199,13 +218,17 @@ Proved:
 - A `read` or a `restore` that takes up an unfinished restore keeps its moment and its sealed
   ranges, unless it's given `--start-over`. It never restores a range that it found sealed, nor any
   range twice (src/restore.stet, src/reads.stet, src/main.stet).
+- A restore that begins deletes an earlier one's ranges only if, going by the files' names, a
+  restore would reach their moment. That it removes just those files, and sets the other ranges
+  aside, is only tested (src/restore.stet, src/main.stet).
 - A restore looks for waiting reads before each range, and after any pause. If any wants an
   unrestored range, a wanted range goes next. Its pass over the ranges only counts as complete once
   every range is sealed (src/restore.stet, src/schedule.stet).
-- A write is logged first, then committed, and only then reaches the data file or succeeds. Its
-  pages are synced before the data file is stamped with the new moment. If updating the data file
-  fails, the error says that the write counts, with the right moment (src/engine.stet,
-  src/data_file.stet).
+- A write is logged first, then committed, and only then reaches the data file or succeeds. It
+  changes no page until its mark has been written and synced, unless the file already has the new
+  stamp. Its pages are synced before the data file is stamped with the new moment. If updating the
+  data file fails, the error says that the write counts, with the right moment. That a marked file
+  is refused is only tested (src/engine.stet, src/data_file.stet).
 - Each page that `repair` rebuilds matches replaying the kept log over the backup, byte for byte, to
   exactly the moment that the control file gives for the data file. It replays only kept changes. A
   read's repair is the same, but its choice of moment is only tested (src/rebuild.stet,
@@ -213,7 +236,8 @@ Proved:
 - A repair writes a page or a checksum only if it has just found that page damaged. It syncs the
   checksums before it writes the pages, and syncs those before their batch succeeds
   (src/data_file.stet). The repair itself changes nothing else, and with `--check` nothing at all
-  (src/repair.stet). But first, even with `--check`, it finishes or clears up after a killed command.
+  (src/repair.stet). But first, even with `--check`, it finishes or clears up after a killed
+  command.
 - Each byte that `read --at` rebuilds is what that page held at exactly the moment that was asked
   for, which isn't beyond the latest. Looking makes, alters and removes no file (src/reads.stet,
   src/rebuild.stet, src/main.stet).
@@ -234,6 +258,9 @@ Only tested:
 - That no command destroys a sound log file, backup or run when other files are damaged, that a file
   which is set aside is kept whatever fails, that a data file which is put back during a restore is
   kept, and that a file from an abandoned command or a copy of the folder never becomes a page.
+- That a command stays with its database and spares the other, wherever its folder is swapped.
+- That an old version of a record is noticed in each kind of file, for eleven kinds of checksum that
+  the record may carry.
 - That a write, a backup or `accept-loss` is refused exactly if it uses a damaged page, and that
   finishing a killed write hides no damage.
 - That a repair or a read finds exactly the damaged pages, writes them in the right places, and
@@ -252,7 +279,5 @@ Checked at run time:
 - The checksum of every block that's read from the control file, a log file, a backup, a run or a
   sealed range, and that each of those is the file that its name says.
 - That the log files being read don't overlap.
-- That the control file is at most one write behind the log. `status` doesn't check that, and nor
-  does a read from a range that's already sealed (bug 2 in REVIEWS.md).
-- That the data file is this database's, at the right moment. That goes by its size and its stamp,
-  so a file that a killed write left can pass for the moment before (bug 1 in REVIEWS.md).
+- That the control file is at most one write behind the log. Only `status` doesn't check that.
+- That the data file is this database's, at the right moment. That goes by its size and its stamp.

@@ -183,3 +183,8 @@ Each of these was seen.
   74 MB. Also 65,536-byte pages in the largest range, 50 million pages, and 100,000 ranges.
 - README.md's four lessons, Ctrl-C, closed standard streams, odd folder names, files that look like
   temporary ones, and links in place of `log/`, `backups/`, `restored/` and `control`.
+
+## Since those reviews
+
+Bugs 1, 2, 4 and 5 are fixed. So are the last review's first two points for the owner, and the owner
+has settled that `read --at` may show a given-up moment. The rest stand.
