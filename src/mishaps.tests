@@ -26,13 +26,15 @@ fn Scene.moments_in_sound_runs(self) -> Set<Int> {
 
 fn Scene.run(self, command: Str) {
   (archived, sorted) = (files_on("log") + files_on("backups"), @moments_in_sound_runs())
-  was_aside = files_on("aside")
+  (was_aside, ranges) = (files_on("aside"), files_on("restored"))
   ran = run_command(command)
   for file in was_aside { expect read_file_bytes(file.path) == file.bytes }
 
   moved = archived.filter(file => read_file_bytes(file.path) != file.bytes)
   arrived = files_on("aside").filter(file => not was_aside.has(file))
-  expect arrived.map(file => file.bytes).sorted() == moved.map(file => file.bytes).sorted()
+  spared = ranges.filter(file => ran.stderr.contains("set aside {file.path} "))
+  expect arrived.map(file => file.bytes).sorted()
+    == (moved + spared).map(file => file.bytes).sorted()
   for file in moved {
     expect @uncommitted.has(file) and ran.stderr.contains("set aside {file.path}")
   }
