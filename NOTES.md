@@ -1,42 +1,32 @@
 # Notes
 
-## Open questions about the spec
-- Is a killed write's data file "the wrong file" even if the write had finished in it, stamp and
-  all? It isn't treated so. It's the latest file, so unless a loss has been accepted it's taken
-  back, and read as the later moment. Until then, `status` still gives the restored moment.
-
 ## Rules that must always hold
-1. Every restored page matches replaying the original log's kept changes over the backup, byte for
-   byte.
+1. A page is what its moment held, byte for byte: the replay of the log's kept changes over the
+   backup. That goes for every page that's restored, repaired to the data file's moment or shown by
+   `read --at`, and within README.md's limits, for every one that's served or backed up.
 2. Sorting and merging drop only the bytes that a later change covers.
 3. A restore never claims a moment beyond a gap in the log.
 4. A range that was finished before a kill is never restored again.
 5. A read of an unrestored page gets its range restored before any range that nobody asked for.
 6. A write happens whole or not at all, and one that was acknowledged survives a power cut.
-7. A damaged backup, log, run or sealed range is reported, and never becomes a page.
-8. No command destroys a log file or a backup, committed or not, and no restore replaces a data
-   file.
-9. A damaged page is never served, backed up, or made to look sound by a later write.
-10. A given-up change never comes back, unless `--to` asks for a moment that has it. `read --at` may
-    show such a moment too.
-11. A repaired page matches replaying the kept log over the backup, to exactly the data file's
-    moment, byte for byte.
-12. A repair never alters a sound page.
-13. After a kill, power cut or disk failure in a repair, each page is right or still known to be
+7. Damage never passes as sound. A damaged backup, log, run or sealed range is reported, and never
+   becomes a page. A damaged page is never served, backed up, or hidden by a later write.
+8. No command destroys a log file or a backup, committed or not. No restore replaces a data file, or
+   begins by destroying anything that can't be made again.
+9. A given-up change never comes back, unless `--to` or `read --at` asks for a moment that has it.
+10. A repair alters only damaged pages, and a look with `read --at` alters nothing. Neither uses up
+    a moment, begins a restore or keeps a database from taking writes.
+11. After a kill, power cut or disk failure in a repair, each page is right or still known to be
     damaged, and one that was reported repaired stays repaired.
-14. A repair uses up no moment, and adds, alters and removes no log file, backup, run or sealed
-    range.
-15. A page that `read --at` shows is, byte for byte, what the page held at that moment.
-16. Such a look uses up no moment and begins no restore, and a database that took writes before
-    still takes them.
-17. A page that's served or backed up is what its moment held, within README.md's limits.
-18. No command changes a database other than the one that it began in.
-19. Beginning a restore destroys nothing that can't be made again.
+12. No command changes a database other than the one that it began in.
 
 ## Other rules that a user would notice
 - A data file is lost when it's missing. One of the wrong size or the wrong moment is refused, and
   never written over. If the latest one turns up again, it's taken back by the next command that
   takes a turn. Until then, a sealed range is still served, at the restore's moment.
+- A killed write's file that holds the whole write, stamp and all, is the latest one. So unless a
+  loss has been accepted, it's taken back as the later moment. Until then, `status` gives the
+  restored moment.
 - A write is refused for a damaged page even if it would cover all of that page. `verify` counts
   such a page as one that differs, or calls it damaged if only its checksum is wrong, and then
   advises `repair` too.
