@@ -1,11 +1,9 @@
 // What a command says of its work when the disk fails, under the real main.
 import server/scenarios { power_loss, remove_file, run_command, set_disk_fault }
-import ./main
-import ./scenes { init_tiny, output, perform }
+import ./scenes { output, perform, with_tiny_backed_up }
 
 test "a write whose disk fails after the commit says that it counts" with scenarios {
-  scenarios.run(main.main, autostart: false, () => {
-    init_tiny()
+  with_tiny_backed_up(() => {
     set_disk_fault(:error_after(8))  // That's as far as the data file's first sync.
     ran = run_command("write db", input: "0 0 ONE\n1 0 TWO")
     set_disk_fault(:ok)
@@ -24,8 +22,7 @@ fn latest() -> Int { moments_in(output("status db"))[0] }
 test "wherever the disk fails, the last moment that a command names is the latest" with scenarios {
   set_time_limit(120s)
   command = each("write db", "work db --days 2 --changes 2", "accept-loss db")
-  scenarios.run(main.main, autostart: false, () => {
-    init_tiny()
+  with_tiny_backed_up(() => {
     perform("write db", "0 0 ONE")
     if command == "accept-loss db" {
       remove_file("db/data")

@@ -3,15 +3,15 @@ import sim
 import server/scenarios {
   CommandResult, power_loss, read_file_bytes, remove_file, run_command, write_file,
 }
-import ./main
-import ./scenes { contents, init_tiny, names_on, output, perform }
+import ./scenes {
+  contents, names_on, output, perform, tiny_layout, with_machine, with_tiny, with_tiny_backed_up,
+}
 
 const second_write = "db/log/0000000002-0000000002"
 
 // The control file is one write behind, and the data file is lost.
 fn with_old_control(scene: fn()) {
-  scenarios.run(main.main, autostart: false, () => {
-    init_tiny()
+  with_tiny_backed_up(() => {
     perform("write db", "0 0 ONE")
     control = contents("db/control")
     perform("write db", "1 0 TWO")
@@ -53,9 +53,9 @@ test "whatever fails while a file is set aside, it's kept" with scenarios {
 }
 
 test "any file with such a name is set aside, and nothing there is tidied away" with scenarios {
-  scenarios.run(main.main, autostart: false, () => {
+  with_machine(() => {
     heading = "pages    4 of 8 bytes, in 2 ranges\nlatest   moment"
-    expect output("init db --pages 4 --page-size 8 --range-pages 2")
+    expect output("init db {tiny_layout}")
       == "{heading} 0\ndata     at moment 0\nbackups  none\nlog      none\nruns     none\n"
     expect output("write db", "0 0 ONE\n") == "wrote 1 change, up to moment 1\n"
     write_file("db/log/0000000002-0000000003", "a log file that was left over")
@@ -94,8 +94,7 @@ test "a log file or backup that's put back at any point of a command is kept" wi
   set_time_limit(120s)
   (command, path) = each(("write db", second_write), ("backup db", "db/backups/0000000001"))
   operation = each(1..=250)
-  scenarios.run(main.main, autostart: false, () => {
-    init_tiny()
+  with_tiny_backed_up(() => {
     perform("write db", "0 0 ONE")
     (_, was_put_back) = sim.pause_at_file_operation(
       operation,
@@ -117,8 +116,7 @@ test "a log file or backup that's put back at any point of a command is kept" wi
 
 test "a stray file in restored/ is no bar to status, and a later write's log file stops a read"
     with scenarios {
-  scenarios.run(main.main, autostart: false, () => {
-    perform("init db --pages 4 --page-size 8 --range-pages 2")
+  with_tiny(() => {
     for change in ["0 0 x'5041593142116de4'", "0 0 x'50415932b6e23df7'"] {
       perform("write db", change)
     }

@@ -1,15 +1,13 @@
 // Damage to the data file, under the real main on a simulated machine.
 import random
 import server/scenarios { CommandResult, remove_file, run_command, write_file }
-import ./main
 import ./scenes {
-  beyond_repair, contents, damaged_page, flip, init_small, init_tiny, names_on, output, perform,
-  repair_notice,
+  beyond_repair, contents, damaged_page, flip, names_on, output, perform, repair_notice, with_small,
+  with_tiny_backed_up,
 }
 
 fn with_payroll(scene: fn()) {
-  scenarios.run(main.main, autostart: false, () => {
-    init_tiny()
+  with_tiny_backed_up(() => {
     perform("write db", "1 0 PAYROLL")
     scene()
   })
@@ -116,8 +114,7 @@ test "a command is refused exactly if it uses a damaged page, even with no log o
   seed: Int,
 ) with scenarios {
   set_time_limit(120s)
-  scenarios.run(main.main, autostart: false, () => {
-    perform(init_small)
+  with_small(() => {
     var model = Model { rng: random.new(seed) }
     for _ in 0..15 { model.take_step() }
     remove_file("db/data")

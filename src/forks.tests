@@ -2,8 +2,7 @@
 // before it commits. They use the same numbers for different moments.
 import random
 import server/scenarios { read_file_bytes, remove_file, run_command, write_file }
-import ./main
-import ./scenes { contents, init_small, names_on, perform }
+import ./scenes { contents, names_on, perform, with_small }
 
 data History { images: List<(Int, List<u8>)> = [], latest: Int = 0 }
 
@@ -70,8 +69,7 @@ fn restore_beside(path: Str, stray: [u8], moment: Int, image: [u8]) {
 
 test "no file of another history becomes a page of this one" (seed: Int) with scenarios {
   set_time_limit(120s)
-  scenarios.run(main.main, autostart: false, () => {
-    perform(init_small)
+  with_small(() => {
     var rng = random.new(seed), own = History {}
     own.go_on(edit rng, "shared")
     at_the_fork = snapshot()

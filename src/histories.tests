@@ -4,10 +4,9 @@
 // moment.
 import random
 import server/scenarios { CommandResult, remove_file, run_command, write_file }
-import ./main
 import ./scenes {
-  all_files, contents, flip, init_small, names_on, output, perform, refusal, repair_notice,
-  sealed_in,
+  all_files, contents, flip, names_on, output, perform, refusal, repair_notice, sealed_in,
+  with_small,
 }
 
 const range_count = 4
@@ -400,8 +399,7 @@ fn Model.take_step(edit self) {
 test "whatever is lost or found, each page is as it was at the moment that's claimed" (seed: Int)
     with scenarios {
   set_time_limit(120s)
-  scenarios.run(main.main, autostart: false, () => {
-    perform(init_small)
+  with_small(() => {
     for name in bystanders { write_file("db/restored/{name}", name) }
     var model = Model { rng: random.new(seed) }
     for _ in 0..80 {

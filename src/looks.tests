@@ -1,13 +1,10 @@
 // Looks at earlier moments with `read --at`, by the real main on a simulated machine.
-import sim
 import server/scenarios {
   becomes_true, check_concurrent, power_loss, remove_file, run_command, set_disk_fault,
   start_command, write_file,
 }
-import ./main
-import ./scenes { all_files, contents, flip, output, perform, refusal }
+import ./scenes { all_files, contents, flip, output, perform, refusal, with_tiny }
 
-const init_four = "init db --pages 4 --page-size 8 --range-pages 2"
 const backup = "db/backups/0000000001"
 const sorted_log = "db/log/0000000002-0000000003"
 const first_run = "db/runs/0000000002-0000000002"
@@ -18,8 +15,7 @@ const page_one: List<Text> = ["\0".repeat(8), "PAY.....", "PAYROLL.", "OOPSOLL."
 
 // Moment 1 is backed up, changes 2 and 3 have a run each, and change 4 is unsorted.
 fn with_history(scene: fn()) {
-  scenarios.run(main.main, autostart: false, () => {
-    perform(init_four)
+  with_tiny(() => {
     perform("write db", "1 0 PAY.....")
     perform("backup db")
     perform("write db", "1 3 ROLL\n1 0 OOPS")
@@ -32,8 +28,7 @@ fn with_history(scene: fn()) {
 fn look_at(moment: Int) -> Text { output("read db 1 --at {moment} --raw") }
 
 test "a look shows a page as any read does, and says that it's from the history" with scenarios {
-  scenarios.run(main.main, autostart: false, () => {
-    perform(init_four)
+  with_tiny(() => {
     perform("write db", "1 0 PAYROLLS\n3 2 TAX\n1 0 OOPS\n")
     expect output("read db 1 --at 2")
       == "page 1 at moment 2, from the history\n"

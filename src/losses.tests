@@ -1,7 +1,6 @@
 // Restores that go through an accepted loss, by the real main on a simulated machine.
 import server/scenarios { remove_file, run_command }
-import ./main
-import ./scenes { contents, flip, init_tiny, output, perform }
+import ./scenes { contents, flip, output, perform, with_tiny_backed_up }
 
 fn restore_anew(options: Str = "") {
   remove_file("db/data")
@@ -10,8 +9,7 @@ fn restore_anew(options: Str = "") {
 
 // Moment 3 keeps moment 1 and gives up change 2. Its backup is lost, and so is the data file.
 fn with_loss(beforehand: [Text], scene: fn()) {
-  scenarios.run(main.main, autostart: false, () => {
-    init_tiny()
+  with_tiny_backed_up(() => {
     for change in ["0 0 GOOD", "0 0 OOPS"] { perform("write db", change) }
     for command in beforehand { perform(command) }
     restore_anew(" --to 1")

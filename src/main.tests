@@ -5,21 +5,15 @@ import server/scenarios {
   write_file,
 }
 import ./scenes {
-  contents, damaged_page, init_small, output, perform, refusal, repair_notice, sealed_in,
-}
-
-fn with_database(scene: fn()) {
-  scenarios.run(main, autostart: false, () => {
-    perform(init_small)
-    scene()
-  })
+  contents, damaged_page, output, perform, refusal, repair_notice, sealed_in, small_layout,
+  with_machine, with_small,
 }
 
 test "init makes a database, and never writes over anything" with scenarios {
-  with_database(() => {
+  with_small(() => {
     expect output("status db")
       .starts_with("pages    10 of 8 bytes, in 4 ranges\nlatest   moment 0\ndata     at moment 0\n")
-    expect run_command(init_small) == refusal("the folder db isn't empty")
+    expect run_command("init db {small_layout}") == refusal("the folder db isn't empty")
     write_file("mine/data", "precious")
     expect run_command("init mine") == refusal("the folder mine isn't empty")
     expect run_command("status mine") == refusal("there's no database in mine")
@@ -28,13 +22,11 @@ test "init makes a database, and never writes over anything" with scenarios {
 }
 
 test "init happens whole or not at all" with scenarios {
-  scenarios.run(main, autostart: false, () => check_all_or_nothing(init_small, reads: [
-    "status db",
-  ]))
+  with_machine(() => check_all_or_nothing("init db {small_layout}", reads: ["status db"]))
 }
 
 test "a write can be read back" with scenarios {
-  with_database(() => {
+  with_small(() => {
     expect output("write db", "9 0 PAYROLL!\n9 3 x'2d'\n") == "wrote 2 changes, up to moment 2\n"
     expect output("write db", "") == "wrote 0 changes, up to moment 2\n"
     expect output("read db 9 --raw") == "PAY-OLL!"
@@ -43,7 +35,7 @@ test "a write can be read back" with scenarios {
 }
 
 test "one bad change refuses the whole write" with scenarios {
-  with_database(() => {
+  with_small(() => {
     expect run_command("write db", input: "0 0 a\n10 0 b") == refusal("there's no page 10")
     expect run_command("write db", input: "0 0 a\n1 7 bb")
       == refusal("a change runs past the end of page 1")
@@ -53,7 +45,7 @@ test "one bad change refuses the whole write" with scenarios {
 }
 
 test "an old copy of the data file is refused" with scenarios {
-  with_database(() => {
+  with_small(() => {
     stale = contents("db/data")
     perform("write db", "0 0 a")
     write_file("db/data", stale)
@@ -64,7 +56,7 @@ test "an old copy of the data file is refused" with scenarios {
 }
 
 test "a write that's refused for a padded data file doesn't happen" with scenarios {
-  with_database(() => {
+  with_small(() => {
     write_file("db/data", concat([contents("db/data"), "padding"]))
     expect run_command("write db", input: "0 0 refused!").exit_code == 1
     remove_file("db/data")
@@ -73,14 +65,14 @@ test "a write that's refused for a padded data file doesn't happen" with scenari
 }
 
 test "a write happens whole or not at all" with scenarios {
-  with_database(() => check_all_or_nothing("write db", input: "0 0 debit\n9 0 credit", reads: [
+  with_small(() => check_all_or_nothing("write db", input: "0 0 debit\n9 0 credit", reads: [
     "read db 0 --raw", "read db 9 --raw",
   ]))
 }
 
 test "a write takes its turn beside another command" with scenarios {
   other = each("write db", "read db 9")
-  with_database(
+  with_small(
     () => check_concurrent(
       "write db",
       other,
@@ -92,14 +84,14 @@ test "a write takes its turn beside another command" with scenarios {
 }
 
 test "work makes one write each day" with scenarios {
-  with_database(() => {
+  with_small(() => {
     expect output("work db --days 2 --changes 5")
       == "day 1: wrote 5 changes, up to moment 5\nday 2: wrote 5 changes, up to moment 10\n"
   })
 }
 
 test "a backup happens whole or not at all" with scenarios {
-  with_database(() => {
+  with_small(() => {
     perform("write db", "0 0 a")
     expect output("backup db") == "backed up moment 1\n"
     perform("write db", "0 0 b\n1 0 c")
@@ -109,7 +101,7 @@ test "a backup happens whole or not at all" with scenarios {
 }
 
 test "sorting and merging drop the bytes that later changes cover" with scenarios {
-  with_database(() => {
+  with_small(() => {
     perform("write db", "7 0 aaaa\n7 2 bbbb\n1 0 c")
     perform("write db", "7 0 dddddddd")
     expect output("sort db --run-size 2") == """
@@ -125,7 +117,7 @@ test "sorting and merging drop the bytes that later changes cover" with scenario
 }
 
 test "no run reaches across a gap in the log" with scenarios {
-  with_database(() => {
+  with_small(() => {
     perform("work db --days 3 --changes 4")
     remove_file("db/log/0000000005-0000000008")
     perform("sort db --run-size {each(3, 100)}")
@@ -135,7 +127,7 @@ test "no run reaches across a gap in the log" with scenarios {
 }
 
 test "a stray file that's named as a run of the future is left alone" with scenarios {
-  with_database(() => {
+  with_small(() => {
     perform("write db", "0 0 a")
     write_file("db/runs/0000000001-0000000009", "")
     expect output("merge db") == "nothing to merge\n"
@@ -143,7 +135,7 @@ test "a stray file that's named as a run of the future is left alone" with scena
 }
 
 test "verify finds a page that was changed behind the log's back" with scenarios {
-  with_database(() => {
+  with_small(() => {
     var tampered = contents("db/data")
     tampered[17] = 1
     write_file("db/data", tampered)
@@ -154,7 +146,7 @@ test "verify finds a page that was changed behind the log's back" with scenarios
 }
 
 test "a second backup of a moment doesn't replace the first with a damaged page" with scenarios {
-  with_database(() => {
+  with_small(() => {
     perform("write db", "9 0 PAYROLL!")
     perform("backup db")
     expect output("backup db") == "backed up moment 1\n"
@@ -188,7 +180,7 @@ fn model_change(edit history: List<List<u8>>, stroke: Stroke) -> Text {
 
 test "after any steps, any moment is restored as a model remembers it" (steps: List<Step>, pick: u8)
     with scenarios {
-  with_database(() => {
+  with_small(() => {
     var history: List<List<u8>> = [List.filled(80, u8(0))]
     for step in steps {
       match step {
@@ -215,7 +207,7 @@ test "after any steps, any moment is restored as a model remembers it" (steps: L
 }
 
 test "a backup of the blank database is read like any other" with scenarios {
-  with_database(() => {
+  with_small(() => {
     perform("backup db")
     write_file("db/backups/0000000000", "junk")
     remove_file("db/data")
@@ -252,7 +244,7 @@ const first_release: List<(Text, Text)> = [
 ]
 
 fn with_sample(files: [(Text, Text)], scene: fn()) {
-  scenarios.run(main, autostart: false, () => {
+  with_machine(() => {
     for (name, encoded) in files {
       write_file("db/{name}", codec.from_base64(encoded) else panic("the sample is base64"))
     }

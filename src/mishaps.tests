@@ -2,8 +2,7 @@
 // has to stay, since it may be all that's left to restore from.
 import random
 import server/scenarios { read_file_bytes, remove_file, run_command, set_disk_fault, write_file }
-import ./main
-import ./scenes { all_files, contents, init_small, names_on, perform }
+import ./scenes { all_files, contents, names_on, perform, with_small }
 import ./timeline { Span }
 
 data File { path: Text, bytes: List<u8> }
@@ -101,8 +100,7 @@ fn Scene.clear_up(self) {
 
 test "whatever goes bad, no command destroys what's still sound" (seed: Int) with scenarios {
   set_time_limit(120s)
-  scenarios.run(main.main, autostart: false, () => {
-    perform(init_small)
+  with_small(() => {
     var scene = Scene { rng: random.new(seed) }
     for _ in 0..6 {
       scene.work_a_day()
@@ -114,8 +112,7 @@ test "whatever goes bad, no command destroys what's still sound" (seed: Int) wit
 }
 
 test "no command destroys what's later than an old control file" (seed: Int) with scenarios {
-  scenarios.run(main.main, autostart: false, () => {
-    perform(init_small)
+  with_small(() => {
     var scene = Scene { rng: random.new(seed) }
     for _ in 0..scene.rng.below(3) { scene.work_a_day() }
     (control, data) = (contents("db/control"), contents("db/data"))
@@ -156,8 +153,7 @@ fn reach(stage: Stage) {
 
 test "every command but status refuses an old control file, whenever it was copied" with scenarios {
   (stage, is_lost) = (each(Stage.all), each(false, true))
-  scenarios.run(main.main, autostart: false, () => {
-    perform(init_small)
+  with_small(() => {
     perform("write db", "1 0 OLD")
     reach(stage)
     control = contents("db/control")
@@ -196,8 +192,7 @@ fn Scene.abandon(edit self, command: Str) {
 test "no command destroys an uncommitted log file or backup, however many have its name" (seed: Int)
     with scenarios {
   set_time_limit(120s)
-  scenarios.run(main.main, autostart: false, () => {
-    perform(init_small)
+  with_small(() => {
     var scene = Scene { rng: random.new(seed) }
     for _ in 0..4 {
       is_loss = scene.rng.below(2) == 0

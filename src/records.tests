@@ -4,13 +4,14 @@ import crc
 import fnv
 import xxh
 import server/scenarios { CommandResult, remove_file, run_command, write_file }
-import ./main
-import ./scenes { contents, damaged_page, init_tiny, output, perform, refusal, repair_notice }
+import ./scenes {
+  contents, damaged_page, output, perform, refusal, repair_notice, with_database,
+  with_tiny_backed_up,
+}
 
 test "a page whose write was lost is found, though each version ends in its own CRC-32C"
     with scenarios {
-  scenarios.run(main.main, autostart: false, () => {
-    init_tiny()
+  with_tiny_backed_up(() => {
     expect output("write db", "0 0 x'5041593142116de4'") == "wrote 1 change, up to moment 1\n"
     older = contents("db/data")
     expect output("write db", "0 0 x'50415932b6e23df7'") == "wrote 1 change, up to moment 2\n"
@@ -96,9 +97,9 @@ test "no file passes as sound with an older record in it, whatever checksum that
   form: Form,
 ) with scenarios {
   set_time_limit(120s)
-  scenarios.run(main.main, autostart: false, () => {
-    // There's a page for each kind of checksum.
-    perform("init db --pages 11 --page-size 64")
+
+  // There's a page for each kind of checksum.
+  with_database("--pages 11 --page-size 64", () => {
     var versions = List<(List<u8>, List<u8>)>(), lines = ""
     for page, check in Check.all {
       newer = form.record(check, "NEW{page.hex(1)}")

@@ -1,16 +1,15 @@
 // Repairs, by the real main on a simulated machine.
 import sim
-import tasks
 import server/scenarios {
   CommandResult, check_concurrent, power_loss, remove_file, run_command, write_file,
 }
 import ./home
 import ./main
 import ./scenes {
-  all_files, beyond_repair, contents, flip, output, perform, refusal, repair_notice,
+  all_files, beyond_repair, contents, flip, output, perform, refusal, repair_notice, tiny_layout,
+  with_tiny,
 }
 
-const init_four = "init db --pages 4 --page-size 8 --range-pages 2"
 const backup = "db/backups/0000000001"
 const run = "db/runs/0000000002-0000000003"
 const last_log = "db/log/0000000004-0000000004"
@@ -19,7 +18,7 @@ const last_log = "db/log/0000000004-0000000004"
 // given a copy of the sound data file.
 fn with_history(scene: fn([u8])) {
   scenarios.run(main_with_batches, autostart: false, () => {
-    perform(init_four)
+    perform("init db {tiny_layout}")
     perform("write db", "1 0 PAY.....")
     perform("backup db")
     perform("write db", "1 3 ROLL\n3 2 TAX")
@@ -48,8 +47,7 @@ const three_damaged = """
   """
 
 test "with no damage, a repair needs only the right data file" with scenarios {
-  scenarios.run(main.main, autostart: false, () => {
-    perform(init_four)
+  with_tiny(() => {
     perform("write db", "1 0 PAYROLL\n3 2 TAX\n")
     expect output("repair db --check") == "checked 4 pages: 0 damaged, 0 repaired\n"
     expect output("repair db --page 3") == "checked 1 page: 0 damaged, 0 repaired\n"

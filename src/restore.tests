@@ -7,21 +7,24 @@ import server/scenarios {
 }
 import ./home
 import ./main
-import ./scenes { contents, init_small, names_on, output, perform, refusal, sealed_in }
+import ./scenes {
+  contents, names_on, output, perform, refusal, sealed_in, small_layout, with_database,
+  with_machine, with_tiny,
+}
 import ./status
 
 const second_day = "db/log/0000000003-0000000004"
 
 // A backup at moment 1, and three writes after it. Page 9 tells each moment from the others.
 fn make_history() {
-  perform(init_small)
+  perform("init db {small_layout}")
   perform("write db", "9 0 ........")
   perform("backup db")
   for day in ["9 0 aaaa", "9 1 bb\n9 2 c", "9 7 d\n0 0 eeeeeeee"] { perform("write db", day) }
 }
 
 fn with_history(scene: fn()) {
-  scenarios.run(main.main, autostart: false, () => {
+  with_machine(() => {
     make_history()
     scene()
   })
@@ -58,8 +61,7 @@ test "a lost data file comes back in one pass, however much was sorted beforehan
 }
 
 test "a range that takes several writes is put together in the right places" with scenarios {
-  scenarios.run(main.main, autostart: false, () => {
-    perform("init db --pages 11 --page-size 65535 --range-pages 6")
+  with_database("--pages 11 --page-size 65535 --range-pages 6", () => {
     perform("write db", List.filled_by(11, page => "{page} 65000 page {page}\n").join(""))
     before = lose_data()
     perform("restore db")
@@ -394,7 +396,7 @@ test "a log file that's damaged, or another database's, is never replayed" with 
   with_history(() => {
     _ = lose_data()
     if is_foreign {
-      perform(init_small.replace("db", "other"))
+      perform("init other {small_layout}")
       perform("work other --days 2 --changes 2")
       write_file(second_day, contents(second_day.replace("db", "other")))
     } else {
@@ -429,8 +431,7 @@ test "an old copy of the control file is refused, and the later log is kept" wit
 }
 
 test "an old control file doesn't get an old page served from a sealed range" with scenarios {
-  scenarios.run(main.main, autostart: false, () => {
-    perform("init db --pages 4 --page-size 8 --range-pages 2")
+  with_tiny(() => {
     perform("write db", "1 0 OLD")
     _ = lose_data()
     perform("read db 1")

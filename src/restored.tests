@@ -1,15 +1,12 @@
 // What becomes of the files in restored/ when the next restore begins, under the real main.
-import sim
 import server/scenarios { power_loss, remove_file, run_command, write_file }
-import ./main
-import ./scenes { contents, names_on, perform }
+import ./scenes { contents, names_on, perform, with_machine, with_tiny }
 
 const range_files: List<Text> = ["000000-at-1", "000001-at-1"]
 
 // PAYROLL is only in restored/. The scene is given what the sealed ranges hold.
 fn with_last_copy(options: Str, scene: fn([List<u8>])) {
-  scenarios.run(main.main, autostart: false, () => {
-    perform("init db --pages 4 --page-size 8 --range-pages 2")
+  with_tiny(() => {
     perform("write db", "0 0 PAYROLL")
     remove_file("db/data")
     perform("restore db{options}")
@@ -66,7 +63,7 @@ test "whatever fails as a restore begins, the last copy is kept" with scenarios 
 
 test "a file is only deleted if it's this history's sealed range, whatever its name"
     with scenarios {
-  scenarios.run(main.main, autostart: false, () => {
+  with_machine(() => {
     for folder in ["db", "other"] {
       perform("init {folder} --pages 4 --page-size 8 --range-pages 1")
       perform("write {folder}", "0 0 {folder}")

@@ -1,8 +1,35 @@
 // Helpers for the tests that run the real main on a simulated machine.
 import server/scenarios { CommandResult, main_host, read_file_bytes, run_command, write_file }
+import ./main
+
+// Four pages of eight bytes, in two ranges.
+pub const tiny_layout = "--pages 4 --page-size 8 --range-pages 2"
 
 // Ten pages of eight bytes, in ranges of three, so the last range is short.
-pub const init_small = "init db --pages 10 --page-size 8 --range-pages 3"
+pub const small_layout = "--pages 10 --page-size 8 --range-pages 3"
+
+// The machine has the program, and no database yet.
+pub fn with_machine(scene: fn()) { scenarios.run(main.main, autostart: false, scene: scene) }
+
+// The database is in the folder db.
+pub fn with_database(layout: Str, scene: fn()) {
+  with_machine(() => {
+    perform("init db {layout}")
+    scene()
+  })
+}
+
+pub fn with_tiny(scene: fn()) { with_database(tiny_layout, scene) }
+
+pub fn with_small(scene: fn()) { with_database(small_layout, scene) }
+
+// The backup is of moment 0.
+pub fn with_tiny_backed_up(scene: fn()) {
+  with_tiny(() => {
+    perform("backup db")
+    scene()
+  })
+}
 
 // Runs a command that has to succeed with no warning, and returns what it printed.
 pub fn output(arguments: Str, input: Str = "") -> Text {
@@ -52,10 +79,4 @@ pub fn names_on(shelf: Str) -> List<Text> {
 // The ranges that a restore says it has sealed, in order.
 pub fn sealed_in(printed: Str) -> List<Text> {
   printed.lines().filter_map(line => some(copy (try line.strip_prefix("sealed range ")).cut(' ').0))
-}
-
-// Four pages of eight bytes, with a backup of moment 0.
-pub fn init_tiny() {
-  perform("init db --pages 4 --page-size 8 --range-pages 2")
-  perform("backup db")
 }

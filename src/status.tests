@@ -2,12 +2,10 @@
 import server/scenarios {
   check_concurrent, main_host, remove_file, run_command, set_disk_fault, start_command, write_file,
 }
-import ./main
-import ./scenes { contents, init_tiny, output, perform }
+import ./scenes { contents, output, perform, with_tiny_backed_up }
 
 fn with_one_write(scene: fn()) {
-  scenarios.run(main.main, autostart: false, () => {
-    init_tiny()
+  with_tiny_backed_up(() => {
     perform("write db", "0 0 ONE")
     scene()
   })

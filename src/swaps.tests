@@ -5,11 +5,12 @@ import sim
 import server/scenarios {
   becomes_true, main_host, remove_file, run_command, set_disk_fault, start_command, write_file,
 }
-import ./main
-import ./scenes { all_files, contents, init_tiny, names_on, output, perform }
+import ./scenes {
+  all_files, contents, names_on, output, perform, tiny_layout, with_machine, with_tiny_backed_up,
+}
 
 fn make_other() {
-  perform("init other --pages 4 --page-size 8 --range-pages 2")
+  perform("init other {tiny_layout}")
   perform("write other", "0 0 PAYROLL")
   perform("backup other")
 }
@@ -19,9 +20,8 @@ fn move(from: Path, to: Path) {
 }
 
 test "a write whose folder is swapped counts where it began, and spares the other" with scenarios {
-  scenarios.run(main.main, autostart: false, () => {
+  with_tiny_backed_up(() => {
     make_other()
-    init_tiny()
     set_disk_fault(:slow(1s))
     writer = start_command("work db --days 1 --changes 20")
     expect becomes_true(1m, () => not names_on("log").is_empty())
@@ -53,7 +53,7 @@ fn files_in(folder: Str) -> Map<Text, List<u8>> {
 
 // Gives the command work to do, with a file to set aside and a half-written one to tidy away.
 fn prepare(folder: Str, command: Str) {
-  perform("init {folder} --pages 4 --page-size 8 --range-pages 2")
+  perform("init {folder} {tiny_layout}")
   perform("write {folder}", "0 0 {folder}\n3 0 TAX")
   if command is "merge" { perform("sort {folder} --run-size 1") }
   if command is "restore" | "read" | "accept-loss" {
@@ -91,7 +91,7 @@ test "wherever its folder is swapped, a command carries on where it began, and s
 
   // The first operation is where it begins.
   operation = each(2..=220)
-  scenarios.run(main.main, autostart: false, () => {
+  with_machine(() => {
     for folder in ["own", "other"] { prepare(folder, command) }
     if is_link { link("db", "own") } else { move("own", "db") }
     others = files_in("other")
@@ -117,9 +117,8 @@ test "wherever its folder is swapped, a command carries on where it began, and s
 }
 
 test "a write that waits for its input stays with the database that it began in" with scenarios {
-  scenarios.run(main.main, autostart: false, () => {
+  with_tiny_backed_up(() => {
     make_other()
-    init_tiny()
     writer = start_command("write db")
     expect writer.wait_for_exit(1s) is none
     move("db", "was")
@@ -134,8 +133,7 @@ test "a write that waits for its input stays with the database that it began in"
 
 test "a link within the folder is followed, and stays a link" with scenarios {
   path = each<Path>("db/control", "db/data", "db/log", "db/backups", "db/runs", "db/restored")
-  scenarios.run(main.main, autostart: false, () => {
-    init_tiny()
+  with_tiny_backed_up(() => {
     perform("write db", "0 0 ONE")
     remove_file("db/data")
     perform("restore db")
@@ -155,8 +153,7 @@ test "a link within the folder is followed, and stays a link" with scenarios {
 test "a log that's behind a link doesn't look empty once the folder has moved" with scenarios {
   set_time_limit(120s)
   operation = each(2..=80)
-  scenarios.run(main.main, autostart: false, () => {
-    init_tiny()
+  with_tiny_backed_up(() => {
     perform("write db", "0 0 ONE")
     move("db/log", "db/moved")
     link("db/log", "moved")

@@ -3,8 +3,9 @@ import server/scenarios {
   CommandResult, becomes_true, power_loss, remove_file, run_command, set_disk_fault, start_command,
   write_file,
 }
-import ./main
-import ./scenes { contents, init_tiny, output, perform, refusal, repair_notice }
+import ./scenes {
+  contents, output, perform, refusal, repair_notice, with_database, with_tiny_backed_up,
+}
 
 fn wrong_file(moment: Int) -> CommandResult {
   refusal(
@@ -18,8 +19,7 @@ fn restore_to(moment: Int) {
 }
 
 test "the file of a killed write doesn't pass for the moment before it" with scenarios {
-  scenarios.run(main.main, autostart: false, () => {
-    init_tiny()
+  with_tiny_backed_up(() => {
     perform("write db", "0 0 GOOD")
     set_disk_fault(:slow(1s))
     writer = start_command("write db")
@@ -45,10 +45,10 @@ test "whatever stops a write, its file only passes for a moment that it holds wh
     with scenarios {
   set_time_limit(120s)
   (is_moved, loses_power) = (each(false, true), each(false, true))
-  scenarios.run(main.main, autostart: false, () => {
-    // The pages are large, so that a power cut can keep any one of them and not the stamp.
-    // Both have been written before. The next test has one that hasn't.
-    perform("init db --pages 3")
+
+  // The pages are large, so that a power cut can keep any one of them and not the stamp.
+  // Both have been written before. The next test has one that hasn't.
+  with_database("--pages 3", () => {
     perform("write db", "0 0 GOOD\n2 0 GOOD")
     older = contents("db/data")
     simulate(() => { _ = run_command("write db", input: "0 0 BAD!\n2 0 BAD!") })
@@ -75,8 +75,7 @@ test "whatever stops a write, its file only passes for a moment that it holds wh
 }
 
 test "a page that a failed sync kept from the disk for good is found, and repaired" with scenarios {
-  scenarios.run(main.main, autostart: false, () => {
-    perform("init db --pages 3")
+  with_database("--pages 3", () => {
     perform("write db", "0 0 GOOD")
     set_disk_fault(:error_after(8), checks_next_run: false)  // That's as far as the pages' sync.
     expect run_command("write db", input: "2 0 NEW").stderr.contains("the write counts")
@@ -90,8 +89,7 @@ test "a page that a failed sync kept from the disk for good is found, and repair
 
 test "a file that has the whole write is still taken back, if its log file goes bad"
     with scenarios {
-  scenarios.run(main.main, autostart: false, () => {
-    init_tiny()
+  with_tiny_backed_up(() => {
     perform("write db", "0 0 GOOD")
     set_disk_fault(:error_after(11))  // That's as far as the last commit.
     expect run_command("write db", input: "0 0 ONLY").stderr.contains("db/control")
