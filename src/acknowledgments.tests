@@ -1,6 +1,6 @@
 // What a command says of its work when the disk fails, under the real main.
-import server/scenarios { power_loss, remove_file, run_command, set_disk_fault }
-import ./scenes { output, perform, with_tiny_backed_up }
+import server/scenarios { power_loss, run_command, set_disk_fault }
+import ./scenes { output, perform, restore_anew, with_tiny_backed_up }
 
 test "a write whose disk fails after the commit says that it counts" with scenarios {
   with_tiny_backed_up(() => {
@@ -24,10 +24,7 @@ test "wherever the disk fails, the last moment that a command names is the lates
   command = each("write db", "work db --days 2 --changes 2", "accept-loss db")
   with_tiny_backed_up(() => {
     perform("write db", "0 0 ONE")
-    if command == "accept-loss db" {
-      remove_file("db/data")
-      perform("restore db --to 0")
-    }
+    if command == "accept-loss db" { restore_anew("--to 0") }
 
     ran = simulate(only: [:error], () => run_command(command, input: "1 0 TWO"))
     named = [1] + moments_in(ran.stdout + ran.stderr)

@@ -4,7 +4,8 @@ import server/scenarios {
   CommandResult, power_loss, read_file_bytes, remove_file, run_command, write_file,
 }
 import ./scenes {
-  contents, names_on, output, perform, tiny_layout, with_machine, with_tiny, with_tiny_backed_up,
+  contents, names_on, output, perform, restore_anew, tiny_layout, with_machine, with_tiny,
+  with_tiny_backed_up,
 }
 
 const second_write = "db/log/0000000002-0000000002"
@@ -35,8 +36,7 @@ test "a write that an old control file lacks is named by restore, and then set a
     }
 
     expect output("status db").ends_with("\naside    1 file\n")
-    remove_file("db/data")
-    perform("restore db")
+    restore_anew()
     expect output("read db 1 --raw") == "OTHER\0\0\0"
   })
 }

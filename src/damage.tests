@@ -2,8 +2,8 @@
 import random
 import server/scenarios { CommandResult, remove_file, run_command, write_file }
 import ./scenes {
-  beyond_repair, contents, damaged_page, flip, names_on, output, perform, repair_notice, with_small,
-  with_tiny_backed_up,
+  beyond_repair, contents, damaged_page, flip, names_on, output, perform, repair_notice,
+  restore_anew, with_small, with_tiny_backed_up,
 }
 
 fn with_payroll(scene: fn()) {
@@ -25,8 +25,7 @@ test "a damaged page isn't backed up or written, and a restore cures it" with sc
     perform("write db", "0 0 SOUND")
     expect output("read db 0 --raw") == "SOUND\0\0\0"
 
-    remove_file("db/data")
-    perform("restore db")
+    restore_anew()
     expect output("read db 1 --raw") == "PAYROLL\0"
   })
 }
@@ -117,8 +116,7 @@ test "a command is refused exactly if it uses a damaged page, even with no log o
   with_small(() => {
     var model = Model { rng: random.new(seed) }
     for _ in 0..15 { model.take_step() }
-    remove_file("db/data")
-    perform("restore db")
+    restore_anew()
     expect contents("db/data").starts_with(model.image)
 
     model.has_archive = false
@@ -135,8 +133,7 @@ test "a command is refused exactly if it uses a damaged page, even with no log o
 test "a loss isn't accepted with a damaged page" with scenarios {
   page = each(0..3)
   with_payroll(() => {
-    remove_file("db/data")
-    perform("restore db --to 0")
+    restore_anew("--to 0")
     for damaged in [3, page] { flip(damaged * 8) }
     expect run_command("accept-loss db") == damaged_page(page)
     expect names_on("backups").size == 1 and output("status db").contains("latest   moment 1\n")

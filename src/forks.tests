@@ -2,20 +2,15 @@
 // before it commits. They use the same numbers for different moments.
 import random
 import server/scenarios { read_file_bytes, remove_file, run_command, write_file }
-import ./scenes { contents, names_on, perform, with_small }
+import ./scenes { contents, names_on, perform, restore_anew, with_small }
 
 data History { images: List<(Int, List<u8>)> = [], latest: Int = 0 }
-
-fn restore_anew(options: Str) {
-  remove_file("db/data")
-  perform("restore db{options}")
-}
 
 // Leaves files of every kind.
 fn History.go_on(edit self, edit rng: random.Rng, text: Str) {
   for _ in 0..rng.between(1, 2) {
     if @latest > 0 and rng.below(4) == 0 {
-      restore_anew(" --to 0")
+      restore_anew("--to 0")
       perform("accept-loss db")
       @latest += 1
     } else {
@@ -25,7 +20,7 @@ fn History.go_on(edit self, edit rng: random.Rng, text: Str) {
     }
 
     @images.push((@latest, contents("db/data")))
-    restore_anew("")
+    restore_anew()
     if rng.below(3) == 0 { perform("backup db") }
   }
 }

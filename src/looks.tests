@@ -3,7 +3,9 @@ import server/scenarios {
   becomes_true, check_concurrent, power_loss, remove_file, run_command, set_disk_fault,
   start_command, write_file,
 }
-import ./scenes { all_files, contents, flip, output, perform, refusal, with_tiny }
+import ./scenes {
+  all_files, contents, damage_first_block, damaged_file, flip, output, perform, refusal, with_tiny,
+}
 
 const backup = "db/backups/0000000001"
 const sorted_log = "db/log/0000000002-0000000003"
@@ -111,11 +113,8 @@ test "a look goes neither beyond a gap, nor into a merged run whose log is lost"
 test "a damaged file that a look needs is named" with scenarios {
   (path, needed_from) = each((backup, 1), (first_run, 2), (last_log, 4))
   with_history(() => {
-    var damaged = contents(path)
-    damaged[3] ^= 1
-    write_file(path, damaged)
-    expect run_command("read db 1 --at 4")
-      == refusal("the file {path} is damaged, or isn't the file that its name says")
+    damage_first_block(path)
+    expect run_command("read db 1 --at 4") == refusal(damaged_file(path))
     expect look_at(needed_from - 1) == page_one[needed_from - 1]
   })
 }

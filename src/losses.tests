@@ -1,18 +1,13 @@
 // Restores that go through an accepted loss, by the real main on a simulated machine.
 import server/scenarios { remove_file, run_command }
-import ./scenes { contents, flip, output, perform, with_tiny_backed_up }
-
-fn restore_anew(options: Str = "") {
-  remove_file("db/data")
-  perform("restore db{options}")
-}
+import ./scenes { contents, flip, output, perform, restore_anew, with_tiny_backed_up }
 
 // Moment 3 keeps moment 1 and gives up change 2. Its backup is lost, and so is the data file.
 fn with_loss(beforehand: [Text], scene: fn()) {
   with_tiny_backed_up(() => {
     for change in ["0 0 GOOD", "0 0 OOPS"] { perform("write db", change) }
     for command in beforehand { perform(command) }
-    restore_anew(" --to 1")
+    restore_anew("--to 1")
     perform("accept-loss db")
     perform("write db", "1 0 NEW")
     remove_file("db/backups/0000000003")
@@ -39,11 +34,11 @@ test "--to reaches an accepted moment or a given-up one, and that can be accepte
   with_loss([], () => {
     perform("restore db --to 3")
     expect words() == "GOOD"
-    restore_anew(" --to 2")
+    restore_anew("--to 2")
     perform("accept-loss db")
     perform("write db", "2 0 LATER")
     remove_file("db/backups/0000000005")
-    for (options, expected) in [("", "OOPS LATER"), (" --to 4", "GOOD NEW")] {
+    for (options, expected) in [("", "OOPS LATER"), ("--to 4", "GOOD NEW")] {
       restore_anew(options)
       expect words() == expected
       perform("verify db")
@@ -55,7 +50,7 @@ test "a restore goes through several losses, and a gap ends it in the kept histo
   with_loss(["backup db"], () => {
     perform("restore db")
     perform("write db", "1 0 BAD")
-    restore_anew(" --to 4")
+    restore_anew("--to 4")
     perform("accept-loss db")
     perform("write db", "2 0 LATER")
     remove_file("db/backups/0000000006")

@@ -5,8 +5,8 @@ import server/scenarios {
   write_file,
 }
 import ./scenes {
-  contents, damaged_page, output, perform, refusal, repair_notice, sealed_in, small_layout,
-  with_machine, with_small,
+  contents, damaged_page, output, perform, refusal, repair_notice, restore_anew, sealed_in,
+  small_layout, with_machine, with_small, wrong_file,
 }
 
 test "init makes a database, and never writes over anything" with scenarios {
@@ -49,9 +49,7 @@ test "an old copy of the data file is refused" with scenarios {
     stale = contents("db/data")
     perform("write db", "0 0 a")
     write_file("db/data", stale)
-    expect run_command("read db 0") == refusal(
-      "the file db/data isn't this database's data file of moment 1; move it away, and restore"
-    )
+    expect run_command("read db 0") == wrong_file(1)
   })
 }
 
@@ -200,8 +198,7 @@ test "after any steps, any moment is restored as a model remembers it" (steps: L
     }
 
     moment = Int(pick) % history.size
-    remove_file("db/data")
-    perform("restore db --to {moment}")
+    restore_anew("--to {moment}")
     expect contents("db/data")[..80] == history[moment]
   })
 }
@@ -261,8 +258,7 @@ test "a database from the first release is restored, and goes on" with scenarios
     data = contents("db/data")
     expect codec.base64(concat([data[..8], data[24..]])) == "b2xkAHdlZWs3X1cACMG1twIAAAAAAAAA"
     perform("write db", "0 0 new")
-    remove_file("db/data")
-    perform("restore db")
+    restore_anew()
     expect contents("db/data").starts_with("new\0week")
     perform("verify db")
   })
@@ -293,8 +289,7 @@ test "a data file with no checksums is read, written and backed up" with scenari
     perform("write db", "0 0 new")
     perform("backup db")
     perform("verify db")
-    remove_file("db/data")
-    perform("restore db")
+    restore_anew()
     expect contents("db/data").starts_with("new\0week")
   })
 }
@@ -314,8 +309,7 @@ test "a data file with no checksums doesn't replace a backup, and gains them in 
     expect run_command("backup db")
       == refusal("the data file differs from the backup of moment 2, which is kept; try verify")
 
-    remove_file("db/data")
-    perform("restore db")
+    restore_anew()
     write_file("db/data", contents("db/data").replace("week", "weak"))
     expect run_command("read db 1 --raw")
       == CommandResult { stdout: "week", stderr: repair_notice(1, 2) }
@@ -370,8 +364,7 @@ test "a data file with CRCs gains hashes in a restore, and a killed write is fin
   with_sample(third_release, () => {
     perform("read db 0")
     with_crcs = contents("db/data")
-    remove_file("db/data")
-    perform("restore db")
+    restore_anew()
     files = [with_crcs, contents("db/data")]
     expect files[0].contains("checksum") and files[1].contains("pagehash")
 

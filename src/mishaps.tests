@@ -2,7 +2,7 @@
 // has to stay, since it may be all that's left to restore from.
 import random
 import server/scenarios { read_file_bytes, remove_file, run_command, set_disk_fault, write_file }
-import ./scenes { all_files, contents, names_on, perform, with_small }
+import ./scenes { abandon, all_files, contents, names_on, perform, with_small }
 import ./timeline { Span }
 
 data File { path: Text, bytes: List<u8> }
@@ -10,6 +10,8 @@ data File { path: Text, bytes: List<u8> }
 fn file_at(path: Str) -> File { File { path, bytes: contents(path) } }
 
 fn files_on(shelf: Str) -> List<File> { names_on(shelf).map(name => file_at("db/{shelf}/{name}")) }
+
+fn archive() -> List<File> { files_on("log") + files_on("backups") }
 
 data Scene { rng: random.Rng, damaged: List<File> = [], uncommitted: List<File> = [] }
 
@@ -24,7 +26,7 @@ fn Scene.moments_in_sound_runs(self) -> Set<Int> {
 }
 
 fn Scene.run(self, command: Str) {
-  (archived, sorted) = (files_on("log") + files_on("backups"), @moments_in_sound_runs())
+  (archived, sorted) = (archive(), @moments_in_sound_runs())
   (was_aside, ranges) = (files_on("aside"), files_on("restored"))
   ran = run_command(command)
   for file in was_aside { expect read_file_bytes(file.path) == file.bytes }
@@ -178,15 +180,10 @@ test "every command but status refuses an old control file, whenever it was copi
   })
 }
 
-// Leaves things as if the command had been killed just before it committed.
-fn Scene.abandon(edit self, command: Str) {
-  (before, archived) =
-    ([file_at("db/control"), file_at("db/data")], files_on("log") + files_on("backups"))
-  @run(command)
-  for file in before { write_file(file.path, file.bytes) }
-  @uncommitted.append(
-    (files_on("log") + files_on("backups")).filter(file => not archived.has(file))
-  )
+fn Scene.run_uncommitted(edit self, command: Str) {
+  archived = archive()
+  abandon(() => @run(command))
+  @uncommitted.append(archive().filter(file => not archived.has(file)))
 }
 
 test "no command destroys an uncommitted log file or backup, however many have its name" (seed: Int)
@@ -207,7 +204,7 @@ test "no command destroys an uncommitted log file or backup, however many have i
         "work db --days 1 --changes {scene.rng.between(1, 2)}"
       }
 
-      for _ in 0..scene.rng.below(4) { scene.abandon(command) }
+      for _ in 0..scene.rng.below(4) { scene.run_uncommitted(command) }
       scene.run(command)
     }
 

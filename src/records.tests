@@ -5,7 +5,7 @@ import fnv
 import xxh
 import server/scenarios { CommandResult, remove_file, run_command, write_file }
 import ./scenes {
-  contents, damaged_page, output, perform, refusal, repair_notice, with_database,
+  contents, damaged_file, damaged_page, output, perform, refusal, repair_notice, with_database,
   with_tiny_backed_up,
 }
 
@@ -82,11 +82,7 @@ fn expect_noticed(path: Str, command: Str, versions: [(List<u8>, List<u8>)]) {
   for page, (older, newer) in versions {
     write_file(path, sound.replace(newer, older))
     expect run_command(command)
-      == if path == "db/data" {
-        damaged_page(page)
-      } else {
-        refusal("the file {path} is damaged, or isn't the file that its name says")
-      }
+      == if path == "db/data" { damaged_page(page) } else { refusal(damaged_file(path)) }
   }
 
   write_file(path, sound)

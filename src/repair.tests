@@ -6,8 +6,8 @@ import server/scenarios {
 import ./home
 import ./main
 import ./scenes {
-  all_files, beyond_repair, contents, flip, output, perform, refusal, repair_notice, tiny_layout,
-  with_tiny,
+  all_files, beyond_repair, contents, damage_first_block, damaged_file, flip, output, perform,
+  refusal, repair_notice, restore_anew, tiny_layout, with_tiny, wrong_file,
 }
 
 const backup = "db/backups/0000000001"
@@ -56,9 +56,7 @@ test "with no damage, a repair needs only the right data file" with scenarios {
     expect output("repair db") == "checked 4 pages: 0 damaged, 0 repaired\n"
 
     write_file("db/data", "junk")
-    expect run_command("repair db") == refusal(
-      "the file db/data isn't this database's data file of moment 2; move it away, and restore"
-    )
+    expect run_command("repair db") == wrong_file(2)
     expect output("status db").lines() == [
       "pages    4 of 8 bytes, in 2 ranges",
       "latest   moment 2",
@@ -141,19 +139,13 @@ test "a gap stops every page's repair, until the missing file is back" with scen
   })
 }
 
-fn damage_first_block(path: Str) {
-  var damaged = contents(path)
-  damaged[3] ^= 1
-  write_file(path, damaged)
-}
-
 test "a damaged file that a repair needs is named" with scenarios {
   path = each(backup, run, last_log)
   with_history(_ => {
     damage_three_ways()
     damage_first_block(path)
     before = all_files()
-    cause = "the file {path} is damaged, or isn't the file that its name says"
+    cause = damaged_file(path)
     expect run_command("repair db") == refusal(cause)
     expect run_command("read db 1 --raw") == beyond_repair(1, cause)
     expect all_files() == before
@@ -195,8 +187,7 @@ test "a repair says whether the data file is lost or being restored, and begins 
 test "a data file at an earlier moment is repaired to that, and still takes no writes"
     with scenarios {
   with_history(_ => {
-    remove_file("db/data")
-    perform("restore db --to 2")
+    restore_anew("--to 2")
     perform("merge db")  // The only run that's left goes beyond moment 2.
     (before, reported) = (all_files(), output("report db"))
     damage_three_ways()

@@ -8,7 +8,8 @@ import server/scenarios {
 import ./home
 import ./main
 import ./scenes {
-  contents, names_on, output, perform, refusal, sealed_in, small_layout, with_database,
+  abandon, contents, damage_first_block, damaged_file, expect_exact_restore, flip, lose_data,
+  names_on, output, perform, refusal, restore_anew, sealed_in, small_layout, with_database,
   with_machine, with_tiny,
 }
 import ./status
@@ -28,13 +29,6 @@ fn with_history(scene: fn()) {
     make_history()
     scene()
   })
-}
-
-// Returns what the file held.
-fn lose_data() -> List<u8> {
-  before = contents("db/data")
-  remove_file("db/data")
-  before
 }
 
 fn page_nine() -> Text { run_command("read db 9 --raw").stdout }
@@ -63,9 +57,7 @@ test "a lost data file comes back in one pass, however much was sorted beforehan
 test "a range that takes several writes is put together in the right places" with scenarios {
   with_database("--pages 11 --page-size 65535 --range-pages 6", () => {
     perform("write db", List.filled_by(11, page => "{page} 65000 page {page}\n").join(""))
-    before = lose_data()
-    perform("restore db")
-    expect contents("db/data") == before
+    expect_exact_restore()
   })
 }
 
@@ -85,8 +77,7 @@ test "a gap ends the restore, until the missing file is found" with scenarios {
     expect page_nine() == "aaaa...."
     expect run_command("write db", input: "0 0 x").exit_code == 1
 
-    _ = lose_data()
-    perform("restore db")
+    restore_anew()
     expect contents("db/data") == before
   })
 }
@@ -122,8 +113,7 @@ test "a moment inside a merged run comes from the log, since the run has dropped
 
 test "a restore doesn't go on once its files are gone" with scenarios {
   with_history(() => {
-    _ = lose_data()
-    perform("restore db --ranges 1")
+    restore_anew("--ranges 1")
     if each(false, true) {
       remove_file("db/backups/0000000001")
     } else {
@@ -220,8 +210,7 @@ test "once a loss is accepted, work goes on, and the lost changes never come bac
     perform("write db", "9 5 f")
 
     write_file(second_day, missing)
-    _ = lose_data()
-    perform("restore db")
+    restore_anew()
     expect page_nine() == "aaaa.f.."
 
     // The older backup leads to the history that was kept, too.
@@ -246,8 +235,7 @@ fn main_without_aside_line() -> u8 {
 test "accepting a loss happens whole or not at all" with scenarios {
   scenarios.run(main_without_aside_line, autostart: false, () => {
     make_history()
-    _ = lose_data()
-    perform("restore db --to 2")
+    restore_anew("--to 2")
     check_all_or_nothing("accept-loss db", reads: ["status db", "read db 9"])
   })
 }
@@ -329,9 +317,7 @@ test "whatever fails while sorting and merging, the runs come to hold the whole 
     perform("merge db")
     power_loss()
     expect output("status db").ends_with("log      1-1\nruns     2-6\n")
-    before = lose_data()
-    perform("restore db")
-    expect contents("db/data") == before
+    expect_exact_restore()
   })
 }
 
@@ -340,20 +326,8 @@ test "whatever fails in a merge, it loses nothing that only the runs hold" with 
     perform("sort db --run-size 2")
     remove_file(second_day)
     simulate(() => { _ = run_command("merge db") })
-    before = lose_data()
-    perform("restore db")
-    expect contents("db/data") == before
+    expect_exact_restore()
   })
-}
-
-fn damage(path: Str) {
-  var damaged = contents(path)
-  damaged[3] ^= 1
-  write_file(path, damaged)
-}
-
-fn damage_report(path: Str) -> Text {
-  "pagewise: the file {path} is damaged, or isn't the file that its name says\n"
 }
 
 test "a damaged file is named, and the restore can do without it" with scenarios {
@@ -361,9 +335,9 @@ test "a damaged file is named, and the restore can do without it" with scenarios
   with_history(() => {
     before = lose_data()
     perform("read db 9")
-    damage(path)
+    damage_first_block(path)
     ran = run_command("restore db")
-    expect (ran.exit_code, ran.stderr) == (1, damage_report(path))
+    expect (ran.exit_code, ran.stderr) == (1, refusal(damaged_file(path)).stderr)
     expect read_file_bytes("db/data") is none
 
     remove_file(path)
@@ -380,14 +354,12 @@ test "a merge doesn't remove sound runs in favor of a damaged one" with scenario
     perform("merge db")
     write_file(part, left_by_a_kill)
     remove_file(second_day)
-    damage(whole)
+    damage_first_block(whole)
     ran = run_command("merge db")
-    expect (ran.exit_code, ran.stderr) == (1, damage_report(whole))
+    expect (ran.exit_code, ran.stderr) == (1, refusal(damaged_file(whole)).stderr)
 
     remove_file(whole)
-    before = lose_data()
-    perform("restore db")
-    expect contents("db/data") == before
+    expect_exact_restore()
   })
 }
 
@@ -400,11 +372,10 @@ test "a log file that's damaged, or another database's, is never replayed" with 
       perform("work other --days 2 --changes 2")
       write_file(second_day, contents(second_day.replace("db", "other")))
     } else {
-      damage(second_day)
+      damage_first_block(second_day)
     }
 
-    ran = run_command("read db 9")
-    expect (ran.exit_code, ran.stdout, ran.stderr) == (1, "", damage_report(second_day))
+    expect run_command("read db 9") == refusal(damaged_file(second_day))
   })
 }
 
@@ -445,14 +416,6 @@ test "an old control file doesn't get an old page served from a sealed range" wi
   })
 }
 
-// Leaves things as if the command had been killed just before it committed.
-fn abandon(command: Str, input: Str = "") {
-  (control, data) = (contents("db/control"), contents("db/data"))
-  perform(command, input)
-  write_file("db/control", control)
-  write_file("db/data", data)
-}
-
 // Gives out the moments of a command that was abandoned.
 fn supersede(command: Str, input: Str = "") {
   ran = run_command(command, input: input)
@@ -461,7 +424,7 @@ fn supersede(command: Str, input: Str = "") {
 
 test "the log file of a write that never happened isn't replayed if it's put back" with scenarios {
   with_history(() => {
-    abandon("write db", "9 0 X\n9 1 Y")
+    abandon(() => perform("write db", "9 0 X\n9 1 Y"))
     abandoned = contents("db/log/0000000007-0000000008")
     supersede("write db", "9 0 f")
     perform("write db", "9 1 g\n9 2 h")
@@ -479,13 +442,12 @@ test "the log file of a write that never happened isn't replayed if it's put bac
 test "the log file of a write that never happened can't take the true one's place" with scenarios {
   with_history(() => {
     path = "db/log/0000000007-0000000007"
-    abandon("write db", "9 0 X")
+    abandon(() => perform("write db", "9 0 X"))
     abandoned = contents(path)
     supersede("write db", "9 0 f")
     _ = lose_data()
     write_file(path, abandoned)
-    ran = run_command("read db 9 --raw")
-    expect (ran.stdout, ran.exit_code, ran.stderr) == ("", 1, damage_report(path))
+    expect run_command("read db 9 --raw") == refusal(damaged_file(path))
   })
 }
 
@@ -493,11 +455,10 @@ test "the backup of an accept-loss that never happened isn't restored" with scen
   with_history(() => {
     found_later = lose_data()
     perform("restore db --to 2")
-    abandon("accept-loss db")
+    abandon(() => perform("accept-loss db"))
     write_file("db/data", found_later)
     supersede("write db", "9 5 f")
-    _ = lose_data()
-    perform("restore db")
+    restore_anew()
     expect page_nine() == "abca.f.d"
   })
 }
@@ -505,7 +466,7 @@ test "the backup of an accept-loss that never happened isn't restored" with scen
 test "a write that never happened doesn't become the moment that accept-loss gives out"
     with scenarios {
   with_history(() => {
-    abandon("write db", "9 0 X")
+    abandon(() => perform("write db", "9 0 X"))
     expect output("status db").contains("log      1-1 2-2 3-4 5-6\n")
     _ = lose_data()
     expect run_command("restore db --to 2").stderr.contains("is beyond the latest moment")
@@ -536,12 +497,11 @@ test "a restore that was killed at its last step keeps its file, if every page i
     with scenarios {
   is_damaged = each(false, true)
   with_history(() => {
-    _ = lose_data()
-    perform("restore db --to 2 --ranges 1")
+    restore_anew("--to 2 --ranges 1")
     unfinished = contents("db/control")
     perform("restore db")
     write_file("db/control", unfinished)
-    if is_damaged { damage("db/data") }
+    if is_damaged { flip(3) }
     left = contents("db/data")
     if is_damaged {
       ran = run_command("restore db")
@@ -629,7 +589,7 @@ test "one of the database's files can't pass for another" with scenarios {
     if path.contains("restored") { perform("read db 0") }
     write_file(path, contents(source))
     ran = run_command("restore db")
-    expect (ran.exit_code, ran.stderr) == (1, damage_report(path))
+    expect (ran.exit_code, ran.stderr) == (1, refusal(damaged_file(path)).stderr)
     expect read_file_bytes("db/data") is none
   })
 }

@@ -1,5 +1,7 @@
 // Helpers for the tests that run the real main on a simulated machine.
-import server/scenarios { CommandResult, main_host, read_file_bytes, run_command, write_file }
+import server/scenarios {
+  CommandResult, main_host, read_file_bytes, remove_file, run_command, write_file,
+}
 import ./main
 
 // Four pages of eight bytes, in two ranges.
@@ -46,6 +48,16 @@ pub fn refusal(message: Str) -> CommandResult {
 
 pub fn damaged_page(page: Int) -> CommandResult { refusal("page {page} is damaged; run repair") }
 
+pub fn wrong_file(moment: Int) -> CommandResult {
+  refusal(
+    "the file db/data isn't this database's data file of moment {moment}; move it away, and restore"
+  )
+}
+
+pub fn damaged_file(path: Str) -> Text {
+  "the file {path} is damaged, or isn't the file that its name says"
+}
+
 // What a read says on standard error once it has repaired its page.
 pub fn repair_notice(page: Int, moment: Int) -> Text {
   "pagewise: repaired page {page} at moment {moment}\n"
@@ -58,9 +70,42 @@ pub fn beyond_repair(page: Int, cause: Str) -> CommandResult {
 pub fn contents(path: Str) -> List<u8> { read_file_bytes(path) else panic("there's no such file") }
 
 // Damages one byte of the data file.
-pub fn flip(at: Int, bits: u8 = 1) {
-  var data = contents("db/data")
-  data[at] ^= bits
+pub fn flip(at: Int, bits: u8 = 1) { flip_in("db/data", at, bits) }
+
+// For a log file, a backup, a run or a sealed range. Its other blocks can still be read.
+pub fn damage_first_block(path: Str) { flip_in(path, 3, 1) }
+
+fn flip_in(path: Str, at: Int, bits: u8) {
+  var damaged = contents(path)
+  damaged[at] ^= bits
+  write_file(path, damaged)
+}
+
+// Returns what the file held.
+pub fn lose_data() -> List<u8> {
+  before = contents("db/data")
+  remove_file("db/data")
+  before
+}
+
+// Loses the data file, and restores it.
+pub fn restore_anew(options: Str = "") {
+  _ = lose_data()
+  perform("restore db {options}")
+}
+
+// Loses the data file, and expects a restore to bring back the same bytes.
+pub fn expect_exact_restore() {
+  before = contents("db/data")
+  restore_anew()
+  expect contents("db/data") == before
+}
+
+// Leaves things as if the command had been killed just before it committed.
+pub fn abandon(command: fn()) {
+  (control, data) = (contents("db/control"), contents("db/data"))
+  command()
+  write_file("db/control", control)
   write_file("db/data", data)
 }
 

@@ -6,7 +6,8 @@ import server/scenarios {
   becomes_true, main_host, remove_file, run_command, set_disk_fault, start_command, write_file,
 }
 import ./scenes {
-  all_files, contents, names_on, output, perform, tiny_layout, with_machine, with_tiny_backed_up,
+  all_files, contents, names_on, output, perform, restore_anew, tiny_layout, with_machine,
+  with_tiny_backed_up,
 }
 
 fn make_other() {
@@ -135,8 +136,7 @@ test "a link within the folder is followed, and stays a link" with scenarios {
   path = each<Path>("db/control", "db/data", "db/log", "db/backups", "db/runs", "db/restored")
   with_tiny_backed_up(() => {
     perform("write db", "0 0 ONE")
-    remove_file("db/data")
-    perform("restore db")
+    restore_anew()
     move(path, "db/moved")
     link(path, "moved")
 

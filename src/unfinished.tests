@@ -1,21 +1,10 @@
 // A data file that's moved away in the middle of a write, and put back later, under the real main.
 import server/scenarios {
-  CommandResult, becomes_true, power_loss, remove_file, run_command, set_disk_fault, start_command,
-  write_file,
+  becomes_true, power_loss, remove_file, run_command, set_disk_fault, start_command, write_file,
 }
 import ./scenes {
-  contents, output, perform, refusal, repair_notice, with_database, with_tiny_backed_up,
-}
-
-fn wrong_file(moment: Int) -> CommandResult {
-  refusal(
-    "the file db/data isn't this database's data file of moment {moment}; move it away, and restore"
-  )
-}
-
-fn restore_to(moment: Int) {
-  remove_file("db/data")
-  perform("restore db --to {moment}")
+  contents, output, perform, repair_notice, restore_anew, with_database, with_tiny_backed_up,
+  wrong_file,
 }
 
 test "the file of a killed write doesn't pass for the moment before it" with scenarios {
@@ -30,13 +19,13 @@ test "the file of a killed write doesn't pass for the moment before it" with sce
     set_disk_fault(:ok)
 
     spoiled = contents("db/data")
-    restore_to(1)
+    restore_anew("--to 1")
     write_file("db/data", spoiled)
     for command in ["read db 0", "accept-loss db"] { expect run_command(command) == wrong_file(1) }
 
     expect output("status db").contains("data     wrong file, expected moment 1\n")
 
-    restore_to(1)
+    restore_anew("--to 1")
     expect run_command("read db 0 --raw").stdout == "GOOD\0\0\0\0"
   })
 }
@@ -57,7 +46,7 @@ test "whatever stops a write, its file only passes for a moment that it holds wh
     left = contents("db/data")
     is_committed = run_command("read db 0 --at 4").exit_code == 0
     if is_moved and is_committed {
-      restore_to(2)
+      restore_anew("--to 2")
       write_file("db/data", left)
     }
 
@@ -100,7 +89,7 @@ test "a file that has the whole write is still taken back, if its log file goes 
     expect contents("db/data") == whole
 
     remove_file(log_file)
-    restore_to(1)
+    restore_anew("--to 1")
     write_file("db/data", whole)
     expect output("read db 0 --raw") == "ONLY\0\0\0\0"
   })
