@@ -1,15 +1,12 @@
 // What a command says of its work when the disk fails, under the real main.
-import server/scenarios { power_loss, run_command, set_disk_fault }
-import ./scenes { output, perform, restore_anew, with_tiny_backed_up }
+import server/scenarios { power_loss, run_command }
+import ./scenes { fail_write, output, perform, restore_anew, with_tiny_backed_up }
 
 test "a write whose disk fails after the commit says that it counts" with scenarios {
   with_tiny_backed_up(() => {
-    set_disk_fault(:error_after(8))  // That's as far as the data file's first sync.
-    ran = run_command("write db", input: "0 0 ONE\n1 0 TWO")
-    set_disk_fault(:ok)
+    error = fail_write("0 0 ONE\n1 0 TWO", at: :mark)
     expect output("read db 1 --raw") == "TWO\0\0\0\0\0"
-    expect ran.exit_code == 1 and ran.stderr.contains("db/data")
-    expect ran.stderr.contains("the write counts, up to moment 2")
+    expect error.contains("the write counts, up to moment 2")
   })
 }
 

@@ -1,10 +1,10 @@
 // Looks at earlier moments with `read --at`, by the real main on a simulated machine.
 import server/scenarios {
-  becomes_true, check_concurrent, power_loss, remove_file, run_command, set_disk_fault,
-  start_command, write_file,
+  becomes_true, check_concurrent, power_loss, remove_file, run_command, start_command, write_file,
 }
 import ./scenes {
-  all_files, contents, damage_first_block, damaged_file, flip, output, perform, refusal, with_tiny,
+  all_files, contents, damage_first_block, damaged_file, fail_write, flip, output, perform, refusal,
+  with_tiny,
 }
 
 const backup = "db/backups/0000000001"
@@ -133,9 +133,7 @@ test "a look refuses an old copy of the control file" with scenarios {
 test "a look shows a write that's unfinished, and leaves it for when the data file is back"
     with scenarios {
   with_history(() => {
-    set_disk_fault(:error_after(9))  // That's as far as the data file's first sync.
-    expect run_command("write db", input: "1 0 L").stderr.contains("in spite of a later failure")
-    set_disk_fault(:ok)
+    _ = fail_write("1 0 L", at: :mark)
 
     unfinished = contents("db/data")
     if each(false, true) { remove_file("db/data") } else { write_file("db/data", "junk") }

@@ -1,12 +1,11 @@
 // These tests run the real main on a simulated machine.
 import codec
 import server/scenarios {
-  CommandResult, check_all_or_nothing, check_concurrent, remove_file, run_command, set_disk_fault,
-  write_file,
+  CommandResult, check_all_or_nothing, check_concurrent, remove_file, run_command, write_file,
 }
 import ./scenes {
-  contents, damaged_page, output, perform, refusal, repair_notice, restore_anew, sealed_in,
-  small_layout, with_machine, with_small, wrong_file,
+  contents, damaged_page, fail_write, output, perform, refusal, repair_notice, restore_anew,
+  sealed_in, small_layout, with_machine, with_small, wrong_file,
 }
 
 test "init makes a database, and never writes over anything" with scenarios {
@@ -369,9 +368,7 @@ test "a data file with CRCs gains hashes in a restore, and a killed write is fin
     expect files[0].contains("checksum") and files[1].contains("pagehash")
 
     write_file("db/data", files[begins_in])
-    set_disk_fault(:error_after(9))  // That's as far as the data file's first sync.
-    expect run_command("write db", input: "0 0 new").stderr.contains("in spite of a later failure")
-    set_disk_fault(:ok)
+    _ = fail_write("0 0 new", at: :mark)
     write_file("db/data", files[ends_in])
     expect output("read db 0 --raw") == "new\0"
   })

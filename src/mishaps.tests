@@ -1,8 +1,8 @@
 // Generated histories in which files go bad. Commands may then fail, but whatever is still sound
 // has to stay, since it may be all that's left to restore from.
 import random
-import server/scenarios { read_file_bytes, remove_file, run_command, set_disk_fault, write_file }
-import ./scenes { abandon, all_files, contents, names_on, perform, with_small }
+import server/scenarios { read_file_bytes, remove_file, run_command, write_file }
+import ./scenes { abandon, all_files, contents, fail_write, names_on, perform, with_small }
 import ./timeline { Span }
 
 data File { path: Text, bytes: List<u8> }
@@ -141,12 +141,7 @@ fn reach(stage: Stage) {
   if stage is :restoring | :all_sealed | :behind { remove_file("db/data") }
   match stage {
     :at_rest => {}
-    :writing => {
-      set_disk_fault(:error_after(8))  // That's as far as the data file's first sync.
-      expect run_command("write db", input: "1 0 ODD").stderr
-        .contains("in spite of a later failure")
-      set_disk_fault(:ok)
-    }
+    :writing => _ = fail_write("1 0 ODD", at: :pages)
     :restoring => perform("read db 1")
     :all_sealed => for page in [0, 3, 6, 9] { perform("read db {page}") }
     :behind => perform("restore db --to 0")

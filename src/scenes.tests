@@ -1,6 +1,8 @@
 // Helpers for the tests that run the real main on a simulated machine.
+import tasks
 import server/scenarios {
-  CommandResult, main_host, read_file_bytes, remove_file, run_command, write_file,
+  CommandResult, becomes_true, main_host, read_file_bytes, remove_file, run_command, set_disk_fault,
+  write_file,
 }
 import ./main
 
@@ -124,4 +126,35 @@ pub fn names_on(shelf: Str) -> List<Text> {
 // The ranges that a restore says it has sealed, in order.
 pub fn sealed_in(printed: Str) -> List<Text> {
   printed.lines().filter_map(line => some(copy (try line.strip_prefix("sealed range ")).cut(' ').0))
+}
+
+// A write's syncs once it has committed, in order. The first three are of the data file.
+pub type WriteSync = mark | pages | stamp | last_commit
+
+// Runs a write whose disk fails at that sync, and then makes the disk work again. Returns the
+// write's error. The sync is found by watching the files, since the number of syncs before it
+// depends on which shelves there are.
+pub fn fail_write(input: Str, at: WriteSync, checks_next_run: Bool = true) -> Text {
+  set_disk_fault(:slow(1s))
+  (_, ran) = tasks.all(
+    () => {
+      for sync in WriteSync.all[..Int(at) + 1] { wait_for(sync) }
+      set_disk_fault(:error, checks_next_run: checks_next_run)
+    },
+    () => run_command("write db", input: input),
+  )
+
+  set_disk_fault(:ok)
+  path = if at is :last_commit { "db/control" } else { "db/data" }
+  expect ran.exit_code == 1 and ran.stderr.contains("in spite of a later failure: \"{path}\"")
+  ran.stderr
+}
+
+// The sync before this one has begun. Each follows a change to the file that it syncs.
+fn wait_for(sync: WriteSync) {
+  earlier = contents("db/data")
+  expect becomes_true(1m, () => match sync {
+    :mark | :pages | :stamp => contents("db/data") != earlier
+    :last_commit => all_files().any((path, _) => path.starts_with("db/.control."))
+  })
 }

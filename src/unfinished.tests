@@ -3,8 +3,8 @@ import server/scenarios {
   becomes_true, power_loss, remove_file, run_command, set_disk_fault, start_command, write_file,
 }
 import ./scenes {
-  contents, output, perform, repair_notice, restore_anew, with_database, with_tiny_backed_up,
-  wrong_file,
+  contents, fail_write, output, perform, repair_notice, restore_anew, with_database,
+  with_tiny_backed_up, wrong_file,
 }
 
 test "the file of a killed write doesn't pass for the moment before it" with scenarios {
@@ -66,9 +66,7 @@ test "whatever stops a write, its file only passes for a moment that it holds wh
 test "a page that a failed sync kept from the disk for good is found, and repaired" with scenarios {
   with_database("--pages 3", () => {
     perform("write db", "0 0 GOOD")
-    set_disk_fault(:error_after(8), checks_next_run: false)  // That's as far as the pages' sync.
-    expect run_command("write db", input: "2 0 NEW").stderr.contains("the write counts")
-    set_disk_fault(:ok)
+    expect fail_write("2 0 NEW", at: :pages, checks_next_run: false).contains("the write counts")
     perform("read db 0")
     power_loss()
     ran = run_command("read db 2 --raw")
@@ -80,9 +78,7 @@ test "a file that has the whole write is still taken back, if its log file goes 
     with scenarios {
   with_tiny_backed_up(() => {
     perform("write db", "0 0 GOOD")
-    set_disk_fault(:error_after(11))  // That's as far as the last commit.
-    expect run_command("write db", input: "0 0 ONLY").stderr.contains("db/control")
-    set_disk_fault(:ok)
+    _ = fail_write("0 0 ONLY", at: :last_commit)
     (whole, log_file) = (contents("db/data"), "db/log/0000000002-0000000002")
     write_file(log_file, "junk")
     expect run_command("read db 0").stderr.contains("{log_file} is damaged")
