@@ -1,6 +1,10 @@
-// Restores that go through an accepted loss, by the real main on a simulated machine.
-import server/scenarios { remove_file, run_command }
-import ./scenes { contents, flip, output, perform, restore_anew, with_tiny_backed_up }
+// Accepting a loss, and the restores that go through one, by the real main on a simulated machine.
+import server/scenarios { check_all_or_nothing, remove_file, run_command, write_file }
+import ./home
+import ./main
+import ./status
+import ./three_days { page_nine, second_day, with_three_days, write_three_days }
+import ./scenes { contents, flip, lose_data, output, perform, restore_anew, with_tiny_backed_up }
 
 // Moment 3 keeps moment 1 and gives up change 2. Its backup is lost, and so is the data file.
 fn with_loss(beforehand: [Text], scene: fn()) {
@@ -107,5 +111,45 @@ test "a look follows the history of its own moment, and brings nothing back" wit
 
     perform("restore db")
     expect words() == "GOOD NEW"
+  })
+}
+
+test "once a loss is accepted, work goes on, and the lost changes never come back" with scenarios {
+  with_three_days(() => {
+    (_, missing) = (lose_data(), contents(second_day))
+    remove_file(second_day)
+    expect run_command("restore db").exit_code == 3
+    expect output("accept-loss db") == "gave up changes 3-6, and backed up the rest as moment 7\n"
+    expect output("accept-loss db") == "nothing was lost\n"
+    perform("write db", "9 5 f")
+
+    write_file(second_day, missing)
+    restore_anew()
+    expect page_nine() == "aaaa.f.."
+
+    // The older backup leads to the history that was kept, too.
+    _ = lose_data()
+    remove_file("db/backups/0000000007")
+    perform("restore db")
+    expect page_nine() == "aaaa.f.."
+  })
+}
+
+// A second try sets the first one's backup aside, so that line of `status` is left out.
+fn main_without_aside_line() -> u8 {
+  if Env.args()[0] != "status" { return main.main() }
+  lines = status.describe(home.open("db")) catch _ { return 1 }
+  for line in lines {
+    if not line.starts_with("aside ") { Console.print(line) }
+  }
+
+  0
+}
+
+test "accepting a loss happens whole or not at all" with scenarios {
+  scenarios.run(main_without_aside_line, autostart: false, () => {
+    write_three_days()
+    restore_anew("--to 2")
+    check_all_or_nothing("accept-loss db", reads: ["status db", "read db 9"])
   })
 }

@@ -97,40 +97,6 @@ test "a backup happens whole or not at all" with scenarios {
   })
 }
 
-test "sorting and merging drop the bytes that later changes cover" with scenarios {
-  with_small(() => {
-    perform("write db", "7 0 aaaa\n7 2 bbbb\n1 0 c")
-    perform("write db", "7 0 dddddddd")
-    expect output("sort db --run-size 2") == """
-      run 1-2: 2 changes became 1, dropping 2 covered bytes
-      run 3-4: 2 changes became 2, dropping 0 covered bytes
-
-      """
-    expect output("sort db") == "nothing to sort\n"
-    expect output("merge db") == "run 1-4: 3 changes became 2, dropping 6 covered bytes\n"
-    expect output("merge db") == "nothing to merge\n"
-    expect output("status db").contains("runs     1-4\n")
-  })
-}
-
-test "no run reaches across a gap in the log" with scenarios {
-  with_small(() => {
-    perform("work db --days 3 --changes 4")
-    remove_file("db/log/0000000005-0000000008")
-    perform("sort db --run-size {each(3, 100)}")
-    perform("merge db")
-    expect output("status db").contains("runs     1-4 9-12\n")
-  })
-}
-
-test "a stray file that's named as a run of the future is left alone" with scenarios {
-  with_small(() => {
-    perform("write db", "0 0 a")
-    write_file("db/runs/0000000001-0000000009", "")
-    expect output("merge db") == "nothing to merge\n"
-  })
-}
-
 test "verify finds a page that was changed behind the log's back" with scenarios {
   with_small(() => {
     var tampered = contents("db/data")

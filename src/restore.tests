@@ -1,40 +1,18 @@
 // Restores, by the real main on a simulated machine.
 import sim
-import tasks
 import server/scenarios {
-  CommandResult, HostProcess, becomes_true, check_all_or_nothing, check_concurrent, power_loss,
-  read_file_bytes, remove_file, run_command, set_disk_fault, start_command, write_file,
+  CommandResult, power_loss, read_file_bytes, remove_file, run_command, set_disk_fault,
+  start_command, write_file,
 }
-import ./home
-import ./main
 import ./scenes {
   abandon, contents, damage_first_block, damaged_file, expect_exact_restore, flip, lose_data,
   names_on, output, perform, refusal, restore_anew, sealed_in, small_layout, with_database,
-  with_machine, with_tiny,
+  with_tiny,
 }
-import ./status
-
-const second_day = "db/log/0000000003-0000000004"
-
-// A backup at moment 1, and three writes after it. Page 9 tells each moment from the others.
-fn make_history() {
-  perform("init db {small_layout}")
-  perform("write db", "9 0 ........")
-  perform("backup db")
-  for day in ["9 0 aaaa", "9 1 bb\n9 2 c", "9 7 d\n0 0 eeeeeeee"] { perform("write db", day) }
-}
-
-fn with_history(scene: fn()) {
-  with_machine(() => {
-    make_history()
-    scene()
-  })
-}
-
-fn page_nine() -> Text { run_command("read db 9 --raw").stdout }
+import ./three_days { page_nine, second_day, with_three_days }
 
 test "a lost data file comes back in one pass, however much was sorted beforehand" with scenarios {
-  with_history(() => {
+  with_three_days(() => {
     for step in ["sort db --run-size 2", "merge db"][..each(0..=2)] { perform(step) }
     before = lose_data()
     expect run_command("write db", input: "0 0 x")
@@ -62,7 +40,7 @@ test "a range that takes several writes is put together in the right places" wit
 }
 
 test "a gap ends the restore, until the missing file is found" with scenarios {
-  with_history(() => {
+  with_three_days(() => {
     (before, missing) = (lose_data(), contents(second_day))
     remove_file(second_day)
     expect run_command("restore db --to 5")
@@ -84,7 +62,7 @@ test "a gap ends the restore, until the missing file is found" with scenarios {
 
 test "losing the log's last file is a gap too, unless a run holds its changes" with scenarios {
   is_sorted = each(false, true)
-  with_history(() => {
+  with_three_days(() => {
     if is_sorted { perform("sort db") }
     _ = lose_data()
     remove_file("db/log/0000000005-0000000006")
@@ -95,7 +73,7 @@ test "losing the log's last file is a gap too, unless a run holds its changes" w
 
 test "a moment inside a merged run comes from the log, since the run has dropped it"
     with scenarios {
-  with_history(() => {
+  with_three_days(() => {
     perform("sort db")
     expect run_command("restore db --to 3")
       == refusal("the data file is there, at moment 6; move it away first")
@@ -112,7 +90,7 @@ test "a moment inside a merged run comes from the log, since the run has dropped
 }
 
 test "a restore doesn't go on once its files are gone" with scenarios {
-  with_history(() => {
+  with_three_days(() => {
     restore_anew("--ranges 1")
     if each(false, true) {
       remove_file("db/backups/0000000001")
@@ -127,7 +105,7 @@ test "a restore doesn't go on once its files are gone" with scenarios {
 }
 
 test "a data file that turns up again is taken back, over an earlier moment" with scenarios {
-  with_history(() => {
+  with_three_days(() => {
     before = lose_data()
     perform("restore db --to 2 --ranges {each(1, 4)}")
     write_file("db/data", before)
@@ -135,143 +113,8 @@ test "a data file that turns up again is taken back, over an earlier moment" wit
   })
 }
 
-test "a read restores its own range and no other, and the pass leaves that alone" with scenarios {
-  with_history(() => {
-    before = lose_data()
-    expect output("read db 9").starts_with("page 9 at moment 6, restored on demand\n")
-    expect output("read db 9").starts_with("page 9 at moment 6, from a sealed range\n")
-    expect page_nine() == "abca...d"
-    expect output("status db").contains("with 1 of 4 ranges sealed")
-    expect output("verify db").ends_with("checked 1 page, and every byte matches\n")
-    expect sealed_in(output("restore db")) == ["0", "1", "2"]
-    expect output("verify db").ends_with("checked 10 pages, and every byte matches\n")
-    expect contents("db/data") == before
-  })
-}
-
-test "a read says so if a gap keeps it from the latest moment" with scenarios {
-  with_history(() => {
-    _ = lose_data()
-    remove_file(second_day)
-    ran = run_command("read db 9 --raw")
-    expect (ran.stdout, ran.stderr)
-      == ("aaaa....", "pagewise: this is moment 2, and the latest was 6\n")
-  })
-}
-
-// Returns once range 0 is sealed.
-fn start_slow_restore() -> HostProcess {
-  restorer = start_command("restore db --pause 2s")
-  expect becomes_true(1s, () => sealed_in(restorer.stdout()) == ["0"])
-  restorer
-}
-
-test "reads move their ranges to the front of a running restore" with scenarios {
-  with_history(() => {
-    _ = lose_data()
-    restorer = start_slow_restore()
-    pages = tasks.map([9, 0, 9, 6], page => output("read db {page} --raw"))
-    expect pages == ["abca...d", "eeeeeeee", "abca...d", "\0".repeat(8)]
-    expect output("status db").contains("with 3 of 4 ranges sealed")
-    expect restorer.wait_for_exit(1m) == 0
-    expect sealed_in(restorer.stdout()) == ["0", "2", "3", "1"]
-    expect restorer.stdout().contains("sealed range 3 (pages 9-9), moved to the front by a read\n")
-  })
-}
-
-test "a waiting read takes over from a restore that's killed" with scenarios {
-  with_history(() => {
-    _ = lose_data()
-    restorer = start_slow_restore()
-    reader = start_command("read db 9 --raw")
-    expect reader.wait_for_exit(500ms) is none
-    restorer.signal(:kill)
-    expect reader.wait_for_exit(1s) == 0 and reader.stdout() == "abca...d"
-    expect sealed_in(output("restore db")) == ["1", "2"]
-  })
-}
-
-test "a read that's held up at any point still gets a true page" with scenarios {
-  other = each("restore db", "read db 0 --raw")
-  with_history(() => {
-    _ = lose_data()
-    perform("read db 9")
-    check_concurrent("read db 9 --raw", other, reads: ["status db"])
-  })
-}
-
-test "once a loss is accepted, work goes on, and the lost changes never come back" with scenarios {
-  with_history(() => {
-    (_, missing) = (lose_data(), contents(second_day))
-    remove_file(second_day)
-    expect run_command("restore db").exit_code == 3
-    expect output("accept-loss db") == "gave up changes 3-6, and backed up the rest as moment 7\n"
-    expect output("accept-loss db") == "nothing was lost\n"
-    perform("write db", "9 5 f")
-
-    write_file(second_day, missing)
-    restore_anew()
-    expect page_nine() == "aaaa.f.."
-
-    // The older backup leads to the history that was kept, too.
-    _ = lose_data()
-    remove_file("db/backups/0000000007")
-    perform("restore db")
-    expect page_nine() == "aaaa.f.."
-  })
-}
-
-// A second try sets the first one's backup aside, so that line of `status` is left out.
-fn main_without_aside_line() -> u8 {
-  if Env.args()[0] != "status" { return main.main() }
-  lines = status.describe(home.open("db")) catch _ { return 1 }
-  for line in lines {
-    if not line.starts_with("aside ") { Console.print(line) }
-  }
-
-  0
-}
-
-test "accepting a loss happens whole or not at all" with scenarios {
-  scenarios.run(main_without_aside_line, autostart: false, () => {
-    make_history()
-    restore_anew("--to 2")
-    check_all_or_nothing("accept-loss db", reads: ["status db", "read db 9"])
-  })
-}
-
-// The changes and the seeks in one row of a report.
-fn counts_in(printed: Str, row: Str) -> Text {
-  cells = printed.lines().filter_map(line => line.trim().strip_prefix(row))[0].words().list()
-  cells[..2].join(" ")
-}
-
-test "the report adds up the work of every process that took part" with scenarios {
-  with_history(() => {
-    perform("write db", "9 0 f\n0 0 g")
-    _ = lose_data()
-    expect run_command("report db") == refusal("there's been no restore to report on")
-    perform("read db 9")
-    expect output("report db").contains("The restore isn't finished")
-    perform("restore db")
-
-    // The log changes pages 9, 9, 9, 9, 0, 9 and 0, and is in four files.
-    printed = output("report db --cache 1")
-    expect printed.contains("Replay fetches a page 4 times, to change 2 pages.")
-    expect counts_in(printed, "copy the backup") == "0 8"
-    expect counts_in(printed, "replay the log in time order") == "7 12"
-    expect counts_in(output("report db --cache 2"), "replay the log in time order") == "7 8"
-
-    // A range takes a seek in the backup, one to be sealed, and one in the run if it was changed.
-    expect counts_in(printed, "sort the rest of the log") == "7 2"
-    expect counts_in(printed, "join 1 range for reads") == "2 3"
-    expect counts_in(printed, "join 3 ranges in one pass") == "1 7"
-    expect counts_in(printed, "sorted restore") == "10 20"
-  })
-}
-
 test "whatever fails during a restore, no finished range is restored again" with scenarios {
-  with_history(() => {
+  with_three_days(() => {
     before = lose_data()
     first = simulate(() => run_command("restore db"))
     power_loss()
@@ -284,55 +127,9 @@ test "whatever fails during a restore, no finished range is restored again" with
   })
 }
 
-test "whatever fails among two restores and two reads, each page that's served is right"
-    with scenarios {
-  set_time_limit(120s)
-  with_history(() => {
-    before = lose_data()
-    commands: List<Text> = ["restore db", "restore db", "read db 9 --raw", "read db 0 --raw"]
-    ran = simulate(() => tasks.map(commands, command => run_command(command)))
-    for (reader, page) in [(ran[2], "abca...d"), (ran[3], "eeeeeeee")] {
-      expect reader.stdout == page or (reader.exit_code != 0 and reader.stdout == "")
-    }
-
-    sealed = sealed_in(ran[0].stdout + ran[1].stdout + output("restore db"))
-    expect Set.of(sealed).size == sealed.size
-    expect contents("db/data") == before
-  })
-}
-
-test "whatever fails while sorting and merging, the runs come to hold the whole log"
-    with scenarios {
-  with_history(() => {
-    simulate(() => {
-      _ = run_command("sort db --run-size 2")
-      _ = run_command("merge db")
-    })
-
-    perform("sort db")
-    for (first, last) in [(2, 2), (3, 4), (5, 6)] {
-      remove_file("db/log/{Span { first, last }.file_name()}")
-    }
-
-    perform("merge db")
-    power_loss()
-    expect output("status db").ends_with("log      1-1\nruns     2-6\n")
-    expect_exact_restore()
-  })
-}
-
-test "whatever fails in a merge, it loses nothing that only the runs hold" with scenarios {
-  with_history(() => {
-    perform("sort db --run-size 2")
-    remove_file(second_day)
-    simulate(() => { _ = run_command("merge db") })
-    expect_exact_restore()
-  })
-}
-
 test "a damaged file is named, and the restore can do without it" with scenarios {
   path = each("db/backups/0000000001", "db/runs/0000000002-0000000006", "db/restored/000003-at-6")
-  with_history(() => {
+  with_three_days(() => {
     before = lose_data()
     perform("read db 9")
     damage_first_block(path)
@@ -346,26 +143,9 @@ test "a damaged file is named, and the restore can do without it" with scenarios
   })
 }
 
-test "a merge doesn't remove sound runs in favor of a damaged one" with scenarios {
-  with_history(() => {
-    (part, whole) = ("db/runs/0000000002-0000000004", "db/runs/0000000002-0000000006")
-    perform("sort db --run-size 3")
-    left_by_a_kill = contents(part)
-    perform("merge db")
-    write_file(part, left_by_a_kill)
-    remove_file(second_day)
-    damage_first_block(whole)
-    ran = run_command("merge db")
-    expect (ran.exit_code, ran.stderr) == (1, refusal(damaged_file(whole)).stderr)
-
-    remove_file(whole)
-    expect_exact_restore()
-  })
-}
-
 test "a log file that's damaged, or another database's, is never replayed" with scenarios {
   is_foreign = each(false, true)
-  with_history(() => {
+  with_three_days(() => {
     _ = lose_data()
     if is_foreign {
       perform("init other {small_layout}")
@@ -380,7 +160,7 @@ test "a log file that's damaged, or another database's, is never replayed" with 
 }
 
 test "an old copy of the control file is refused, and the later log is kept" with scenarios {
-  with_history(() => {
+  with_three_days(() => {
     stale = contents("db/control")
     for day in ["9 4 f", "9 5 g"] { perform("write db", day) }
     latest = contents("db/control")
@@ -423,7 +203,7 @@ fn supersede(command: Str, input: Str = "") {
 }
 
 test "the log file of a write that never happened isn't replayed if it's put back" with scenarios {
-  with_history(() => {
+  with_three_days(() => {
     abandon(() => perform("write db", "9 0 X\n9 1 Y"))
     abandoned = contents("db/log/0000000007-0000000008")
     supersede("write db", "9 0 f")
@@ -440,7 +220,7 @@ test "the log file of a write that never happened isn't replayed if it's put bac
 }
 
 test "the log file of a write that never happened can't take the true one's place" with scenarios {
-  with_history(() => {
+  with_three_days(() => {
     path = "db/log/0000000007-0000000007"
     abandon(() => perform("write db", "9 0 X"))
     abandoned = contents(path)
@@ -452,7 +232,7 @@ test "the log file of a write that never happened can't take the true one's plac
 }
 
 test "the backup of an accept-loss that never happened isn't restored" with scenarios {
-  with_history(() => {
+  with_three_days(() => {
     found_later = lose_data()
     perform("restore db --to 2")
     abandon(() => perform("accept-loss db"))
@@ -465,7 +245,7 @@ test "the backup of an accept-loss that never happened isn't restored" with scen
 
 test "a write that never happened doesn't become the moment that accept-loss gives out"
     with scenarios {
-  with_history(() => {
+  with_three_days(() => {
     abandon(() => perform("write db", "9 0 X"))
     expect output("status db").contains("log      1-1 2-2 3-4 5-6\n")
     _ = lose_data()
@@ -481,7 +261,7 @@ test "a write that never happened doesn't become the moment that accept-loss giv
 test "a file of another moment is never written over, even if it turns up during a restore"
     with scenarios {
   has_begun = each(false, true)
-  with_history(() => {
+  with_three_days(() => {
     stale = contents("db/data")
     perform("write db", "9 0 f")
     _ = lose_data()
@@ -496,7 +276,7 @@ test "a file of another moment is never written over, even if it turns up during
 test "a restore that was killed at its last step keeps its file, if every page is right"
     with scenarios {
   is_damaged = each(false, true)
-  with_history(() => {
+  with_three_days(() => {
     restore_anew("--to 2 --ranges 1")
     unfinished = contents("db/control")
     perform("restore db")
@@ -517,7 +297,7 @@ test "a restore that was killed at its last step keeps its file, if every page i
 }
 
 test "a lost file that's put back while the new one is being put together is kept" with scenarios {
-  with_history(() => {
+  with_three_days(() => {
     before = lose_data()
     remove_file(second_day)
     expect page_nine() == "aaaa...."
@@ -538,7 +318,7 @@ test "a lost file that's put back at any point of a command is kept, and passes 
   set_time_limit(120s)
   command = each("restore db --to 2", "backup db", "accept-loss db", "read db 9")
   operation = each(1..=180)
-  with_history(() => {
+  with_three_days(() => {
     latest = lose_data()
     perform("restore db --to 2 --ranges {if command.starts_with("restore") { 3 } else { 4 }}")
     (ran, put_back) = sim.pause_at_file_operation(
@@ -564,7 +344,7 @@ test "a lost file that's put back at any point of a command is kept, and passes 
 }
 
 test "a range that was sealed for another moment doesn't count as finished" with scenarios {
-  with_history(() => {
+  with_three_days(() => {
     before = lose_data()
     perform("restore db --to 2")
     (_, older) = (lose_data(), contents("db/restored/000003-at-2"))
@@ -583,7 +363,7 @@ test "one of the database's files can't pass for another" with scenarios {
     ("db/restored/000000-at-6", "db/restored/000001-at-6"),
     ("db/backups/0000000001", "db/control"),
   )
-  with_history(() => {
+  with_three_days(() => {
     perform("sort db --run-size 1")
     _ = lose_data()
     if path.contains("restored") { perform("read db 0") }
@@ -591,36 +371,5 @@ test "one of the database's files can't pass for another" with scenarios {
     ran = run_command("restore db")
     expect (ran.exit_code, ran.stderr) == (1, refusal(damaged_file(path)).stderr)
     expect read_file_bytes("db/data") is none
-  })
-}
-
-fn is_wanted(range: Int) -> Bool { read_file_bytes("db/wanted/{range}") is not none }
-
-test "a request is withdrawn once it's served, even if its reader was killed" with scenarios {
-  with_history(() => {
-    _ = lose_data()
-    perform("read db 6")
-    expect not is_wanted(2)
-
-    restorer = start_slow_restore()
-    reader = start_command("read db 9")
-    expect becomes_true(1s, () => is_wanted(3))
-    reader.signal(:kill)
-    expect restorer.wait_for_exit(1m) == 0
-    expect sealed_in(restorer.stdout()) == ["0", "3", "1"] and not is_wanted(3)
-  })
-}
-
-test "a read goes first even if it comes while the restore is still sorting" with scenarios {
-  with_history(() => {
-    _ = lose_data()
-    set_disk_fault(:stalled(second_day))
-    restorer = start_command("restore db")
-    expect restorer.wait_for_exit(1s) is none and output("status db").contains("data     lost")
-    reader = start_command("read db 9 --raw")
-    expect becomes_true(1s, () => is_wanted(3))
-    set_disk_fault(:ok)
-    expect reader.wait_for_exit(1m) == 0 and reader.stdout() == "abca...d"
-    expect restorer.wait_for_exit(1m) == 0 and sealed_in(restorer.stdout()) == ["3", "0", "1", "2"]
   })
 }
