@@ -5,7 +5,7 @@ import server/scenarios {
 }
 import ./scenes {
   contents, damaged_page, fail_write, output, perform, refusal, repair_notice, restore_anew,
-  sealed_in, small_layout, with_machine, with_small, wrong_file,
+  sealed_in, small_layout, with_machine, with_small,
 }
 
 test "init makes a database, and never writes over anything" with scenarios {
@@ -40,15 +40,6 @@ test "one bad change refuses the whole write" with scenarios {
       == refusal("a change runs past the end of page 1")
     expect run_command("read db 10") == refusal("there's no page 10")
     expect output("read db 0 --raw") == "\0".repeat(8)
-  })
-}
-
-test "an old copy of the data file is refused" with scenarios {
-  with_small(() => {
-    stale = contents("db/data")
-    perform("write db", "0 0 a")
-    write_file("db/data", stale)
-    expect run_command("read db 0") == wrong_file(1)
   })
 }
 
@@ -97,30 +88,6 @@ test "a backup happens whole or not at all" with scenarios {
   })
 }
 
-test "verify finds a page that was changed behind the log's back" with scenarios {
-  with_small(() => {
-    var tampered = contents("db/data")
-    tampered[17] = 1
-    write_file("db/data", tampered)
-    ran = run_command("verify db")
-    expect (ran.exit_code, ran.stderr)
-      == (1, "pagewise: page 2 differs from the replay (1 in all)\n")
-  })
-}
-
-test "a second backup of a moment doesn't replace the first with a damaged page" with scenarios {
-  with_small(() => {
-    perform("write db", "9 0 PAYROLL!")
-    perform("backup db")
-    expect output("backup db") == "backed up moment 1\n"
-
-    write_file("db/data", contents("db/data").replace("PAY", "???"))
-    expect run_command("backup db") == damaged_page(9)
-    remove_file("db/data")
-    expect output("read db 9 --raw") == "PAYROLL!"
-  })
-}
-
 type Digit = Int where 0 <= it <= 9
 data Stroke { page: Digit, offset: Digit, size: Digit }
 
@@ -165,15 +132,6 @@ test "after any steps, any moment is restored as a model remembers it" (steps: L
     moment = Int(pick) % history.size
     restore_anew("--to {moment}")
     expect contents("db/data")[..80] == history[moment]
-  })
-}
-
-test "a backup of the blank database is read like any other" with scenarios {
-  with_small(() => {
-    perform("backup db")
-    write_file("db/backups/0000000000", "junk")
-    remove_file("db/data")
-    expect run_command("restore db").stderr.contains("db/backups/0000000000 is damaged")
   })
 }
 

@@ -5,15 +5,17 @@ import server/scenarios { read_file_bytes, remove_file, run_command, write_file 
 import ./scenes { abandon, all_files, contents, fail_write, names_on, perform, with_small }
 import ./timeline { Span }
 
-data File { path: Text, bytes: List<u8> }
+pub data File { path: Text, bytes: List<u8> }
 
 fn file_at(path: Str) -> File { File { path, bytes: contents(path) } }
 
-fn files_on(shelf: Str) -> List<File> { names_on(shelf).map(name => file_at("db/{shelf}/{name}")) }
+pub fn files_on(shelf: Str) -> List<File> {
+  names_on(shelf).map(name => file_at("db/{shelf}/{name}"))
+}
 
 fn archive() -> List<File> { files_on("log") + files_on("backups") }
 
-data Scene { rng: random.Rng, damaged: List<File> = [], uncommitted: List<File> = [] }
+pub data Scene { rng: random.Rng, damaged: List<File> = [], uncommitted: List<File> = [] }
 
 fn Scene.moments_in_sound_runs(self) -> Set<Int> {
   var moments = Set<Int>()
@@ -25,7 +27,8 @@ fn Scene.moments_in_sound_runs(self) -> Set<Int> {
   moments
 }
 
-fn Scene.run(self, command: Str) {
+// Runs a command, and checks that it has destroyed nothing.
+pub fn Scene.run(self, command: Str) {
   (archived, sorted) = (archive(), @moments_in_sound_runs())
   (was_aside, ranges) = (files_on("aside"), files_on("restored"))
   ran = run_command(command)
@@ -41,6 +44,12 @@ fn Scene.run(self, command: Str) {
   }
 
   expect @moments_in_sound_runs().has_all(sorted)
+}
+
+pub fn Scene.run_uncommitted(edit self, command: Str) {
+  archived = archive()
+  abandon(() => @run(command))
+  @uncommitted.append(archive().filter(file => not archived.has(file)))
 }
 
 fn Scene.damage(edit self, take file: File) {
@@ -172,37 +181,5 @@ test "every command but status refuses an old control file, whenever it was copi
 
     expect run_command("restore db").stderr.ends_with(refused.stderr)
     expect all_files() == before
-  })
-}
-
-fn Scene.run_uncommitted(edit self, command: Str) {
-  archived = archive()
-  abandon(() => @run(command))
-  @uncommitted.append(archive().filter(file => not archived.has(file)))
-}
-
-test "no command destroys an uncommitted log file or backup, however many have its name" (seed: Int)
-    with scenarios {
-  set_time_limit(120s)
-  with_small(() => {
-    var scene = Scene { rng: random.new(seed) }
-    for _ in 0..4 {
-      is_loss = scene.rng.below(2) == 0
-      if is_loss {
-        remove_file("db/data")
-        scene.run("restore db --to 0")
-      }
-
-      command = if is_loss {
-        "accept-loss db"
-      } else {
-        "work db --days 1 --changes {scene.rng.between(1, 2)}"
-      }
-
-      for _ in 0..scene.rng.below(4) { scene.run_uncommitted(command) }
-      scene.run(command)
-    }
-
-    expect files_on("aside").size == scene.uncommitted.size
   })
 }

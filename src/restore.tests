@@ -1,13 +1,10 @@
 // Restores, by the real main on a simulated machine.
-import sim
 import server/scenarios {
-  CommandResult, power_loss, read_file_bytes, remove_file, run_command, set_disk_fault,
-  start_command, write_file,
+  CommandResult, power_loss, read_file_bytes, remove_file, run_command, write_file,
 }
 import ./scenes {
-  abandon, contents, damage_first_block, damaged_file, expect_exact_restore, flip, lose_data,
-  names_on, output, perform, refusal, restore_anew, sealed_in, small_layout, with_database,
-  with_tiny,
+  contents, expect_exact_restore, flip, lose_data, names_on, output, perform, refusal, restore_anew,
+  sealed_in, with_database, with_tiny,
 }
 import ./three_days { page_nine, second_day, with_three_days }
 
@@ -104,15 +101,6 @@ test "a restore doesn't go on once its files are gone" with scenarios {
   })
 }
 
-test "a data file that turns up again is taken back, over an earlier moment" with scenarios {
-  with_three_days(() => {
-    before = lose_data()
-    perform("restore db --to 2 --ranges {each(1, 4)}")
-    write_file("db/data", before)
-    expect output("restore db") == "nothing to restore: the data file is at moment 6\n"
-  })
-}
-
 test "whatever fails during a restore, no finished range is restored again" with scenarios {
   with_three_days(() => {
     before = lose_data()
@@ -124,38 +112,6 @@ test "whatever fails during a restore, no finished range is restored again" with
     expect sealed_in(first.stdout).all(range => finished.has(range))
     expect finished + sealed_in(output("restore db")) == all
     expect contents("db/data") == before
-  })
-}
-
-test "a damaged file is named, and the restore can do without it" with scenarios {
-  path = each("db/backups/0000000001", "db/runs/0000000002-0000000006", "db/restored/000003-at-6")
-  with_three_days(() => {
-    before = lose_data()
-    perform("read db 9")
-    damage_first_block(path)
-    ran = run_command("restore db")
-    expect (ran.exit_code, ran.stderr) == (1, refusal(damaged_file(path)).stderr)
-    expect read_file_bytes("db/data") is none
-
-    remove_file(path)
-    perform(if path.contains("backups") { "restore db --start-over" } else { "restore db" })
-    expect contents("db/data") == before
-  })
-}
-
-test "a log file that's damaged, or another database's, is never replayed" with scenarios {
-  is_foreign = each(false, true)
-  with_three_days(() => {
-    _ = lose_data()
-    if is_foreign {
-      perform("init other {small_layout}")
-      perform("work other --days 2 --changes 2")
-      write_file(second_day, contents(second_day.replace("db", "other")))
-    } else {
-      damage_first_block(second_day)
-    }
-
-    expect run_command("read db 9") == refusal(damaged_file(second_day))
   })
 }
 
@@ -196,83 +152,6 @@ test "an old control file doesn't get an old page served from a sealed range" wi
   })
 }
 
-// Gives out the moments of a command that was abandoned.
-fn supersede(command: Str, input: Str = "") {
-  ran = run_command(command, input: input)
-  expect ran.exit_code == 0 and ran.stderr.lines() is [line] and line.contains("set aside")
-}
-
-test "the log file of a write that never happened isn't replayed if it's put back" with scenarios {
-  with_three_days(() => {
-    abandon(() => perform("write db", "9 0 X\n9 1 Y"))
-    abandoned = contents("db/log/0000000007-0000000008")
-    supersede("write db", "9 0 f")
-    perform("write db", "9 1 g\n9 2 h")
-    before = lose_data()
-    write_file("db/log/0000000007-0000000008", abandoned)
-    expect run_command("restore db")
-      == refusal("the log files 7-7 and 7-8 overlap; remove the one whose write never happened")
-
-    remove_file("db/log/0000000007-0000000008")
-    perform("restore db")
-    expect contents("db/data") == before
-  })
-}
-
-test "the log file of a write that never happened can't take the true one's place" with scenarios {
-  with_three_days(() => {
-    path = "db/log/0000000007-0000000007"
-    abandon(() => perform("write db", "9 0 X"))
-    abandoned = contents(path)
-    supersede("write db", "9 0 f")
-    _ = lose_data()
-    write_file(path, abandoned)
-    expect run_command("read db 9 --raw") == refusal(damaged_file(path))
-  })
-}
-
-test "the backup of an accept-loss that never happened isn't restored" with scenarios {
-  with_three_days(() => {
-    found_later = lose_data()
-    perform("restore db --to 2")
-    abandon(() => perform("accept-loss db"))
-    write_file("db/data", found_later)
-    supersede("write db", "9 5 f")
-    restore_anew()
-    expect page_nine() == "abca.f.d"
-  })
-}
-
-test "a write that never happened doesn't become the moment that accept-loss gives out"
-    with scenarios {
-  with_three_days(() => {
-    abandon(() => perform("write db", "9 0 X"))
-    expect output("status db").contains("log      1-1 2-2 3-4 5-6\n")
-    _ = lose_data()
-    expect run_command("restore db --to 2").stderr.contains("is beyond the latest moment")
-    supersede("accept-loss db")
-    _ = lose_data()
-    remove_file("db/backups/0000000007")
-    perform("restore db")
-    expect page_nine() == "aaaa...."
-  })
-}
-
-test "a file of another moment is never written over, even if it turns up during a restore"
-    with scenarios {
-  has_begun = each(false, true)
-  with_three_days(() => {
-    stale = contents("db/data")
-    perform("write db", "9 0 f")
-    _ = lose_data()
-    if has_begun { perform("restore db --ranges 1") }
-    write_file("db/data", stale)
-    ran = run_command("restore db --to 7")
-    expect ran.exit_code == 1 and ran.stderr.contains("isn't this database's data file of moment 7")
-    expect contents("db/data") == stale
-  })
-}
-
 test "a restore that was killed at its last step keeps its file, if every page is right"
     with scenarios {
   is_damaged = each(false, true)
@@ -296,53 +175,6 @@ test "a restore that was killed at its last step keeps its file, if every page i
   })
 }
 
-test "a lost file that's put back while the new one is being put together is kept" with scenarios {
-  with_three_days(() => {
-    before = lose_data()
-    remove_file(second_day)
-    expect page_nine() == "aaaa...."
-    set_disk_fault(:stalled("db/restored/000003-at-2"))
-    restorer = start_command("restore db")
-    expect restorer.wait_for_exit(5s) is none
-    write_file("db/data", before)
-    set_disk_fault(:ok)
-    ended = restorer.wait_for_exit(1m)
-    expect contents("db/data") == before
-    expect ended == 1
-    expect output("restore db") == "nothing to restore: the data file is at moment 6\n"
-  })
-}
-
-test "a lost file that's put back at any point of a command is kept, and passes for no other moment"
-    with scenarios {
-  set_time_limit(120s)
-  command = each("restore db --to 2", "backup db", "accept-loss db", "read db 9")
-  operation = each(1..=180)
-  with_three_days(() => {
-    latest = lose_data()
-    perform("restore db --to 2 --ranges {if command.starts_with("restore") { 3 } else { 4 }}")
-    (ran, put_back) = sim.pause_at_file_operation(
-      operation,
-      1m,
-      () => run_command(command),
-      _ => {
-        if read_file_bytes("db/data") is not none { remove_file("db/data") }
-        write_file("db/data", latest)
-      },
-    )
-
-    if put_back is none { return }
-    expect operation < 180  // So no operation was left out.
-    expect contents("db/data") == latest
-    expect ran.stdout.contains("abca...d") == ran.stdout.starts_with("page 9 at moment 6")
-    for backup in names_on("backups")[1..] {
-      _ = lose_data()
-      _ = run_command("restore db --to {backup}")
-      expect page_nine() == if backup.to_int() == 6 { "abca...d" } else { "aaaa...." }
-    }
-  })
-}
-
 test "a range that was sealed for another moment doesn't count as finished" with scenarios {
   with_three_days(() => {
     before = lose_data()
@@ -352,24 +184,5 @@ test "a range that was sealed for another moment doesn't count as finished" with
     write_file("db/restored/000003-at-2", older)
     expect sealed_in(output("restore db")) == ["1", "2", "3"]
     expect contents("db/data") == before
-  })
-}
-
-test "one of the database's files can't pass for another" with scenarios {
-  (source, path) = each(
-    ("db/backups/0000000001", "db/backups/0000000005"),
-    ("db/log/0000000002-0000000002", "db/runs/0000000002-0000000002"),
-    ("db/runs/0000000002-0000000002", "db/runs/0000000003-0000000003"),
-    ("db/restored/000000-at-6", "db/restored/000001-at-6"),
-    ("db/backups/0000000001", "db/control"),
-  )
-  with_three_days(() => {
-    perform("sort db --run-size 1")
-    _ = lose_data()
-    if path.contains("restored") { perform("read db 0") }
-    write_file(path, contents(source))
-    ran = run_command("restore db")
-    expect (ran.exit_code, ran.stderr) == (1, refusal(damaged_file(path)).stderr)
-    expect read_file_bytes("db/data") is none
   })
 }

@@ -172,3 +172,27 @@ test "no stretch of zeros makes a page pass for a blank one" with scenarios {
     }
   })
 }
+
+test "verify finds a page that was changed behind the log's back" with scenarios {
+  with_small(() => {
+    var tampered = contents("db/data")
+    tampered[17] = 1
+    write_file("db/data", tampered)
+    ran = run_command("verify db")
+    expect (ran.exit_code, ran.stderr)
+      == (1, "pagewise: page 2 differs from the replay (1 in all)\n")
+  })
+}
+
+test "a second backup of a moment doesn't replace the first with a damaged page" with scenarios {
+  with_small(() => {
+    perform("write db", "9 0 PAYROLL!")
+    perform("backup db")
+    expect output("backup db") == "backed up moment 1\n"
+
+    write_file("db/data", contents("db/data").replace("PAY", "???"))
+    expect run_command("backup db") == damaged_page(9)
+    remove_file("db/data")
+    expect output("read db 9 --raw") == "PAYROLL!"
+  })
+}
