@@ -1,44 +1,9 @@
 // Log files and backups that are beyond the latest moment, under the real main.
 import sim
-import server/scenarios {
-  CommandResult, power_loss, read_file_bytes, remove_file, run_command, write_file,
-}
+import server/scenarios { CommandResult, power_loss, read_file_bytes, run_command, write_file }
+import ./old_control { second_write, with_old_control }
 import ./scenes {
-  contents, names_on, output, perform, restore_anew, tiny_layout, with_machine, with_tiny,
-  with_tiny_backed_up,
-}
-
-const second_write = "db/log/0000000002-0000000002"
-
-// The control file is one write behind, and the data file is lost.
-fn with_old_control(scene: fn()) {
-  with_tiny_backed_up(() => {
-    perform("write db", "0 0 ONE")
-    control = contents("db/control")
-    perform("write db", "1 0 TWO")
-    write_file("db/control", control)
-    remove_file("db/data")
-    scene()
-  })
-}
-
-test "a write that an old control file lacks is named by restore, and then set aside"
-    with scenarios {
-  with_old_control(() => {
-    only_copy = contents(second_write)
-    restores = [run_command("restore db"), run_command("restore db")]
-    ran = run_command("write db", input: "1 0 OTHER")
-    expect names_on("aside").map(name => contents("db/aside/{name}")) == [only_copy]
-    expect ran.exit_code == 0 and ran.stderr.contains("set aside {second_write}")
-    for restore in restores {
-      expect restore.exit_code == 0 and restore.stdout.ends_with("at moment 1\n")
-      expect restore.stderr.contains(second_write)
-    }
-
-    expect output("status db").ends_with("\naside    1 file\n")
-    restore_anew()
-    expect output("read db 1 --raw") == "OTHER\0\0\0"
-  })
+  contents, names_on, output, perform, tiny_layout, with_machine, with_tiny_backed_up,
 }
 
 test "whatever fails while a file is set aside, it's kept" with scenarios {
@@ -111,22 +76,5 @@ test "a log file or backup that's put back at any point of a command is kept" wi
     expect operation < 250  // So no operation was left out.
     places = [path] + names_on("aside").map(name => "db/aside/{name}")
     expect places.any(place => contents(place) == "put back".bytes)
-  })
-}
-
-test "a stray file in restored/ is no bar to status, and a later write's log file stops a read"
-    with scenarios {
-  with_tiny(() => {
-    for change in ["0 0 x'5041593142116de4'", "0 0 x'50415932b6e23df7'"] {
-      perform("write db", change)
-    }
-
-    write_file("db/restored/notes.txt", "an operator's notes")
-    expect output("status db")
-      == "pages    4 of 8 bytes, in 2 ranges\nlatest   moment 2\ndata     at moment 2\nbackups  none\nlog      1-1 2-2\nruns     none\n"
-
-    write_file("db/log/0000000004-0000000004", "a later write's log file")
-    ran = run_command("read db 0")
-    expect (ran.exit_code, ran.stdout) == (1, "") and ran.stderr.contains("control")
   })
 }

@@ -119,17 +119,6 @@ test "a damaged file that a look needs is named" with scenarios {
   })
 }
 
-test "a look refuses an old copy of the control file" with scenarios {
-  with_history(() => {
-    control = contents("db/control")
-    for _ in 0..2 { perform("write db", "0 0 MORE") }
-    write_file("db/control", control)
-    ran = run_command("read db 1 --at 2")
-    expect (ran.exit_code, ran.stdout) == (1, "")
-    expect ran.stderr.contains("the control file ends at moment 4")
-  })
-}
-
 test "a look shows a write that's unfinished, and leaves it for when the data file is back"
     with scenarios {
   with_history(() => {

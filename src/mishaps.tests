@@ -2,7 +2,7 @@
 // has to stay, since it may be all that's left to restore from.
 import random
 import server/scenarios { read_file_bytes, remove_file, run_command, write_file }
-import ./scenes { abandon, all_files, contents, fail_write, names_on, perform, with_small }
+import ./scenes { abandon, contents, names_on, with_small }
 import ./timeline { Span }
 
 pub data File { path: Text, bytes: List<u8> }
@@ -71,7 +71,7 @@ fn Scene.merge_halfway(self) {
   for part in parts { write_file(part.path, part.bytes) }
 }
 
-fn Scene.work_a_day(edit self) {
+pub fn Scene.work_a_day(edit self) {
   @run("work db --days 1 --changes 3 --seed {@rng.below(99)}")
   @run("sort db --run-size {@rng.between(1, 3)}")
   match @rng.below(4) {
@@ -90,7 +90,7 @@ fn Scene.have_a_mishap(edit self) {
   }
 }
 
-fn Scene.carry_on(edit self) {
+pub fn Scene.carry_on(edit self) {
   for _ in 0..3 {
     match @rng.below(4) {
       0 => @run("backup db")
@@ -119,67 +119,5 @@ test "whatever goes bad, no command destroys what's still sound" (seed: Int) wit
       scene.carry_on()
       scene.clear_up()
     }
-  })
-}
-
-test "no command destroys what's later than an old control file" (seed: Int) with scenarios {
-  with_small(() => {
-    var scene = Scene { rng: random.new(seed) }
-    for _ in 0..scene.rng.below(3) { scene.work_a_day() }
-    (control, data) = (contents("db/control"), contents("db/data"))
-
-    // A copy that's just one write behind is what a killed write leaves, and is tested below.
-    for _ in 0..scene.rng.between(2, 4) { scene.work_a_day() }
-    write_file("db/control", control)
-    match scene.rng.below(3) {
-      0 => write_file("db/data", data)
-      1 => remove_file("db/data")
-      else => {}
-    }
-
-    scene.run("restore db{if scene.rng.below(2) == 0 { " --to 0" } else { "" }}")
-    scene.run("accept-loss db")
-    scene.carry_on()
-  })
-}
-
-// What a database can be in the middle of when its control file is copied.
-type Stage = at_rest | writing | restoring | all_sealed | behind
-
-fn reach(stage: Stage) {
-  if stage is :restoring | :all_sealed | :behind { remove_file("db/data") }
-  match stage {
-    :at_rest => {}
-    :writing => _ = fail_write("1 0 ODD", at: :pages)
-    :restoring => perform("read db 1")
-    :all_sealed => for page in [0, 3, 6, 9] { perform("read db {page}") }
-    :behind => perform("restore db --to 0")
-  }
-}
-
-test "every command but status refuses an old control file, whenever it was copied" with scenarios {
-  (stage, is_lost) = (each(Stage.all), each(false, true))
-  with_small(() => {
-    perform("write db", "1 0 OLD")
-    reach(stage)
-    control = contents("db/control")
-    for command in ["restore db", "accept-loss db", "work db --days 2 --changes 3"] {
-      perform(command)
-    }
-
-    write_file("db/control", control)
-    if is_lost { remove_file("db/data") }
-
-    (before, refused) = (all_files(), run_command("verify db"))
-    expect (refused.exit_code, refused.stdout) == (1, "")
-    expect refused.stderr.contains("the control file ends at moment")
-    reads: List<Text> = ["read db 1", "read db 1 --raw", "read db 9", "read db 1 --at 1"]
-    others = ["write", "work", "backup", "sort", "merge", "repair", "accept-loss", "report"]
-    for command in reads + others.map(name => "{name} db") {
-      expect run_command(command) == refused
-    }
-
-    expect run_command("restore db").stderr.ends_with(refused.stderr)
-    expect all_files() == before
   })
 }

@@ -1,10 +1,8 @@
 // Restores, by the real main on a simulated machine.
-import server/scenarios {
-  CommandResult, power_loss, read_file_bytes, remove_file, run_command, write_file,
-}
+import server/scenarios { power_loss, read_file_bytes, remove_file, run_command, write_file }
 import ./scenes {
-  contents, expect_exact_restore, flip, lose_data, names_on, output, perform, refusal, restore_anew,
-  sealed_in, with_database, with_tiny,
+  contents, expect_exact_restore, flip, lose_data, output, perform, refusal, restore_anew,
+  sealed_in, with_database,
 }
 import ./three_days { page_nine, second_day, with_three_days }
 
@@ -112,43 +110,6 @@ test "whatever fails during a restore, no finished range is restored again" with
     expect sealed_in(first.stdout).all(range => finished.has(range))
     expect finished + sealed_in(output("restore db")) == all
     expect contents("db/data") == before
-  })
-}
-
-test "an old copy of the control file is refused, and the later log is kept" with scenarios {
-  with_three_days(() => {
-    stale = contents("db/control")
-    for day in ["9 4 f", "9 5 g"] { perform("write db", day) }
-    latest = contents("db/control")
-    write_file("db/control", stale)
-    _ = lose_data()
-    ran = [run_command("restore db"), run_command("write db", input: "9 4 X\n9 5 Y")]
-    expect names_on("log").has("0000000008-0000000008")
-    refused = refusal(
-      "the control file ends at moment 6, but there's a log file or a backup of moment 8; put the latest control file back, or move the later files away"
-    )
-    named = [7, 8].map(
-      moment => "pagewise: db/log/000000000{moment}-000000000{moment} is beyond the latest moment, 6, so it isn't used; the control file may be an old copy\n"
-    )
-    expect ran == [CommandResult { ..refused, stderr: named.join("") + refused.stderr }, refused]
-
-    write_file("db/control", latest)
-    expect page_nine() == "abcafg.d"
-  })
-}
-
-test "an old control file doesn't get an old page served from a sealed range" with scenarios {
-  with_tiny(() => {
-    perform("write db", "1 0 OLD")
-    _ = lose_data()
-    perform("read db 1")
-    stale = contents("db/control")
-    perform("restore db")
-    for change in ["1 0 NEW", "1 0 NEWEST"] { perform("write db", change) }
-    write_file("db/control", stale)
-    ran = run_command("read db 1")
-    expect (ran.exit_code, ran.stdout) == (1, "") and ran == run_command("verify db")
-    expect ran.stderr.contains("the control file ends at moment 1")
   })
 }
 

@@ -2,7 +2,7 @@
 import server/scenarios {
   check_concurrent, main_host, remove_file, run_command, set_disk_fault, start_command, write_file,
 }
-import ./scenes { contents, output, perform, with_tiny_backed_up }
+import ./scenes { contents, output, perform, with_tiny, with_tiny_backed_up }
 
 fn with_one_write(scene: fn()) {
   with_tiny_backed_up(() => {
@@ -83,5 +83,14 @@ test "status still lists the rest when the data file can't be read" with scenari
   with_one_write(() => {
     main_host().edit_disk((edit disk) => { disk.denied = ["db/data"] })
     expect data_line() == "data     can't be read, expected moment 1"
+  })
+}
+
+test "a stray file in restored/ is no bar to status" with scenarios {
+  with_tiny(() => {
+    for change in ["0 0 ONE", "0 0 TWO"] { perform("write db", change) }
+    write_file("db/restored/notes.txt", "an operator's notes")
+    expect output("status db")
+      == "pages    4 of 8 bytes, in 2 ranges\nlatest   moment 2\ndata     at moment 2\nbackups  none\nlog      1-1 2-2\nruns     none\n"
   })
 }
