@@ -86,6 +86,34 @@ test "a backup happens whole or not at all" with scenarios {
   })
 }
 
+test "a refused write uses up no moment, and the later ones are sorted, merged and verified"
+    with scenarios {
+  with_machine(() => {
+    expect output("init db --pages 4 --page-size 8 --range-pages 3")
+      == "pages    4 of 8 bytes, in 2 ranges\nlatest   moment 0\ndata     at moment 0\nbackups  none\nlog      none\nruns     none\n"
+    expect run_command("write db", input: "0 0 NEVER\n1 7 XY\n")
+      == refusal("a change runs past the end of page 1")
+    expect output("write db", "3 0 PAYROLL\n3 3 DAY\n0 0 TAX\n\n3 6 S!\n0 1 OP\n")
+      == "wrote 5 changes, up to moment 5\n"
+    expect output("sort db --run-size 2").lines() == [
+      "run 1-2: 2 changes became 1, dropping 3 covered bytes",
+      "run 3-4: 2 changes became 2, dropping 0 covered bytes",
+      "run 5-5: 1 change became 1, dropping 0 covered bytes",
+    ]
+    expect output("merge db") == "run 1-5: 4 changes became 2, dropping 3 covered bytes\n"
+    expect run_command("restore db --to 2")
+      == refusal("the data file is there, at moment 5; move it away first")
+    expect output("work db --days 2 --changes 1000").lines() == [
+      "day 1: wrote 1,000 changes, up to moment 1005",
+      "day 2: wrote 1,000 changes, up to moment 2005",
+    ]
+    expect output("verify db").lines() == [
+      "replayed the log from moment 0 to moment 2005",
+      "checked 4 pages, and every byte matches",
+    ]
+  })
+}
+
 type Digit = Int where 0 <= it <= 9
 data Stroke { page: Digit, offset: Digit, size: Digit }
 

@@ -1,8 +1,8 @@
 // Sorts and merges, by the real main on a simulated machine.
 import server/scenarios { power_loss, remove_file, run_command, write_file }
 import ./scenes {
-  contents, damage_first_block, damaged_file, expect_exact_restore, output, perform, refusal,
-  with_small,
+  all_files, contents, damage_first_block, damaged_file, expect_exact_restore, names_on, output,
+  perform, refusal, with_small, with_tiny,
 }
 import ./three_days { second_day, with_three_days }
 
@@ -83,5 +83,23 @@ test "a merge doesn't remove sound runs in favor of a damaged one" with scenario
 
     remove_file(whole)
     expect_exact_restore()
+  })
+}
+
+test "a merge checks every block of the longer run before it removes the shorter ones"
+    with scenarios {
+  with_tiny(() => {
+    perform("write db", "0 0 FIRST\n3 0 LAST")
+    perform("sort db --run-size 1")
+    parts = Map.of(names_on("runs"), name => (name, contents("db/runs/{name}")))
+    perform("merge db")
+    for name, part in parts { write_file("db/runs/{name}", part) }
+
+    // Page 3 is in the second range, and so in the second block.
+    whole = "db/runs/0000000001-0000000002"
+    write_file(whole, contents(whole).replace("LAST", "LOST"))
+    before = all_files()
+    expect run_command("merge db") == refusal(damaged_file(whole))
+    expect all_files() == before and output("status db").ends_with("runs     1-1 1-2 2-2\n")
   })
 }
