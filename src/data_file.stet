@@ -5,11 +5,10 @@
 //
 // A file that an earlier release made keeps its format until it's restored. Either it has CRCs, and
 // is known by its fence, or it has no checksums, and is known by its size.
-import crc
 import io
 import ./changes { Change, Page }
-import ./checksums
-import ./database { Database, PageChecksum }
+import ./checksums { PageChecksums }
+import ./database { Database }
 import ./log
 import ./timeline { Lsn, Span }
 
@@ -17,10 +16,10 @@ const file_name = "data"
 
 // A blank page's checksum is 0. So a stretch of zeros that covered a page and its checksum would
 // pass, if it didn't have to cover the fence too.
-table Format | fence: Str {
-  unchecked  | ""
-  crcs       | "checksum"
-  hashes     | "pagehash"
+table Format | fence: Str | checksum_kind: checksums.Kind? {
+  unchecked  | ""         | none
+  crcs       | "checksum" | :crc
+  hashes     | "pagehash" | :hash
 }
 
 const fence_size = 8
@@ -85,7 +84,7 @@ fn has_fence(db: Database, file: io.File, format: Format) -> Bool {
     and found == format.fence.bytes
 }
 
-fn Opened.has_checksums(self) -> Bool { @format is not :unchecked }
+fn Opened.has_checksums(self) -> Bool { @format.checksum_kind is not none }
 
 fn open(db: Database) -> Opened { identify(db, db.home.open(file_name)) }
 
@@ -134,7 +133,7 @@ pub fn rebuild<E>(db: Database, moment: Lsn, pages_of: fn(Size) -> List<Page> fa
       var first = layout.first_page(range)
       for pages in pages_of(range).chunks(bytes_per_write / layout.page_size) {
         var hashes = List<u8>()
-        for page in pages { hashes.put_le32(page_hash(page)) }
+        for page in pages { hashes.put_le32(checksums.Kind.hash.of_page(page)) }
         write_at(first * layout.page_size, pages.join([]))
         write_at(checksum_offset(db, first), hashes)
         first += pages.size
@@ -148,24 +147,20 @@ pub fn rebuild<E>(db: Database, moment: Lsn, pages_of: fn(Size) -> List<Page> fa
 
 // The checksum that each page will have once these changes are made to the latest moment. It fails
 // at the lowest of those pages that's damaged.
-pub fn checksums_after(db: Database, to_make: [Change]) -> List<PageChecksum> {
+pub fn checksums_after(db: Database, to_make: [Change]) -> List<PageChecksums> {
   // The highest page goes first. Reading upward sets off the system's read-ahead, and on Linux
   // small writes to what that has cached took ten times as long.
   var by_page = List.filled_by(to_make.size, at => at)
   by_page.sort_by_int(at => -to_make[at].page)
 
   (opened, moment) = (open(db), db.control.latest)
-  var after = List<PageChecksum>(), lowest_damaged: Size? = none
+  var after = List<PageChecksums>(), lowest_damaged: Size? = none
   for own in by_page.chunks_by(at => to_make[at].page) {
     page = to_make[own[0]].page
     var stored = read_stored(db, opened, page, 1) else fail wrong_file(db, moment)
     lowest_damaged = stored.damaged.first() else lowest_damaged
     for at in own { changes.apply(edit stored.pages, page, to_make[at..at + 1]) }
-    after.push(PageChecksum {
-      page,
-      checksum: page_crc(stored.pages[0]),
-      hash: page_hash(stored.pages[0]),
-    })
+    after.push(PageChecksums(page, stored.pages[0]))
   }
 
   if read_stamp(db, opened) != stamp(db, moment) { fail wrong_file(db, moment) }
@@ -199,9 +194,9 @@ pub fn redo(db: Database, span: Span) {
   }
 
   // A checksum that was worked out from the file now would vouch for any damage since the commit.
-  if opened.has_checksums() {
+  if opened.format.checksum_kind is some(kind) {
     for each in db.control.new_checksums {
-      checksum = if opened.format is :crcs { each.checksum } else { each.hash else continue }
+      checksum = each.of_kind(kind) else continue
       opened.file.write_at(checksum_offset(db, each.page), checksum.le_bytes())
     }
   }
@@ -298,7 +293,8 @@ fn is_damaged(db: Database, opened: Opened, moment: Lsn, page: Size) -> Bool {
 }
 
 fn write_checksum(db: Database, opened: Opened, page: Size, contents: [u8]) {
-  opened.file.write_at(checksum_offset(db, page), opened.checksum(contents).le_bytes())
+  kind = opened.format.checksum_kind else panic("only a file with checksums is mended")
+  opened.file.write_at(checksum_offset(db, page), kind.of_page(contents).le_bytes())
 }
 
 fn write_page(db: Database, opened: Opened, page: Size, contents: [u8]) {
@@ -376,33 +372,16 @@ fn read_stored(db: Database, opened: Opened, first: Size, count: Size) -> Stored
   page_size = db.layout().page_size
   contents = try opened.file.read_exact(first * page_size, count * page_size)
   pages = contents.chunks(page_size).map(page => copy page)
-  if not opened.has_checksums() { return Stored { pages } }
+  kind = opened.format.checksum_kind else return Stored { pages }
 
   saved = try opened.file.read_exact(checksum_offset(db, first), count * checksum_size)
   var damaged = List<Size>()
   for at in 0..count {
-    if opened.checksum(pages[at]) != saved.load_le32(at * checksum_size) {
-      damaged.push(first + at)
-    }
+    if kind.of_page(pages[at]) != saved.load_le32(at * checksum_size) { damaged.push(first + at) }
   }
 
   Stored { pages, damaged }
 }
-
-fn Opened.checksum(self, page: [u8]) -> u32 {
-  if @format is :crcs { page_crc(page) } else { page_hash(page) }
-}
-
-// Comparing a page with this is many times faster than testing each byte.
-const zeros = [u8(0); 65_536]
-
-// A blank page's is 0, so that a blank file can be sparse.
-fn page_hash(page: [u8]) -> u32 {
-  if page == zeros[..page.size] { 0 } else { checksums.hash(page) }
-}
-
-// CRC-32C without its inversions, which makes a blank page's 0 too.
-fn page_crc(page: [u8]) -> u32 { ~crc.crc32c(0xffff_ffff, page) }
 
 fn checksum_offset(db: Database, page: Size) -> Size {
   db.layout().total_bytes() + fence_size + page * checksum_size

@@ -2,6 +2,7 @@
 import bytes { Bytes }
 import file_trees
 import io
+import ./checksums { PageChecksums }
 import ./effort { Effort }
 import ./home { Home, NoDatabase }
 import ./layout { Layout }
@@ -24,19 +25,15 @@ pub data Plan { route: Route, sorting: Effort }
 // A random id for the moments that one write or accept-loss gave out, from `first` on.
 pub data Batch { first: Lsn, id: u64 }
 
-// A write may be finished in a data file of either format, so it commits a page's CRC and its hash.
-// An earlier release committed only the CRC.
-pub data PageChecksum { page: Size, checksum: u32, hash: u32? = none }
-
 pub data Control {
   id: u64,  // random, and the id of each moment before the first batch
   layout: Layout,
   latest: Lsn,  // kept here so that the loss of the log's last file shows as a gap
   state: State,
   last_restore: Plan? = none,
-  batches: List<Batch> = [],               // oldest first
-  new_checksums: List<PageChecksum> = [],  // while :writing, for the write's pages
-  losses: List<Span> = [],                 // those that were accepted, oldest first
+  batches: List<Batch> = [],                // oldest first
+  new_checksums: List<PageChecksums> = [],  // while :writing, for the write's pages
+  losses: List<Span> = [],                  // those that were accepted, oldest first
 } where state is not :restoring or last_restore is not none
 
 Control is Bytes { is_saved = true }
