@@ -330,9 +330,9 @@ pub fn finish(edit db: Database, route: Route) {
   // The data file is given the moment of its ranges, and is claimed only once it's there.
   claim before restored.pages(_, moment, _) { moment == route.target }
   claim before Database.commit(_, control) {
-    control.state == :holding(route.target) and data_file.rebuild(_, route.target) returned _
+    control.state == :holding(route.target) and data_file.assemble(_, route.target) returned _
   }
 
-  data_file.rebuild(db, route.target, range => restored.pages(db, route.target, range))
+  data_file.assemble(db, route.target, range => restored.pages(db, route.target, range))
   db.commit(Control { ..db.control, state: :holding(route.target) })
 }
