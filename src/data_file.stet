@@ -7,7 +7,7 @@ import ./changes { Change, Page }
 import ./checksums { PageChecksums }
 import ./database { Database }
 import ./log
-import ./timeline { Lsn, Span }
+import ./timeline { Lsn }
 
 const file_name = "data"
 

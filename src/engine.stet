@@ -5,6 +5,7 @@ import ./backups
 import ./changes { Change }
 import ./data_file
 import ./database { Control, Database }
+import ./expected { Expected }
 import ./home { Home }
 import ./layout { Layout }
 import ./log
@@ -103,36 +104,28 @@ fn last_start(db: Database) -> Lsn? {
 
 // Brings the data file up to the control file.
 fn catch_up(edit db: Database) {
-  match db.control.state {
-    :unmade => data_file.create_blank(db)
-    :holding(moment) if moment == db.control.latest => return
-    :writing(span) => if not data_file.is_lost(db) { data_file.redo(db, span) }
-    :renumbering => if not data_file.is_lost(db) {
-      data_file.renumber(db, kept_moment(db), db.control.latest)
-    }
+  match expected.of(db).due {
+    :nothing => return
+    :create => data_file.create_blank(db)
+    :redo(move) => if not data_file.is_lost(db) { data_file.redo(db, move) }
+    :renumber(move) => if not data_file.is_lost(db) { data_file.renumber(db, move) }
 
     // The file is there if the restore was killed at its last step, or if the lost one turned up.
-    :restoring | :holding(_) => if not data_file.holds(db, db.control.latest) { return }
+    :take_back | :restore => if not data_file.holds(db, db.control.latest) { return }
   }
 
   db.commit(Control { ..db.control, state: :holding(db.control.latest), new_checksums: [] })
 }
 
-fn kept_moment(db: Database) -> Lsn {
-  plan = db.control.last_restore else panic("a loss is only accepted after a restore")
-  plan.route.target
-}
-
 // Whether a read would refuse the data file for its size or its stamp, even after `catch_up`.
 // It fails if the file should be there and is missing.
 pub fn has_wrong_file(db: Database) -> Bool {
-  latest = db.control.latest
-  match db.control.state {
-    :unmade | :restoring => false
-    :holding(moment) =>
-      not (data_file.is_between(db, moment, moment) or data_file.is_between(db, latest, latest))
-    :writing(span) => not data_file.is_between(db, span.first - 1, span.last)
-    :renumbering => not data_file.is_between(db, kept_moment(db), latest)
+  Expected { moment, due } = expected.of(db)
+  match due {
+    :create | :restore => false
+    :redo(move) | :renumber(move) => not data_file.is_within(db, move)
+    :nothing | :take_back =>
+      not (data_file.is_at(db, moment) or data_file.is_at(db, db.control.latest))
   }
 }
 

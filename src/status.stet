@@ -3,10 +3,12 @@ import ./aside
 import ./backups
 import ./database { Database }
 import ./engine
+import ./expected { Expected }
 import ./home { Home }
 import ./log
 import ./restored
 import ./runs
+import ./timeline { Lsn }
 
 pub fn describe(home: Home) -> List<Text> {
   var db = database.load(home)
@@ -48,12 +50,8 @@ fn look_at_data(edit db: Database) -> Finding {
 }
 
 fn describe_data(db: Database, finding: Finding) -> Text {
-  moment = match db.control.state {
-    :restoring => return describe_restore(db)
-    :unmade => return "at moment 0"
-    :writing(_) | :renumbering => db.control.latest
-    :holding(held) => held
-  }
+  Expected { moment, due } = expected.of(db)
+  if due is :restore { return describe_restore(db, moment) }
 
   match finding {
     :right => "at moment {moment}"
@@ -63,10 +61,9 @@ fn describe_data(db: Database, finding: Finding) -> Text {
   }
 }
 
-fn describe_restore(db: Database) -> Text {
-  route = db.restore_in_progress() else panic("a restore has a plan")
-  sealed = restored.ranges(db, route.target).size
-  "being restored to moment {route.target}, with {sealed} of {db.layout().range_count()} ranges sealed"
+fn describe_restore(db: Database, moment: Lsn) -> Text {
+  sealed = restored.ranges(db, moment).size
+  "being restored to moment {moment}, with {sealed} of {db.layout().range_count()} ranges sealed"
 }
 
 fn listed<T: Shown>(items: [T]) -> Text {

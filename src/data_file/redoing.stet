@@ -24,8 +24,8 @@ pub fn checksums_after(db: Database, to_make: [Change]) -> List<PageChecksums> {
   after
 }
 
-// Copies these changes from the log. It's safe to repeat, however far an earlier try got.
-pub fn redo(db: Database, span: Span) {
+// Copies a write's changes from the log. It's safe to repeat, however far an earlier try got.
+pub fn redo(db: Database, move: Move) {
   // The stamp vouches for the pages, so they have to be durable first.
   claim before write_stamp(_, _, _) {
     after io.File.write_at returned _ { io.File.sync returned _ }
@@ -34,15 +34,15 @@ pub fn redo(db: Database, span: Span) {
   // No page is changed until the earlier moment's stamp has gone.
   claim before io.File.write_at(_, at, _) {
     at >= db.layout().total_bytes()
-      or write_stamp(_, _, mark(db, span.last)) returned _
-      or last read_stamp(_, _) returned found and found == stamp(db, span.last)
+      or write_stamp(_, _, mark(db, move.to)) returned _
+      or last read_stamp(_, _) returned found and found == stamp(db, move.to)
   }
 
-  opened = open_to_change(db, span.first - 1, span.last)
-  var scan = log.scan(db, span.first - 1, span.last)
+  opened = open_to_change(db, move)
+  var scan = log.scan(db, move.from, move.to)
 
   // A file that has the whole write keeps its stamp, since it may be the only copy.
-  if read_stamp(db, opened) != stamp(db, span.last) { write_stamp(db, opened, mark(db, span.last)) }
+  if read_stamp(db, opened) != stamp(db, move.to) { write_stamp(db, opened, mark(db, move.to)) }
   while scan.next() is some(block) {
     for change in block {
       opened.file.write_at(change.page * db.layout().page_size + change.offset, change.bytes)
@@ -58,16 +58,16 @@ pub fn redo(db: Database, span: Span) {
   }
 
   opened.file.sync()
-  write_stamp(db, opened, stamp(db, span.last))
+  write_stamp(db, opened, stamp(db, move.to))
 }
 
-// Has the pages of moment `from` stand for moment `to`.
-pub fn renumber(db: Database, from: Lsn, to: Lsn) {
-  write_stamp(db, open_to_change(db, from, to), stamp(db, to))
+// Has the earlier moment's pages stand for the later one.
+pub fn renumber(db: Database, move: Move) {
+  write_stamp(db, open_to_change(db, move), stamp(db, move.to))
 }
 
-fn open_to_change(db: Database, from: Lsn, to: Lsn) -> Opened {
+fn open_to_change(db: Database, move: Move) -> Opened {
   opened = identify(db, db.home.open_to_write(file_name))
-  if not has_stamp_between(db, opened, from, to) { fail wrong_file(db, to) }
+  if not move.allows(db, read_stamp(db, opened)) { fail wrong_file(db, move.to) }
   opened
 }

@@ -29,6 +29,12 @@ fn read_stamp(db: Database, opened: Opened) -> List<u8>? {
   opened.file.read_exact(at, stamp_size)
 }
 
+// Like `read_stamp`, and none too if a folder is in the file's place.
+fn find_stamp(db: Database) -> List<u8>? {
+  opened = open(db) catch io.Error { reason: :is_folder, .. } { return none }
+  read_stamp(db, opened)
+}
+
 fn write_stamp(db: Database, opened: Opened, bytes: [u8]) {
   claim if succeeds {
     after io.File.write_at returned _ { io.File.sync returned _ }
@@ -38,27 +44,27 @@ fn write_stamp(db: Database, opened: Opened, bytes: [u8]) {
   opened.file.sync()
 }
 
-pub fn holds(db: Database, moment: Lsn) -> Bool {
-  not is_lost(db) and is_between(db, moment, moment)
-}
+// It fails if the file is missing.
+pub fn is_at(db: Database, moment: Lsn) -> Bool { find_stamp(db) == stamp(db, moment) }
+
+pub fn holds(db: Database, moment: Lsn) -> Bool { not is_lost(db) and is_at(db, moment) }
 
 // Catches a file that was cut short or padded, and an old copy that was put back.
 pub fn check(db: Database, moment: Lsn) {
   if not holds(db, moment) { fail wrong_file(db, moment) }
 }
 
-// Whether the file is at one of these moments, or on its way from the first to the second.
-pub fn is_between(db: Database, from: Lsn, to: Lsn) -> Bool {
-  opened = open(db) catch io.Error { reason: :is_folder, .. } { return false }
-  has_stamp_between(db, opened, from, to)
-}
+// A write or an accepted loss takes the file from one moment to a later one.
+pub data Move { from: Lsn, to: Lsn } where from < to
+
+// Whether the file is at either end of the move, or on its way. It fails if the file is missing.
+pub fn is_within(db: Database, move: Move) -> Bool { move.allows(db, find_stamp(db)) }
 
 // A kill may have torn the stamp, so each of its bytes may be of either moment, or of the mark.
-fn has_stamp_between(db: Database, opened: Opened, from: Lsn, to: Lsn) -> Bool {
-  (earlier, later) = (stamp(db, from), stamp(db, to))
-  midway = if from == to { copy later } else { mark(db, to) }
-  found = read_stamp(db, opened) else return false
-  for i, byte in found {
+fn Move.allows(self, db: Database, found: List<u8>?) -> Bool {
+  (earlier, midway, later) = (stamp(db, @from), mark(db, @to), stamp(db, @to))
+  bytes = found else return false
+  for i, byte in bytes {
     if byte != earlier[i] and byte != midway[i] and byte != later[i] { return false }
   }
 
