@@ -6,8 +6,9 @@
 // may be the only copy of an acknowledged write. The rest are sealed ranges that can't be made
 // again.
 import ./backups
-import ./database { Database, Shelf }
+import ./database { Database }
 import ./log
+import ./shelves { Shelf }
 
 const folder = "aside"
 

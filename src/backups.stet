@@ -7,6 +7,7 @@ import ./effort { Effort }
 import ./layout { Layout }
 import ./losses
 import ./sealed
+import ./shelves
 import ./timeline { Lsn }
 
 pub data Differs { moment: Lsn }
@@ -21,7 +22,7 @@ pub fn save(db: Database, moment: Lsn) {
   // The data file may have no checksums, so a backup that's there already may be the better copy.
   if on_disk(db).has(moment) { return compare(db, moment) }
 
-  db.save(:backups, file_name(moment), moment, add => {
+  db.save(:backups, shelves.backup_name(moment), moment, add => {
     for range in 0..db.layout().range_count() { add(range, bytes.encode(live_pages(db, range))) }
   })
 }
@@ -49,17 +50,12 @@ pub fn last_for(db: Database, moment: Lsn) -> Lsn {
 
 // The names of the backups that are beyond the latest moment.
 pub fn uncommitted(db: Database) -> List<Text> {
-  on_disk(db).filter(moment => moment > db.control.latest).map(file_name)
+  on_disk(db).filter(moment => moment > db.control.latest).map(shelves.backup_name)
 }
 
 // Unlike `moments`, this has those that aren't committed too.
 pub fn on_disk(db: Database) -> List<Lsn> {
-  found = db.list(:backups).filter_map(name => {
-    moment = try Lsn.of(try name.parse_digits(10))
-    if file_name(moment) == name { some(moment) } else { none }
-  })
-
-  found.sorted()
+  db.list(:backups).filter_map(name => shelves.backup_named(name)).sorted()
 }
 
 // Moment 0 needs no file, since its pages are blank.
@@ -75,7 +71,7 @@ pub fn open(db: Database, moment: Lsn) -> Backup {
   Backup {
     moment,
     layout: db.layout(),
-    file: sealed.open(db.name(:backups, file_name(moment), moment)),
+    file: sealed.open(db.name(:backups, shelves.backup_name(moment), moment)),
   }
 }
 
@@ -86,5 +82,3 @@ pub fn Backup.read_range(self, range: Size) -> List<Page> {
 pub fn Backup.effort_to_read(self, range: Size) -> Effort {
   if @file is some(file) { file.effort_to_read(range) } else { Effort {} }
 }
-
-fn file_name(moment: Lsn) -> Text { moment.zero_pad(10) }

@@ -5,13 +5,14 @@ import ./effort { Effort }
 import ./history { stand_for }
 import ./layout { Layout }
 import ./sealed
+import ./shelves
 import ./timeline { Lsn, Span }
 
 type Run { span: Span, file: sealed.File }
 
 // An accepted loss is a run with no changes.
 fn open_run(db: Database, span: Span) -> Run {
-  name = db.name(:runs, span.file_name(), span.last)
+  name = db.name(:runs, shelves.span_name(span), span.last)
   Run {
     span,
     file: if db.control.losses.has(span) { sealed.empty(name) } else { sealed.open(name) },

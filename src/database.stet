@@ -7,8 +7,8 @@ import ./effort { Effort }
 import ./home { Home, NoDatabase }
 import ./layout { Layout }
 import ./losses
-import ./restored
 import ./sealed
+import ./shelves { Shelf }
 import ./timeline { Lsn, Route, Span }
 
 // What the data file is meant to hold.
@@ -39,9 +39,6 @@ pub data Control {
 Control is Bytes { is_saved = true }
 
 pub type Database { pub readonly home: read Home, pub readonly control: Control }
-
-// The subfolders that hold sealed files.
-pub type Shelf = log | backups | runs | restored
 
 pub data NotEmpty { folder: Text }
 
@@ -132,14 +129,11 @@ pub fn Database.clear(self, shelf: Shelf, file_names: [Text]) {
 
 pub fn Database.list(self, shelf: Shelf) -> List<Text> { @home.list(shelf.name) }
 
-// In order of time. A file with any other kind of name isn't ours, and is left alone.
+// In order of time.
 pub fn Database.spans_on(self, shelf: Shelf) -> List<Span> {
-  found = @list(shelf).filter_map(name => {
-    span = try Span.parse(name)
-    if span.file_name() == name { some(span) } else { none }
-  })
-
-  found.sorted_by(span => (span.first, span.last))
+  @list(shelf)
+    .filter_map(name => shelves.span_named(name))
+    .sorted_by(span => (span.first, span.last))
 }
 
 // A killed command may leave half-written files, and whole ones whose names aren't durable yet.
@@ -147,16 +141,8 @@ pub fn Database.tidy(self) {
   @home.remove_unfinished("", name => name is "control" | "data")
   @home.sync("")
   for shelf in Shelf.all {
-    @home.remove_unfinished(shelf.name, name => shelf.holds_such(name))
+    @home.remove_unfinished(shelf.name, name => shelf.tidies(name))
     @home.sync(shelf.name)
-  }
-}
-
-fn Shelf.holds_such(self, file_name: Str) -> Bool {
-  match self {
-    :log | :runs => Span.parse(file_name) is not none
-    :backups => file_name.parse_digits(10) is not none
-    :restored => restored.parse_name(file_name) is not none
   }
 }
 

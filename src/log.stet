@@ -5,6 +5,7 @@ import ./changes { Change }
 import ./database { Database }
 import ./history { follow }
 import ./sealed
+import ./shelves
 import ./timeline { Lsn, Span }
 
 // A block's key is the moment of its first change.
@@ -35,7 +36,7 @@ pub fn append(db: Database, changes: [Change]) -> Span {
   }
 
   span = Span { first: db.control.latest + 1, last: db.control.latest + changes.size }
-  db.save(:log, span.file_name(), span.last, add => {
+  db.save(:log, shelves.span_name(span), span.last, add => {
     for at in 0..changes.size by changes_per_block {
       write_block(add, span.first + at, changes[at..].first_items(changes_per_block))
     }
@@ -46,7 +47,9 @@ pub fn append(db: Database, changes: [Change]) -> Span {
 
 // The names of the files that go beyond the latest moment.
 pub fn uncommitted(db: Database) -> List<Text> {
-  db.spans_on(:log).filter(span => span.last > db.control.latest).map(span => span.file_name())
+  db.spans_on(:log)
+    .filter(span => span.last > db.control.latest)
+    .map(span => shelves.span_name(span))
 }
 
 pub fn spans(db: Database) -> List<Span> {
@@ -103,7 +106,7 @@ pub fn Scan.next(edit self) -> List<Change>? {
   wanted = @reached + 1
   if (@current?.0.last else 0) < wanted {
     span = @files[@files.partition_point(each => each.last < wanted)]
-    @current = (span, sealed.open(@db.name(:log, span.file_name(), span.last)))
+    @current = (span, sealed.open(@db.name(:log, shelves.span_name(span), span.last)))
   }
 
   (span, file) = @current else panic("a file was opened above")

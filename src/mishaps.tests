@@ -3,7 +3,7 @@
 import random
 import server/scenarios { read_file_bytes, remove_file, run_command, write_file }
 import ./scenes { abandon, contents, names_on, with_small }
-import ./timeline { Span }
+import ./shelves
 
 pub data File { path: Text, bytes: List<u8> }
 
@@ -20,7 +20,8 @@ pub data Scene { rng: random.Rng, damaged: List<File> = [], uncommitted: List<Fi
 fn Scene.moments_in_sound_runs(self) -> Set<Int> {
   var moments = Set<Int>()
   for run in files_on("runs").filter(run => not @damaged.has(run)) {
-    span = Span.parse(run.path.trim_prefix("db/runs/")) else panic("a run is named by its span")
+    span =
+      shelves.span_named(run.path.trim_prefix("db/runs/")) else panic("a run is named by its span")
     for moment in span.first..=span.last { moments.add(moment) }
   }
 

@@ -13,6 +13,7 @@ import ./requests
 import ./restored { Receipt }
 import ./runs
 import ./schedule { Schedule, Turn }
+import ./shelves
 import ./timeline { Holdings, Lsn, Route, Span }
 
 pub type Refusal =
@@ -121,7 +122,7 @@ fn retire_ranges(db: Database) {
       if is_in_reach and restored.is_genuine(db, moment, range) {
         spare.push(range)
       } else {
-        needed.push(restored.file_name(moment, range))
+        needed.push(shelves.range_name(moment, range))
       }
     }
 
@@ -131,7 +132,7 @@ fn retire_ranges(db: Database) {
 }
 
 fn discard(db: Database, moment: Lsn, ranges: [Size]) {
-  db.clear(:restored, ranges.map(range => restored.file_name(moment, range)))
+  db.clear(:restored, ranges.map(range => shelves.range_name(moment, range)))
 }
 
 // What's on disk now of the history that leads to this moment.

@@ -5,6 +5,7 @@ import ./changes { Page }
 import ./database { Database }
 import ./effort { Effort }
 import ./sealed
+import ./shelves
 import ./timeline { Lsn }
 
 const pages_key = 0
@@ -18,26 +19,17 @@ Receipt is Bytes { is_saved = true }
 pub fn seal(db: Database, moment: Lsn, range: Size, pages: List<Page>, receipt: Receipt) {
   block = bytes.encode(pages)
   spent = effort.total([receipt.effort, Effort { seeks: 1, bytes_written: block.size }])
-  db.save(:restored, file_name(moment, range), moment, add => {
+  db.save(:restored, shelves.range_name(moment, range), moment, add => {
     add(pages_key, block)
     add(receipt_key, bytes.encode(Receipt { ..receipt, effort: spent }))
   })
 }
 
-// The moment and the range that a file is named for.
-pub fn parse_name(name: Str) -> (Lsn, Size)? {
-  (before, after) = name.cut_text("-at-")
-  range = try Size.of(try before.parse_digits(10))
-  moment = try Lsn.of(try (try after).parse_digits(10))
-  if file_name(moment, range) == name { (moment, range) } else { none }
-}
-
-// The sealed ranges of each moment. A file with any other kind of name isn't ours, and is left
-// alone.
+// The sealed ranges of each moment. A range beyond the last isn't ours, and is left alone.
 pub fn by_moment(db: Database) -> Map<Lsn, List<Size>> {
   var found = Map<Lsn, List<Size>>()
   for name in db.list(:restored) {
-    (moment, range) = parse_name(name) else continue
+    (moment, range) = shelves.range_named(name) else continue
     if range < db.layout().range_count() { found.get_or_insert(moment, []).push(range) }
   }
 
@@ -49,16 +41,17 @@ pub fn ranges(db: Database, moment: Lsn) -> List<Size> { by_moment(db).swap_remo
 // Whether the file's label shows that it's the one that its name says. If it can't be read, it
 // doesn't.
 pub fn is_genuine(db: Database, moment: Lsn, range: Size) -> Bool {
-  _ = sealed.open(db.name(:restored, file_name(moment, range), moment)) catch _ { return false }
+  _ = sealed.open(db.name(:restored, shelves.range_name(moment, range), moment)) catch _ {
+    return false
+  }
+
   true
 }
 
 pub fn pages(db: Database, moment: Lsn, range: Size) -> List<Page> {
-  sealed.load<List<Page>>(db.name(:restored, file_name(moment, range), moment), pages_key)
+  sealed.load<List<Page>>(db.name(:restored, shelves.range_name(moment, range), moment), pages_key)
 }
 
 pub fn receipt(db: Database, moment: Lsn, range: Size) -> Receipt {
-  sealed.load<Receipt>(db.name(:restored, file_name(moment, range), moment), receipt_key)
+  sealed.load<Receipt>(db.name(:restored, shelves.range_name(moment, range), moment), receipt_key)
 }
-
-pub fn file_name(moment: Lsn, range: Size) -> Text { "{range.zero_pad(6)}-at-{moment}" }

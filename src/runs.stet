@@ -12,6 +12,7 @@ import ./layout { Layout }
 import ./log
 import ./losses
 import ./sealed
+import ./shelves
 import ./timeline { Lsn, Span }
 
 // How many changes are sorted in memory at once.
@@ -91,7 +92,9 @@ pub fn sort_between(db: Database, after: Lsn, through: Lsn, run_size: RunSize) -
 }
 
 fn sort_span(db: Database, span: Span) -> Made {
-  claim before Database.save(_, shelf, name, _, _) { shelf == :runs and name == span.file_name() }
+  claim before Database.save(_, shelf, name, _, _) {
+    shelf == :runs and name == shelves.span_name(span)
+  }
 
   // What's saved under each range stands for the log's changes to that range.
   claim before write_block(_, range, block) {
@@ -113,7 +116,7 @@ fn sort_span(db: Database, span: Span) -> Made {
   var scan = log.scan(db, span.first - 1, span.last)
   by_range = gather(edit scan, db.layout())
   var made = Made { span, log_bytes_read: scan.bytes_read }
-  db.save(:runs, span.file_name(), span.last, add => write_sorted(add, by_range, edit made))
+  db.save(:runs, shelves.span_name(span), span.last, add => write_sorted(add, by_range, edit made))
   made
 }
 
@@ -257,11 +260,11 @@ spec fn replaces(longer: Span, run: Span) -> Bool {
 
 // Fails if any of the run is damaged.
 fn read_through(db: Database, run: Span) {
-  file = sealed.open(db.name(:runs, run.file_name(), run.last))
+  file = sealed.open(db.name(:runs, shelves.span_name(run), run.last))
   for range in file.keys() { _ = file.read<List<Change>>(range) }
 }
 
-fn remove(db: Database, run: Span) { db.remove(:runs, run.file_name()) }
+fn remove(db: Database, run: Span) { db.remove(:runs, shelves.span_name(run)) }
 
 fn merge_chain(db: Database, chain: Chain) -> Made {
   require chain.after < chain.through
@@ -270,7 +273,8 @@ fn merge_chain(db: Database, chain: Chain) -> Made {
   }
 
   claim before Database.save(_, shelf, name, _, _) {
-    shelf == :runs and name == Span { first: chain.after + 1, last: chain.through }.file_name()
+    shelf == :runs
+      and name == shelves.span_name(Span { first: chain.after + 1, last: chain.through })
   }
 
   // What's saved under each range stands for all that the chain's runs did.
@@ -291,7 +295,12 @@ fn merge_chain(db: Database, chain: Chain) -> Made {
   }
 
   var made = Made { span: Span { first: chain.after + 1, last: chain.through } }
-  db.save(:runs, made.span.file_name(), chain.through, add => write_merged(add, chain, edit made))
+  db.save(
+    :runs,
+    shelves.span_name(made.span),
+    chain.through,
+    add => write_merged(add, chain, edit made),
+  )
   made
 }
 

@@ -50,7 +50,7 @@ test "whatever fails while sorting and merging, the runs come to hold the whole 
 
     perform("sort db")
     for (first, last) in [(2, 2), (3, 4), (5, 6)] {
-      remove_file("db/log/{Span { first, last }.file_name()}")
+      remove_file("db/log/{shelves.span_name(Span { first, last })}")
     }
 
     perform("merge db")

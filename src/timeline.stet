@@ -13,15 +13,6 @@ pub Span is Shown {
   fn text(self) -> LogLine { "{@first}-{@last}" }
 }
 
-pub fn Span.parse(text: Str) -> Span? {
-  (before, after) = text.cut('-')
-  first = try Lsn.of(try before.parse_digits(10))
-  last = try Lsn.of(try (try after).parse_digits(10))
-  if 1 <= first <= last { Span { first, last } } else { none }
-}
-
-pub fn Span.file_name(self) -> Text { "{@first.zero_pad(10)}-{@last.zero_pad(10)}" }
-
 pub fn Span.count(self) -> Size { @last - @first + 1 }
 
 pub fn Span.contains(self, other: Span) -> Bool { @first <= other.first and other.last <= @last }

@@ -1,11 +1,5 @@
 fn span(first: Lsn, last: Lsn) -> Span { Span { first, last } }
 
-expect Span.parse("0003-0017") == span(3, 17)
-
-expect ["", "3", "0-4", "5-4", "1-2-3", "1-99999999999999999999"].all(
-  text => Span.parse(text) is none
-)
-
 test "gaps are found among unsorted and overlapping spans" {
   expect gaps([], 4, 4) == []
   expect gaps([], 0, 3) == [span(1, 3)]
