@@ -121,8 +121,8 @@ pub fn Database.remove(self, shelf: Shelf, file_name: Str) {
   @home.remove("{shelf.name}/{file_name}")
 }
 
-// Removes many files, with one sync.
-pub fn Database.clear(self, shelf: Shelf, file_names: [Text]) {
+// This takes one sync for them all.
+pub fn Database.remove_many(self, shelf: Shelf, file_names: [Text]) {
   for file_name in file_names { @home.remove("{shelf.name}/{file_name}", durable: false) }
   @home.sync(shelf.name)
 }

@@ -100,7 +100,7 @@ const bystanders: List<Text> = [
 
 // A restore is about to begin, and has to set aside each sealed range that couldn't be made again.
 // Returns what it has to say of them.
-fn Model.spare_ranges(edit self) -> Text {
+fn Model.set_aside_ranges(edit self) -> Text {
   var notices = ""
   for name in names_on("restored").filter(name => not bystanders.has(name)) {
     if not @plan_for(number(name.cut_last('-').1)).is_cut_short { continue }
@@ -202,7 +202,7 @@ fn Model.lose_data(edit self) {
 fn Model.read(edit self) {
   page = @rng.below(10)
   range = "{page / 3}"
-  notices = if @data_file is :lost { @spare_ranges() } else { "" }
+  notices = if @data_file is :lost { @set_aside_ranges() } else { "" }
   if @data_file is :lost { @data_file = :restoring(@plan_for(@latest())) }
   if @data_file is :restoring(begun) and not (begun.sealed.has(range) or @has_files_for(begun)) {
     expect run_command("read db {page} --raw")
@@ -247,14 +247,14 @@ fn Model.restore(edit self, limit: Int) {
 
   start_over = if @data_file is :lost { "" } else { " --start-over" }
   if @rng.below(2) == 0 {
-    notices = @spare_ranges()
+    notices = @set_aside_ranges()
     return @run_restore(start_over, @plan_for(@latest()), limit, notices)
   }
 
   wanted = @rng.between(max(@latest() - 12, 0), @latest())
   (plan, options) = (@plan_for(wanted), "{start_over} --to {wanted}")
   if not plan.is_cut_short {
-    notices = @spare_ranges()
+    notices = @set_aside_ranges()
     return @run_restore(options, plan, limit, notices)
   }
 

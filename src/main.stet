@@ -96,7 +96,7 @@ Report is cli.Cli
 // No command has a way around the functions whose claims say what's sealed, saved and removed.
 claim never uses restored.seal except [restore.restore_range]
 claim never uses restore.restore_range except [restore.restore_pending, restore.restore_one]
-claim never uses database.Database.clear except [restore.retire_ranges]
+claim never uses database.Database.remove_many except [restore.retire_ranges]
 claim never uses restore.retire_ranges except [restore.prepare]
 claim never uses restore.prepare except [run_restore, reads.read_if_free]
 
@@ -111,7 +111,7 @@ claim never uses database.Database.save except [
 claim never uses database.Database.remove except [runs.merge]
 
 claim never uses Home.remove except [
-  database.Database.clear,
+  database.Database.remove_many,
   database.Database.remove,
   Home.remove_unfinished,
   requests.remove,

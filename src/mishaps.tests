@@ -37,9 +37,9 @@ pub fn Scene.run(self, command: Str) {
 
   moved = archived.filter(file => read_file_bytes(file.path) != file.bytes)
   arrived = files_on("aside").filter(file => not was_aside.has(file))
-  spared = ranges.filter(file => ran.stderr.contains("set aside {file.path} "))
+  announced = ranges.filter(file => ran.stderr.contains("set aside {file.path} "))
   expect arrived.map(file => file.bytes).sorted()
-    == (moved + spared).map(file => file.bytes).sorted()
+    == (moved + announced).map(file => file.bytes).sorted()
   for file in moved {
     expect @uncommitted.has(file) and ran.stderr.contains("set aside {file.path}")
   }

@@ -1,5 +1,6 @@
 // Works out chosen pages in memory, from the files that a restore would use. It saves no run, so
 // log that no run holds is replayed as it is, once for all of the pages.
+import ./archive
 import ./backups { Backup }
 import ./chains { Chain }
 import ./changes { Change, Page, last_write }
@@ -9,7 +10,6 @@ import ./history { is_page_at }
 import ./layout { Layout }
 import ./log
 import ./losses
-import ./restore
 import ./timeline { Lsn }
 
 // Pages by their numbers, and the work that has gone into them.
@@ -70,7 +70,7 @@ pub fn pages(db: Database, moment: Lsn, wanted: [Size]) -> Draft {
     }
   }
 
-  held = restore.holdings_for(db, moment)
+  held = archive.holdings_for(db, moment)
   route = held.route_to(moment)
   if route.gap is some(missing) { fail log.Gap { missing } }
 

@@ -1,4 +1,5 @@
 // Restores a lost data file, by joining a backup with the runs after it, one range at a time.
+import ./archive
 import ./aside
 import ./backups { Backup }
 import ./chains { Chain }
@@ -101,7 +102,7 @@ fn choose_route(db: Database, wanted: Lsn?) -> Route {
 
   latest = db.control.latest
   if (wanted else latest) > latest { fail Refusal.in_future(latest) }
-  route = holdings_for(db, wanted else latest).route_to(wanted else latest)
+  route = archive.holdings_for(db, wanted else latest).route_to(wanted else latest)
   if wanted is some(moment) and route.gap is some(gap) { fail Refusal.beyond_gap(moment, gap) }
   route
 }
@@ -112,33 +113,27 @@ fn retire_ranges(db: Database) {
 
   // It only deletes a moment's ranges if the files on disk lead all the way to that moment.
   claim before discard(_, moment, _) {
-    last holdings_for(_, moment) returned held and held.route_to(moment).target == moment
+    last archive.holdings_for(_, moment) returned held and held.route_to(moment).target == moment
   }
 
   for moment, ranges in restored.by_moment(db) {
-    is_in_reach = holdings_for(db, moment).route_to(moment).gap is none
-    var spare = List<Size>(), needed = List<Text>()
+    is_in_reach = archive.holdings_for(db, moment).route_to(moment).gap is none
+    var to_discard = List<Size>(), to_set_aside = List<Text>()
     for range in ranges {
       if is_in_reach and restored.is_genuine(db, moment, range) {
-        spare.push(range)
+        to_discard.push(range)
       } else {
-        needed.push(shelves.range_name(moment, range))
+        to_set_aside.push(shelves.range_name(moment, range))
       }
     }
 
-    aside.move(db, :restored, needed)
-    if is_in_reach { discard(db, moment, spare) }
+    aside.move(db, :restored, to_set_aside)
+    if is_in_reach { discard(db, moment, to_discard) }
   }
 }
 
 fn discard(db: Database, moment: Lsn, ranges: [Size]) {
-  db.clear(:restored, ranges.map(range => shelves.range_name(moment, range)))
-}
-
-// What's on disk now of the history that leads to this moment.
-pub fn holdings_for(db: Database, moment: Lsn) -> Holdings {
-  held = Holdings { backups: backups.moments(db), log: log.spans(db), runs: runs.spans(db) }
-  losses.kept(held, db.losses_to(moment))
+  db.remove_many(:restored, ranges.map(range => shelves.range_name(moment, range)))
 }
 
 type Sources { route: Route, backup: Backup, chain: Chain }
