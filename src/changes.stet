@@ -183,15 +183,3 @@ pub proof fn replay_in_parts(earlier: [Change], later: [Change]) {
 
   if later.size > 0 { replay_in_parts(earlier, later[..later.size - 1]) }
 }
-
-// Runs may overlap each other or the backup, since changes that are replayed twice do no harm.
-pub proof fn replay_with_overlap(earlier: [Change], both: [Change], later: [Change]) {
-  claim every page: Size, at: Int {
-    last_write((earlier + both) + (both + later), page, at)
-      == last_write(earlier + both + later, page, at)
-  }
-
-  replay_in_parts(earlier + both, both + later)
-  replay_in_parts(earlier + both, later)
-  replay_in_parts(both, later)
-}

@@ -195,7 +195,10 @@ fn Draft.replay_log(edit self, db: Database, after: Lsn, through: Lsn) {
   @spend(Effort { seeks: 1, bytes_read: scan.bytes_read })
 }
 
-// Changes to other pages are passed over.
+// Changes to pages that aren't in the draft are passed over. So are those outside `only_range`,
+// which is for a run's block: that's only known to be right about its own range
+// (`history.stand_for`), so it mustn't touch the draft's other pages. A block of the log is right
+// about every page.
 fn Draft.apply(edit self, block: [Change], only_range: Size?) {
   claim @is_like(old self) and @is_replay(old self, block, only_range)
 

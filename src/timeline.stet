@@ -13,8 +13,6 @@ pub Span is Shown {
   fn text(self) -> LogLine { "{@first}-{@last}" }
 }
 
-pub fn Span.count(self) -> Size { @last - @first + 1 }
-
 pub fn Span.contains(self, other: Span) -> Bool { @first <= other.first and other.last <= @last }
 
 pub spec fn covers(spans: [Span], moment: Int) -> Bool {
@@ -186,29 +184,4 @@ pub fn Holdings.route_to(self, wanted: Lsn) -> Route {
   gap = missing.first() else return Route { backup, target: wanted, gap: none }
   prove covers(missing, gap.first)
   Route { backup, target: gap.first - 1, gap }
-}
-
-// Once the rest of the log is sorted, there's a chain for any route that `route_to` chose.
-pub proof fn every_route_has_a_chain(
-  held: Holdings,
-  wanted: Lsn,
-  run_size: Size,
-  runs_then: List<Span>,
-) {
-  require run_size >= 1
-  claim {
-    Route { backup, target, .. } = held.route_to(wanted)
-    made = unsorted(held.log, held.runs, backup, target, run_size)
-    if every run in held.runs + made { runs_then.has(run) } {
-      chain(runs_then, backup, target) is not none
-    }
-  }
-
-  Route { backup, target, .. } = held.route_to(wanted)
-  made = unsorted(held.log, held.runs, backup, target, run_size)
-  if every run in held.runs + made { runs_then.has(run) } {
-    prove every run in held.runs { runs_then.has(run) }
-    prove every run in made { runs_then.has(run) }
-    prove every moment in backup + 1..=target { covers_within(runs_then, moment, target) }
-  }
 }
