@@ -1,15 +1,20 @@
 # pagewise
 
-A teaching storage engine that restores a lost data file while it serves reads.
+pagewise is a small storage engine for trainee operators. It shows why recovering a lost data file
+from a week of log is slow, and how sorting that log makes it quick.
 
-Replaying a week of log in time order is slow because nearly every change sends the disk to another
-page. pagewise sorts the log by page into immutable *runs*, and merges them, dropping the bytes that
-later changes cover. A restore joins the last backup with those runs, one *range* of pages at a
-time, and seals each range in a file. A read of an unrestored page moves its range to the front.
-
+A database is a folder. Its data file holds *pages*, and every change to one also goes in the *log*.
 Changes are numbered from 1, and *moment* n is the state after change n.
 
+Replaying the log in time order sends the disk to another page for nearly every change. So pagewise
+sorts the log by page into *runs*, and merges them, dropping the bytes that later changes cover. A
+restore joins the last backup with those runs, one *range* of pages at a time, and *seals* each
+finished range in a file. If you read a page meanwhile, its range goes to the front.
+
 ## A first lesson
+
+Run this from the project's top. It loses a data file and restores it, in about 15 seconds once the
+program is built. The other lessons carry on in the same folder.
 
     stet build -o tmp/pagewise && cd tmp
 
@@ -51,6 +56,8 @@ The counts come from the real log and the real restore. The times are estimates 
 disk. Try leaving out `merge`, or `sort` too, or giving replay more memory with `report --cache N`.
 
 ## A lesson about gaps
+
+If part of the log is lost too, a restore ends at the last moment before that *gap*.
 
     ./pagewise init gap
     ./pagewise work gap --days 3 --changes 100
@@ -106,178 +113,106 @@ page 1 at moment 2, from the history
 00000000  50 41 59 52 4f 4c 4c 53                           |PAYROLLS|
 ```
 
-A look changes nothing, and works while the data file is lost or being restored. It rebuilds one
-page as a repair to that moment would, so a gap or a damaged file stops it. A moment inside a run
-takes longer, since it has to come from the log.
+A look like this changes nothing, and works even while the data file is lost or being restored.
 
 ## Commands
 
-Each takes the database's folder, and has `--help`. The exit code is 1 for a failure, 2 for a wrong
-command line, and 3 for a restore that a gap cut short or a repair that one prevented.
+Each command takes the database's folder, and `--help` explains its options.
 
 | Command | What it does |
 |-|-|
-| `init` | Makes a database, with `--pages`, `--page-size` and `--range-pages` |
-| `write` | Makes all of the changes on standard input, or none. A line is `PAGE OFFSET TEXT` or `PAGE OFFSET x'C1C2'` |
-| `work` | Makes up `--days` of `--changes` each, from a `--seed` |
-| `read` | Shows a page, or with `--raw` its bytes. If the data file is lost, that page's range is restored first. If the page is damaged, it's repaired first. `--at` shows it as it was at any moment from 0 to the latest, and restores and repairs nothing |
-| `backup` | Copies the data file |
-| `sort`, `merge` | Sort the log since the last backup into runs of `--run-size` changes, and merge those |
-| `restore` | Restores the ranges that aren't sealed yet, and puts the data file together. `--to` picks an earlier moment, `--ranges` stops early, `--pause` slows it down, and `--start-over` gives up a restore that has begun |
-| `repair` | Checks every page, or one with `--page`, and rebuilds the damaged ones in the data file. `--check` only lists them, and exits with 1 if there are any |
-| `accept-loss` | Goes on from a restore that ended before the latest moment |
-| `verify` | Compares every page, or every restored one, with an ordinary replay |
-| `report` | Compares the last restore's work with an ordinary replay's |
-| `status` | Lists what's on disk, and how far a restore has got. It says `wrong file` of a data file that a read would refuse for its size or its moment |
+| `init` | Makes a database of blank pages. |
+| `write` | Makes all of the changes on standard input, or none. A line is `PAGE OFFSET TEXT` or `PAGE OFFSET x'C1C2'`. |
+| `work` | Makes up days of changes. |
+| `read` | Shows a page, once it has restored or repaired it if need be. `--at` looks at an earlier moment. |
+| `backup` | Copies the data file. |
+| `sort`, `merge` | Sort the log since the last backup into runs, and merge those. |
+| `restore` | Restores a lost data file, or goes on doing so. `--to` picks an earlier moment. |
+| `repair` | Rebuilds damaged pages where they lie. `--check` only lists them. |
+| `accept-loss` | Gives up the changes that a restore stopped short of. |
+| `verify` | Compares the pages with an ordinary replay. |
+| `report` | Compares the last restore's work with an ordinary replay's. |
+| `status` | Lists what's on disk, and how far a restore has got. |
 
-The folder has the `data` file, a small `control` file, and checksummed files that never change in
-`log/`, `backups/`, `runs/` and `restored/`. A waiting read leaves a note in `wanted/`.
+The exit code is 1 for a failure, 2 for a wrong command line, and 3 if a gap stopped a restore or a
+repair.
 
-A command opens the folder as it starts, and carries on there even if the folder is moved, or a link
-to it is repointed. Its messages still use the name that it was given. A database is known by its
-folder, so don't swap the files inside one while a command runs.
-
-## When files go wrong
-
-**A damaged page.** The data file has its pages in order, and then a checksum for each. A `write`,
-day of `work`, `backup` or `accept-loss` that uses a damaged page fails, names the lowest one and
-saves nothing. Other pages can still be read and written. To cure it, run `repair`, or just read the
-page. A write commits its pages' new checksums, so damage that comes while a killed write waits to
-be finished is noticed too, unless that write covers it and so mends it. The checksum is 32 bits of
-XXH64, so it doesn't matter what checksums the page's own records carry. The limits are:
-- A data file from an earlier release keeps its format until it's restored. It has either no
-  checksums, or CRC-32Cs, which take an old version of a record that ends in its own CRC-32C for the
-  new. Only `verify` finds such damage, and only until it has been backed up. The log files,
-  backups, runs and sealed ranges that an earlier release saved have CRC-32Cs too.
-- A page passes if its checksum is changed to match, as when just those two are zeroed, or both are
-  put back from an old copy. So does about one random change in four billion. Some disks can zero
-  both, if their first sync fails and the power is cut later.
-
-**A killed write's data file.** A write marks the file before it changes any page, and stamps it
-with the new moment last. Left in place, the file has its write finished. If it's put back after a
-restore, it's refused as the wrong file, and `status` says so. Move it away and restore again. The
-limit is that earlier releases made no mark. So a file in which one of them was killed can pass for
-the moment before that write, and only `verify` tells, before any `backup` or `accept-loss`.
-
-**A repair.** It goes by the files that a restore to the data file's own moment would use, and
-changes none of them. It holds about 64 MiB of damaged pages at a time, rounded up to whole ranges,
-and reads any unsorted log once for each such batch. If a gap keeps it from that moment, it repairs
-nothing. A damaged file that it needs stops it, and is named. In either case, a `read` of the page
-fails and says why. A data file that's lost, wrong, being restored or without checksums can't be
-repaired, and needs a restore.
-
-**An accepted loss.** `accept-loss` backs up the pages as a new moment, and records in the control
-file which moment that kept. So if its backup is lost too, restores, reads, `verify` and `report` go
-from an older one, and pass over what was given up. A real gap ends the restore at the last moment
-of the kept history that it can reach. `--to` can still name a given-up moment. A loss that an
-earlier release accepted has no such record, so without its backup the given-up changes are
-restored.
-
-**A file beyond the latest moment.** A command that's killed before it commits can leave a log file
-or a backup there. So does putting back an old control file, and then it may be the only copy of a
-write. `restore` names each such file, and doesn't use it. The next `write`, `work` or `accept-loss`
-moves it to `aside/` and says so. Nothing there is used or removed, and `status` counts the files.
-
-**Sealed ranges that are the last copy.** A restore that begins, even for a `read`, clears away the
-ranges that earlier ones sealed. It deletes them only if their moment can still be reached, going by
-the names of the backups, runs and log. Otherwise it moves them to `aside/` and says so. Anything
-else in `restored/` stays, apart from a restore's own half-written files.
-
-**A disk that fails during a write.** If that's after the commit, the write exits with 1, but says
-that it counts, and up to which moment. So do a day of `work` and `accept-loss`. If the commit was
-made but not synced, it adds that a power cut could still undo it. If the control file can't be read
-back either, it says that it may count, and `status` will tell.
+Beside `data`, the folder has a small `control` file, which says what has been committed. The files
+in `log/`, `backups/`, `runs/` and `restored/` never change. A file that's in the way, but may be
+the only copy of something, is moved to `aside/` for you to judge.
 
 ## What's proved, and what's only tested
 
-The proofs follow a change from the log to a page that's sealed, repaired or looked at. They can't
-see inside files, so each step is proved right *if* what it read was right (src/history.stet). A
-backup is right if it agrees with the log up to its moment. A change is *kept* unless `accept-loss`
-gave it up on the way to the moment that's wanted.
+The proofs can't see inside files. So each step is proved right *if* what it read was right, and
+which moments can be reached goes by the files' names. These things are proved:
 
-Proved:
-- A write gives the log its own changes, under the right moments. Reading the log gives exactly the
-  wanted changes, each once and in order (src/log.stet).
-- Sorting changes by page and dropping covered bytes doesn't alter their effect on any page, and
-  leaves no byte written twice (src/changes.stet).
-- A new run, sorted or merged, gets the last write to every byte that its moments changed. No sorted
-  run reaches across a gap. A merge removes a run only once it has saved or checked a longer one
-  that holds all of its moments. That the check finds damage is only tested (src/runs.stet).
-- Reading a range from several runs has the same effect as replaying their log, even where they
-  overlap (src/chains.stet).
-- Each range that's sent to be sealed matches replaying the log over the backup, byte for byte, up
-  to the restore's moment (src/restore.stet). Nothing else seals a range (src/main.stet).
-- A restore never claims a moment beyond a gap: going by the files' names, the log or a run holds
-  every kept change since its backup. Once the rest of the log is sorted, runs that lead to exactly
-  that moment are always found. That it picks the best backup and goes as far as it could is only
-  tested (src/timeline.stet, src/losses.stet).
-- A restore begins and ends at kept moments, reads only runs of kept changes, and never takes an
-  accepted loss for a gap. That goes by the losses in the control file. `accept-loss` records its
-  loss and its new moment together, but that it records the right changes is only tested
-  (src/losses.stet, src/restore.stet, src/engine.stet).
-- A `read` or a `restore` that takes up an unfinished restore keeps its moment and its sealed
-  ranges, unless it's given `--start-over`. It never restores a range that it found sealed, nor any
-  range twice (src/restore.stet, src/reads.stet, src/main.stet).
-- A restore that begins deletes an earlier one's ranges only if, going by the files' names, a
-  restore would reach their moment. That it removes just those files, and sets the other ranges
-  aside, is only tested (src/restore.stet, src/main.stet).
-- A restore looks for waiting reads before each range, and after any pause. If any wants an
-  unrestored range, a wanted range goes next. Its pass over the ranges only counts as complete once
-  every range is sealed (src/restore.stet, src/schedule.stet).
-- A write is logged first, then committed, and only then reaches the data file or succeeds. It
-  changes no page until its mark has been written and synced, unless the file already has the new
-  stamp. Its pages are synced before the data file is stamped with the new moment. If updating the
-  data file fails, the error says that the write counts, with the right moment. That a marked file
-  is refused is only tested (src/engine.stet, src/data_file.stet).
-- Each page that `repair` rebuilds matches replaying the kept log over the backup, byte for byte, to
-  exactly the moment that the control file gives for the data file. It replays only kept changes. A
-  read's repair is the same, but its choice of moment is only tested (src/rebuild.stet,
-  src/repair.stet).
-- A repair writes a page or a checksum only if it has just found that page damaged. It syncs the
-  checksums before it writes the pages, and syncs those before their batch succeeds
-  (src/data_file.stet). The repair itself changes nothing else, and with `--check` nothing at all
-  (src/repair.stet). But first, even with `--check`, it finishes or clears up after a killed
-  command.
-- Each byte that `read --at` rebuilds is what that page held at exactly the moment that was asked
-  for, which isn't beyond the latest. Looking makes, alters and removes no file (src/reads.stet,
-  src/rebuild.stet, src/main.stet).
+- A write is logged, then committed, and only then reaches the data file or succeeds. The log is
+  given its changes under the right moments, and reading the log gives each one once, in order.
+- Sorting and merging don't alter what the changes do to any page. A merge removes a run only once
+  it has saved or checked a longer one that holds all of its moments.
+- Each range that a restore sends to be sealed matches replaying the log over the backup, byte for
+  byte. So does each page that `repair` or `read --at` rebuilds.
+- A restore never claims a moment beyond a gap. It uses no change that the control file records as
+  given up on the way to its moment.
+- A restore that's taken up again keeps its moment, unless it's told to start over, and never
+  restores a range that it found sealed. A new one deletes an earlier one's ranges only if their
+  moment can still be reached.
+- A restore looks for waiting reads before each range, and takes a wanted range first.
+- A repair writes a page only if it has just found it damaged. A look changes no file.
 
-Only tested:
-- How input is read, and what each command prints and exits with, including a page's bytes and the
-  news that a restore is done.
-- That a write puts the right bytes in the data file, and that an ordinary read gets them back.
-- The files themselves: that what's saved is listed and read back under the same name and key, that
-  a log file has all of its blocks, that a backup is a true copy, and that the sealed ranges are put
-  together, and pages read from them, in the right places.
-- That commands succeed when they should, and so that a whole restore matches the original log.
-  That's compared with a model, on generated histories that lose and find log files, runs and
-  backups, restore earlier moments and accept losses. Others put writes, backups, runs and restores
-  at the edges of the log's blocks.
-- That writes are all or nothing, and sealed ranges stay sealed, through simulated kills, power
-  cuts and disk failures, and one real `kill -9`.
-- That no command destroys a sound log file, backup or run when other files are damaged, that a file
-  which is set aside is kept whatever fails, that a data file which is put back during a restore is
-  kept, and that a file from an abandoned command or a copy of the folder never becomes a page.
-- That a command stays with its database and spares the other, wherever its folder is swapped.
-- That an old version of a record is noticed in each kind of file, for eleven kinds of checksum that
-  the record may carry.
-- That a write, a backup or `accept-loss` is refused exactly if it uses a damaged page, and that
-  finishing a killed write hides no damage.
-- That a repair or a read finds exactly the damaged pages, writes them in the right places, and
-  works exactly if a restore would reach the data file's moment. That after a kill, power cut or
-  disk failure, each page is right or known to be damaged, and one that was reported stays repaired.
-  And how much a repair reads.
-- That a look prints the whole page, works exactly if a restore would reach its moment, and shows no
-  moment that a power cut could still undo.
-- That `status` calls a data file wrong exactly if a read refuses it, and what a write says when its
-  commit itself fails.
-- That commands can run side by side, and that a read's request reaches a running restore.
-- The rest of `accept-loss`, and `verify` and the report's numbers.
+Everything else is only tested, mostly by running the real program on a simulated disk:
 
-Checked at run time:
-- The checksum of every page that's read or changed, if the data file has checksums.
-- The checksum of every block that's read from the control file, a log file, a backup, a run or a
-  sealed range, and that each of those is the file that its name says.
-- That the log files being read don't overlap.
-- That the control file is at most one write behind the log. Only `status` doesn't check that.
-- That the data file is this database's, at the right moment. That goes by its size and its stamp.
+- Tests check what each command prints, and that bytes are saved and read back in the right places.
+  That includes putting the sealed ranges together, so a whole restore is tested and not proved.
+- Long random histories lose, find and damage files, and each answer is compared with a simple
+  model. They show that commands succeed when they should, that a restore goes as far as it could,
+  and that `accept-loss` gives up the right changes.
+- Simulated kills, power cuts and disk failures show that a write is all or nothing, and that
+  sealed ranges and repaired pages stay so.
+- Other tests show that damage and wrong files are noticed, that no log file or backup is destroyed,
+  that commands can run side by side, and that earlier releases' databases still work.
+
+As it runs, the program checks the checksum of each page or block that it reads, and that each file
+is the one that its name says. `stet prove --list-claims` lists all that's proved, and
+`stet test --scripts` runs the tests. NOTES.md has the finer rules.
+
+## Limits
+
+Some losses can't be undone, or are easy to miss:
+
+- Losing the control file loses the database. One that's a write behind hides that write, and
+  `status` never warns of an old one.
+- With the log lost, `merge` can remove the only way to a moment that was restored with `--to`.
+- After a gap, a second `restore` says "nothing to restore", and exits with 0.
+- A page that the disk can't read isn't repaired.
+- A damaged page passes if its checksum matches, as when both are zeroed or put back from an old
+  copy. Some disks can zero both after a failed sync and a power cut. About one random change in
+  four billion passes too. Only `verify` finds such damage, and only until it has been backed up.
+- A database is known by its folder, so don't swap the files inside one while a command runs.
+
+Some answers can mislead:
+
+- If a killed write's log file is lost, `status` calls the data file right, while `read` and
+  `restore` only report a gap. Move the data file away, and restore.
+- If `data` is a link whose target is lost, `restore` fails until you remove the link.
+- If you remove `restored/`, `report` says that the restore isn't finished.
+- `read --at` doesn't say if its moment was given up. It fails at moment 0 if that backup is
+  damaged.
+
+Time and space have their limits:
+
+- Piping a long `repair --check` list into other commands on that database hangs. Go through a file.
+- Commands take turns in no fixed order, so a read can wait half a minute beside busy ones.
+- Thousands of tiny writes or runs are slow. So is a look inside a run, which has to read the log.
+- A page has up to 65,536 bytes, a range up to 4,096 pages, and a database up to 2^32 pages. A
+  write, a run that's being sorted and a range each have to fit in memory. With tiny pages, `verify`
+  can take several times the data file's size.
+
+Releases differ:
+
+- Earlier releases can't read what this one saves, including the control file.
+- An earlier release's data file keeps its format until it's restored. It may have no checksums, and
+  then can't be repaired. Otherwise it has CRC-32Cs, as that release's other files do, and those
+  take an old version of a record that ends in its own CRC-32C for the new.
+- A data file in which an earlier release was killed can pass for the moment before that write. Only
+  `verify` tells, and only before any `backup` or `accept-loss`.
